@@ -1,0 +1,36 @@
+// What the watcher sees, and what's made of it.
+
+// What the system showed about how a file came to change.
+pub type Trace =
+  | saved        // It was written and closed, with nothing odd about it.
+  | old_date     // It carries a date from some other time, as an unpacked or synced file does.
+  | with_folder  // It was already there when its folder appeared.
+  | delivered    // It was renamed from a browser's or a sync program's temporary name.
+  | left_open    // Some program has had it open for writing for a long time.
+
+// One change to a file. `file` is the path below the project's folder.
+pub data Write { at: Moment, project: Text, file: Text, trace: Trace = :saved }
+
+// Why a write was judged to be automatic.
+pub table Reason | description: Str {
+  pattern        | "named as automatic in the settings"
+  old_date       | "copied in with an old date"
+  with_folder    | "arrived with a whole folder"
+  delivered      | "downloaded or synced"
+  left_open      | "held open by a running program"
+  burst          | "a burst of many files at once"
+  numbered       | "a numbered series of files"
+  steady         | "written at a steady rhythm"
+  tireless       | "written for longer than a person goes without a pause"
+  overnight      | "written all through the night"
+  end_of_run     | "written as a calculation ended"
+  night          | "written at night, with no work leading up to it"
+}
+
+pub type Verdict = hands_on | automatic(Reason)
+pub data Judged { write: Write, verdict: Verdict }
+
+// Counts minutes from the start of 1970, so a change of the clocks doesn't repeat or skip any.
+pub fn minute_of(at: Moment) -> Int { at.ms().floor_div(60_000) }
+
+pub fn Write.minute(self) -> Int { minute_of(@at) }
