@@ -1,0 +1,184 @@
+// Finds the runs of writes that a program made by itself, such as a simulation's output.
+import ./activity { Reason, Write }
+
+// Writes that are further apart than this are never in one run.
+const longest_step = 3h
+
+// Anything shorter may be one export by hand. If it's large, it's found as a burst.
+const shortest_run = 1m
+
+const numbered_files = 8
+
+// Fewer writes than this beside a run, in its own files, are its warm-up or a hiccup.
+const fewest_apart = 5
+
+// The part of a list from `start` up to `end`.
+pub data Span { start: Size, end: Size }
+
+// Splits the positions below `size` into spans, in which each position `joins` the one before it.
+fn spans(size: Size, joins: fn(Int) -> Bool) -> List<Span> {
+  var found = List<Span>()
+  for i in 0..size {
+    if i > 0 and joins(i) {
+      found[found.size - 1].end = i + 1
+    } else {
+      found.push(Span { start: i, end: i + 1 })
+    }
+  }
+
+  found
+}
+
+// Splits writes, which are in order of time, at each pause that's longer than `pause`.
+pub fn unbroken(writes: [Write], pause: Duration) -> List<Span> {
+  spans(writes.size, i => writes[i].at - writes[i - 1].at <= pause)
+}
+
+fn duration(writes: [Write]) -> Duration { writes[writes.size - 1].at - writes[0].at }
+
+// Gives a reason to each write in the span that has none yet.
+pub fn mark(edit reasons: [Reason?], span: Span, reason: Reason) {
+  for edit each in reasons[span.start..span.end] {
+    if each is none { each = reason }
+  }
+}
+
+// The name that a file shares with the others of its series, as step_#.dat for step_012.dat.
+fn series_name(file: Str) -> List<u8> {
+  var name = List<u8>()
+  for byte in file.bytes {
+    if not byte.is_digit() { name.push(byte) } else if name.last() != '#' { name.push('#') }
+  }
+
+  name
+}
+
+fn are_all_different_files(writes: [Write]) -> Bool {
+  every later in 0..writes.size {
+    every earlier in 0..later { writes[earlier].file != writes[later].file }
+  }
+}
+
+// A person may save a few times at a rough rhythm, but not at an exact one, and not for long.
+table Rhythm | writes: Int | percent_off: Int {
+  timer      | 5           | 2
+  solver     | 9           | 25
+}
+
+fn Rhythm.is_kept_by(self, writes: [Write]) -> Bool {
+  var shortest = longest_step, longest = 0s
+  for i in 1..writes.size {
+    step = writes[i].at - writes[i - 1].at
+    (shortest, longest) = (min(shortest, step), max(longest, step))
+  }
+
+  longest - shortest <= shortest * @percent_off / 100 + 1s
+}
+
+// Nobody keeps saving for this long without a longer pause.
+table Stamina | pause: Duration | lasting: Duration {
+  sprint      | 30s             | 5m
+  marathon    | 20m             | 6h
+}
+
+const overnight_pause = 1h
+const overnight_hours = 4h
+
+fn lasts_the_night(writes: [Write], is_night: fn(Moment) -> Bool) -> Bool {
+  first = writes.first_where(write => is_night(write.at)) else return false
+  writes.any(write => write.at - first.at >= overnight_hours and is_night(write.at))
+}
+
+fn mark_windows(
+  edit reasons: [Reason?],
+  writes: [Write],
+  size: Int,
+  reason: Reason,
+  fits: fn([Write]) -> Bool,
+) {
+  for end in size..=writes.size {
+    start = end - size
+    if fits(writes[start..end]) { mark(edit reasons, Span { start, end }, reason) }
+  }
+}
+
+fn alike_spans(reasons: [Reason?]) -> List<Span> {
+  spans(reasons.size, i => (reasons[i] is none) == (reasons[i - 1] is none))
+}
+
+// Judges a stretch of one series that has no pause longer than `longest_step`.
+fn judge_stretch(edit reasons: [Reason?], writes: [Write], is_night: fn(Moment) -> Bool) {
+  if duration(writes) < shortest_run { return }
+
+  mark_windows(edit reasons, writes, numbered_files, :numbered, are_all_different_files)
+  for rhythm in Rhythm.all {
+    mark_windows(edit reasons, writes, rhythm.writes, :steady, window => rhythm.is_kept_by(window))
+  }
+
+  for span in alike_spans(reasons) {
+    if duration(writes[span.start..span.end]) < shortest_run {
+      for edit reason in reasons[span.start..span.end] { reason = none }
+    }
+  }
+
+  for span in unbroken(writes, overnight_pause) {
+    if lasts_the_night(writes[span.start..span.end], is_night) {
+      mark(edit reasons, span, :overnight)
+    }
+  }
+
+  for limit in Stamina.all {
+    for span in unbroken(writes, limit.pause) {
+      if duration(writes[span.start..span.end]) >= limit.lasting {
+        mark(edit reasons, span, :tireless)
+      }
+    }
+  }
+
+  for span in alike_spans(reasons) {
+    beside = if span.start > 0 { span.start - 1 } else { span.end }
+    if span.end - span.start < fewest_apart
+        and beside < reasons.size
+        and reasons[beside] is some(reason) {
+      mark(edit reasons, span, reason)
+    }
+  }
+}
+
+// What was found among one project's writes: for each, the kind of run that it's in, and the times
+// at which runs ended, in order.
+pub data Runs { reasons: List<Reason?>, ends: List<Moment> }
+
+fn Runs.add_series(edit self, writes: [Write], positions: [Int], is_night: fn(Moment) -> Bool) {
+  if positions.size == 1 { return }
+
+  series = positions.map(position => writes[position])
+  var reasons = List<Reason?>.filled(series.size, none)
+  for Span { start, end } in unbroken(series, longest_step) {
+    judge_stretch(edit reasons[start..end], series[start..end], is_night)
+    for i in start..end {
+      reason = reasons[i] else continue
+      if @reasons[positions[i]] is none { @reasons[positions[i]] = reason }
+      if i + 1 == end or reasons[i + 1] is none { @ends.push(series[i].at) }
+    }
+  }
+}
+
+// `writes` are one project's, in order of time. Each series is judged apart from the others, so
+// that a save by hand is still seen while a simulation is running beside it.
+pub fn find(writes: [Write], is_night: fn(Moment) -> Bool) -> Runs {
+  var runs = Runs { reasons: List<Reason?>.filled(writes.size, none), ends: [] }
+  positions = List.filled_by(writes.size, i => i)
+  for _, series in positions.group_by(i => series_name(writes[i].file)) {
+    runs.add_series(writes, series, is_night)
+
+    // Two runs side by side, as in case1/out and case2/out, hide each other's rhythm.
+    by_file = series.group_by(i => writes[i].file)
+    if by_file.size > 1 {
+      for _, one_file in by_file { runs.add_series(writes, one_file, is_night) }
+    }
+  }
+
+  runs.ends.sort()
+  runs
+}
