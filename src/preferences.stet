@@ -1,0 +1,84 @@
+// The settings that she may change, in settings.txt beside her drafts.
+import glob
+import system
+import ./calendar { ClockTime, Hours }
+import ./rounding { Step }
+import ./sessions { Minutes, Pacing }
+
+pub data Preferences {
+  pacing: Pacing = Pacing {},
+  step: Step = 15,
+  night: Hours = Hours { start: 0, end: 6 * 60 },
+  automatic: List<Text> = [],
+  hands_on: List<Text> = [],
+}
+
+pub const template = """
+  # Saves that are at most this many minutes apart are one session.
+  pause 30
+
+  # The minutes of work that a session's first save stands for.
+  lead-in 5
+
+  # Each day is rounded to this many minutes.
+  round 15
+
+  # No session starts in these hours, though one may run on into them. 00:00-00:00 turns that off.
+  night 00:00-06:00
+
+  # Files that only programs write, and files that are yours even when they look like a program's.
+  # Give one pattern to a line, as in .gitignore. A path starts with the project's name.
+  #   automatic Opera/results/
+  #   automatic *.log
+  #   hands-on seat_*.wav
+
+  """
+
+pub data BadSetting { line_number: Int, expected: Text }
+
+pub BadSetting is Shown {
+  fn text(self) -> LogLine {
+    "settings.txt, line {@line_number}: expected {system.unquoted_line(@expected)}"
+  }
+}
+
+fn parse_hours(text: Str) -> Hours? {
+  (start, end) = text.cut('-')
+  Hours { start: (try ClockTime.parse(start)).minutes, end: (try ClockTime.parse(try end)).minutes }
+}
+
+fn parse_minutes(text: Str) -> Minutes? { Minutes.of(try text.to_int()) }
+fn parse_step(text: Str) -> Step? { Step.of(try text.to_int()) }
+
+fn parse_pattern(text: Str) -> Text? {
+  _ = try glob.GitPattern.parse(text)
+  text
+}
+
+// Returns what was expected, if the setting is wrong.
+fn Preferences.set(edit self, name: Str, value: Str) -> Text? {
+  match name {
+    "pause" => @pacing.pause = parse_minutes(value) else return "minutes from 1 to 1440"
+    "lead-in" => @pacing.lead_in = parse_minutes(value) else return "minutes from 1 to 1440"
+    "round" => @step = parse_step(value) else return "minutes from 1 to 60"
+    "night" => @night = parse_hours(value) else return "hours such as 23:00-06:00"
+    "automatic" => @automatic.push(parse_pattern(value) else return "a pattern such as *.log")
+    "hands-on" => @hands_on.push(parse_pattern(value) else return "a pattern such as *.wav")
+    else => return "pause, lead-in, round, night, automatic or hands-on"
+  }
+
+  none
+}
+
+pub fn parse(text: Str) -> Preferences {
+  var preferences = Preferences {}
+  for index, line in text.lines() {
+    if line.is_blank() or line.trim().starts_with("#") { continue }
+    name = line.words().first() else panic("a line that isn't blank has a word")
+    if preferences.set(name, line.trim().trim_prefix(name).trim()) is some(expected) {
+      fail BadSetting { line_number: index + 1, expected }
+    }
+  }
+
+  preferences
+}
