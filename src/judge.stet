@@ -1,0 +1,106 @@
+// Tells hands-on saves from automatic activity. It looks at whole days in hindsight, so the first
+// files of a simulation are known by those that followed them.
+import glob
+import zone { Zone }
+import ./activity { Judged, Reason, Trace, Verdict, Write }
+import ./preferences { Preferences }
+import ./runs
+
+// Nobody saves this many files by hand with no longer a pause between them.
+const burst_files = 8
+const burst_pause = 10s
+
+// A calculation often writes its summary just before or soon after its last step.
+const before_run_ends = 10s
+const after_run_ends = 1m
+
+table copy_reason(trace: Trace) -> Reason? {
+  :old_date            => :old_date
+  :with_folder         => :with_folder
+  :delivered           => :delivered
+  :saved or :left_open => none
+}
+
+type Patterns { rules: glob.Gitignore }
+
+fn Patterns.of(patterns: [Text]) -> Patterns {
+  Patterns { rules: glob.parse_gitignore(patterns.join("\n").lower_ascii()) }
+}
+
+fn Patterns.has(self, write: Write) -> Bool {
+  @rules.ignores("{write.project}/{write.file}".lower_ascii(), false)
+}
+
+// A run's files are left out, or every save beside a busy simulation would be part of a burst.
+fn mark_bursts(edit reasons: [Reason?], writes: [Write]) {
+  positions = List.filled_by(writes.size, i => i).filter(i => reasons[i] is none)
+  rest = positions.map(i => writes[i])
+  for span in runs.unbroken(rest, burst_pause) {
+    files = Set.of(rest[span.start..span.end].map(write => write.file))
+    if files.size >= burst_files {
+      for i in positions[span.start..span.end] { reasons[i] = :burst }
+    }
+  }
+}
+
+fn ends_a_run(at: Moment, ends: [Moment]) -> Bool {
+  next = ends.partition_point(end => end < at - after_run_ends)
+  next < ends.size and ends[next] <= at + before_run_ends
+}
+
+// `writes` are one project's, in order of time.
+fn judge_project(writes: [Write], preferences: Preferences, place: Zone) -> List<Judged> {
+  automatic = Patterns.of(preferences.automatic)
+  hers = Patterns.of(preferences.hands_on)
+  var found = runs.find(writes, at => preferences.night.has(at, place))
+  mark_bursts(edit found.reasons, writes)
+
+  List.filled_by(writes.size, i => {
+    write = writes[i]
+    reason: Reason? = if copy_reason(write.trace) is some(copied) {
+      copied
+    } else if hers.has(write) {
+      none
+    } else if automatic.has(write) {
+      :pattern
+    } else if write.trace is :left_open {
+      :left_open
+    } else if found.reasons[i] is none and ends_a_run(write.at, found.ends) {
+      :end_of_run
+    } else {
+      found.reasons[i]
+    }
+
+    Judged { write, verdict: if reason is some(why) { :automatic(why) } else { :hands_on } }
+  })
+}
+
+// A quiet calculation may write just one result, hours after she has left. So at night a write only
+// counts if it carries on a session.
+fn discount_night_starts(edit judged: [Judged], preferences: Preferences, place: Zone) {
+  var latest_save: Int? = none
+  for edit each in judged {
+    if each.verdict is not :hands_on { continue }
+    minute = each.write.minute()
+    is_in_session = latest_save is some(latest) and minute - latest <= preferences.pacing.pause
+    if is_in_session or not preferences.night.has(each.write.at, place) {
+      latest_save = minute
+    } else {
+      each.verdict = :automatic(:night)
+    }
+  }
+}
+
+// Returns every write with its verdict, in order of time.
+pub fn judge(writes: [Write], preferences: Preferences, place: Zone) -> List<Judged> {
+  var judged = List<Judged>()
+  var by_project = writes.group_by(write => write.project)
+  for _, edit in_project in by_project {
+    in_project.sort_by(write => write.at)
+    judged.append(judge_project(in_project, preferences, place))
+  }
+
+  judged.sort_by(each => each.write.at)
+  discount_night_starts(edit judged, preferences, place)
+  judged
+}

@@ -1,0 +1,76 @@
+import ./samples { uneven, writes }
+
+fn verdicts(all: [Write], settings: Str = "") -> Text {
+  judged = judge(all, preferences.parse(settings), Zone.new_utc())
+  var names = judged.map(each => if each.verdict is :automatic(why) { why.name } else { "hers" })
+  names.dedup()
+  names.join(" ")
+}
+
+fn many_files(count: Size, start: Str, step: Int) -> List<Write> {
+  List.filled_by(count, i => writes("a", "in/{Char(u8(97 + i))}.pdf", start, [i * step])[0])
+}
+
+fn traced(file: Str, trace: Trace) -> List<Write> {
+  [Write { ..writes("a", file, "09:00", [0])[0], trace }]
+}
+
+test "an unpacked download is a burst, and a save that writes a few files isn't" {
+  expect verdicts(many_files(8, "09:00", 0)) == "burst"
+  expect verdicts(many_files(7, "09:00", 0)) == "hers"
+  expect verdicts(writes("a", "photo#.jpg", "09:00", List.filled(50, 0))) == "burst"
+}
+
+test "a slow sync is a burst too, and the saves around it still count" {
+  saves = writes("a", "report.odt", "08:59", [0, 300])
+  expect verdicts(many_files(12, "09:00", 9) + saves) == "hers burst hers"
+}
+
+test "a burst in one project leaves a save in another alone" {
+  expect verdicts(many_files(9, "09:00", 2) + writes("b", "x", "09:00", [5])) == "burst hers burst"
+}
+
+test "what the system showed about a copy decides, whatever the patterns say" {
+  trace = each(Trace.old_date, Trace.with_folder, Trace.delivered)
+  expect verdicts(traced("seat.wav", trace), each("", "hands-on *.wav")) == trace.name
+}
+
+test "a file that's held open is automatic unless she says that it's hers" {
+  expect verdicts(traced("take.aup3", :left_open)) == "left_open"
+  expect verdicts(traced("take.aup3", :left_open), "hands-on *.AUP3") == "hers"
+}
+
+test "a pattern may name one project's folder" {
+  expect verdicts(traced("out/x", :saved), "automatic a/out/") == "pattern"
+  expect verdicts(traced("out/x", :saved), "automatic b/out/") == "hers"
+}
+
+test "a save beside a busy simulation counts" {
+  run = writes("a", "step_#.dat", "09:00", List.filled_by(600, i => i))
+  expect verdicts(run + writes("a", "report.odt", "09:05", [0])) == "numbered hers numbered"
+}
+
+test "the save that launches a run counts, and the run's summary doesn't" {
+  run = writes("a", "out", "18:00", [0, 600, 1200, 1800, 2400])
+  all = writes("a", "model.par", "17:59:55", [0]) + run + writes("a", "summary", "18:40:20", [0])
+  expect verdicts(all) == "hers steady end_of_run"
+}
+
+test "work may run on into the night, but can't start there" {
+  expect verdicts(writes("a", "report.odt", "23:40", [0, 1500, 2000, 3700])) == "hers"
+  expect verdicts(writes("a", "result", "03:12", [0, 100])) == "night"
+  expect verdicts(writes("a", "result", "03:12", [0, 100]), "night 00:00-00:00") == "hers"
+}
+
+test "an automatic write doesn't lead a session into the night" {
+  copied = Write { ..writes("a", "x", "23:55", [0])[0], trace: :old_date }
+  expect verdicts([copied] + writes("a", "y", "23:55", [600])) == "old_date night"
+}
+
+test "every write gets one verdict, whatever order they come in" (seed: u8) {
+  all = writes("a", "s#", "20:00", uneven(30, 1, 900, seed))
+    + writes("b", "r", "20:00:00.5", uneven(30, 1, 900, Int(seed) + 1))
+  judged = judge(all, Preferences {}, Zone.new_utc())
+  expect judged.map(each => each.write) == all.sorted_by(write => write.at)
+  expect judge(all.reversed(), Preferences {}, Zone.new_utc()) == judged
+}
