@@ -1,0 +1,151 @@
+// Turns the system's notices about one project's folder into writes. One save may take many
+// notices, and often goes through a temporary file, so each file is left to settle before it's
+// recorded.
+import glob
+import system
+import unix { Change }
+import ./activity { Trace, Write }
+
+const settling_time = 5s
+
+// No save by hand keeps a file open for this long.
+const longest_save = 1m
+
+// How far a file's date may be from its change. This allows for a file server with its own clock.
+const date_slack = 1m
+
+// A sync program moves a colleague's save in from outside within seconds, so less is allowed there.
+const moved_in_date_slack = 3s
+
+const delivery_names = [
+  "*.part", "*.partial", "*.crdownload", "*.download", "*.filepart", "*.!sync",
+  ".syncthing.*", ".unison.*", ".*.~*",
+]
+
+const scratch_names = [
+  "~*", "*~", "#*#", "*.tmp", "*.temp", "*.bak", "*.lock", "*.lck", "*.dwl", "*.dwl2",
+  "*.asv", "*.sv$", "*.autosave", "thumbs.db", "desktop.ini",
+]
+
+fn has_name_like(file: Str, patterns: [Str]) -> Bool {
+  name = (file.split('/').last() else file).lower_ascii()
+  patterns.any(pattern => glob.matches_wildcard(pattern, name))
+}
+
+// Hidden files, locks, backups and unfinished downloads are no evidence of anything.
+fn is_scratch(file: Str) -> Bool {
+  file.starts_with(".")
+    or file.contains("/.")
+    or has_name_like(file, scratch_names)
+    or has_name_like(file, delivery_names)
+}
+
+// A file that has changed, and hasn't been recorded yet.
+pub type Changed {
+  pub readonly file: Text,
+  at: Moment,
+  trace: Trace = :saved,
+  is_open: Bool = false,
+  slack: Duration = date_slack,
+}
+
+// The first half of a rename.
+data Departure { move_id: Int, file: Text, changed: Changed?, was_held_open: Bool }
+
+pub type Recorder {
+  settling: Map<Text, Changed> = Map(),
+  held_open: Set<Text> = Set(),
+  departure: Departure? = none,
+}
+
+pub fn Recorder.new() -> Recorder { Recorder {} }
+
+pub fn Recorder.is_idle(self) -> Bool { @settling.is_empty() }
+
+pub fn Recorder.see(edit self, change: Change, now: Moment) {
+  if change.is_folder { return }
+
+  file = system.decode_file_name(change.name)
+  match change.kind {
+    :created | :written => {
+      if change.kind is :created { @held_open.swap_remove(file) }
+      edit changed = @settling.get_or_insert(file, Changed { file, at: now })
+      if change.kind is :written { changed.is_open = true }
+      if change.was_listed { changed.trace = :with_folder }
+      if @held_open.has(file) { changed.trace = :left_open }
+    }
+    // A close with no write before it is a file that was only opened, and isn't a save.
+    :closed_after_write => {
+      if edit @settling.get(file) is some(changed) { changed.is_open = false }
+      @held_open.swap_remove(file)
+    }
+    :removed | :moved_away => {
+      changed = @settling.swap_remove(file)
+      was_held_open = @held_open.swap_remove(file)
+      if change.kind is :moved_away {
+        @departure = Departure { move_id: change.move_id, file, changed, was_held_open }
+      }
+    }
+    :moved_here => @see_arrival(file, change.move_id, now)
+    // The closes may be among what was lost.
+    :events_lost | :watch_ended => {
+      @held_open.clear()
+      for _, edit changed in @settling { changed.is_open = false }
+    }
+    :metadata_changed | :unreadable => {}
+  }
+}
+
+fn Recorder.see_arrival(edit self, file: Str, move_id: Int, now: Moment) {
+  @held_open.swap_remove(file)
+  if @departure.take() is some(source) and source.move_id == move_id {
+    if source.was_held_open { @held_open.add(file) }
+    if has_name_like(source.file, delivery_names) {
+      @settling[file] = Changed { file, at: now, trace: :delivered }
+    } else if source.changed is some(changed) {
+      @settling[file] = Changed { ..changed, file }
+    } else if is_scratch(source.file) {
+      @settling[file] = Changed { file, at: now }
+    }
+  } else {
+    @settling[file] = Changed { file, at: now, slack: moved_in_date_slack }
+  }
+}
+
+fn Changed.has_settled(self, now: Moment) -> Bool {
+  // If the clock has been set back, waiting for it to catch up could take hours.
+  now < @at or now - @at >= if @is_open { longest_save } else { settling_time }
+}
+
+// Removes and returns the files that have settled, or all of them if the watch is ending.
+pub fn Recorder.take_settled(edit self, now: Moment, is_ending: Bool = false) -> List<Changed> {
+  var settled = List<Changed>()
+  for file, changed in @settling {
+    if not is_ending and not changed.has_settled(now) { continue }
+    if changed.is_open { @held_open.add(file) }
+    if not is_scratch(file) { settled.push(changed) }
+  }
+
+  @settling.retain((_, changed) => not is_ending and not changed.has_settled(now))
+  settled
+}
+
+// `found` is what's at the file's name now. An empty file is only a marker or a placeholder, such
+// as a browser makes before it downloads.
+pub fn Changed.as_write(self, project: Str, found: system.Stat, now: Moment) -> Write? {
+  if found.kind is not :file or found.size == 0 { return none }
+
+  (earliest, latest) = (@at - @slack, max(@at, now) + @slack)
+  is_fresh = system.FileTime.of(earliest) <= found.modified <= system.FileTime.of(latest)
+  trace: Trace = if @trace is not :saved {
+    @trace
+  } else if not is_fresh {
+    :old_date
+  } else if @is_open {
+    :left_open
+  } else {
+    :saved
+  }
+
+  Write { at: @at, project, file: @file, trace }
+}

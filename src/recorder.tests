@@ -1,0 +1,83 @@
+import ./samples { monday_at }
+
+fn after(seconds: Int) -> Moment { monday_at("09:00") + Duration.from_seconds(seconds) }
+
+// Each notice is a kind of change and a file, such as "written report.odt".
+fn Recorder.play(edit self, seconds: Int, notices: Str) {
+  for notice in notices.split(',') {
+    (word, file) = notice.trim().cut(' ')
+    kind = unix.ChangeKind.from_name(word) else panic("{word} isn't a kind of change")
+    @see(Change { id: 1, kind, name: copy (file else "").bytes }, after(seconds))
+  }
+}
+
+fn Recorder.recorded(edit self, seconds: Int, dated: Int = 0, size: Int = 1) -> Text {
+  modified = system.FileTime.of(after(dated))
+  found = system.Stat { kind: :file, size, modified, device: 1, inode: 1 }
+  settled = @take_settled(after(seconds))
+  writes = settled.filter_map(changed => changed.as_write("a", found, after(seconds)))
+  writes.map(write => "{write.file} {write.trace.name}").join(", ")
+}
+
+fn recorded(notices: Str, dated: Int = 0, size: Int = 1) -> Text {
+  var recorder = Recorder.new()
+  recorder.play(0, notices)
+  recorder.recorded(5, dated, size)
+}
+
+test "a save is one write, however the program goes about it" {
+  notices = each(
+    "written r, written r, closed_after_write r",
+    "created xA7, written xA7, closed_after_write xA7, moved_away xA7, moved_here r",
+    "moved_away r, moved_here r~, created r, written r, closed_after_write r, removed r~",
+    "moved_away .goutputstream-1, moved_here r",
+    "moved_here r",
+  )
+  expect recorded(notices) == "r saved"
+}
+
+test "opening, renaming, removing and scratch files aren't writes" {
+  notices = each(
+    "closed_after_write r, metadata_changed r",
+    "moved_away r, moved_here s",
+    "written r, closed_after_write r, removed r",
+    "created .~lock.r#, created in/~$r.docx, created in/.cache/x, created r.BAK, created r.part",
+  )
+  expect recorded(notices) == ""
+}
+
+test "a browser's placeholder is skipped, and its download is known by its temporary name" {
+  expect recorded("created r.zip, closed_after_write r.zip", size: 0) == ""
+  source = each("r.zip.part", "in/.syncthing.r.zip.tmp", ".r.zip.~3f2a")
+  expect recorded("moved_away {source}, moved_here r.zip") == "r.zip delivered"
+}
+
+test "a copy is known by its date" {
+  expect recorded("written r, closed_after_write r", each(-61, 66)) == "r old_date"
+  expect recorded("written r, closed_after_write r", -20) == "r saved"
+  expect recorded("moved_here r", -20) == "r old_date"
+}
+
+test "a slow save is waited for" {
+  var recorder = Recorder.new()
+  recorder.play(0, "written model")
+  expect recorder.recorded(40) == ""
+  recorder.play(41, "written model, closed_after_write model")
+  expect recorder.recorded(42, 41) == "model saved" and recorder.is_idle()
+}
+
+test "a file that stays open is marked until it's closed" {
+  var recorder = Recorder.new()
+  recorder.play(0, "written log")
+  expect recorder.recorded(60) == "log left_open"
+  recorder.play(900, "written log, closed_after_write log")
+  expect recorder.recorded(905, 900) == "log left_open"
+  recorder.play(990, "written log, closed_after_write log")
+  expect recorder.recorded(995, 990) == "log saved"
+}
+
+test "a clock that's set back doesn't hold a write up" {
+  var recorder = Recorder.new()
+  recorder.play(0, "written r, closed_after_write r")
+  expect recorder.recorded(-3600) == "r saved"
+}
