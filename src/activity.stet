@@ -11,6 +11,16 @@ pub type Trace =
 // One change to a file. `file` is the path below the project's folder.
 pub data Write { at: Moment, project: Text, file: Text, trace: Trace = :saved }
 
+// Something about the watch itself, which may explain a gap in the evidence.
+pub data Notice { at: Moment, project: Text, event: Event }
+
+pub table Event | description: Str {
+  started       | "started watching"
+  stopped       | "stopped watching"
+  missed        | "may have missed saves in"
+  folder_lost   | "lost the folder of"
+}
+
 // Why a write was judged to be automatic.
 pub table Reason | description: Str {
   pattern        | "named as automatic in the settings"

@@ -1,0 +1,70 @@
+// The record of what the watcher saw, with a file for each day in UTC and a line of JSON for each
+// entry. It holds no verdicts, so a draft can be worked out again with later evidence or settings.
+import io
+import json { Json }
+import time { Date }
+import ./activity { Notice, Write }
+
+pub type Entry = write(Write) | notice(Notice)
+
+pub Entry is Json {
+  is_saved = true
+  tag = :member("type")
+}
+
+fn Entry.date(self) -> Date {
+  time.date(match self {
+    :write(write) => write.at
+    :notice(notice) => notice.at
+  })
+}
+
+fn parse_entry(line: [u8]) -> Entry? { json.try_decode<Entry>(try line.utf8()) }
+
+pub type Journal { folder: Path }
+
+pub fn Journal.at(folder: Path) -> Journal { Journal { folder } }
+
+fn Journal.file(self, date: Date) -> Path { "{@folder}/{date}.jsonl" }
+
+// Saves the entries and takes them out of the list. After a failure it has those that are left.
+pub fn Journal.drain(self, edit entries: List<Entry>) {
+  while entries.first() is some(first) {
+    date = first.date()
+    var lines = ""
+    for entry in entries {
+      if entry.date() == date { lines.add("{json.encode(entry)}\n") }
+    }
+
+    io.make_private_folders(@folder)
+    io.append_lines(@file(date), lines)
+    entries.retain(entry => entry.date() != date)
+  }
+}
+
+// The days that have entries, in order.
+pub fn Journal.dates(self) -> List<Date> {
+  names = io.list_names(@folder) catch io.Error { reason: :missing, .. } { return [] }
+  names.filter_map(name => Date.parse(try name.strip_suffix(".jsonl")))
+}
+
+// A power cut may leave part of a line. That's counted in `damaged_lines`, and the rest is used.
+pub data Records { writes: List<Write> = [], notices: List<Notice> = [], damaged_lines: Int = 0 }
+
+pub fn Journal.read(self, first: Date, last: Date) -> Records {
+  var records = Records {}
+  for date in @dates() {
+    if not (first <= date <= last) { continue }
+
+    // The lock keeps out a batch that's only half written.
+    file = io.open(@file(date))
+    file.lock(shared: true)
+    file.each_line(line => match parse_entry(line) {
+      some(:write(write)) => records.writes.push(write)
+      some(:notice(notice)) => records.notices.push(notice)
+      none => records.damaged_lines += 1
+    })
+  }
+
+  records
+}
