@@ -1,0 +1,123 @@
+// Watches one project's folder, and adds what happens there to the journal.
+import file_watch { TreeWatch }
+import io
+import system
+import tasks
+import ./activity { Event, Notice }
+import ./journal { Entry, Journal }
+import ./projects { Project }
+import ./recorder { Recorder }
+
+const busy_tick = 1s
+const idle_tick = 1m
+
+type Watcher {
+  project: Project,
+  journal: Journal,
+  recorder: Recorder = Recorder.new(),
+  // If the disk is full, entries wait here until there's room.
+  unsaved: List<Entry> = [],
+  is_save_failing: Bool = false,
+}
+
+// Watches until the task is canceled. It fails only if it can't begin. A folder that goes away
+// later, as on a disk that's unplugged, is tried again each minute.
+pub fn watch(project: Project, journal: Journal) {
+  claim never uses files except [files.read, Journal.drain]
+
+  var watcher = Watcher { project, journal }
+  watcher.follow(start_watch(project))
+  while tasks.sleep(idle_tick) is :woke {
+    watcher.save()
+    watcher.follow(start_watch(project) catch _ { continue })
+  }
+
+  as_cleanup(() => watcher.save())
+}
+
+// `top` is the folder that the path led to when the watch began.
+type Started { tree: TreeWatch, top: system.Stat }
+
+fn start_watch(project: Project) -> Started {
+  top = io.stat(project.folder) else fail io.error(project.folder, :missing)
+  Started { tree: file_watch.watch_tree(project.folder, [".git"]), top }
+}
+
+fn Watcher.follow(edit self, take started: Started) {
+  Log.line("watching {@project.folder.display()} as {@project.name}")
+  @note(:started)
+  @record_changes(edit started.tree, started.top) catch e {
+    if not tasks.is_canceled() { Log.line("lost {@project.name}, and will keep trying: {e}") }
+  }
+
+  ending: Event = if tasks.is_canceled() { :stopped } else { :folder_lost }
+  as_cleanup(() => {
+    @record_settled(is_ending: true)
+    @note(ending)
+    @save()
+  })
+
+  @recorder = Recorder.new()
+}
+
+fn Watcher.record_changes(edit self, edit tree: TreeWatch, top: system.Stat) {
+  var last_tick = Clock.monotonic()
+  @save()
+  while not tasks.is_canceled() {
+    patience = if @recorder.is_idle() { idle_tick } else { busy_tick }
+    changes = tasks.limit_waits(patience, () => tree.next()) else []
+    now = Clock.now()
+    for change in changes {
+      @recorder.see(change, now)
+      if change.kind is :watch_ended { fail io.error(@project.folder, :missing) }
+      if change.kind is :events_lost | :unreadable { @note(:missed) }
+    }
+
+    if Clock.monotonic() - last_tick >= busy_tick {
+      last_tick = Clock.monotonic()
+
+      // Linux doesn't report a disk that's mounted there, or a folder above it that's moved.
+      if not (io.stat(@project.folder) is some(found) and found.is_same_file(top)) {
+        fail io.error(@project.folder, :changed)
+      }
+
+      @record_settled()
+      @save()
+    }
+  }
+}
+
+fn Watcher.note(edit self, event: Event) {
+  @unsaved.push(:notice(Notice { at: Clock.now(), project: @project.name, event }))
+}
+
+fn Watcher.record_settled(edit self, is_ending: Bool = false) {
+  var has_missed = false
+  for changed in @recorder.take_settled(Clock.now(), is_ending) {
+    path = @project.folder.inside(changed.file) else panic("a change is inside its folder")
+    found = io.stat_no_follow(path) catch _ {
+      has_missed = true
+      continue
+    }
+
+    if found is some(stat) and changed.as_write(@project.name, stat, Clock.now()) is some(write) {
+      @unsaved.push(:write(write))
+    }
+  }
+
+  if has_missed { @note(:missed) }
+}
+
+fn Watcher.save(edit self) {
+  // A signal mustn't cut a batch short, or it might be added twice.
+  tasks.uncanceled(1m, () => @journal.drain(edit @unsaved)) catch e {
+    if not @is_save_failing {
+      Log.line("can't add to the journal, and will keep trying: {e}")
+    }
+
+    @is_save_failing = true
+    return
+  }
+
+  @is_save_failing = false
+}
