@@ -7,6 +7,8 @@ import unicode
 // What a correction says in place of a project, to take time off the bill.
 pub const unbilled = "unbilled"
 
+pub fn means_unbilled(name: Str) -> Bool { name.lower_ascii().words().first() == unbilled }
+
 pub data Project { name: Text, folder: Path }
 
 // Makes a folder's name fit for a line of a draft, where a # would start a note.
@@ -22,7 +24,7 @@ pub fn Project.of(folder: Path, given: Str) -> Project {
 
   is_relative = last_name(given) is "." | ".."
   name = tidy_name(if is_relative { last_name(io.real_path(folder)) } else { last_name(given) })
-  if name == "" or unicode.name_key(name) == unbilled {
+  if name == "" or means_unbilled(name) {
     fail error.other("{given} can't name a project. Give it by a link that has another name")
   }
 
