@@ -1,0 +1,95 @@
+// The text of a draft, in which the program's lines and hers are mixed. A draft has a top, a
+// section for each day, and an end line that names its revision.
+import system
+
+// The top is section 0, the days are 1 to 7, and whatever is below the end line is 8.
+pub const last_section = 8
+
+pub data Line { section: Int, text: Text }
+
+pub type Author = program | her
+pub data Row { line: Line, author: Author }
+
+const end_prefix = "== End of draft "
+
+fn heading(title: Str) -> Text { "== {title} ==" }
+
+// An editor may change spaces and tabs by itself, which isn't a correction.
+fn squeezed(text: Str) -> Text { text.words().list().join(" ") }
+
+pub fn Line.squeezed(self) -> Line { Line { section: @section, text: squeezed(@text) } }
+
+pub fn render(rows: [Row], day_titles: [Text], revision: Str) -> Text {
+  var text = ""
+  for section in 0..=last_section {
+    if section == last_section {
+      text.add("\n{end_prefix}{revision}. Delete this line to make it final. ==\n")
+    } else if section > 0 {
+      text.add("\n{heading(day_titles[section - 1])}\n")
+    }
+
+    for row in rows {
+      if row.line.section == section { text.add("{row.line.text}\n") }
+    }
+  }
+
+  text
+}
+
+// `lines` leaves out the headings and the blank lines.
+pub data Page { lines: List<Line>, revision: Text }
+
+// Without its headings, a correction might be billed to the wrong day.
+pub data BadHeading { heading: Text }
+
+pub BadHeading is Shown {
+  fn text(self) -> LogLine {
+    "it needs the line {system.unquoted_line(@heading)} just once, and in its place"
+  }
+}
+
+fn revision_in(line: Str) -> Text? { (try squeezed(line).strip_prefix(end_prefix)).cut('.').0 }
+
+// Returns none if there's no end line. Either she has made the draft final, or her editor is only
+// partway through writing it.
+pub fn parse(text: Str, day_titles: [Text]) -> Page? {
+  all = text.lines()
+  revision = try all.filter_map(line => revision_in(line)).first()
+  headings = day_titles.map(title => heading(title)) + [end_prefix.trim()]
+  var lines = List<Line>(), section = 0
+  for line in all {
+    opened = if revision_in(line) is none { headings.find(squeezed(line)) } else { day_titles.size }
+    if opened is some(index) {
+      if index != section { fail BadHeading { heading: headings[min(index, section)] } }
+      section += 1
+    } else if not line.is_blank() {
+      lines.push(Line { section, text: line })
+    }
+  }
+
+  Page { lines, revision }
+}
+
+// What she has done to a draft. A line that she changed is in both lists.
+pub data Edits { typed: List<Line> = [], removed: List<Line> = [] }
+
+// `drafted` has the lines, squeezed, that the program wrote in this revision.
+pub fn edits(found: [Line], drafted: [Line]) -> Edits {
+  // Whatever the program didn't write is kept as hers, to the letter.
+  claim every line in found { drafted.has(line.squeezed()) or result.typed.has(line) }
+
+  // Nothing is made up in her name.
+  claim every line in result.typed { found.has(line) }
+  claim every line in result.removed { drafted.has(line) }
+
+  var typed = List<Line>(), removed = copy drafted
+  for done, line in found {
+    invariant every each in found[..done] { drafted.has(each.squeezed()) or typed.has(each) }
+    invariant every each in typed { found.has(each) }
+    invariant every each in removed { drafted.has(each) }
+
+    if removed.find(line.squeezed()) is some(i) { _ = removed.remove(i) } else { typed.push(line) }
+  }
+
+  Edits { typed, removed }
+}
