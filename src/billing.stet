@@ -1,0 +1,86 @@
+// Adds up a day's minutes for each project, and rounds them.
+import ./rounding { Step }
+
+// `worked` and `billed` are in minutes, before and after rounding.
+pub data Charge { project: Text, worked: Int, billed: Int }
+
+fn tally(minutes: [Text?]) -> Map<Text, Size> {
+  claim result.values().sum() == minutes.count(owner => owner is not none)
+  claim every project, worked in result { worked == minutes.count(owner => owner == project) }
+
+  var counts = Map<Text, Size>()
+  for done, minute in minutes {
+    invariant counts.values().sum() == minutes[..done].count(owner => owner is not none)
+    invariant every project: Text {
+      (counts.get(project) else 0) == minutes[..done].count(owner => owner == project)
+    }
+
+    if minute is some(project) { counts.get_or_insert(project, 0) += 1 }
+  }
+
+  counts
+}
+
+// One charge for each project, in the order that she first worked on them.
+pub fn charges(minutes: [Text?], step: Step) -> List<Charge> {
+  // Each project is charged for its own minutes, and no minute is counted twice or lost.
+  claim every charge in result {
+    charge.worked == minutes.count(owner => owner == charge.project)
+  }
+
+  claim result.sum(charge => charge.worked) == minutes.count(owner => owner is not none)
+
+  // The charges are whole steps, and add up to the day's total, rounded to the nearest step.
+  claim every charge in result {
+    charge.billed % step == 0 and -step < charge.billed - charge.worked < step
+  }
+
+  claim -step
+    < 2 * (result.sum(charge => charge.billed) - result.sum(charge => charge.worked))
+    <= step
+
+  counts = tally(minutes)
+  (names, worked) = (counts.keys(), counts.values())
+  shares = rounding.share_out(worked, step)
+  var found = List<Charge>()
+  for i in 0..names.size {
+    invariant found.size == i
+    invariant found.sum(charge => charge.worked) == worked[..i].sum()
+    invariant found.sum(charge => charge.billed) == shares[..i].sum() * step
+    invariant every k in 0..i {
+      found[k].project == names[k]
+        and found[k].worked == worked[k]
+        and found[k].billed == shares[k] * step
+    }
+
+    found.push(Charge { project: names[i], worked: worked[i], billed: shares[i] * step })
+  }
+
+  found
+}
+
+// Adds up several days' charges for each project, in order of name. They aren't rounded again.
+pub fn combined(all: [Charge]) -> List<Charge> {
+  totals = all.group_by(charge => charge.project).map((project, days) => Charge {
+    project,
+    worked: days.sum(charge => charge.worked),
+    billed: days.sum(charge => charge.billed),
+  })
+
+  totals.sorted_by(charge => charge.project[..])
+}
+
+test "a day's minutes are added up and rounded" {
+  expect charges(["b", none, "a", "b", "b", "a"], 2) == [
+    Charge { project: "b", worked: 3, billed: 4 },
+    Charge { project: "a", worked: 2, billed: 2 },
+  ]
+}
+
+test "a week is the sum of its rounded days" {
+  day = charges(["b", "a", "a", "a"], 3)
+  expect combined(day + day) == [
+    Charge { project: "a", worked: 6, billed: 6 },
+    Charge { project: "b", worked: 2, billed: 0 },
+  ]
+}
