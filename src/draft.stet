@@ -63,18 +63,13 @@ fn Facts.corrections_in(self, lines: [Line], day: Day) -> List<Correction> {
   lines.filter_map(line => @correction_in(line, day))
 }
 
-// Who is billed for each minute of the day.
-fn Facts.billed_minutes(self, day: Day, fixes: [Correction]) -> List<Text?> {
-  corrections.apply(@drafted_minutes(day), fixes)
-}
-
 fn Facts.drafted_minutes(self, day: Day) -> List<Text?> {
   sessions.owners(@judged, day.start, day.length(), @preferences.pacing)
 }
 
-// The drafted blocks, less the minutes that she has spoken for.
-fn Facts.uncorrected_blocks(self, day: Day, fixes: [Correction]) -> List<Block> {
-  sessions.blocks(@billed_minutes(day, fixes.map(fix => Correction { ..fix, project: none })))
+// The blocks in these minutes, less those that she has spoken for.
+fn uncorrected_blocks(minutes: [Text?], fixes: [Correction]) -> List<Block> {
+  sessions.blocks(corrections.apply(minutes, fixes.map(fix => Correction { ..fix, project: none })))
 }
 
 // Every line of the program's but a block's begins with a bar, so it can't pass for a correction.
@@ -154,7 +149,8 @@ fn charge_line(charge: Charge) -> Text {
 }
 
 fn Facts.charges(self, day: Day, typed: [Line]) -> List<Charge> {
-  billing.charges(@billed_minutes(day, @corrections_in(typed, day)), @preferences.step)
+  minutes = corrections.apply(@drafted_minutes(day), @corrections_in(typed, day))
+  billing.charges(minutes, @preferences.step)
 }
 
 fn in_section(lines: [Line], section: Int) -> List<Line> {
@@ -165,7 +161,7 @@ fn Facts.day_rows(self, section: Int, typed: [Line]) -> List<Row> {
   claim every line in typed { result.has(Row { line, author: :her }) }
 
   day = @days[section - 1]
-  blocks = @uncorrected_blocks(day, @corrections_in(typed, day))
+  blocks = uncorrected_blocks(@drafted_minutes(day), @corrections_in(typed, day))
   summary = titled("Not billed:", evidence.discounted(@judged, day))
     + titled("The watcher:", evidence.watch_notices(@notices, day))
     + totals("Billed:", @charges(day, typed))
@@ -202,15 +198,13 @@ fn Facts.top_rows(self, typed: [Line]) -> List<Row> {
 }
 
 // The whole draft, given the lines that are hers.
-pub fn Facts.rows(self, typed: [Line]) -> List<Row> {
-  claim every line in typed {
-    if 0 <= line.section <= page.last_section { result.has(Row { line, author: :her }) }
-  }
+fn Facts.rows(self, typed: [Line]) -> List<Row> {
+  claim every line in typed { result.has(Row { line, author: :her }) }
 
   var rows = @top_rows(typed)
   for section in 0..page.last_section + 1 {
     invariant every line in typed {
-      if 0 <= line.section < section { rows.has(Row { line, author: :her }) }
+      if line.section < section { rows.has(Row { line, author: :her }) }
     }
 
     hers = in_section(typed, section)
@@ -219,4 +213,35 @@ pub fn Facts.rows(self, typed: [Line]) -> List<Row> {
   }
 
   rows
+}
+
+// A block that she deleted or shortened would come back at the next recalculation. So the minutes
+// that she took out of it are written down as a correction, which is hers from then on.
+fn Facts.strikes(self, edits: page.Edits) -> List<Line> {
+  var lines = List<Line>()
+  for removed in edits.removed {
+    day = @days.get(removed.section - 1) else continue
+    block = @correction_in(removed, day) else continue
+    fixes = @corrections_in(in_section(edits.typed, removed.section), day)
+    minutes = corrections.apply(List<Text?>.filled(day.length(), none), [block])
+    for gone in uncorrected_blocks(minutes, fixes) {
+      strike = Correction { start: gone.start, end: gone.end, project: none }
+      text = "{strike.written(day)}  # you took this out of {gone.project}"
+      lines.push(Line { section: removed.section, text })
+    }
+  }
+
+  lines
+}
+
+// `found` is what her draft has now, and `drafted` is what the program had written in it.
+pub fn Facts.recalculate(self, found: [Line], drafted: [Line]) -> List<Row> {
+  // Whatever the journal and the settings are, each line that she typed or changed is in the new
+  // draft, to the letter and under the same day.
+  claim every line in found {
+    drafted.has(line.squeezed()) or result.has(Row { line, author: :her })
+  }
+
+  edits = page.edits(found, drafted)
+  @rows(@strikes(edits) + edits.typed)
 }

@@ -64,3 +64,113 @@ test "the week adds up its days, and a session is split at local midnight" {
   expect section_text(rows, 2).starts_with("00:00-00:30 Opera")
   expect section_text(rows, 0).contains("Billed this week:\n|    1:00  Opera\n|    1:00  Total")
 }
+
+// Recalculates a draft, after `change` has edited its text as she would.
+fn after_edit(rows: [Row], facts: Facts, change: fn(Text) -> Text) -> List<Row> {
+  drafted = rows.filter(row => row.author is :program).map(row => row.line.squeezed())
+  edited = change(page.render(rows, facts.day_titles(), "r"))
+  found = page.parse(edited, facts.day_titles()) else panic("it has its end line")
+  facts.recalculate(found.lines, drafted)
+}
+
+fn her_lines(rows: [Row]) -> List<Text> {
+  rows.filter(row => row.author is :her).map(row => row.line.text)
+}
+
+fn monday_after(from: Str, to: Str) -> List<Row> {
+  facts = facts_of(monday_writes())
+  after_edit(facts.rows([]), facts, text => text.replace(from, to))
+}
+
+test "a block that she deletes stays deleted, until she deletes the line that says so" {
+  rows = monday_after("09:00-09:46 Opera\n", "")
+  strike = "09:00-09:46 unbilled  # you took this out of Opera"
+  expect her_lines(rows) == [strike] and not section_text(rows, 0).contains("Opera")
+
+  facts = facts_of(monday_writes())
+  expect after_edit(rows, facts, text => text) == rows
+  expect after_edit(rows, facts, text => text.replace(strike, "")) == facts.rows([])
+}
+
+test "a block that she changes is billed as she changed it" {
+  moved = monday_after("09:00-09:46 Opera", "08:00-09:30 Opera")
+  expect her_lines(moved)
+    == ["09:30-09:46 unbilled  # you took this out of Opera", "08:00-09:30 Opera"]
+  expect section_text(moved, 0).contains("1:30  Opera\n")
+
+  reassigned = monday_after("09:00-09:46 Opera", "09:00-09:46 Big Hall")
+  expect her_lines(reassigned) == ["09:00-09:46 Big Hall"]
+  expect section_text(reassigned, 0).contains("1:15  Big Hall  (1:20 unrounded)")
+}
+
+test "a total that she types over is kept and flagged, and the true one comes back" {
+  text = section_text(monday_after("  |    0:45  Opera", "  |    2:00  Opera"), 1)
+  expect text.contains("2:00  Opera  (0:46 unrounded)\n  | CHECK") and text.contains("0:45  Opera")
+}
+
+type Hall = opera | dome
+type Slot = Int where 0 <= it < 36
+
+// Slots are five minutes long, from 09:00 on the clock.
+type Step = save(Slot, Hall) | copy_in(Slot, Hall) | correct(Slot, Slot, Hall?) | delete_block(u8)
+
+fn clock(slot: Int) -> Text { calendar.ClockTime { minutes: 540 + slot * 5 }.written() }
+
+// Reads who is billed from the draft's own text, and checks that no two blocks overlap.
+fn billed_by_text(rows: [Row]) -> Map<Int, Text> {
+  var owners = Map<Int, Text>()
+  for row in rows {
+    if row.line.text.trim().starts_with("|") { continue }
+    (start, end) = (minutes_in(row.line.text[..5]), minutes_in(row.line.text[6..11]))
+    for minute in start..end {
+      if row.author is :program { expect not owners.has(minute) }
+      owners[minute] = row.line.text.words().list()[1]
+    }
+  }
+
+  owners
+}
+
+fn minutes_in(time: Str) -> Int {
+  (hour, minute) = time.trim().cut(':')
+  (hour.to_int() else panic("no hour")) * 60 + (minute?.to_int() else panic("no minute"))
+}
+
+test "whatever she saves and edits, her word stands and the totals follow the lines" (
+  steps: List<Step>,
+) {
+  var all = List<Write>(), facts = facts_of([]), rows = facts.rows([]), said = Map<Int, Text>()
+  for step in steps.first_items(12) {
+    var from = "\n== Tuesday", to = "\n== Tuesday"
+    match step {
+      :save(slot, hall) => all.append(writes(hall.name, "r", "08:00", [slot * 300]))
+      :copy_in(slot, hall) =>
+        all.push(Write { ..writes(hall.name, "c", "08:00", [slot * 300])[0], trace: :old_date })
+      :correct(a, b, hall) => {
+        (start, end, name) = (min(a, b), max(a, b) + 1, hall?.name else "unbilled")
+        to = "{clock(start)}-{clock(end)} {name}\n{from}"
+        for minute in 540 + start * 5..540 + end * 5 { said[minute] = name }
+      }
+      :delete_block(n) => {
+        blocks = rows.filter(row => row.author is :program and row.line.text[0].is_digit())
+        if blocks.is_empty() { continue }
+        (from, to) = (blocks[n % blocks.size].line.text, "")
+        for minute in minutes_in(from[..5])..minutes_in(from[6..11]) { said[minute] = "unbilled" }
+      }
+    }
+
+    facts = facts_of(all)
+    rows = after_edit(rows, facts, text => text.replace(from, to))
+    billed = billed_by_text(rows)
+    for minute, name in said { expect billed.get(minute) == name }
+
+    worked = billed.count((_, name) => name != "unbilled")
+    if worked > 0 {
+      total = section_text(rows, 1).lines().last() else panic("a day with work has lines")
+      expect total.contains("{hours((worked + 7) / 15 * 15)}  Total")
+      expect total.contains(hours(worked))
+    }
+  }
+
+  expect after_edit(rows, facts, text => text) == rows
+}

@@ -5,7 +5,8 @@ import system
 // The top is section 0, the days are 1 to 7, and whatever is below the end line is 8.
 pub const last_section = 8
 
-pub data Line { section: Int, text: Text }
+pub type Section = Int where 0 <= it <= last_section
+pub data Line { section: Section, text: Text }
 
 pub type Author = program | her
 pub data Row { line: Line, author: Author }

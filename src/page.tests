@@ -6,8 +6,6 @@ fn rendered(lines: [Line]) -> Text {
   render(lines.map(each => Row { line: each, author: :her }), titles, "r1")
 }
 
-type Section = Int where 0 <= it <= last_section
-
 test "lines are read back in their sections, to the letter" (typed: List<(Section, Text)>) {
   lines = typed.map(((section, text)) => line(section, " x{text.replace("\n", "")}\t"))
   expect parse(rendered(lines), titles)
