@@ -1,10 +1,13 @@
 // timesheet watch PROJECT... [--sheets FOLDER]
+// timesheet draft [DATE] [--sheets FOLDER]
 import cli
 import error
 import io
 import settings
 import sockets
 import tasks
+import time { Date }
+import ./calendar { Week }
 import ./projects { Project }
 import ./sheets { Sheets }
 import ./watcher
@@ -17,7 +20,9 @@ data Options {
 
 type Command =
   | watch(projects: Folders)  // record the saves in these folders, one for each project
+  | draft(date: Recent?)      // recalculate this week's draft, or that of the week with this date
 
+type Recent = Date where 1970 <= it.year < 9999, "must be in the years 1970 to 9998"
 type Folders = List<cli.File> where it.size > 0
 
 Options is cli.Cli { sheets as "--sheets FOLDER", command as "COMMAND" }
@@ -35,6 +40,23 @@ fn watch(sheets: Sheets, folders: [cli.File]) {
   if received is some(signal) { Signals.exit_with_signal(signal) }
 }
 
+fn draft(sheets: Sheets, date: Date?) {
+  if not sheets.exists() {
+    fail error.other("{sheets.folder.display()} has no timesheets. Start with: timesheet watch")
+  }
+
+  week = Week.of(date else sheets.time_zone().to_local(Clock.now()).date)
+  outcome = sheets.redraft(week) catch e {
+    fail error.other("the draft for {week.name()} wasn't updated: {e}")
+  }
+
+  if outcome is :final {
+    Log.line("{week.name()} has no end line, so it's final and is left alone")
+  }
+
+  Console.print("{sheets.draft_file(week).path().display()}")
+}
+
 fn run(options: Options) {
   folder = options.sheets?.path()
     else settings.path("HOME/Timesheets")
@@ -42,6 +64,7 @@ fn run(options: Options) {
 
   match options.command {
     :watch(folders) => watch(Sheets.at(folder), folders)
+    :draft(date) => draft(Sheets.at(folder), date)
   }
 }
 

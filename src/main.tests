@@ -1,6 +1,10 @@
 // These tests run the real main on a simulated machine, whose clock starts at 09:00 UTC on Monday
 // 1 March 2027.
-import server/scenarios { HostProcess, read_file, run_command, start_command, wait, write_file }
+import sim
+import server/scenarios {
+  CommandResult, HostProcess, check_concurrent, read_file, run_command, start_command, wait,
+  write_file,
+}
 
 fn with_tool(scene: fn()) {
   files = [("Opera/brief", "x".bytes), ("Big Hall/brief", "x".bytes), ("Opera/out/old", "x".bytes)]
@@ -56,5 +60,129 @@ test "folders that would be billed wrongly are refused" with scenarios {
       result = run_command(mistake.arguments)
       expect result.exit_code == 1 and result.stderr.contains(mistake.message)
     }
+  })
+}
+
+const draft_path = "s/2027-W09.txt"
+
+fn draft_text() -> Text { read_file(draft_path) else panic("there's no draft") }
+
+fn redraft() -> Text {
+  expect run_command("--sheets s draft") == CommandResult { stdout: "{draft_path}\n" }
+  draft_text()
+}
+
+fn with_monday_line(text: Str, line: Str) -> Text {
+  text.replace("\n== Tuesday", "{line}\n\n== Tuesday")
+}
+
+// Adds a save to the journal, as if the watcher had seen it.
+fn record_save(time: Str) {
+  write = `"type":"write","project":"Opera","file":"r","trace":"saved"`
+  line = "\{{write},\"at\":\"2027-03-01T{time}:00Z\"}\n"
+  write_file("s/.timesheet/journal/2027-03-01.jsonl", journal() + line)
+}
+
+// Starts with a draft that has one block, 09:56-10:21.
+fn with_draft(scene: fn()) {
+  with_tool(() => {
+    record_save("10:00")
+    record_save("10:20")
+    expect redraft().contains("\n09:56-10:21 Opera\n")
+    scene()
+  })
+}
+
+test "a correction survives new saves and new settings" with scenarios {
+  with_draft(() => {
+    write_file(draft_path, with_monday_line(draft_text(), "10:10-11:00 unbilled  # lunch"))
+    record_save("11:05")
+    write_file("s/settings.txt", "pause 60\nround 1")
+    text = redraft()
+    expect text.contains("\n10:10-11:00 unbilled  # lunch\n") and text.contains("0:20  Total\n")
+    expect redraft() == text
+  })
+}
+
+test "her editor may save an old revision over a newer one" with scenarios {
+  with_draft(() => {
+    opened = draft_text()
+    record_save("15:00")
+    _ = redraft()
+    write_file(draft_path, opened.replace("09:56-10:21", "09:00-10:21"))
+    text = redraft()
+    expect text.contains("\n09:00-10:21 Opera\n") and text.contains("\n14:56-15:01 Opera\n")
+    expect not text.contains("CHECK") and not text.contains("you took")
+  })
+}
+
+test "a save of hers at any point in a recalculation is kept" with scenarios {
+  with_draft(() => {
+    hers = with_monday_line(draft_text(), "14:00-15:00 Opera # visit")
+    record_save("10:40")
+    operation = each(1..=130)
+    (result, saved) = sim.pause_at_file_operation(
+      operation,
+      1m,
+      () => run_command("--sheets s draft"),
+      _ => write_file(draft_path, hers),
+    )
+
+    expect result == CommandResult { stdout: "{draft_path}\n" }
+    if operation == 130 { expect saved is none }  // So no operation was left out.
+    if saved is not none { expect redraft().count("# visit") == 1 }
+  })
+}
+
+test "whatever fails, her correction is still there" with scenarios {
+  with_draft(() => {
+    write_file(draft_path, with_monday_line(draft_text(), "14:00-15:00 Opera # visit"))
+    record_save("10:40")
+    simulate(() => { _ = run_command("--sheets s draft") })
+    expect draft_text().count("# visit") == 1
+
+    text = redraft()
+    expect text.count("# visit") == 1 and text.contains("\n09:56-10:41 Opera\n")
+    expect not text.contains("CHECK") and not text.contains("you took")
+  })
+}
+
+test "two recalculations at once act as if one ran after the other" with scenarios {
+  with_draft(() => {
+    write_file(draft_path, draft_text().replace("09:56-10:21 Opera\n", ""))
+    check_concurrent("--sheets s draft", "--sheets s draft 2027-03-02")
+  })
+}
+
+test "a draft with no end line is final" with scenarios {
+  with_draft(() => {
+    sent = draft_text().cut_text("== End").0
+    write_file(draft_path, sent)
+    record_save("15:00")
+    expect run_command("--sheets s draft").stderr.contains("it's final") and draft_text() == sent
+  })
+}
+
+test "a draft is left alone if her lines can't be told from the program's" with scenarios {
+  with_draft(() => {
+    (path, contents, message) = each(
+      (draft_path, draft_text().replace("== Friday", "Friday"), "== Friday 2027-03-05 =="),
+      (draft_path, draft_text().replace("of draft ", "of draft 0"), "names no draft"),
+      ("s/.timesheet/2027-W09.json", "[", "is damaged"),
+      ("s/settings.txt", "round 0", "settings.txt, line 1"),
+    )
+    write_file(path, contents)
+    before = draft_text()
+    record_save("15:00")
+    result = run_command("--sheets s draft")
+    expect result.exit_code == 1 and result.stderr.contains(message) and draft_text() == before
+  })
+}
+
+test "draft needs a folder that has been watched into, and a date in range" with scenarios {
+  with_draft(() => {
+    expect run_command("--sheets t draft").exit_code == 1
+    expect run_command("--sheets s draft 9999-12-31").exit_code == 2
+    expect run_command("--sheets s draft 1970-01-01").stdout == "s/1970-W01.txt\n"
   })
 }

@@ -1,7 +1,22 @@
 // The folder of timesheets. Her drafts and settings are at its top, and the rest is in .timesheet.
 import error
 import io
+import json
+import system
+import tasks
+import zone { Zone }
+import ./calendar { Week, days_after }
+import ./draft { Facts }
+import ./draft_file { DraftFile }
+import ./history { History }
 import ./journal { Journal }
+import ./page { Line }
+import ./preferences { Preferences }
+
+// A run or a session may cross the week's edge, and the journal's days aren't local ones.
+const days_of_context = 2
+
+const tries_beside_an_editor = 5
 
 pub type Sheets { pub readonly folder: Path }
 
@@ -14,6 +29,30 @@ pub fn Sheets.journal(self) -> Journal { Journal.at("{@own_folder()}/journal") }
 pub fn Sheets.create(self) {
   io.make_folders(@folder)
   io.make_private_folders(@own_folder())
+  io.save_new(
+    "{@folder}/settings.txt",
+    preferences.template,
+  ) catch io.Error { reason: :exists, .. } {}
+}
+
+pub fn Sheets.exists(self) -> Bool { io.exists(@own_folder()) }
+
+pub fn Sheets.preferences(self) -> Preferences {
+  text = io.read_text("{@folder}/settings.txt") catch io.Error { reason: :missing, .. } { "" }
+  preferences.parse(text)
+}
+
+// The machine's time zone when this was first asked. If the drafts followed her laptop abroad, the
+// blocks would slide out from under her corrections.
+pub fn Sheets.time_zone(self) -> Zone {
+  file: Path = "{@own_folder()}/zone"
+  if not io.exists(file) {
+    current = system.time_zone()
+    _ = zone.local(current)
+    io.save_new(file, current) catch io.Error { reason: :exists, .. } {}
+  }
+
+  zone.local(io.read(file))
 }
 
 // A second watcher would record every save again.
@@ -21,4 +60,70 @@ pub fn Sheets.lock_for_watching(self) -> io.Lock {
   io.lock("{@own_folder()}/watch.lock", 0s) catch io.Error { reason: :busy, .. } {
     fail error.other("another watcher is using {@folder.display()}")
   }
+}
+
+pub fn Sheets.draft_file(self, week: Week) -> DraftFile {
+  DraftFile { folder: @folder, parking: "{@own_folder()}/parking", week: week.name() }
+}
+
+fn Sheets.history_file(self, week: Week) -> Path { "{@own_folder()}/{week.name()}.json" }
+
+fn Sheets.history(self, week: Week) -> History {
+  saved = io.read(@history_file(week)) catch io.Error { reason: :missing, .. } {
+    return History.new()
+  }
+
+  json.decode_saved<History>(saved) catch e {
+    fail error.other("{@history_file(week).display()} is damaged: {e}")
+  }
+}
+
+fn Sheets.facts(self, week: Week) -> Facts {
+  first = days_after(week.monday, -days_of_context)
+  last = days_after(week.monday, 6 + days_of_context)
+  Facts.of(week, @journal().read(first, last), @preferences(), @time_zone())
+}
+
+pub type Outcome = up_to_date | final
+
+// Brings a week's draft up to date. If it can't tell which lines are hers, it fails, and leaves the
+// draft as it is.
+pub fn Sheets.redraft(self, week: Week) -> Outcome {
+  _lock = io.lock("{@own_folder()}/draft.lock")
+  @draft_file(week).clear_parking()
+  facts = @facts(week)
+  for _ in 0..tries_beside_an_editor {
+    if @try_to_redraft(week, facts) is some(outcome) { return outcome }
+    _ = tasks.sleep(200ms)
+  }
+
+  fail error.other("another program is writing to it")
+}
+
+// Returns none if she saved the draft meanwhile.
+fn Sheets.try_to_redraft(self, week: Week, facts: Facts) -> Outcome? {
+  // The history comes first, or after a crash the program's lines couldn't be told from hers.
+  claim before DraftFile.replace(_, _, _) { Sheets.save_history returned _ }
+
+  file = @draft_file(week)
+  seen = file.read()
+  var history = @history(week), found = List<Line>(), drafted = List<Line>()
+  if seen.bytes is some(bytes) {
+    text = bytes.utf8() else fail error.other("it has to be saved as plain text, in UTF-8")
+    current = page.parse(text, facts.day_titles()) else return :final
+    found = current.lines
+    drafted = history.drafted_in(current.revision)
+      else fail error.other("its end line names no draft that was made here")
+  }
+
+  rows = facts.recalculate(found, drafted)
+  updated = page.render(rows, facts.day_titles(), history.remember(rows))
+  if seen.bytes is some(bytes) and bytes == updated.bytes { return :up_to_date }
+
+  @save_history(week, history)
+  if file.replace(seen, updated) { :up_to_date } else { none }
+}
+
+fn Sheets.save_history(self, week: Week, history: History) {
+  io.save(@history_file(week), json.encode(history))
 }
