@@ -1,6 +1,7 @@
 // timesheet watch PROJECT... [--sheets FOLDER]
 // timesheet draft [DATE] [--sheets FOLDER]
 import cli
+import clock
 import error
 import io
 import settings
@@ -9,7 +10,7 @@ import tasks
 import time { Date }
 import ./calendar { Week }
 import ./projects { Project }
-import ./sheets { Sheets }
+import ./sheets { Outcome, Sheets }
 import ./watcher
 
 // Drafts a weekly timesheet from the saves in your project folders.
@@ -19,7 +20,7 @@ data Options {
 }
 
 type Command =
-  | watch(projects: Folders)  // record the saves in these folders, one for each project
+  | watch(projects: Folders)  // record the saves in these folders, and keep the drafts up to date
   | draft(date: Recent?)      // recalculate this week's draft, or that of the week with this date
 
 type Recent = Date where 1970 <= it.year < 9999, "must be in the years 1970 to 9998"
@@ -27,14 +28,47 @@ type Folders = List<cli.File> where it.size > 0
 
 Options is cli.Cli { sheets as "--sheets FOLDER", command as "COMMAND" }
 
+const drafting_interval = 15m
+
+fn update_draft(sheets: Sheets, week: Week) -> Outcome {
+  sheets.redraft(week) catch e {
+    fail error.other("the draft for {week.name()} wasn't updated: {e}")
+  }
+}
+
+// A signal also makes file calls fail, which isn't worth reporting.
+fn warn(problem: LogLine) {
+  if not tasks.is_canceled() { Log.line(problem) }
+}
+
+fn draft_weeks_due(sheets: Sheets) {
+  for week in sheets.weeks_due(Clock.now()) {
+    _ = update_draft(sheets, week) catch e { warn("{e}") }
+  }
+}
+
+// A draft that can't be updated is only reported, since the recording has to go on.
+fn keep_drafting(sheets: Sheets) {
+  while not tasks.is_canceled() {
+    draft_weeks_due(sheets) catch e { warn("can't draft: {e}") }
+    _ = clock.sleep_until(Clock.now() + drafting_interval)
+  }
+}
+
 fn watch(sheets: Sheets, folders: [cli.File]) {
   watched = folders.map(folder => Project.of(folder.path(), folder.text()))
   projects.check_apart(watched, sheets.folder)
   sheets.create()
   _lock = sheets.lock_for_watching()
 
+  // She's looking at the terminal now, and may not be later.
+  _ = (sheets.preferences(), sheets.time_zone())
+
   (_, received) = sockets.until_signal([:int, :term, :hup], 20s, () => {
-    _ = tasks.map(watched, project => watcher.watch(project, sheets.journal()))
+    _ = tasks.all(
+      () => tasks.map(watched, project => watcher.watch(project, sheets.journal())),
+      () => keep_drafting(sheets),
+    )
   })
 
   if received is some(signal) { Signals.exit_with_signal(signal) }
@@ -46,11 +80,7 @@ fn draft(sheets: Sheets, date: Date?) {
   }
 
   week = Week.of(date else sheets.time_zone().to_local(Clock.now()).date)
-  outcome = sheets.redraft(week) catch e {
-    fail error.other("the draft for {week.name()} wasn't updated: {e}")
-  }
-
-  if outcome is :final {
+  if update_draft(sheets, week) is :final {
     Log.line("{week.name()} has no end line, so it's final and is left alone")
   }
 

@@ -2,8 +2,8 @@
 // 1 March 2027.
 import sim
 import server/scenarios {
-  CommandResult, HostProcess, check_concurrent, read_file, run_command, start_command, wait,
-  write_file,
+  CommandResult, HostProcess, check_concurrent, move_clock, read_file, run_command, start_command,
+  wait, write_file,
 }
 
 fn with_tool(scene: fn()) {
@@ -184,5 +184,59 @@ test "draft needs a folder that has been watched into, and a date in range" with
     expect run_command("--sheets t draft").exit_code == 1
     expect run_command("--sheets s draft 9999-12-31").exit_code == 2
     expect run_command("--sheets s draft 1970-01-01").stdout == "s/1970-W01.txt\n"
+  })
+}
+
+test "the watcher drafts her morning, and leaves out a download and a simulation" with scenarios {
+  with_tool(() => {
+    process = start_watching()
+    for (minutes, file) in [(10, "Opera/report"), (17, "Opera/report"), (12, "Big Hall/model")] {
+      wait(1m * minutes)
+      write_file(file, "1")
+    }
+
+    wait(20m)
+    for name in "abcdefghij".chars { write_file("Big Hall/{name}.pdf", "1") }
+    for step in 0..12 {
+      wait(5m)
+      write_file("Opera/out/step_{step}.dat", "1")
+    }
+
+    wait(16m)
+    text = draft_text()
+    expect text.lines().filter(line => line.starts_with("0") or line.starts_with("1"))
+      == ["09:06-09:28 Opera", "09:28-09:40 Big Hall"]
+    expect text.contains("09:59 Big Hall: a burst of many files at once (a.pdf and 9 more)")
+    expect text.contains("10:04 to 10:59 Opera: a numbered series of files")
+    expect text.contains("09:00 started watching Big Hall, Opera")
+    stop(process)
+  })
+}
+
+test "the last saves before a long absence are drafted when she's back" with scenarios {
+  with_tool(() => {
+    first = start_watching()
+    wait(10m)
+    write_file("Opera/report", "1")
+    wait(10s)
+    stop(first)
+    expect not draft_text().contains("report")
+
+    move_clock(24h * 21)
+    second = start_watching()
+    expect draft_text().contains("report at 09:10") and read_file("s/2027-W12.txt") is not none
+    stop(second)
+  })
+}
+
+test "the recording goes on while a draft can't be updated" with scenarios {
+  with_tool(() => {
+    process = start_watching()
+    write_file("s/settings.txt", "nonsense")
+    wait(16m)
+    write_file("Opera/report", "1")
+    wait(10s)
+    expect process.stderr().contains("settings.txt, line 1") and journal().contains("report")
+    stop(process)
   })
 }

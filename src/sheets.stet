@@ -84,6 +84,25 @@ fn Sheets.facts(self, week: Week) -> Facts {
   Facts.of(week, @journal().read(first, last), @preferences(), @time_zone())
 }
 
+// This week, and the last one that had any entries, which may be long ago if she has been away.
+pub fn Sheets.weeks_due(self, now: Moment) -> List<Week> {
+  place = @time_zone()
+  this_week = Week.of(place.to_local(now).date)
+
+  // A day of the journal may lie in two local weeks.
+  var earlier = List<Week>()
+  for date in reverse @journal().dates() {
+    for at in [date.start_of_day(), date.start_of_day() + 24h - 1ms] {
+      week = Week.of(place.to_local(at).date)
+      if week.monday < this_week.monday { earlier.push_unique(week) }
+    }
+
+    if not earlier.is_empty() { break }
+  }
+
+  earlier + [this_week]
+}
+
 pub type Outcome = up_to_date | final
 
 // Brings a week's draft up to date. If it can't tell which lines are hers, it fails, and leaves the
