@@ -46,8 +46,9 @@ test "a pattern may name one project's folder" {
 }
 
 test "a save beside a busy simulation counts" {
-  run = writes("a", "step_#.dat", "09:00", List.filled_by(600, i => i))
-  expect verdicts(run + writes("a", "report.odt", "09:05", [0])) == "numbered hers numbered"
+  (step, reason) = each((1, "tireless"), (3, "numbered"))
+  run = writes("a", "step_#.dat", "09:00", List.filled_by(600, i => i * step))
+  expect verdicts(run + writes("a", "report.odt", "09:05", [0])) == "{reason} hers {reason}"
 }
 
 test "the save that launches a run counts, and the run's summary doesn't" {

@@ -7,7 +7,10 @@ const longest_step = 3h
 // Anything shorter may be one export by hand. If it's large, it's found as a burst.
 const shortest_run = 1m
 
-const numbered_files = 8
+// Files that are written this close together are one step of a run.
+const same_step = 2s
+
+const numbered_steps = 8
 
 // Fewer writes than this beside a run, in its own files, are its warm-up or a hiccup.
 const fewest_apart = 5
@@ -37,7 +40,7 @@ pub fn unbroken(writes: [Write], pause: Duration) -> List<Span> {
 fn duration(writes: [Write]) -> Duration { writes[writes.size - 1].at - writes[0].at }
 
 // Gives a reason to each write in the span that has none yet.
-pub fn mark(edit reasons: [Reason?], span: Span, reason: Reason) {
+fn mark(edit reasons: [Reason?], span: Span, reason: Reason) {
   for edit each in reasons[span.start..span.end] {
     if each is none { each = reason }
   }
@@ -106,19 +109,28 @@ fn alike_spans(reasons: [Reason?]) -> List<Span> {
   spans(reasons.size, i => (reasons[i] is none) == (reasons[i - 1] is none))
 }
 
-// Judges a stretch of one series that has no pause longer than `longest_step`.
-fn judge_stretch(edit reasons: [Reason?], writes: [Write], is_night: fn(Moment) -> Bool) {
-  if duration(writes) < shortest_run { return }
-
-  mark_windows(edit reasons, writes, numbered_files, :numbered, are_all_different_files)
+// `steps` has the first write of each step.
+fn judge_steps(steps: [Write]) -> List<Reason?> {
+  var reasons = List<Reason?>.filled(steps.size, none)
+  mark_windows(edit reasons, steps, numbered_steps, :numbered, are_all_different_files)
   for rhythm in Rhythm.all {
-    mark_windows(edit reasons, writes, rhythm.writes, :steady, window => rhythm.is_kept_by(window))
+    mark_windows(edit reasons, steps, rhythm.writes, :steady, window => rhythm.is_kept_by(window))
   }
 
   for span in alike_spans(reasons) {
-    if duration(writes[span.start..span.end]) < shortest_run {
+    if duration(steps[span.start..span.end]) < shortest_run {
       for edit reason in reasons[span.start..span.end] { reason = none }
     }
+  }
+
+  reasons
+}
+
+// Judges a stretch of one series that has no pause longer than `longest_step`.
+fn judge_stretch(edit reasons: [Reason?], writes: [Write], is_night: fn(Moment) -> Bool) {
+  steps = unbroken(writes, same_step)
+  for i, found in judge_steps(steps.map(step => writes[step.start])) {
+    if found is some(reason) { mark(edit reasons, steps[i], reason) }
   }
 
   for span in unbroken(writes, overnight_pause) {

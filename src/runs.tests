@@ -61,3 +61,13 @@ test "a save by hand is left out of the run beside it" {
   expect found.reasons.find(none) == 3 and found.reasons.count(reason => reason is none) == 1
   expect found.ends == [run[4].at]
 }
+
+test "her edits to numbered files that she has just unpacked aren't a run" {
+  unpacked = writes("a", "sheet #.dwg", "09:00", List.filled(20, 0))
+  expect are_all(unpacked + writes("a", "sheet #.dwg", "09:10", [0, 500, 1700]), none)
+}
+
+test "a run that writes several files at each step keeps its rhythm" {
+  seconds = [0, 0, 1, 600, 600, 601, 1200, 1200, 1201, 1800, 1800, 1801, 2400, 2400, 2401]
+  expect are_all(writes("a", "part #", "09:00", seconds), :steady)
+}
