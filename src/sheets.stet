@@ -1,4 +1,5 @@
 // The folder of timesheets. Her drafts and settings are at its top, and the rest is in .timesheet.
+import cores
 import error
 import io
 import json
@@ -78,10 +79,14 @@ fn Sheets.history(self, week: Week) -> History {
   }
 }
 
-fn Sheets.facts(self, week: Week) -> Facts {
+fn Sheets.facts(self, week: Week) -> Frozen<Facts> {
   first = days_after(week.monday, -days_of_context)
   last = days_after(week.monday, 6 + days_of_context)
-  Facts.of(week, @journal().read(first, last), @preferences(), @time_zone())
+  (records, chosen, place) = (@journal().read(first, last), @preferences(), @time_zone())
+
+  // A save is timed by when the watcher reads its notice, so a busy week mustn't hold that up.
+  cores.compute(() => Frozen.of(Facts.of(week, records, chosen, place)))
+    else fail error.other("it was interrupted")
 }
 
 // This week, and the last one that had any entries, which may be long ago if she has been away.

@@ -23,7 +23,14 @@ type Watcher {
 // Watches until the task is canceled. It fails only if it can't begin. A folder that goes away
 // later, as on a disk that's unplugged, is tried again each minute.
 pub fn watch(project: Project, journal: Journal) {
-  claim never uses files except [files.read, Journal.drain]
+  // It opens none of her files, and writes only to the journal.
+  claim never uses files except [
+    io.stat,
+    io.stat_no_follow,
+    file_watch.watch_tree,
+    TreeWatch.next,
+    Journal.drain,
+  ]
 
   var watcher = Watcher { project, journal }
   watcher.follow(start_watch(project))

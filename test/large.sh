@@ -1,0 +1,43 @@
+#!/bin/sh
+# Runs the built program, $PROGRAM, on a large real download and on a week of a million writes.
+set -eu
+export TZ=UTC
+
+mkdir -p sheets/.timesheet/journal Opera download
+for day in 4 5 6 7 8; do
+  awk -v day=$day 'function write(t, file) {
+    printf "{\"type\":\"write\",\"at\":\"2021-01-0%dT%02d:%02d:%02dZ\",", day, t / 3600, t / 60 % 60, t % 60
+    printf "\"project\":\"Opera\",\"file\":\"%s\",\"trace\":\"saved\"}\n", file
+  } BEGIN {
+    for (i = 0; i < 200000; i++) write(int(i * 0.4), "rays/step_" i ".dat")
+    write(32640, "report.odt"); write(34000, "report.odt"); write(35000, "model.skp")
+    write(35940, "report.odt")
+  }' > sheets/.timesheet/journal/2021-01-0$day.jsonl
+done
+
+"$PROGRAM" draft 2021-01-04 --sheets sheets > /dev/null
+test "$(grep -c '^09:00-10:00 Opera$' sheets/2021-W01.txt)" = 5
+grep -q '^|    5:00  Total$' sheets/2021-W01.txt
+
+# The files are copied with fresh dates into a folder that's already watched, so only their number
+# and pace give them away. With no night, the hour at which this runs doesn't matter.
+(cd download; seq 20000 | tr 0-9 a-j | while read -r name; do echo x > "$name"; done)
+mkdir real
+echo 'night 00:00-00:00' > real/settings.txt
+"$PROGRAM" watch Opera --sheets real 2> log &
+watcher=$!
+trap 'kill $watcher 2> /dev/null || true' EXIT
+for _ in $(seq 600); do
+  if grep -q watching log; then break; fi
+  sleep 0.1
+done
+
+cp -r download/. Opera
+sleep 2
+kill -TERM $watcher
+wait $watcher || test $? = 143
+
+"$PROGRAM" draft "$(date -d '1 hour ago' +%F)" --sheets real > /dev/null
+"$PROGRAM" draft --sheets real > /dev/null
+grep -q 'a burst of many files' real/2*.txt
+if grep '^[0-9]' real/2*.txt; then echo "a copy was billed"; exit 1; fi
