@@ -1,9 +1,10 @@
 // These tests run the real main on a simulated machine, whose clock starts at 09:00 UTC on Monday
 // 1 March 2027.
+import io
 import sim
 import server/scenarios {
-  CommandResult, HostProcess, check_concurrent, move_clock, read_file, run_command, start_command,
-  wait, write_file,
+  CommandResult, HostProcess, check_concurrent, main_host, move_clock, set_disk_fault, read_file,
+  run_command, start_command, wait, write_file,
 }
 
 fn with_tool(scene: fn()) {
@@ -237,6 +238,38 @@ test "the recording goes on while a draft can't be updated" with scenarios {
     write_file("Opera/report", "1")
     wait(10s)
     expect process.stderr().contains("settings.txt, line 1") and journal().contains("report")
+    stop(process)
+  })
+}
+
+test "saves wait in memory while the disk is full" with scenarios {
+  with_tool(() => {
+    process = start_watching()
+    write_file("Opera/report", "1")
+    set_disk_fault(:full)
+    wait(5m)
+    expect not journal().contains("report") and process.stderr().count("can't add") == 1
+
+    set_disk_fault(:ok)
+    wait(2m)
+    expect journal().count("report") == 1
+    stop(process)
+  })
+}
+
+test "a project's folder that goes away is watched again when it's back" with scenarios {
+  with_tool(() => {
+    process = start_watching()
+    main_host().run_function(() => io.rename("Opera", "away"))
+    wait(3m)
+    write_file("Big Hall/model", "1")
+    main_host().run_function(() => io.rename("away", "Opera"))
+    wait(2m)
+    write_file("Opera/report", "1")
+    wait(10s)
+    text = redraft()
+    expect text.contains("09:00 lost the folder of Opera")
+    expect text.contains("model at 09:03") and text.contains("report at 09:05")
     stop(process)
   })
 }

@@ -16,7 +16,8 @@ wait_for() {
 journal_has() { cat sheets/.timesheet/journal/* 2> /dev/null | grep -qF -- "$1"; }
 expect_write() { wait_for journal_has "\"file\":\"$1\",\"trace\":\"$2\""; }
 
-mkdir Opera 'Big Hall' outside outside/drawings
+mkdir sheets Opera 'Big Hall' outside outside/drawings
+echo 'night 00:00-00:00' > sheets/settings.txt  # So the hour at which this runs doesn't matter.
 "$PROGRAM" --sheets sheets watch Opera 'Big Hall' 2> log &
 watcher=$!
 trap 'kill $watcher 2> /dev/null || true' EXIT
@@ -45,3 +46,16 @@ wait $watcher || status=$?
 test $status = 143
 expect_write solver.out left_open
 if journal_has .tmp1; then echo "a temporary file was recorded"; exit 1; fi
+
+# The save is billed, and her correction to it stands, even on a laptop in another time zone.
+day=$(grep -h '"report.odt"' sheets/.timesheet/journal/* | sed 's/.*"at":"\([0-9-]*\)T.*/\1/;q')
+draft=$("$PROGRAM" --sheets sheets draft "$day")
+grep -q '^[0-9:-]* Opera$' "$draft"
+grep -q 'report.odt at' "$draft"
+if grep -q '^[0-9:-]* Big Hall$' "$draft"; then echo "a copy was billed"; exit 1; fi
+
+sed -i 's/^\([0-9:-]*\) Opera$/\1 big hall  # it was their report/' "$draft"
+TZ=JST-9 "$PROGRAM" --sheets sheets draft "$day" > /dev/null
+grep -q 'big hall  # it was their report$' "$draft"
+grep -q '^| *0:00  Big Hall' "$draft"
+if grep -q '^[0-9:-]* Opera$' "$draft"; then echo "the corrected block came back"; exit 1; fi
