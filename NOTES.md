@@ -18,3 +18,54 @@
    whatever the saves say.
 5. Every drafted block shows the saves behind it.
 6. The watcher never changes my project files, and never reads what's in them.
+
+## Other rules
+### What counts as a write
+- Hidden files, empty files, links, and lock, backup and temporary names are never recorded. Nor is
+  opening, renaming or removing a file.
+- Changes to one file within five seconds are one write.
+- Changes that another machine makes on a network disk aren't seen.
+
+### What's automatic
+- A copy: a file dated more than a minute from when it appeared (three seconds, if it was moved in),
+  one that came with its folder, or one renamed from a download's or a sync program's temporary name.
+- A file that stays open for writing for a minute or more.
+- A burst: eight or more files of one project, with no pause of over ten seconds between them.
+- A run, among files whose paths differ only in their digits. Writes within two seconds are one step,
+  and a pause of over three hours ends a run. Any of these makes one:
+  - eight steps in a row to different files, or five at an exact rhythm (2%), or nine at a rough one
+    (25%), over at least a minute. An autosave on a timer is such a run;
+  - five minutes with no pause of over 30 seconds, or six hours with none of over 20 minutes;
+  - four hours of the night with no pause of over an hour. So a night spent on one file is left out
+    too, with the unbroken work on that file before it.
+- Up to four more writes to a run's files on either side of it, and anything else in that project
+  from ten seconds before its end to a minute after.
+- A write at night, unless it carries on a session.
+- `hands-on` in the settings overrules `automatic` and every sign but a copy and the night. Patterns
+  ignore the case of ASCII letters.
+- A program that writes a few unnumbered files at uneven times by day passes for a person.
+
+### Sessions and rounding
+- A session ends with the minute of its last save. A minute with saves in two projects goes to the
+  first of them.
+- Days are split at local midnight, and weeks start on Monday. The hour that repeats when the clocks
+  go back is written with a star, as in 02:30*.
+- The time zone is the machine's when the folder of timesheets is first used, so travel doesn't move
+  blocks. Removing .timesheet/zone takes up the machine's again.
+- Half a step rounds up. Spare steps go to the projects that lost most, and in a tie to the one worked
+  on first. Corrected time is rounded with the rest, and a week is the sum of its rounded days.
+- New settings apply to any draft that's recalculated, last week's included.
+
+### Drafts and projects
+- A correction may name a project in any case. One that names an unknown project is billed under that
+  name, and marked CHECK.
+- Blank lines, and changes to the spacing of the program's lines, aren't kept.
+- A draft is left as it is, with an error, if a day's heading is missing or repeated, it isn't UTF-8,
+  or its record in .timesheet is gone. Removing a draft starts that week afresh.
+- A project has its folder's name as given, less any #. Folders of the same name are one project, and
+  a link gives a folder another name. A name can't begin with the word "unbilled".
+- A project can't be inside another or hold the timesheets, and one watcher at a time may use a folder
+  of timesheets.
+- A folder that goes away is tried again each minute. The draft shows when the watcher started,
+  stopped, lost a folder or may have missed saves.
+- Commands exit with 1 if they fail, and with 2 for a wrong command line.
