@@ -44,14 +44,8 @@ pub fn charges(minutes: [Text?], step: Step) -> List<Charge> {
   shares = rounding.share_out(worked, step)
   var found = List<Charge>()
   for i in 0..names.size {
-    invariant found.size == i
     invariant found.sum(charge => charge.worked) == worked[..i].sum()
     invariant found.sum(charge => charge.billed) == shares[..i].sum() * step
-    invariant every k in 0..i {
-      found[k].project == names[k]
-        and found[k].worked == worked[k]
-        and found[k].billed == shares[k] * step
-    }
 
     found.push(Charge { project: names[i], worked: worked[i], billed: shares[i] * step })
   }

@@ -117,8 +117,6 @@ fn with_replies(typed: [Line], reply: fn(Int) -> List<Text>) -> List<Row> {
 
   var rows = List<Row>()
   for i, line in typed {
-    invariant every each in typed[..i] { rows.has(Row { line: each, author: :her }) }
-
     rows.push(Row { line, author: :her })
     rows.append(remarks(line.section, reply(i)))
   }

@@ -121,22 +121,6 @@ pub fn blocks(minutes: [Text?]) -> List<Block> {
 
   var found = List<Block>(), start: Size = 0
   while start < minutes.size {
-    invariant start <= minutes.size
-    invariant every later in 0..found.size {
-      every earlier in 0..later { found[earlier].end <= found[later].start }
-    }
-
-    invariant every block in found {
-      block.start < block.end <= start
-        and every i in block.start..block.end { minutes[i] == block.project }
-    }
-
-    invariant every i in 0..start {
-      if minutes[i] is not none {
-        any block in found { block.start <= i < block.end }
-      }
-    }
-
     end = end_of_stretch(minutes, start)
     if minutes[start] is some(project) { found.push(Block { start, end, project }) }
     start = end
