@@ -28,6 +28,10 @@ pub fn charges(minutes: [Text?], step: Step) -> List<Charge> {
     charge.worked == minutes.count(owner => owner == charge.project)
   }
 
+  claim every later in 0..result.size {
+    every earlier in 0..later { result[earlier].project != result[later].project }
+  }
+
   claim result.sum(charge => charge.worked) == minutes.count(owner => owner is not none)
 
   // The charges are whole steps, and add up to the day's total, rounded to the nearest step.
