@@ -1,5 +1,5 @@
 import ./activity { Write }
-import ./samples { berlin, date, writes }
+import ./samples { berlin, date, her_hour, results, writes }
 
 // Berlin's clocks are an hour ahead of the times here.
 fn monday_writes() -> List<Write> {
@@ -173,4 +173,80 @@ test "whatever she saves and edits, her word stands and the totals follow the li
   }
 
   expect after_edit(rows, facts, text => text) == rows
+}
+
+fn facts_in_utc(all: [Write], settings: Str = "") -> Facts {
+  week = Week.of(date("2027-01-04"))
+  Facts.of(week, Records { writes: all }, preferences.parse(settings), Zone.new_utc())
+}
+
+// The week's drafted blocks, each after the name of its day.
+fn blocks_in(rows: [Row]) -> List<Text> {
+  rows
+    .filter(row => row.author is :program and row.line.text[0].is_digit())
+    .map(row => "{["Mon", "Tue"][row.line.section - 1]} {row.line.text}")
+}
+
+fn blocks_for(all: [Write], settings: Str = "") -> List<Text> {
+  blocks_in(facts_in_utc(all, settings).rows([]))
+}
+
+fn bills_in_all(rows: [Row], total: Str) -> Bool {
+  section_text(rows, 0).contains(" {total}  Total\n")
+}
+
+test "a night of named results isn't billed, and is listed on both days" {
+  rows = facts_in_utc(her_hour() + results()).rows([])
+  expect blocks_in(rows) == ["Mon 16:00-17:00 Opera"] and bills_in_all(rows, "1:00")
+
+  why = "Opera: written all through the night"
+  expect section_text(rows, 1)
+    .contains("Not billed:\n  |   17:20 to 23:40 {why} (results/row_a_left.wav and 19 more)\n")
+  expect section_text(rows, 2)
+    .contains("Not billed:\n  |   00:00 to 07:00 {why} (results/row_k_left.wav and 21 more)")
+}
+
+test "results in their own folders aren't billed, and nor is their summary" {
+  summary = writes("Opera", "summary.txt", "07:00:30", [24 * 3600])
+  expect blocks_for(her_hour() + results("results/*/ir.wav") + summary) == ["Mon 16:00-17:00 Opera"]
+}
+
+test "her evening's notes beside the results are billed" {
+  notes = writes("Opera", "notes.odt", "21:04", [0, 1500])
+  rows = facts_in_utc(her_hour() + results() + notes).rows([])
+  expect blocks_in(rows) == ["Mon 16:00-17:00 Opera", "Mon 21:00-21:30 Opera"]
+  expect bills_in_all(rows, "1:30")
+}
+
+test "a numbered run doesn't take in her saves with the same ending" {
+  measured = writes("Opera", "measured.wav", "21:04", [0, 1500])
+  expect blocks_for(her_hour() + results("rays/step_#.wav") + measured)
+    == ["Mon 16:00-17:00 Opera", "Mon 21:00-21:30 Opera"]
+}
+
+test "results that stop at 04:00 aren't billed" {
+  expect blocks_for(her_hour() + results()[..33]) == ["Mon 16:00-17:00 Opera"]
+}
+
+test "her late evening on two files is billed" {
+  report = writes("Opera", "report.odt", "22:04", [0, 43 * 60, 96 * 60, 145 * 60])
+  annex = writes("Opera", "annex.odt", "22:30", [0, 45 * 60, 95 * 60])
+  expect blocks_for(report + annex) == ["Mon 22:00-24:00 Opera", "Tue 00:00-00:30 Opera"]
+}
+
+test "a night of files that she calls hands-on is billed" {
+  expect blocks_for(her_hour() + results(), "hands-on *.wav")
+    == ["Mon 16:00-24:00 Opera", "Tue 00:00-07:01 Opera"]
+}
+
+test "her line overrules a night of results, though she typed it before the night was over" {
+  evening = facts_in_utc(her_hour() + results()[..20]).rows([])
+  rows = after_edit(
+    evening,
+    facts_in_utc(her_hour() + results()),
+    text => text.replace("\n== Tuesday", "17:00-18:00 Opera\n\n== Tuesday"),
+  )
+
+  expect her_lines(rows) == ["17:00-18:00 Opera"] and bills_in_all(rows, "2:00")
+  expect blocks_in(rows) == ["Mon 16:00-17:00 Opera"]
 }

@@ -34,3 +34,18 @@ pub fn uneven(count: Size, shortest: Int, longest: Int, seed: Int = 1) -> List<I
 
   times
 }
+
+// Her work in Opera from 16:00 to 17:00.
+pub fn her_hour() -> List<Write> {
+  writes("Opera", "report.odt", "16:04", [0, 1620]) + writes("Opera", "model.skp", "16:59", [0])
+}
+
+// 42 writes in Opera, one every 20 minutes from 17:20 until 07:00 on Tuesday. A * in `file` stands
+// for a seat, from row_a_left to row_u_right.
+pub fn results(file: Str = "results/*.wav") -> List<Write> {
+  all = writes("Opera", file, "17:20", List.filled_by(42, i => i * 1200))
+  List.filled_by(all.size, i => {
+    seat = "row_{Char(u8(97 + i / 2))}_{if i % 2 == 0 { "left" } else { "right" }}"
+    Write { ..all[i], file: all[i].file.replace("*", seat) }
+  })
+}
