@@ -1,4 +1,5 @@
-import ./samples { uneven, writes }
+import random
+import ./samples { her_hour, uneven, writes }
 
 fn verdicts(all: [Write], settings: Str = "") -> Text {
   judged = judge(all, preferences.parse(settings), Zone.new_utc())
@@ -74,4 +75,40 @@ test "every write gets one verdict, whatever order they come in" (seed: u8) {
   judged = judge(all, Preferences {}, Zone.new_utc())
   expect judged.map(each => each.write) == all.sorted_by(write => write.at)
   expect judge(all.reversed(), Preferences {}, Zone.new_utc()) == judged
+}
+
+// Nine letters and digits, sometimes with a slash or a dot among them.
+fn random_name(edit rng: random.Rng) -> Text {
+  var name = ""
+  for i in 0..9 {
+    if i == 4 { name.add(["", "/", "."][rng.below(3)]) }
+    name.add(rng.below(36).to_radix(36, 1))
+  }
+
+  name
+}
+
+// The seconds between two results.
+type Pause = Int where 20 <= it <= 3600
+
+// The minutes from 17:01 to the first result, which comes by midnight.
+type Delay = Int where 0 <= it < 7 * 60
+
+test "output that goes on all night is never hers, whatever it's called" (
+  a: Pause,
+  b: Pause,
+  delay: Delay,
+  seed: u16,
+) {
+  var rng = random.new(seed), output = List<Write>(), second = delay * 60
+  endings = [[".wav", ".WAV", ".Wav"], [".7z", ".tar.7z", ".7Z"], ["/out", "/log", ".d/ir"]]
+  alike = endings[rng.below(3)]
+  while second < 14 * 3600 {
+    output.append(writes("Opera", random_name(edit rng) + alike[rng.below(3)], "17:01", [second]))
+    second += rng.between(min(a, b), max(a, b))
+  }
+
+  judged = judge(her_hour() + output, Preferences {}, Zone.new_utc())
+  hers = judged.filter(each => each.verdict is :hands_on).map(each => each.write)
+  expect hers.size == her_hour().size and hers == her_hour()
 }
