@@ -1,6 +1,10 @@
 # Notes
 
 ## Open questions
+- **What if another sign finds only part of a night's output?** All-night output must not be billed,
+  but the rule for endings leaves out what other signs have found. So if results with names run from
+  17:20 to 22:00 and numbered ones from then on, the first part is billed. It looks just like my own
+  saves beside a numbered run, which must be billed, so the rule is followed as it's given.
 - **Which way should doubt fall?** Linux says that a file changed, but not who changed it, so the
   judgment rests on timing, names and dates. Where those look like a machine, the time is left
   unbilled and listed in the draft, since overcharging a client is the worse mistake.
@@ -18,6 +22,8 @@
    whatever the saves say.
 5. Every drafted block shows the saves behind it.
 6. The watcher never changes my project files, and never reads what's in them.
+7. Output that goes on all night isn't billed, whatever its files are called before their ending.
+   The first open question has the exception.
 
 ## Other rules
 ### What counts as a write
@@ -40,10 +46,17 @@
     too, with the unbroken work on that file before it.
 - Up to four more writes to a run's files on either side of it, and anything else in that project
   from ten seconds before its end to a minute after.
+- Of the writes that none of those signs finds, and that aren't named as `hands-on`: one project's
+  files with the same ending, if they go on through four hours of the night with no pause of over an
+  hour. That whole stretch is listed as written all through the night.
+  - The ending follows the last dot of the file's own name, ignoring the case of ASCII letters. Files
+    with no dot belong together, apart from those whose name ends in a dot.
+  - The four hours are from the stretch's first write at night to its last write at night.
+  - It takes in other writes in that project from ten seconds before its end to a minute after, and
+    no others. One that would be left out for the night alone is still listed for that.
 - A write at night, unless it carries on a session.
 - `hands-on` in the settings overrules `automatic` and every sign but a copy and the night. Patterns
   ignore the case of ASCII letters.
-- A program that writes a few unnumbered files at uneven times by day passes for a person.
 
 ### Sessions and rounding
 - A session ends with the minute of its last save. A minute with saves in two projects goes to the

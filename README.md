@@ -44,8 +44,47 @@ that you typed over, is kept and marked CHECK. When you've sent a week off, dele
 
 settings.txt, beside the drafts, sets the pause that ends a session (30 minutes), the work that a
 first save stands for (5), the rounding (15) and the night's hours. The judgment is made from timing,
-names and dates, so it can be wrong. If it is, name the files there as `automatic` or `hands-on`.
-NOTES.md lists the signs that it goes by.
+names and dates, so it can be wrong. NOTES.md lists the signs that it goes by.
+
+## Where the judgment goes wrong
+
+A project's files with the same ending, such as .wav, are taken for a program's if they go on through
+four hours of the night (00:00-06:00 unless you change it) with no pause of over an hour. That whole
+stretch is left out, with its evening and its morning, whatever the files are called.
+
+**Unattended output that still passes for your work.** Bursts, runs of one file or of numbered files,
+and writes at night that carry on no session are found by other signs. Otherwise these are billed:
+
+- Output by day, or output that covers less than four hours of the night, such as 17:20 to 03:40.
+  Tonight's output is in the draft too, until it has gone on that long.
+- Output that pauses for over an hour, or changes its ending (.001, .002 after different names), so
+  that no one ending lasts four hours of the night. A time when the watcher was off is a pause too.
+- What's left of a night's output when another sign finds part of it, if the rest doesn't last the
+  four hours alone. Named results in the evening, followed by numbered ones, are an example.
+- A few files with another ending beside the results, or a summary over a minute after the last one.
+
+Have your calculations write to a folder of their own, and name it in settings.txt, as in
+`automatic Opera/results/`. That settles all of these. For a single time, delete the block in the
+draft, or type a line such as `17:00-24:00 unbilled`.
+
+**Work of yours that passes for a program's.** These are listed under "Not billed":
+
+- Your own work through four hours of the night on files with one ending, with all the unbroken work
+  on such files before and after it.
+- Your saves with the same ending as a night's named results, in the same project: while they're
+  being written, and before and after them as far as a pause of over an hour. If the results are
+  .wav, that can be your whole afternoon on other .wav files.
+- Any save in that project from ten seconds before a run's end to a minute after.
+- Work that starts at night, even while a calculation is running.
+- An autosave on a timer, eight numbered files in a row, eight files saved at once, six hours on one
+  file with no pause of over 20 minutes, or a file that your program holds open.
+- Files that you copy or download into the project.
+
+Type the time into the draft, as in `21:00-23:30 Opera`, which always overrules the judgment. Or name
+your files in settings.txt, as in `hands-on measured*.wav`, which overrules every sign but a copy and
+work that starts at night. Keep that pattern narrow, since `hands-on *.wav` bills the results too. If
+you often work at night, change the `night` hours, but keep them well over four hours long, or a
+night's output can't be found by its ending.
 
 ## What's proved
 

@@ -91,6 +91,48 @@ fn discount_night_starts(edit judged: [Judged], preferences: Preferences, place:
   }
 }
 
+// What follows the last dot of the file's own name, if it has a dot.
+fn ending(file: Str) -> Text? {
+  name = file.cut_last('/').1 else file
+  (try name.cut_last('.').1).lower_ascii()
+}
+
+// A calculation may call its results anything, but seldom changes their ending. `positions` are
+// those of one project's writes that take part, in order of time.
+fn mark_all_night(edit judged: [Judged], positions: [Int], is_night: fn(Moment) -> Bool) {
+  var ends = List<Moment>()
+  for _, alike in positions.group_by(i => ending(judged[i].write.file)) {
+    writes = alike.map(i => judged[i].write)
+    for span in runs.all_night(writes, is_night) {
+      for i in alike[span.start..span.end] { judged[i].verdict = :automatic(:overnight) }
+      ends.push(writes[span.end - 1].at)
+    }
+  }
+
+  ends.sort()
+  for i in positions {
+    if judged[i].verdict is :hands_on and ends_a_run(judged[i].write.at, ends) {
+      judged[i].verdict = :automatic(:end_of_run)
+    }
+  }
+}
+
+// Writes that another sign has found take no part, or a numbered run would take in her own saves
+// with the same ending.
+fn discount_overnight_output(edit judged: [Judged], preferences: Preferences, place: Zone) {
+  hers = Patterns.of(preferences.hands_on)
+  var by_project = Map<Text, List<Int>>()
+  for i, each in judged {
+    if each.verdict is :hands_on | :automatic(:night) and not hers.has(each.write) {
+      by_project.get_or_insert(each.write.project, []).push(i)
+    }
+  }
+
+  for _, positions in by_project {
+    mark_all_night(edit judged, positions, at => preferences.night.has(at, place))
+  }
+}
+
 // Returns every write with its verdict, in order of time.
 pub fn judge(writes: [Write], preferences: Preferences, place: Zone) -> List<Judged> {
   var judged = List<Judged>()
@@ -101,6 +143,10 @@ pub fn judge(writes: [Write], preferences: Preferences, place: Zone) -> List<Jud
   }
 
   judged.sort_by(each => each.write.at)
+  discount_night_starts(edit judged, preferences, place)
+  discount_overnight_output(edit judged, preferences, place)
+
+  // That output may have been all that led up to some other write at night.
   discount_night_starts(edit judged, preferences, place)
   judged
 }

@@ -1,5 +1,5 @@
 import random
-import ./samples { her_hour, uneven, writes }
+import ./samples { her_hour, results, uneven, writes }
 
 fn verdicts(all: [Write], settings: Str = "") -> Text {
   judged = judge(all, preferences.parse(settings), Zone.new_utc())
@@ -111,4 +111,45 @@ test "output that goes on all night is never hers, whatever it's called" (
   judged = judge(her_hour() + output, Preferences {}, Zone.new_utc())
   hers = judged.filter(each => each.verdict is :hands_on).map(each => each.write)
   expect hers.size == her_hour().size and hers == her_hour()
+}
+
+expect ending("v1.2/Seat.IR.Wav") == "wav" and ending("É.É") == "É"
+expect ending("v1.2/out") is none and ending("out.") == ""
+
+// The verdict on one more write in Opera, `second` seconds after the last of `all`.
+fn verdict_after(all: [Write], file: Str, second: Int, settings: Str = "") -> Verdict {
+  write = Write { at: all[all.size - 1].at + 1s * second, project: "Opera", file }
+  judged = judge(all + [write], preferences.parse(settings), Zone.new_utc())
+  judged.first_where(each => each.write == write)?.verdict else panic("it has a verdict")
+}
+
+test "a night's output takes in other writes from ten seconds before its end to a minute after" {
+  expect verdict_after(results(), "summary.txt", each(-10, 60)) == :automatic(:end_of_run)
+  expect verdict_after(results(), "summary.txt", each(-11, 61)) == :hands_on
+  expect verdict_after(results(), "summary.txt", 0, "hands-on *.txt") == :hands_on
+}
+
+test "a night's output takes in her file with the same ending, until a pause of over an hour" {
+  expect verdict_after(results(), "measured.WAV", 3600) == :automatic(:overnight)
+  expect verdict_after(results(), "measured.WAV", 3601) == :hands_on
+  expect verdict_after(results(), "measured.WAV", 300, "hands-on measured.*") == :hands_on
+}
+
+test "a night's output doesn't lead another write into the night" {
+  expect verdict_after(results(), "log.txt", -5 * 3600) == :automatic(:night)
+}
+
+test "output that begins at night is listed as all-night, and its summary keeps its reason" {
+  expect verdicts(results()[20..33]) == "overnight"
+  expect verdict_after(results()[20..33], "summary.txt", 30) == :automatic(:night)
+}
+
+test "output that misses four hours of the night passes for hers" {
+  expect verdicts(results()[..32]) == "hers"
+  expect verdicts(results(), "night 00:00-00:00") == "hers"
+  expect verdicts(results(), "night 00:00-04:00") == "hers"
+}
+
+test "writes that another sign has found don't carry named results through the night" {
+  expect verdicts(results()[..15] + results("rays/step_#.wav")[15..]) == "hers numbered"
 }

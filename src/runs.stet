@@ -92,6 +92,12 @@ fn lasts_the_night(writes: [Write], is_night: fn(Moment) -> Bool) -> Bool {
   writes.any(write => write.at - first.at >= overnight_hours and is_night(write.at))
 }
 
+// The unbroken stretches that go on through the night. `writes` are in order of time.
+pub fn all_night(writes: [Write], is_night: fn(Moment) -> Bool) -> List<Span> {
+  unbroken(writes, overnight_pause)
+    .filter(span => lasts_the_night(writes[span.start..span.end], is_night))
+}
+
 fn mark_windows(
   edit reasons: [Reason?],
   writes: [Write],
@@ -133,11 +139,7 @@ fn judge_stretch(edit reasons: [Reason?], writes: [Write], is_night: fn(Moment) 
     if found is some(reason) { mark(edit reasons, steps[i], reason) }
   }
 
-  for span in unbroken(writes, overnight_pause) {
-    if lasts_the_night(writes[span.start..span.end], is_night) {
-      mark(edit reasons, span, :overnight)
-    }
-  }
+  for span in all_night(writes, is_night) { mark(edit reasons, span, :overnight) }
 
   for limit in Stamina.all {
     for span in unbroken(writes, limit.pause) {
