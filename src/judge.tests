@@ -153,3 +153,100 @@ test "output that misses four hours of the night passes for hers" {
 test "writes that another sign has found don't carry named results through the night" {
   expect verdicts(results()[..15] + results("rays/step_#.wav")[15..]) == "hers numbered"
 }
+
+// A slow model of the rule for endings, in UTC with the default night.
+fn model_ending(file: Str) -> Text {
+  name = file.split('/').list().last() else panic("a path has a part")
+  parts = name.split('.').list()
+  if parts.size == 1 { "no dot" } else { ".{parts[parts.size - 1].lower_ascii()}" }
+}
+
+fn is_before_six(write: Write) -> Bool { write.at.ms().floor_mod(86_400_000) < 6 * 3_600_000 }
+
+// The writes that can be reached from `write`, by steps of at most an hour. `open` is in order.
+fn model_stretch(write: Write, open: [Write]) -> List<Write> {
+  key = model_ending(write.file)
+  alike = open.filter(each => each.project == write.project and model_ending(each.file) == key)
+  var first = write.at, last = write.at
+  for each in reverse alike {
+    if first - 1h <= each.at < first { first = each.at }
+  }
+
+  for each in alike {
+    if last < each.at <= last + 1h { last = each.at }
+  }
+
+  alike.filter(each => first <= each.at <= last)
+}
+
+// `before` has the verdicts of all the other signs.
+fn model(before: [Judged], is_named_hers: fn(Write) -> Bool) -> List<Judged> {
+  open = before
+    .filter(each => each.verdict is :hands_on | :automatic(:night))
+    .map(each => each.write)
+    .filter(write => not is_named_hers(write))
+  var overnight = List<Write>(), ends = List<Write>()
+  for write in open {
+    stretch = model_stretch(write, open)
+    at_night = stretch.filter(each => is_before_six(each))
+    if at_night.any(each => each.at - at_night[0].at >= 4h) {
+      overnight.push(write)
+      ends.push_unique(stretch[stretch.size - 1])
+    }
+  }
+
+  var after = List<Judged>()
+  for Judged { write, verdict } in before {
+    is_at_an_end = ends.any(end => end.project == write.project and -10s <= write.at - end.at <= 1m)
+    is_in_session =
+      after.any(each => each.verdict is :hands_on and write.minute() - each.write.minute() <= 30)
+    after.push(Judged {
+      write,
+      verdict: if overnight.has(write) {
+        :automatic(:overnight)
+      } else if verdict is not :hands_on {
+        verdict
+      } else if is_at_an_end and not is_named_hers(write) {
+        :automatic(:end_of_run)
+      } else if is_before_six(write) and not is_in_session {
+        :automatic(:night)
+      } else {
+        :hands_on
+      },
+    })
+  }
+
+  after
+}
+
+// A few streams of writes through one night, whose times often meet at the edges of the rules.
+fn busy_night(seed: Int) -> List<Write> {
+  var rng = random.new(seed), all = List<Write>()
+  names = ["*.wav", "*.WAV", "a.b/*", "*.", "*.odt", "step#.wav", "mine*.wav", "auto*.wav"]
+  odd_traces = [Trace.old_date, Trace.left_open]
+  for _ in 0..rng.between(2, 6) {
+    (project, name) = (["a", "a", "b"][rng.below(3)], names[rng.below(names.size)])
+    var second = rng.below(24) * 1200 + [0, 0, -11, -10, 60, 61][rng.below(6)]
+    for i in 0..rng.between(1, 30) {
+      file = name.replace("*", random_name(edit rng).replace("/", "")).replace("#", "{i}")
+      trace: Trace = if rng.chance(0.03) { odd_traces[rng.below(2)] } else { :saved }
+      all.push(Write { ..writes(project, file, "19:00", [second])[0], trace })
+      second += if rng.chance(0.02) { 3601 } else { 1200 * rng.between(1, 3) }
+    }
+  }
+
+  all
+}
+
+test "the rule for endings agrees with a slow model, and changes no other verdict" (seed: u32) {
+  (all, place) = (busy_night(seed), Zone.new_utc())
+  chosen = preferences.parse("hands-on mine*\nautomatic auto*")
+  var before = List<Judged>()
+  for _, in_project in all.group_by(write => write.project) {
+    before.append(judge_project(in_project.sorted_by(write => write.at), chosen, place))
+  }
+
+  before.sort_by(each => each.write.at)
+  discount_night_starts(edit before, chosen, place)
+  expect judge(all, chosen, place) == model(before, write => write.file.starts_with("mine"))
+}
