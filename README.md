@@ -101,13 +101,13 @@ night's output can't be found by its ending.
 
 ## What's only tested
 
-- Which activity is automatic, and what's made of the system's notices.
+- Which activity is automatic, all-night output included, and what's made of the system's notices.
 - Reading and printing the draft's text and times, passing the minutes from one proved step to the
   next, the weekly totals, the evidence, and keeping a deleted block deleted.
 - That your corrections survive on the disk: through crashes, disk faults, an editor that saves an
   old version, and a save during a recalculation. If a crash and your save both fall in the instant
   when the draft is replaced, your version is put beside it, as WEEK.rescued-….txt. On a disk that
   can't swap two files, such as NFS, a save in that instant can be lost, so keep the drafts locally.
-- Size: a week of a million writes is drafted in about 2 seconds and 400 MB.
+- Size: a week of a million writes is drafted in 2 to 4 seconds and under 500 MB.
 
 That the program writes nowhere but the folder of timesheets is checked at run time.

@@ -1,5 +1,5 @@
 #!/bin/sh
-# Runs the built program, $PROGRAM, on a large real download and on a week of a million writes.
+# Runs the built program, $PROGRAM, on a large real download and on weeks of a million writes.
 set -eu
 export TZ=UTC
 
@@ -18,6 +18,22 @@ done
 "$PROGRAM" draft 2021-01-04 --sheets sheets > /dev/null
 test "$(grep -c '^09:00-10:00 Opera$' sheets/2021-W01.txt)" = 5
 grep -q '^|    5:00  Total$' sheets/2021-W01.txt
+
+# Each of 28 projects gets a result every 12 seconds, under a name that has no digits to go by.
+for day in 1 2 3 4 5; do
+  awk -v day=$day 'BEGIN {
+    for (i = 0; i < 200000; i++) {
+      t = int(i * 0.43); name = ""
+      for (n = day * 200000 + i; n > 0; n = int(n / 26)) name = name sprintf("%c", 97 + n % 26)
+      printf "{\"type\":\"write\",\"at\":\"2021-02-0%dT%02d:%02d:%02dZ\",", day, t / 3600, t / 60 % 60, t % 60
+      printf "\"project\":\"Hall %d\",\"file\":\"%s.wav\",\"trace\":\"saved\"}\n", i % 28, name
+    }
+  }' > sheets/.timesheet/journal/2021-02-0$day.jsonl
+done
+
+"$PROGRAM" draft 2021-02-01 --sheets sheets > /dev/null
+test "$(grep -c 'written all through the night' sheets/2021-W05.txt)" = $((5 * 28))
+if grep '^[0-9]' sheets/2021-W05.txt; then echo "named results were billed"; exit 1; fi
 
 # The files are copied with fresh dates into a folder that's already watched, so only their number
 # and pace give them away. With no night, the hour at which this runs doesn't matter.
