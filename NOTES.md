@@ -36,7 +36,8 @@
 - A copy: a file dated more than a minute from when it appeared (three seconds, if it was moved in),
   one that came with its folder, or one renamed from a download's or a sync program's temporary name.
 - A file that stays open for writing for a minute or more.
-- A burst: eight or more files of one project, with no pause of over ten seconds between them.
+- A burst: eight or more files of one project, with no pause of over ten seconds between them. Four
+  of the eight may be a run's, so a save of up to three files beside a simulation is still mine.
 - A run, among files whose paths differ only in their digits. Writes within two seconds are one step,
   and a pause of over three hours ends a run. Any of these makes one:
   - eight steps in a row to different files, or five at an exact rhythm (2%), or nine at a rough one
@@ -51,6 +52,7 @@
   hour. That whole stretch is listed as written all through the night.
   - The ending follows the last dot of the file's own name, ignoring the case of ASCII letters. Files
     with no dot belong together, apart from those whose name ends in a dot.
+  - Files that only make a burst with a run's take part too.
   - The four hours are from the stretch's first write at night to its last write at night.
   - It takes in other writes in that project from ten seconds before its end to a minute after, and
     no others. One that would be left out for the night alone is still listed for that.

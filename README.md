@@ -78,6 +78,7 @@ draft, or type a line such as `17:00-24:00 unbilled`.
 - Work that starts at night, even while a calculation is running.
 - An autosave on a timer, eight numbered files in a row, eight files saved at once, six hours on one
   file with no pause of over 20 minutes, or a file that your program holds open.
+- Four files saved at once, if a calculation writes four more just then.
 - Files that you copy or download into the project.
 
 Type the time into the draft, as in `21:00-23:30 Opera`, which always overrules the judgment. Or name

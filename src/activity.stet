@@ -29,6 +29,7 @@ pub table Reason | description: Str {
   delivered      | "downloaded or synced"
   left_open      | "held open by a running program"
   burst          | "a burst of many files at once"
+  shared_burst   | "a burst of many files at once"  // It's only one with a run's files.
   numbered       | "a numbered series of files"
   steady         | "written at a steady rhythm"
   tireless       | "written for longer than a person goes without a pause"

@@ -250,3 +250,16 @@ test "her line overrules a night of results, though she typed it before the nigh
   expect her_lines(rows) == ["17:00-18:00 Opera"] and bills_in_all(rows, "2:00")
   expect blocks_in(rows) == ["Mon 16:00-17:00 Opera"]
 }
+
+test "a run that begins with the last file of a burst starts no session" {
+  var all = List.filled_by(7, i => writes("Opera", "{Char(u8(97 + i))}.pdf", "10:00", [i])[0])
+  for step in 1..=10 {
+    all.append(writes("Opera", "step_{step}.dat", "10:00:07", [(step - 1) * 120]))
+
+    // It takes five steps to show the rhythm, and until then they pass for hers.
+    expect blocks_for(all).is_empty() == (step is not 2..=4)
+  }
+
+  expect section_text(facts_in_utc(all).rows([]), 1)
+    .contains("10:00 Opera: a burst of many files at once (a.pdf and 6 more)")
+}

@@ -4,11 +4,15 @@ import glob
 import zone { Zone }
 import ./activity { Judged, Reason, Trace, Verdict, Write }
 import ./preferences { Preferences }
-import ./runs
+import ./runs { Span }
 
 // Nobody saves this many files by hand with no longer a pause between them.
 const burst_files = 8
 const burst_pause = 10s
+
+// This many of a burst's files may be a run's. Any more, and the rest look just like a save by hand
+// beside a busy simulation.
+const run_files_in_a_burst = 4
 
 // A calculation often writes its summary just before or soon after its last step.
 const before_run_ends = 10s
@@ -31,14 +35,35 @@ fn Patterns.has(self, write: Write) -> Bool {
   @rules.ignores("{write.project}/{write.file}".lower_ascii(), false)
 }
 
+fn count_files(writes: [Write]) -> Int { Set.of(writes.map(write => write.file)).size }
+
 // A run's files are left out, or every save beside a busy simulation would be part of a burst.
 fn mark_bursts(edit reasons: [Reason?], writes: [Write]) {
   positions = List.filled_by(writes.size, i => i).filter(i => reasons[i] is none)
   rest = positions.map(i => writes[i])
   for span in runs.unbroken(rest, burst_pause) {
-    files = Set.of(rest[span.start..span.end].map(write => write.file))
-    if files.size >= burst_files {
+    if count_files(rest[span.start..span.end]) >= burst_files {
       for i in positions[span.start..span.end] { reasons[i] = :burst }
+    }
+  }
+}
+
+// A burst mustn't fall apart, and start a session, because a few of its files turn out to be a
+// run's. `writes` have no pause that would end a burst.
+fn mark_shared_bursts(edit reasons: [Reason?], writes: [Write]) {
+  rest = List.filled_by(writes.size, i => i).filter(i => reasons[i] is none)
+  groups = runs.spans(rest.size, k => {
+    (before, here) = (rest[k - 1], rest[k])
+    here - before - 1 <= run_files_in_a_burst or writes[here].at - writes[before].at <= burst_pause
+  })
+
+  for span in groups {
+    group = rest[span.start..span.end]
+    start = max(group[0] - run_files_in_a_burst, 0)
+    end = min(group[group.size - 1] + 1 + run_files_in_a_burst, writes.size)
+    if count_files(group.map(i => writes[i])) >= burst_files - run_files_in_a_burst
+        and count_files(writes[start..end]) >= burst_files {
+      for i in group { reasons[i] = :shared_burst }
     }
   }
 }
@@ -54,6 +79,11 @@ fn judge_project(writes: [Write], preferences: Preferences, place: Zone) -> List
   hers = Patterns.of(preferences.hands_on)
   var found = runs.find(writes, at => preferences.night.has(at, place))
   mark_bursts(edit found.reasons, writes)
+  for Span { start, end } in runs.unbroken(writes, burst_pause) {
+    if end - start >= burst_files {
+      mark_shared_bursts(edit found.reasons[start..end], writes[start..end])
+    }
+  }
 
   List.filled_by(writes.size, i => {
     write = writes[i]
@@ -65,7 +95,7 @@ fn judge_project(writes: [Write], preferences: Preferences, place: Zone) -> List
       :pattern
     } else if write.trace is :left_open {
       :left_open
-    } else if found.reasons[i] is none and ends_a_run(write.at, found.ends) {
+    } else if found.reasons[i] is none | :shared_burst and ends_a_run(write.at, found.ends) {
       :end_of_run
     } else {
       found.reasons[i]
@@ -118,12 +148,12 @@ fn mark_all_night(edit judged: [Judged], positions: [Int], is_night: fn(Moment) 
 }
 
 // Writes that another sign has found take no part, or a numbered run would take in her own saves
-// with the same ending.
+// with the same ending. Those in a shared burst do, or a run beside some results could split them.
 fn discount_overnight_output(edit judged: [Judged], preferences: Preferences, place: Zone) {
   hers = Patterns.of(preferences.hands_on)
   var by_project = Map<Text, List<Int>>()
   for i, each in judged {
-    if each.verdict is :hands_on | :automatic(:night) and not hers.has(each.write) {
+    if each.verdict is :hands_on | :automatic(:night | :shared_burst) and not hers.has(each.write) {
       by_project.get_or_insert(each.write.project, []).push(i)
     }
   }

@@ -46,6 +46,40 @@ test "a pattern may name one project's folder" {
   expect verdicts(traced("out/x", :saved), "automatic b/out/") == "hers"
 }
 
+// Eight files, `pace` seconds apart from 10:00. Some, from position `first`, are a run's.
+fn burst_with_steps(first: Size, steps: Size, pace: Int) -> List<Write> {
+  files = many_files(8, "10:00", pace)
+  List.filled_by(8, i => {
+    if first <= i < first + steps { Write { ..files[i], file: "step_0{i}.dat" } } else { files[i] }
+  })
+}
+
+test "a burst is still one when some of its files turn out to begin a run" {
+  steps = each(1..=4)
+  (burst, pause) = (burst_with_steps(each(0..=8 - steps), steps, each(0, 1, 10)), each(3, 120))
+  run = writes("a", "step_#.dat", "10:01:13", List.filled_by(40, i => i * pause))
+  expect verdicts(burst) == "burst"
+  expect not verdicts(burst + run).contains("hers")
+}
+
+test "a save of up to three files is hers, whatever a run writes beside it" {
+  run = writes("a", "step_#.dat", "09:00", List.filled_by(600, i => i * 3))
+  expect verdicts(run + many_files(3, "09:05:01", 0)) == "numbered hers numbered"
+  expect verdicts(run + many_files(4, "09:05:01", 0)) == "numbered shared_burst numbered"
+}
+
+test "a busy log doesn't make a burst of her saves, or join them into one" {
+  log = writes("a", "log", "09:00", List.filled_by(900, i => i * 5))
+  expect not verdicts(log + many_files(6, "09:05:01", 0)).contains("burst")
+  expect not verdicts(log + many_files(20, "09:05:01", 60)).contains("burst")
+}
+
+test "results that share a burst with a run still carry their like through the night" {
+  named = List.filled_by(4, i => results("{Char(u8(97 + i))}/*.wav")).flat_map(each => each)
+  run = writes("Opera", "step_#.dat", "23:30", List.filled_by(1800, i => i * 3))
+  expect not verdicts(named + run).contains("hers")
+}
+
 test "a save beside a busy simulation counts" {
   (step, reason) = each((1, "tireless"), (3, "numbered"))
   run = writes("a", "step_#.dat", "09:00", List.filled_by(600, i => i * step))

@@ -19,7 +19,7 @@ const fewest_apart = 5
 pub data Span { start: Size, end: Size }
 
 // Splits the positions below `size` into spans, in which each position `joins` the one before it.
-fn spans(size: Size, joins: fn(Int) -> Bool) -> List<Span> {
+pub fn spans(size: Size, joins: fn(Int) -> Bool) -> List<Span> {
   var found = List<Span>()
   for i in 0..size {
     if i > 0 and joins(i) {
