@@ -39,7 +39,8 @@
 - A burst: eight or more files of one project, with no pause of over ten seconds between them. Four
   of the eight may be a run's, so a save of up to three files beside a simulation is still mine.
 - A run, among files whose paths differ only in their digits. Writes within two seconds are one step,
-  and a pause of over three hours ends a run. Any of these makes one:
+  and a pause of over three hours ends a run. Any of these makes one, with or without the copies and
+  held-open files among them:
   - eight steps in a row to different files, or five at an exact rhythm (2%), or nine at a rough one
     (25%), over at least a minute. An autosave on a timer is such a run;
   - five minutes with no pause of over 30 seconds, or six hours with none of over 20 minutes;

@@ -178,18 +178,33 @@ fn Runs.add_series(edit self, writes: [Write], positions: [Int], is_night: fn(Mo
   }
 }
 
+fn Runs.add_series_and_its_files(
+  edit self,
+  writes: [Write],
+  series: [Int],
+  is_night: fn(Moment) -> Bool,
+) {
+  @add_series(writes, series, is_night)
+
+  // Two runs side by side, as in case1/out and case2/out, hide each other's rhythm.
+  by_file = series.group_by(i => writes[i].file)
+  if by_file.size > 1 {
+    for _, one_file in by_file { @add_series(writes, one_file, is_night) }
+  }
+}
+
 // `writes` are one project's, in order of time. Each series is judged apart from the others, so
 // that a save by hand is still seen while a simulation is running beside it.
 pub fn find(writes: [Write], is_night: fn(Moment) -> Bool) -> Runs {
   var runs = Runs { reasons: List<Reason?>.filled(writes.size, none), ends: [] }
   positions = List.filled_by(writes.size, i => i)
   for _, series in positions.group_by(i => series_name(writes[i].file)) {
-    runs.add_series(writes, series, is_night)
+    runs.add_series_and_its_files(writes, series, is_night)
 
-    // Two runs side by side, as in case1/out and case2/out, hide each other's rhythm.
-    by_file = series.group_by(i => writes[i].file)
-    if by_file.size > 1 {
-      for _, one_file in by_file { runs.add_series(writes, one_file, is_night) }
+    // A copy among a run's files may hide it too, and the run would then start a session.
+    plain = series.filter(i => writes[i].trace is :saved)
+    if plain.size < series.size and plain.any(i => runs.reasons[i] is none) {
+      runs.add_series_and_its_files(writes, plain, is_night)
     }
   }
 

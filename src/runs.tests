@@ -1,4 +1,5 @@
 import time
+import ./activity { Trace }
 import ./samples { uneven, writes }
 
 fn runs_in(all: [Write]) -> Runs {
@@ -60,6 +61,17 @@ test "a save by hand is left out of the run beside it" {
   found = runs_in(run + writes("a", "report.odt", "09:02:01", [0]))
   expect found.reasons.find(none) == 3 and found.reasons.count(reason => reason is none) == 1
   expect found.ends == [run[4].at]
+}
+
+test "a copy among a run's files doesn't hide the run" {
+  (run, file) = each(
+    (writes("a", "out", "09:00", [0, 600, 1200, 1800, 2400]), "out"),
+    (writes("a", "step_#.dat", "09:00", uneven(14, 200, 3000)), "step_7.dat"),
+  )
+  trace = each(Trace.old_date, Trace.with_folder, Trace.delivered, Trace.left_open)
+  copied = Write { at: run[each(0..run.size)].at + 100s, project: "a", file, trace }
+  all = (run + [copied]).sorted_by(write => write.at)
+  for i, reason in runs_in(all).reasons { expect reason is not none or all[i] == copied }
 }
 
 test "her edits to numbered files that she has just unpacked aren't a run" {
