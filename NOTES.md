@@ -63,7 +63,7 @@
 
 ### Sessions and rounding
 - A session ends with the minute of its last save. A minute with saves in two projects goes to the
-  first of them.
+  first of them, or at the same instant to the one that was recorded first.
 - Days are split at local midnight, and weeks start on Monday. The hour that repeats when the clocks
   go back is written with a star, as in 02:30*.
 - The time zone is the machine's when the folder of timesheets is first used, so travel doesn't move

@@ -263,3 +263,9 @@ test "a run that begins with the last file of a burst starts no session" {
   expect section_text(facts_in_utc(all).rows([]), 1)
     .contains("10:00 Opera: a burst of many files at once (a.pdf and 6 more)")
 }
+
+test "a copy doesn't decide which of two saves at one instant came first" {
+  saves = writes("Opera", "report.odt", "10:00", [0]) + writes("Dome", "model.skp", "10:00", [0])
+  copied = Write { ..writes("Dome", "plan.pdf", "08:00", [0])[0], trace: :old_date }
+  expect blocks_for(each(saves, [copied] + saves)) == ["Mon 09:56-10:01 Opera"]
+}

@@ -74,7 +74,7 @@ fn ends_a_run(at: Moment, ends: [Moment]) -> Bool {
 }
 
 // `writes` are one project's, in order of time.
-fn judge_project(writes: [Write], preferences: Preferences, place: Zone) -> List<Judged> {
+fn judge_project(writes: [Write], preferences: Preferences, place: Zone) -> List<Verdict> {
   automatic = Patterns.of(preferences.automatic)
   hers = Patterns.of(preferences.hands_on)
   var found = runs.find(writes, at => preferences.night.has(at, place))
@@ -101,24 +101,41 @@ fn judge_project(writes: [Write], preferences: Preferences, place: Zone) -> List
       found.reasons[i]
     }
 
-    Judged { write, verdict: if reason is some(why) { :automatic(why) } else { :hands_on } }
+    if reason is some(why) { :automatic(why) } else { :hands_on }
   })
 }
 
 // A quiet calculation may write just one result, hours after she has left. So at night a write only
 // counts if it carries on a session.
-fn discount_night_starts(edit judged: [Judged], preferences: Preferences, place: Zone) {
+fn discount_night_starts(
+  edit verdicts: [Verdict],
+  writes: [Write],
+  preferences: Preferences,
+  place: Zone,
+) {
   var latest_save: Int? = none
-  for edit each in judged {
-    if each.verdict is not :hands_on { continue }
-    minute = each.write.minute()
+  for i, write in writes {
+    if verdicts[i] is not :hands_on { continue }
+    minute = write.minute()
     is_in_session = latest_save is some(latest) and minute - latest <= preferences.pacing.pause
-    if is_in_session or not preferences.night.has(each.write.at, place) {
+    if is_in_session or not preferences.night.has(write.at, place) {
       latest_save = minute
     } else {
-      each.verdict = :automatic(:night)
+      verdicts[i] = :automatic(:night)
     }
   }
+}
+
+// What every sign makes of the writes, apart from the rule for endings. They're in order of time.
+fn first_verdicts(writes: [Write], preferences: Preferences, place: Zone) -> List<Verdict> {
+  var verdicts = List.filled(writes.size, Verdict.hands_on)
+  for _, positions in List.filled_by(writes.size, i => i).group_by(i => writes[i].project) {
+    found = judge_project(positions.map(i => writes[i]), preferences, place)
+    for k, i in positions { verdicts[i] = found[k] }
+  }
+
+  discount_night_starts(edit verdicts, writes, preferences, place)
+  verdicts
 }
 
 // What follows the last dot of the file's own name, if it has a dot.
@@ -129,54 +146,65 @@ fn ending(file: Str) -> Text? {
 
 // A calculation may call its results anything, but seldom changes their ending. `positions` are
 // those of one project's writes that take part, in order of time.
-fn mark_all_night(edit judged: [Judged], positions: [Int], is_night: fn(Moment) -> Bool) {
+fn mark_all_night(
+  edit verdicts: [Verdict],
+  writes: [Write],
+  positions: [Int],
+  is_night: fn(Moment) -> Bool,
+) {
   var ends = List<Moment>()
-  for _, alike in positions.group_by(i => ending(judged[i].write.file)) {
-    writes = alike.map(i => judged[i].write)
-    for span in runs.all_night(writes, is_night) {
-      for i in alike[span.start..span.end] { judged[i].verdict = :automatic(:overnight) }
-      ends.push(writes[span.end - 1].at)
+  for _, alike in positions.group_by(i => ending(writes[i].file)) {
+    for span in runs.all_night(alike.map(i => writes[i]), is_night) {
+      for i in alike[span.start..span.end] { verdicts[i] = :automatic(:overnight) }
+      ends.push(writes[alike[span.end - 1]].at)
     }
   }
 
   ends.sort()
   for i in positions {
-    if judged[i].verdict is :hands_on and ends_a_run(judged[i].write.at, ends) {
-      judged[i].verdict = :automatic(:end_of_run)
+    if verdicts[i] is :hands_on and ends_a_run(writes[i].at, ends) {
+      verdicts[i] = :automatic(:end_of_run)
     }
   }
 }
 
 // Writes that another sign has found take no part, or a numbered run would take in her own saves
 // with the same ending. Those in a shared burst do, or a run beside some results could split them.
-fn discount_overnight_output(edit judged: [Judged], preferences: Preferences, place: Zone) {
+fn discount_overnight_output(
+  edit verdicts: [Verdict],
+  writes: [Write],
+  preferences: Preferences,
+  place: Zone,
+) {
   hers = Patterns.of(preferences.hands_on)
-  var by_project = Map<Text, List<Int>>()
-  for i, each in judged {
-    if each.verdict is :hands_on | :automatic(:night | :shared_burst) and not hers.has(each.write) {
-      by_project.get_or_insert(each.write.project, []).push(i)
-    }
-  }
-
-  for _, positions in by_project {
-    mark_all_night(edit judged, positions, at => preferences.night.has(at, place))
+  open = List
+    .filled_by(writes.size, i => i)
+    .filter(
+      i => verdicts[i] is :hands_on | :automatic(:night | :shared_burst) and not hers.has(writes[i])
+    )
+  for _, positions in open.group_by(i => writes[i].project) {
+    mark_all_night(edit verdicts, writes, positions, at => preferences.night.has(at, place))
   }
 }
 
-// Returns every write with its verdict, in order of time.
-pub fn judge(writes: [Write], preferences: Preferences, place: Zone) -> List<Judged> {
-  var judged = List<Judged>()
-  var by_project = writes.group_by(write => write.project)
-  for _, edit in_project in by_project {
-    in_project.sort_by(write => write.at)
-    judged.append(judge_project(in_project, preferences, place))
-  }
-
-  judged.sort_by(each => each.write.at)
-  discount_night_starts(edit judged, preferences, place)
-  discount_overnight_output(edit judged, preferences, place)
+// `writes` are in order of time.
+fn judge_once(writes: [Write], preferences: Preferences, place: Zone) -> List<Verdict> {
+  var verdicts = first_verdicts(writes, preferences, place)
+  discount_overnight_output(edit verdicts, writes, preferences, place)
 
   // That output may have been all that led up to some other write at night.
-  discount_night_starts(edit judged, preferences, place)
-  judged
+  discount_night_starts(edit verdicts, writes, preferences, place)
+  verdicts
+}
+
+// Those of one instant keep their order.
+fn in_time_order(writes: [Write]) -> List<Write> { writes.sorted_by(write => write.at) }
+
+// Returns every write with its verdict, in order of time.
+pub fn judge(writes: [Write], preferences: Preferences, place: Zone) -> List<Judged> {
+  claim result.map(each => each.write) == in_time_order(writes)
+
+  in_order = in_time_order(writes)
+  verdicts = judge_once(in_order, preferences, place)
+  List.filled_by(in_order.size, i => Judged { write: in_order[i], verdict: verdicts[i] })
 }

@@ -275,12 +275,8 @@ fn busy_night(seed: Int) -> List<Write> {
 test "the rule for endings agrees with a slow model, and changes no other verdict" (seed: u32) {
   (all, place) = (busy_night(seed), Zone.new_utc())
   chosen = preferences.parse("hands-on mine*\nautomatic auto*")
-  var before = List<Judged>()
-  for _, in_project in all.group_by(write => write.project) {
-    before.append(judge_project(in_project.sorted_by(write => write.at), chosen, place))
-  }
-
-  before.sort_by(each => each.write.at)
-  discount_night_starts(edit before, chosen, place)
+  in_order = all.sorted_by(write => write.at)
+  first = first_verdicts(in_order, chosen, place)
+  before = List.filled_by(all.size, i => Judged { write: in_order[i], verdict: first[i] })
   expect judge(all, chosen, place) == model(before, write => write.file.starts_with("mine"))
 }
