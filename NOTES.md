@@ -1,10 +1,20 @@
 # Notes
 
 ## Open questions
+- **May more automatic writes ever give a save back to me?** Read most strictly, rule 3 says no. But
+  a save beside a simulation has to count, and it may not be known for one until the run has gone
+  on. So these can still go from automatic to mine:
+  - a save just after a run's latest step, when that turns out not to be its last;
+  - up to three files of a burst, when the rest turn out to be a run's;
+  - what's left of a night's output, as in the next question;
+  - what's left of a run, if a burst rewrites its files, and the steps outside that burst are too
+    few to be a run.
 - **What if another sign finds only part of a night's output?** All-night output must not be billed,
   but the rule for endings leaves out what other signs have found. So if results with names run from
   17:20 to 22:00 and numbered ones from then on, the first part is billed. It looks just like my own
-  saves beside a numbered run, which must be billed, so the rule is followed as it's given.
+  saves beside a numbered run, which must be billed, so the rule is followed as it's given. A burst
+  that happens to take in one result can do the same, if the rest then pause for over an hour or
+  miss the four hours.
 - **Which way should doubt fall?** Linux says that a file changed, but not who changed it, so the
   judgment rests on timing, names and dates. Where those look like a machine, the time is left
   unbilled and listed in the draft, since overcharging a client is the worse mistake.
@@ -17,7 +27,8 @@
 1. No minute is billed to two projects.
 2. A day's rounded project hours add up to that day's rounded total, and rounding moves no project
    by a whole step.
-3. Activity judged to be automatic never starts or extends a session.
+3. Activity judged to be automatic never starts or extends a session: with all of it gone from the
+   journal, the sessions are the same.
 4. My corrections always survive a recalculation: my lines stay in the draft, and they overrule
    whatever the saves say.
 5. Every drafted block shows the saves behind it.
@@ -58,6 +69,7 @@
   - It takes in other writes in that project from ten seconds before its end to a minute after, and
     no others. One that would be left out for the night alone is still listed for that.
 - A write at night, unless it carries on a session.
+- Whatever these signs find once the automatic writes are taken away, until they find no more.
 - `hands-on` in the settings overrules `automatic` and every sign but a copy and the night. Patterns
   ignore the case of ASCII letters.
 

@@ -41,6 +41,17 @@ pub table Reason | description: Str {
 pub type Verdict = hands_on | automatic(Reason)
 pub data Judged { write: Write, verdict: Verdict }
 
+// The writes that were judged to be hers.
+pub fn saves_among(judged: [Judged]) -> List<Write> {
+  judged.filter(each => each.verdict is :hands_on).map(each => each.write)
+}
+
+pub spec fn is_in_order(writes: [Write]) -> Bool {
+  every later in 0..writes.size {
+    every earlier in 0..later { writes[earlier].at <= writes[later].at }
+  }
+}
+
 // Counts minutes from the start of 1970, so a change of the clocks doesn't repeat or skip any.
 pub fn minute_of(at: Moment) -> Int { at.ms().floor_div(60_000) }
 

@@ -2,7 +2,7 @@
 // files of a simulation are known by those that followed them.
 import glob
 import zone { Zone }
-import ./activity { Judged, Reason, Trace, Verdict, Write }
+import ./activity { Judged, Reason, Trace, Verdict, Write, is_in_order, saves_among }
 import ./preferences { Preferences }
 import ./runs { Span }
 
@@ -128,6 +128,8 @@ fn discount_night_starts(
 
 // What every sign makes of the writes, apart from the rule for endings. They're in order of time.
 fn first_verdicts(writes: [Write], preferences: Preferences, place: Zone) -> List<Verdict> {
+  claim result.size == writes.size
+
   var verdicts = List.filled(writes.size, Verdict.hands_on)
   for _, positions in List.filled_by(writes.size, i => i).group_by(i => writes[i].project) {
     found = judge_project(positions.map(i => writes[i]), preferences, place)
@@ -189,6 +191,8 @@ fn discount_overnight_output(
 
 // `writes` are in order of time.
 fn judge_once(writes: [Write], preferences: Preferences, place: Zone) -> List<Verdict> {
+  claim result.size == writes.size
+
   var verdicts = first_verdicts(writes, preferences, place)
   discount_overnight_output(edit verdicts, writes, preferences, place)
 
@@ -198,13 +202,84 @@ fn judge_once(writes: [Write], preferences: Preferences, place: Zone) -> List<Ve
 }
 
 // Those of one instant keep their order.
-fn in_time_order(writes: [Write]) -> List<Write> { writes.sorted_by(write => write.at) }
+fn in_time_order(writes: [Write]) -> List<Write> {
+  claim is_in_order(result) and is_permutation(result, writes)
+  claim if is_in_order(writes) { result == writes }
+
+  writes.sorted_by(write => write.at)
+}
+
+fn are_all_hers(verdicts: [Verdict]) -> Bool { verdicts.all(verdict => verdict is :hands_on) }
+
+// Gives the hands-on writes these verdicts, in order.
+fn revise(edit judged: [Judged], verdicts: [Verdict]) {
+  claim every i, each in judged {
+    each.write == (old judged)[i].write
+      and ((old judged)[i].verdict is :hands_on or each.verdict == (old judged)[i].verdict)
+  }
+
+  var next = 0
+  for edit each in judged {
+    if each.verdict is :hands_on {
+      each.verdict = verdicts[next]
+      next += 1
+    }
+  }
+}
 
 // Returns every write with its verdict, in order of time.
 pub fn judge(writes: [Write], preferences: Preferences, place: Zone) -> List<Judged> {
   claim result.map(each => each.write) == in_time_order(writes)
+  claim are_all_hers(judge_once(saves_among(result), preferences, place))
+  claim if are_all_hers(judge_once(in_time_order(writes), preferences, place)) {
+    every each in result { each.verdict is :hands_on }
+  }
 
   in_order = in_time_order(writes)
-  verdicts = judge_once(in_order, preferences, place)
-  List.filled_by(in_order.size, i => Judged { write: in_order[i], verdict: verdicts[i] })
+  first = judge_once(in_order, preferences, place)
+  var judged = List.filled_by(in_order.size, i => Judged { write: in_order[i], verdict: first[i] })
+  if are_all_hers(first) {
+    prove saves_among(judged) == in_order
+    return judged
+  }
+
+  // Automatic writes can hide what the rest are, as a sync does if it breaks a timer's rhythm. So
+  // what's left is judged without them, until nothing more is found.
+  loop {
+    invariant judged.size == in_order.size
+    invariant every i in 0..judged.size { judged[i].write == in_order[i] }
+
+    again = judge_once(saves_among(judged), preferences, place)
+    if are_all_hers(again) { return judged }
+    revise(edit judged, again)
+  }
+}
+
+// No save is hers only because of automatic activity: with all of that gone from the journal, the
+// same saves are hers.
+pub proof fn her_saves_stand_alone(writes: [Write], preferences: Preferences, place: Zone) {
+  claim if judge(writes, preferences, place) returns judged
+      and judge(saves_among(judged), preferences, place) returns again {
+    again == judged.filter(each => each.verdict is :hands_on)
+  }
+
+  if judge(writes, preferences, place) returns judged
+      and judge(saves_among(judged), preferences, place) returns again {
+    spec kept = judged.filter(each => each.verdict is :hands_on)
+    spec saves = saves_among(judged)
+    prove every j in 0..judged.size {
+      every i in 0..j { judged[i].write.at <= judged[j].write.at }
+    }
+
+    prove every j in 0..kept.size {
+      every i in 0..j { kept[i].write.at <= kept[j].write.at }
+    }
+
+    prove is_in_order(saves)
+    prove in_time_order(saves) == saves
+    prove again.size == kept.size
+    prove every i in 0..kept.size { again[i].write == kept[i].write }
+    prove every i in 0..kept.size { again[i].verdict is :hands_on }
+    prove every i in 0..kept.size { again[i] == kept[i] }
+  }
 }

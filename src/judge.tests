@@ -80,6 +80,12 @@ test "results that share a burst with a run still carry their like through the n
   expect not verdicts(named + run).contains("hers")
 }
 
+test "a timer is found, though a sync rewrites its file between two steps" {
+  timer = writes("a", "out", "09:00", [0, 600, 1200, 1800, 2400])
+  sync = many_files(8, "09:15", 0) + writes("a", "out", "09:15", [0])
+  expect verdicts(timer + sync) == "steady burst steady"
+}
+
 test "a save beside a busy simulation counts" {
   (step, reason) = each((1, "tireless"), (3, "numbered"))
   run = writes("a", "step_#.dat", "09:00", List.filled_by(600, i => i * step))
@@ -279,4 +285,50 @@ test "the rule for endings agrees with a slow model, and changes no other verdic
   first = first_verdicts(in_order, chosen, place)
   before = List.filled_by(all.size, i => Judged { write: in_order[i], verdict: first[i] })
   expect judge(all, chosen, place) == model(before, write => write.file.starts_with("mine"))
+}
+
+// A few streams of writes through a morning, with few names, so that they often meet.
+fn busy_morning(edit rng: random.Rng, streams: Int) -> List<Write> {
+  var all = List<Write>()
+  for _ in 0..streams {
+    name = ["out", "step#.dat", "*.pdf", "report"][rng.below(4)]
+    (pace, jitter) = [(0, 2), (5, 5), (120, 0), (100, 20), (60, 900)][rng.below(5)]
+    var second = rng.below(4) * 120 + rng.below(12)
+    for i in 0..rng.between(1, 12) {
+      file = name.replace("*", "{Char(u8(97 + i))}").replace("#", "{i}")
+      all.append(writes("a", file, "09:00", [second]))
+      second += pace + rng.between(0, jitter)
+    }
+  }
+
+  all
+}
+
+test "copies never hide a run that shows without them" (seed: u32) {
+  var rng = random.new(seed)
+  all = in_time_order(busy_morning(edit rng, 3))
+  copies = busy_morning(edit rng, 1).map(write => Write { ..write, trace: :old_date })
+  in_run = runs.find(all, _ => false).reasons
+  after = judge(all + copies, Preferences {}, Zone.new_utc())
+  for i, each in after.filter(each => each.write.trace is :saved) {
+    expect in_run[i] is none or each.verdict is not :hands_on
+  }
+}
+
+// These are the exceptions that NOTES.md asks about.
+test "a save is given back if what it was taken for turns out to be a run beside it" {
+  run = writes("a", "step_#.dat", "09:00", List.filled_by(600, i => i * 3))
+  save = writes("a", "report.odt", "09:00:10", [0])
+  expect verdicts(run[..7] + save) == "burst"
+  expect verdicts(run + save) == "numbered hers numbered"
+
+  later = writes("a", "report.odt", "09:05:30", [0])
+  expect verdicts(run[..100] + later) == "numbered end_of_run"
+  expect verdicts(run + later) == "numbered hers numbered"
+}
+
+test "a run is lost if a burst rewrites its files and takes some of its steps" {
+  timer = writes("a", "out", "09:00", [0, 600, 1200, 1800, 2400])
+  sync = many_files(8, "09:20:05", 0) + writes("a", "out", "09:20:05", [0])
+  expect verdicts(timer + sync) == "hers burst hers"
 }
