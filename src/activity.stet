@@ -43,6 +43,8 @@ pub data Judged { write: Write, verdict: Verdict }
 
 // The writes that were judged to be hers.
 pub fn saves_among(judged: [Judged]) -> List<Write> {
+  claim if is_in_order(judged.map(each => each.write)) { is_in_order(result) }
+
   judged.filter(each => each.verdict is :hands_on).map(each => each.write)
 }
 

@@ -1,5 +1,5 @@
 // Finds the runs of writes that a program made by itself, such as a simulation's output.
-import ./activity { Reason, Write }
+import ./activity { Reason, Write, is_in_order }
 
 // Writes that are further apart than this are never in one run.
 const longest_step = 3h
@@ -20,8 +20,35 @@ pub data Span { start: Size, end: Size }
 
 // Splits the positions below `size` into spans, in which each position `joins` the one before it.
 pub fn spans(size: Size, joins: fn(Int) -> Bool) -> List<Span> {
+  claim every i in 0..size {
+    any span in result { span.start <= i < span.end }
+  }
+
+  claim every span in result {
+    span.start < span.end <= size
+      and (span.start == 0 or not joins(span.start))
+      and (span.end == size or not joins(span.end))
+  }
+
   var found = List<Span>()
   for i in 0..size {
+    invariant if i > 0 {
+      found.size > 0 and found[found.size - 1].end == i
+    } else {
+      found.size == 0
+    }
+
+    invariant every k in 0..i {
+      any span in found { span.start <= k < span.end }
+    }
+
+    invariant every k in 0..found.size - 1 { found[k].end < i }
+    invariant every span in found {
+      span.start < span.end <= i
+        and (span.start == 0 or not joins(span.start))
+        and (span.end == i or not joins(span.end))
+    }
+
     if i > 0 and joins(i) {
       found[found.size - 1].end = i + 1
     } else {
@@ -32,8 +59,20 @@ pub fn spans(size: Size, joins: fn(Int) -> Bool) -> List<Span> {
   found
 }
 
+// The span has a longer pause, or nothing, on either side.
+spec fn stands_apart(span: Span, writes: [Write], pause: Duration) -> Bool {
+  span.start < span.end <= writes.size
+    and (span.start == 0 or writes[span.start].at - writes[span.start - 1].at > pause)
+    and (span.end == writes.size or writes[span.end].at - writes[span.end - 1].at > pause)
+}
+
 // Splits writes, which are in order of time, at each pause that's longer than `pause`.
 pub fn unbroken(writes: [Write], pause: Duration) -> List<Span> {
+  claim every span in result { stands_apart(span, writes, pause) }
+  claim every i in 0..writes.size {
+    any span in result { span.start <= i < span.end }
+  }
+
   spans(writes.size, i => writes[i].at - writes[i - 1].at <= pause)
 }
 
@@ -87,15 +126,75 @@ table Stamina | pause: Duration | lasting: Duration {
 const overnight_pause = 1h
 const overnight_hours = 4h
 
+// The rule's own words: through four hours of the night, with no pause of over an hour.
+pub spec fn goes_on_all_night(output: [Write], is_night: fn(Moment) -> Bool) -> Bool {
+  (every i in 1..output.size { 0s <= output[i].at - output[i - 1].at <= 1h })
+    and any early in output {
+      any late in output {
+        is_night(early.at) and is_night(late.at) and late.at - early.at >= 4h
+      }
+    }
+}
+
 fn lasts_the_night(writes: [Write], is_night: fn(Moment) -> Bool) -> Bool {
   first = writes.first_where(write => is_night(write.at)) else return false
   writes.any(write => write.at - first.at >= overnight_hours and is_night(write.at))
 }
 
+// Output that never pauses for over an hour can't leave the stretch that it begins in.
+proof fn stays_in_its_stretch(writes: [Write], span: Span, output: [Write], k: Int) {
+  require is_in_order(writes), stands_apart(span, writes, 1h), 0 <= k < output.size
+  require every i in 1..output.size { 0s <= output[i].at - output[i - 1].at <= 1h }
+  require every write in output { writes.has(write) }
+  require writes[span.start].at <= output[0].at <= writes[span.end - 1].at
+  claim writes[span.start].at <= output[k].at <= writes[span.end - 1].at
+  decreases k
+
+  if k > 0 { stays_in_its_stretch(writes, span, output, k - 1) }
+}
+
+pub spec fn holds_all_of(span: Span, writes: [Write], output: [Write]) -> Bool {
+  every i in 0..writes.size {
+    if output.has(writes[i]) { span.start <= i < span.end }
+  }
+}
+
 // The unbroken stretches that go on through the night. `writes` are in order of time.
 pub fn all_night(writes: [Write], is_night: fn(Moment) -> Bool) -> List<Span> {
-  unbroken(writes, overnight_pause)
-    .filter(span => lasts_the_night(writes[span.start..span.end], is_night))
+  claim every output: List<Write> {
+    if is_in_order(writes)
+        and goes_on_all_night(output, is_night)
+        and every write in output { writes.has(write) } {
+      any span in result { holds_all_of(span, writes, output) }
+    }
+  }
+
+  stretches = unbroken(writes, overnight_pause)
+  found = stretches.filter(span => lasts_the_night(writes[span.start..span.end], is_night))
+  prove every output: List<Write> {
+    if is_in_order(writes)
+        and goes_on_all_night(output, is_night)
+        and every write in output { writes.has(write) } {
+      any span in found { holds_all_of(span, writes, output) }
+    }
+  } by {
+    prove output.size > 0 and writes.has(output[0])
+    if writes.find(output[0]) is some(at)
+        and stretches.first_where(span => span.start <= at < span.end) is some(span) {
+      prove every k in 0..output.size {
+        writes[span.start].at <= output[k].at <= writes[span.end - 1].at
+      } by {
+        stays_in_its_stretch(writes, span, output, k)
+      }
+
+      prove holds_all_of(span, writes, output)
+      prove every write in output { writes[span.start..span.end].has(write) }
+      prove lasts_the_night(writes[span.start..span.end], is_night)
+      prove found.has(span)
+    }
+  }
+
+  found
 }
 
 fn mark_windows(
