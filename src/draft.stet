@@ -11,6 +11,7 @@ import ./judge
 import ./page { Line, Row }
 import ./preferences { Preferences }
 import ./sessions { Block }
+import ./timesheet { DaySheet }
 
 const help = [
   "To correct a day, change or delete a block's line, or type a line under the day's heading:",
@@ -63,13 +64,8 @@ fn Facts.corrections_in(self, lines: [Line], day: Day) -> List<Correction> {
   lines.filter_map(line => @correction_in(line, day))
 }
 
-fn Facts.drafted_minutes(self, day: Day) -> List<Text?> {
-  sessions.owners(@judged, day.start, day.length(), @preferences.pacing)
-}
-
-// The blocks in these minutes, less those that she has spoken for.
-fn uncorrected_blocks(minutes: [Text?], fixes: [Correction]) -> List<Block> {
-  sessions.blocks(corrections.apply(minutes, fixes.map(fix => Correction { ..fix, project: none })))
+fn Facts.day_sheet(self, day: Day, typed: [Line]) -> DaySheet {
+  DaySheet.of(@judged, day, @corrections_in(typed, day), @preferences)
 }
 
 // Every line of the program's but a block's begins with a bar, so it can't pass for a correction.
@@ -146,11 +142,6 @@ fn charge_line(charge: Charge) -> Text {
   "{hours(charge.billed).pad_start(5)}  {charge.project}{exact}"
 }
 
-fn Facts.charges(self, day: Day, typed: [Line]) -> List<Charge> {
-  minutes = corrections.apply(@drafted_minutes(day), @corrections_in(typed, day))
-  billing.charges(minutes, @preferences.step)
-}
-
 fn in_section(lines: [Line], section: Int) -> List<Line> {
   lines.filter(line => line.section == section)
 }
@@ -159,12 +150,12 @@ fn Facts.day_rows(self, section: Int, typed: [Line]) -> List<Row> {
   claim every line in typed { result.has(Row { line, author: :her }) }
 
   day = @days[section - 1]
-  blocks = uncorrected_blocks(@drafted_minutes(day), @corrections_in(typed, day))
+  sheet = @day_sheet(day, typed)
   summary = titled("Not billed:", evidence.discounted(@judged, day))
     + titled("The watcher:", evidence.watch_notices(@notices, day))
-    + totals("Billed:", @charges(day, typed))
+    + totals("Billed:", sheet.charges)
 
-  blocks.flat_map(block => @block_rows(section, day, block))
+  sheet.blocks.flat_map(block => @block_rows(section, day, block))
     + with_replies(typed, i => @reply(typed[i], day, @corrections_in(typed[i + 1..], day)))
     + remarks(section, summary)
 }
@@ -181,7 +172,9 @@ fn rows_outside_days(typed: [Line]) -> List<Row> {
 
 fn Facts.top_rows(self, typed: [Line]) -> List<Row> {
   var charges = List<Charge>()
-  for i, day in @days { charges.append(@charges(day, in_section(typed, i + 1))) }
+  for i, day in @days {
+    charges.append(@day_sheet(day, in_section(typed, i + 1)).charges)
+  }
 
   var lines = ["Timesheet for {@week.name()}, {@days[0].date} to {@days[6].date}"]
     + totals("Billed this week:", billing.combined(charges))
@@ -222,7 +215,7 @@ fn Facts.strikes(self, edits: page.Edits) -> List<Line> {
     block = @correction_in(removed, day) else continue
     fixes = @corrections_in(in_section(edits.typed, removed.section), day)
     minutes = corrections.apply(List<Text?>.filled(day.length(), none), [block])
-    for gone in uncorrected_blocks(minutes, fixes) {
+    for gone in timesheet.uncorrected_blocks(minutes, fixes) {
       strike = Correction { start: gone.start, end: gone.end, project: none }
       text = "{strike.written(day)}  # you took this out of {gone.project}"
       lines.push(Line { section: removed.section, text })

@@ -1,0 +1,171 @@
+// What a draft says, before it's put into words: each day's blocks, corrections and charges.
+import zone { Zone }
+import ./activity { Judged, Write, saves_among }
+import ./billing { Charge }
+import ./calendar { Day }
+import ./corrections { Correction }
+import ./judge
+import ./preferences { Preferences }
+import ./rounding { Step }
+import ./sessions { Block }
+
+// Who pays for a minute, as she'd read it from the draft: the lowest of her lines that covers it,
+// or else the block that does.
+pub spec fn payer(blocks: [Block], fixes: [Correction], minute: Int) -> Text? {
+  if fixes.last_where(fix => fix.start <= minute < fix.end) is some(fix) { return fix.project }
+  blocks.first_where(block => block.start <= minute < block.end)?.project
+}
+
+spec fn payers(blocks: [Block], fixes: [Correction], day: Day) -> [Text?] {
+  range_list(0, day.clock.size).map(minute => payer(blocks, fixes, minute))
+}
+
+pub type DaySheet {
+  pub readonly day: Day,
+  pub readonly fixes: List<Correction>,
+  pub readonly blocks: List<Block>,
+  pub readonly charges: List<Charge>,
+  pub readonly step: Step,
+}
+  // A block is within its day, and shares no minute with another block or with a line of hers.
+  claim every block in @blocks { block.start < block.end <= @day.clock.size }
+  claim every later in 0..@blocks.size {
+    every earlier in 0..later { @blocks[earlier].end <= @blocks[later].start }
+  }
+  claim every block in @blocks {
+    every minute in block.start..block.end {
+      every fix in @fixes { not (fix.start <= minute < fix.end) }
+    }
+  }
+  // Each project is charged once, for the minutes that those give it, and no minute is lost.
+  claim every charge in @charges {
+    charge.worked == payers(@blocks, @fixes, @day).count(project => project == charge.project)
+  }
+  claim every later in 0..@charges.size {
+    every earlier in 0..later { @charges[earlier].project != @charges[later].project }
+  }
+  claim @charges.sum(charge => charge.worked)
+    == payers(@blocks, @fixes, @day).count(project => project is not none)
+  // The charges are whole steps, and add up to the day's total, rounded to the nearest step.
+  claim every charge in @charges {
+    charge.billed % @step == 0 and -@step < charge.billed - charge.worked < @step
+  }
+  claim -@step
+    < 2 * (@charges.sum(charge => charge.billed) - @charges.sum(charge => charge.worked))
+    <= @step
+
+// The blocks in these minutes, less those that she has spoken for.
+pub fn uncorrected_blocks(minutes: [Text?], fixes: [Correction]) -> List<Block> {
+  claim every block in result { block.start < block.end <= minutes.size }
+  claim every later in 0..result.size {
+    every earlier in 0..later { result[earlier].end <= result[later].start }
+  }
+
+  claim every block in result {
+    every i in block.start..block.end {
+      minutes[i] == block.project and every fix in fixes { not (fix.start <= i < fix.end) }
+    }
+  }
+
+  claim every i in 0..minutes.size {
+    minutes[i] is none
+      or (any fix in fixes { fix.start <= i < fix.end })
+      or any block in result { block.start <= i < block.end }
+  }
+
+  strikes = fixes.map(fix => Correction { ..fix, project: none })
+  left = corrections.apply(minutes, strikes)
+  prove every i in 0..minutes.size {
+    if any fix in fixes { fix.start <= i < fix.end } {
+      left[i] is none
+    } else {
+      left[i] == minutes[i]
+    }
+  } by {
+    if strikes.find_last_where(fix => fix.covers(i)) is some(k) {
+      prove left[i] == strikes[k].project
+    }
+  }
+
+  sessions.blocks(left)
+}
+
+pub fn DaySheet.of(
+  judged: [Judged],
+  day: Day,
+  fixes: [Correction],
+  preferences: Preferences,
+) -> DaySheet {
+  claim result.day == day and result.fixes == fixes and result.step == preferences.step
+
+  // A block's minute is soon followed by a hands-on save in its project.
+  claim every block in result.blocks {
+    every minute in block.start..block.end {
+      any each in judged {
+        each.verdict is :hands_on
+          and each.write.project == block.project
+          and 0
+            <= each.write.minute() - (day.start + minute)
+            < max(preferences.pacing.pause, preferences.pacing.lead_in)
+      }
+    }
+  }
+
+  // The minutes that lead up to a hands-on save are in a block, unless she has spoken for them.
+  claim every minute in 0..day.clock.size {
+    every each in judged {
+      if each.verdict is :hands_on
+          and 0 <= each.write.minute() - (day.start + minute) < preferences.pacing.lead_in {
+        (any fix in fixes { fix.start <= minute < fix.end })
+          or any block in result.blocks { block.start <= minute < block.end }
+      }
+    }
+  }
+
+  drafted = sessions.owners(judged, day.start, day.length(), preferences.pacing)
+  blocks = uncorrected_blocks(drafted, fixes)
+  minutes = corrections.apply(drafted, fixes)
+  prove every i in 0..minutes.size { minutes[i] == payer(blocks, fixes, i) } by {
+    if fixes.find_last_where(fix => fix.covers(i)) is some(k) {
+      prove minutes[i] == fixes[k].project
+    }
+  }
+
+  prove minutes == payers(blocks, fixes, day)
+  DaySheet {
+    day,
+    fixes: copy fixes,
+    blocks,
+    charges: billing.charges(minutes, preferences.step),
+    step: preferences.step,
+  }
+}
+
+// With all that was judged automatic gone from the journal, and the rest judged afresh, a day has
+// the same blocks and the same charges.
+pub proof fn automatic_activity_bills_nothing(
+  writes: [Write],
+  day: Day,
+  fixes: [Correction],
+  preferences: Preferences,
+  place: Zone,
+) {
+  claim if judge.judge(writes, preferences, place) returns judged
+      and judge.judge(saves_among(judged), preferences, place) returns quiet
+      and DaySheet.of(judged, day, fixes, preferences) returns sheet
+      and DaySheet.of(quiet, day, fixes, preferences) returns quiet_sheet {
+    sheet.blocks == quiet_sheet.blocks and sheet.charges == quiet_sheet.charges
+  }
+
+  judge.her_saves_stand_alone(writes, preferences, place)
+  if judge.judge(writes, preferences, place) returns judged
+      and judge.judge(saves_among(judged), preferences, place) returns quiet {
+    sessions.automatic_activity_changes_nothing(
+      judged,
+      quiet,
+      day.start,
+      day.length(),
+      preferences.pacing,
+    )
+  }
+}
