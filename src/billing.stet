@@ -57,14 +57,42 @@ pub fn charges(minutes: [Text?], step: Step) -> List<Charge> {
   found
 }
 
+pub spec fn worked_for(project: Text, all: [Charge]) -> Int {
+  all.sum(charge => if charge.project == project { charge.worked } else { 0 })
+}
+
+pub spec fn billed_to(project: Text, all: [Charge]) -> Int {
+  all.sum(charge => if charge.project == project { charge.billed } else { 0 })
+}
+
 // Adds up several days' charges for each project, in order of name. They aren't rounded again.
 pub fn combined(all: [Charge]) -> List<Charge> {
-  totals = all.group_by(charge => charge.project).map((project, days) => Charge {
+  claim every total in result {
+    total.worked == worked_for(total.project, all) and total.billed == billed_to(total.project, all)
+  }
+
+  claim every later in 0..result.size {
+    every earlier in 0..later { result[earlier].project != result[later].project }
+  }
+
+  claim result.sum(charge => charge.worked) == all.sum(charge => charge.worked)
+  claim result.sum(charge => charge.billed) == all.sum(charge => charge.billed)
+
+  groups = all.group_by(charge => charge.project)
+  totals = groups.map((project, days) => Charge {
     project,
     worked: days.sum(charge => charge.worked),
     billed: days.sum(charge => charge.billed),
   })
 
+  proof sum_by_groups(all, charge => charge.project, groups, charge => charge.worked)
+  proof sum_by_groups(all, charge => charge.project, groups, charge => charge.billed)
+  prove every total in totals {
+    total.worked == worked_for(total.project, all) and total.billed == billed_to(total.project, all)
+  }
+
+  prove totals.sum(charge => charge.worked) == all.sum(charge => charge.worked)
+  prove totals.sum(charge => charge.billed) == all.sum(charge => charge.billed)
   totals.sorted_by(charge => charge.project[..])
 }
 

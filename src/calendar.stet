@@ -42,6 +42,11 @@ pub fn Hours.has(self, at: Moment, place: Zone) -> Bool {
 pub data Day { date: Date, start: Int, clock: List<ClockTime> }
 
 pub fn Day.of(date: Date, place: Zone) -> Day {
+  claim result.start == minute_of(place.start_of_day(date))
+  claim if 0 < date.year and days_after(date, 1).year < 9999 {
+    result.start + result.clock.size == minute_of(place.start_of_day(days_after(date, 1)))
+  }
+
   start = minute_of(place.start_of_day(date))
   end = minute_of(place.start_of_day(days_after(date, 1)))
   var clock = List<ClockTime>(), latest = -1
@@ -89,5 +94,32 @@ pub fn Week.name(self) -> Text {
 }
 
 pub fn Week.days(self, place: Zone) -> List<Day> {
-  List.filled_by(7, i => Day.of(days_after(@monday, i), place))
+  claim result.size == 7
+
+  // Each day starts where the one before it ends, so no minute is in two of them.
+  claim every i in 1..7 {
+    if 0 < @monday.year < 9998 {
+      result[i].start == result[i - 1].start + result[i - 1].clock.size
+    }
+  }
+
+  days = List.filled_by(7, i => Day.of(days_after(@monday, i), place))
+  prove every i in 0..=7 {
+    if 0 < @monday.year < 9998 { @monday.plus_days(i) is some(date) and 0 < date.year < 9999 }
+  } by {
+    if @monday.plus_days(i) is some(date) {
+      time.date_round_trip_from_day(time.epoch_day(@monday) + i)
+      time.epoch_day_is_monotonic(date, @monday)
+      time.epoch_day_is_monotonic(date, Date { year: 9999, month: 1, day: 1 })
+      time.epoch_day_is_monotonic(@monday, Date { year: 9998, month: 1, day: 1 })
+    }
+  }
+
+  prove every i in 1..7 {
+    if 0 < @monday.year < 9998 {
+      @monday.plus_days(i - 1)?.plus_days(1) == @monday.plus_days(i)
+    }
+  }
+
+  days
 }

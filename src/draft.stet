@@ -11,7 +11,7 @@ import ./judge
 import ./page { Line, Row }
 import ./preferences { Preferences }
 import ./sessions { Block }
-import ./timesheet { DaySheet }
+import ./timesheet { DaySheet, Timesheet }
 
 const help = [
   "To correct a day, change or delete a block's line, or type a line under the day's heading:",
@@ -64,8 +64,16 @@ fn Facts.corrections_in(self, lines: [Line], day: Day) -> List<Correction> {
   lines.filter_map(line => @correction_in(line, day))
 }
 
-fn Facts.day_sheet(self, day: Day, typed: [Line]) -> DaySheet {
-  DaySheet.of(@judged, day, @corrections_in(typed, day), @preferences)
+fn in_section(lines: [Line], section: Int) -> List<Line> {
+  lines.filter(line => line.section == section)
+}
+
+// What the week comes to, given the lines that are hers.
+fn Facts.timesheet(self, typed: [Line]) -> Timesheet {
+  Timesheet.of(List.filled_by(@days.size, i => {
+    fixes = @corrections_in(in_section(typed, i + 1), @days[i])
+    DaySheet.of(@judged, @days[i], fixes, @preferences)
+  }))
 }
 
 // Every line of the program's but a block's begins with a bar, so it can't pass for a correction.
@@ -142,15 +150,10 @@ fn charge_line(charge: Charge) -> Text {
   "{hours(charge.billed).pad_start(5)}  {charge.project}{exact}"
 }
 
-fn in_section(lines: [Line], section: Int) -> List<Line> {
-  lines.filter(line => line.section == section)
-}
-
-fn Facts.day_rows(self, section: Int, typed: [Line]) -> List<Row> {
+fn Facts.day_rows(self, section: Int, sheet: DaySheet, typed: [Line]) -> List<Row> {
   claim every line in typed { result.has(Row { line, author: :her }) }
 
-  day = @days[section - 1]
-  sheet = @day_sheet(day, typed)
+  day = sheet.day
   summary = titled("Not billed:", evidence.discounted(@judged, day))
     + titled("The watcher:", evidence.watch_notices(@notices, day))
     + totals("Billed:", sheet.charges)
@@ -170,14 +173,9 @@ fn rows_outside_days(typed: [Line]) -> List<Row> {
   })
 }
 
-fn Facts.top_rows(self, typed: [Line]) -> List<Row> {
-  var charges = List<Charge>()
-  for i, day in @days {
-    charges.append(@day_sheet(day, in_section(typed, i + 1)).charges)
-  }
-
+fn Facts.top_rows(self, charges: [Charge]) -> List<Row> {
   var lines = ["Timesheet for {@week.name()}, {@days[0].date} to {@days[6].date}"]
-    + totals("Billed this week:", billing.combined(charges))
+    + totals("Billed this week:", charges)
     + [""]
     + help.map(line => "{line}")
   if @damaged_lines > 0 {
@@ -192,7 +190,8 @@ fn Facts.top_rows(self, typed: [Line]) -> List<Row> {
 fn Facts.rows(self, typed: [Line]) -> List<Row> {
   claim every line in typed { result.has(Row { line, author: :her }) }
 
-  var rows = @top_rows(typed)
+  week = @timesheet(typed)
+  var rows = @top_rows(week.charges)
   for section in 0..page.last_section + 1 {
     invariant every line in typed {
       if line.section < section { rows.has(Row { line, author: :her }) }
@@ -200,7 +199,13 @@ fn Facts.rows(self, typed: [Line]) -> List<Row> {
 
     hers = in_section(typed, section)
     is_day = 0 < section < page.last_section
-    rows.append(if is_day { @day_rows(section, hers) } else { rows_outside_days(hers) })
+    rows.append(
+      if is_day {
+        @day_rows(section, week.days[section - 1], hers)
+      } else {
+        rows_outside_days(hers)
+      }
+    )
   }
 
   rows

@@ -169,3 +169,44 @@ pub proof fn automatic_activity_bills_nothing(
     )
   }
 }
+
+pub type Timesheet { pub readonly days: List<DaySheet>, pub readonly charges: List<Charge> }
+  // Each project is charged once, for the sum of its days.
+  claim every total in @charges {
+    total.worked == @days.sum(sheet => billing.worked_for(total.project, sheet.charges))
+      and total.billed == @days.sum(sheet => billing.billed_to(total.project, sheet.charges))
+  }
+  claim every later in 0..@charges.size {
+    every earlier in 0..later { @charges[earlier].project != @charges[later].project }
+  }
+  // The week's total is the sum of the days' totals.
+  claim @charges.sum(charge => charge.worked)
+    == @days.sum(sheet => sheet.charges.sum(charge => charge.worked))
+  claim @charges.sum(charge => charge.billed)
+    == @days.sum(sheet => sheet.charges.sum(charge => charge.billed))
+
+pub fn Timesheet.of(take days: List<DaySheet>) -> Timesheet {
+  claim result.days == old days
+
+  var all = List<Charge>()
+  for done, sheet in days {
+    invariant every project: Text {
+      billing.worked_for(project, all)
+        == days[..done].sum(each => billing.worked_for(project, each.charges))
+    }
+
+    invariant every project: Text {
+      billing.billed_to(project, all)
+        == days[..done].sum(each => billing.billed_to(project, each.charges))
+    }
+
+    invariant all.sum(charge => charge.worked)
+      == days[..done].sum(each => each.charges.sum(charge => charge.worked))
+    invariant all.sum(charge => charge.billed)
+      == days[..done].sum(each => each.charges.sum(charge => charge.billed))
+
+    all.extend(sheet.charges)
+  }
+
+  Timesheet { days, charges: billing.combined(all) }
+}
