@@ -54,6 +54,12 @@ pub spec fn is_in_order(writes: [Write]) -> Bool {
   }
 }
 
+pub spec fn are_in_order(judged: [Judged]) -> Bool {
+  every later in 0..judged.size {
+    every earlier in 0..later { judged[earlier].write.at <= judged[later].write.at }
+  }
+}
+
 // Counts minutes from the start of 1970, so a change of the clocks doesn't repeat or skip any.
 pub fn minute_of(at: Moment) -> Int { at.ms().floor_div(60_000) }
 

@@ -1,7 +1,7 @@
 // Works out a week's draft from the journal and from what she has typed.
 import unicode
 import zone { Zone }
-import ./activity { Judged, Notice }
+import ./activity { Judged, Notice, are_in_order }
 import ./billing { Charge }
 import ./calendar { Day, Week }
 import ./corrections { Correction }
@@ -30,8 +30,12 @@ pub type Facts {
   damaged_lines: Int,
   preferences: Preferences,
 }
+  claim are_in_order(@judged) and @days.size == 7
 
 pub fn Facts.of(week: Week, records: Records, preferences: Preferences, place: Zone) -> Facts {
+  claim result.judged == judge.judge(records.writes, preferences, place)
+  claim result.days == week.days(place) and result.preferences == preferences
+
   var names = Set<Text>()
   for write in records.writes { names.add(write.project) }
   for notice in records.notices { names.add(notice.project) }
@@ -86,6 +90,8 @@ fn remarks(section: Int, texts: [Text]) -> List<Row> {
 }
 
 fn Facts.block_rows(self, section: Int, day: Day, block: Block) -> List<Row> {
+  proved require block.start < block.end
+
   text = Correction { start: block.start, end: block.end, project: block.project }.written(day)
   var support = evidence.saves_in(block, @judged, day)
   if evidence.save_after(block, @judged, day) is some(save) { support.push(save) }

@@ -1,4 +1,4 @@
-import ./activity { Write }
+import ./activity { Write, saves_among }
 import ./samples { berlin, date, her_hour, results, writes }
 
 // Berlin's clocks are an hour ahead of the times here.
@@ -136,6 +136,24 @@ fn minutes_in(time: Str) -> Int {
   (hour.to_int() else panic("no hour")) * 60 + (minute?.to_int() else panic("no minute"))
 }
 
+// Checks that each block is directly followed by the times of its saves, or by the one it leads to.
+fn check_evidence(rows: [Row], facts: Facts) {
+  saves = saves_among(facts.judged)
+  for i, row in rows {
+    if row.author is :her or not row.line.text[0].is_digit() { continue }
+    text = row.line.text
+    (start, end) = (minutes_in(text[..5]), minutes_in(text[6..11]))
+    minutes = saves
+      .filter(save => save.project == text[12..])
+      .map(save => save.minute() - facts.days[0].start)
+    inside = minutes.filter(minute => start <= minute < end)
+    expect rows[i + 1].line.text.contains("with {inside.size} save")
+
+    shown = inside.first() else minutes.first_where(minute => minute >= end) else panic("no save")
+    expect rows[i + 2].line.text.contains("r at {clock((shown - 540) / 5)}")
+  }
+}
+
 test "whatever she saves and edits, her word stands and the totals follow the lines" (
   steps: List<Step>,
 ) {
@@ -161,6 +179,7 @@ test "whatever she saves and edits, her word stands and the totals follow the li
 
     facts = facts_of(all)
     rows = after_edit(rows, facts, text => text.replace(from, to))
+    check_evidence(rows, facts)
     billed = billed_by_text(rows)
     for minute, name in said { expect billed.get(minute) == name }
 

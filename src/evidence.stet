@@ -1,6 +1,6 @@
 // Says in words which saves lie behind a block, and what was left out of a day.
 import printf
-import ./activity { Judged, Notice, Reason, Write, minute_of }
+import ./activity { Judged, Notice, Reason, Write, are_in_order, minute_of }
 import ./calendar { Day }
 import ./runs
 import ./sessions { Block }
@@ -27,34 +27,108 @@ fn times_of(saves: [Write], day: Day) -> Text {
 
 // The position of the first write that's at or after a position in the day.
 fn first_from(judged: [Judged], day: Day, position: Int) -> Int {
-  judged.partition_point(each => each.write.minute() < day.start + position)
+  claim 0 <= result <= judged.size
+  claim if are_in_order(judged) {
+    every i, each in judged { (i < result) == (each.write.minute() < day.start + position) }
+  }
+
+  prove if are_in_order(judged) {
+    every later in 0..judged.size {
+      every earlier in 0..later {
+        judged[earlier].write.minute() <= judged[later].write.minute()
+      }
+    }
+  }
+
+  minute = day.start + position
+  judged.partition_point(each => each.write.minute() < minute)
 }
 
 fn is_save_in(each: Judged, project: Str) -> Bool {
   each.verdict is :hands_on and each.write.project == project
 }
 
-// The block's length, and a line for each file that she saved in it. `judged` is in order of time.
-pub fn saves_in(block: Block, judged: [Judged], day: Day) -> List<Text> {
+// It's a hands-on save, in the block's project and in one of its minutes.
+pub spec fn is_inside(each: Judged, block: Block, day: Day) -> Bool {
+  each.verdict is :hands_on
+    and each.write.project == block.project
+    and block.start <= each.write.minute() - day.start < block.end
+}
+
+pub fn saves_within(block: Block, judged: [Judged], day: Day) -> List<Write> {
+  proved require are_in_order(judged)
+  claim every each in judged {
+    if is_inside(each, block, day) { result.has(each.write) }
+  }
+
+  claim every save in result {
+    any each in judged { each.write == save and is_inside(each, block, day) }
+  }
+
   within = judged[first_from(judged, day, block.start)..first_from(judged, day, block.end)]
-  saves = within.filter(each => is_save_in(each, block.project)).map(each => each.write)
-  files = saves
-    .group_by(save => save.file)
-    .map((_, of_file) => "  {file_name(of_file[0])} at {times_of(of_file, day)}")
+  within.filter(each => is_save_in(each, block.project)).map(each => each.write)
+}
+
+// A drafted block ends with a save, unless midnight or a correction cut it off from that save.
+pub fn save_cut_off(block: Block, judged: [Judged], day: Day) -> Write? {
+  proved require are_in_order(judged) and block.start < block.end
+
+  // It's the project's first hands-on save after the block.
+  claim if result is some(save) {
+    save.project == block.project
+      and save.minute() >= day.start + block.end
+      and judged.has(Judged { write: save, verdict: :hands_on })
+  }
+
+  claim every each in judged {
+    if each.verdict is :hands_on
+        and each.write.project == block.project
+        and each.write.minute() >= day.start + block.end {
+      match result {
+        some(save) => save.minute() <= each.write.minute()
+        none => any last in judged {
+          is_inside(last, block, day) and last.write.minute() == day.start + block.end - 1
+        }
+      }
+    }
+  }
+
+  next = try judged[first_from(judged, day, block.end - 1)..].first_where(
+    each => is_save_in(each, block.project)
+  )
+  if next.write.minute() - day.start < block.end { none } else { next.write }
+}
+
+// The line for one file, with the times at which it was saved.
+pub fn file_line(file: Str, saves: [Write], day: Day) -> Text {
+  "  {printf.replace_control_chars(file)} at {times_of(saves, day)}"
+}
+
+// The block's length, and a line for each file that she saved in it.
+pub fn saves_in(block: Block, judged: [Judged], day: Day) -> List<Text> {
+  proved require are_in_order(judged)
+
+  spec inside = saves_within(block, judged, day)
+  claim every save in inside {
+    result.has(file_line(save.file, inside.filter(each => each.file == save.file), day))
+  }
+
+  saves = saves_within(block, judged, day)
+  files = saves.group_by(save => save.file).map((file, of_file) => file_line(file, of_file, day))
 
   ["{hours(block.end - block.start)} with {saves.size.with_noun("save", "saves")}"] + files
 }
 
-// A drafted block ends with a save, unless midnight or a correction cut it off from that save.
-pub fn save_after(block: Block, judged: [Judged], day: Day) -> Text? {
-  next = try judged[first_from(judged, day, block.end - 1)..].first_where(
-    each => is_save_in(each, block.project)
-  )
-  position = next.write.minute() - day.start
-  if position < block.end { return none }
-
+pub fn leading_up_to(save: Write, day: Day) -> Text {
+  position = save.minute() - day.start
   when = if position < day.length() { "at {day.time_at(position)}" } else { "after midnight" }
-  "  leading up to {file_name(next.write)} {when}"
+  "  leading up to {file_name(save)} {when}"
+}
+
+pub fn save_after(block: Block, judged: [Judged], day: Day) -> Text? {
+  proved require are_in_order(judged) and block.start < block.end
+
+  leading_up_to(try save_cut_off(block, judged, day), day)
 }
 
 fn describe_automatic(writes: [Write], reason: Reason, day: Day) -> Text {

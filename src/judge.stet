@@ -2,7 +2,7 @@
 // files of a simulation are known by those that followed them.
 import glob
 import zone { Zone }
-import ./activity { Judged, Reason, Trace, Verdict, Write, is_in_order, saves_among }
+import ./activity { Judged, Reason, Trace, Verdict, Write, are_in_order, is_in_order, saves_among }
 import ./preferences { Preferences }
 import ./runs { Span }
 
@@ -399,7 +399,7 @@ fn revise(edit judged: [Judged], verdicts: [Verdict]) {
 
 // Returns every write with its verdict, in order of time.
 pub fn judge(writes: [Write], preferences: Preferences, place: Zone) -> List<Judged> {
-  claim result.map(each => each.write) == in_time_order(writes)
+  claim result.map(each => each.write) == in_time_order(writes) and are_in_order(result)
 
   // What another sign has found stays automatic. Of the rest, output that goes on all night is
   // never hers, whatever its files are called before their ending, unless she has named them as

@@ -1,9 +1,10 @@
 // What a draft says, before it's put into words: each day's blocks, corrections and charges.
 import zone { Zone }
-import ./activity { Judged, Write, saves_among }
+import ./activity { Judged, Write, are_in_order, saves_among }
 import ./billing { Charge }
 import ./calendar { Day }
 import ./corrections { Correction }
+import ./evidence
 import ./judge
 import ./preferences { Preferences }
 import ./rounding { Step }
@@ -167,6 +168,28 @@ pub proof fn automatic_activity_bills_nothing(
       day.length(),
       preferences.pacing,
     )
+  }
+}
+
+// Each minute of a drafted block is soon followed by one of the saves that the block shows.
+pub proof fn every_minute_has_its_save(
+  judged: [Judged],
+  day: Day,
+  fixes: [Correction],
+  preferences: Preferences,
+  block: Block,
+) {
+  require are_in_order(judged), block.start < block.end
+
+  spec reach = max(preferences.pacing.pause, preferences.pacing.lead_in)
+  claim if DaySheet.of(judged, day, fixes, preferences) returns sheet
+      and sheet.blocks.has(block)
+      and evidence.saves_within(block, judged, day) returns saves
+      and evidence.save_cut_off(block, judged, day) returns next {
+    every minute in block.start..block.end {
+      (any save in saves { 0 <= save.minute() - (day.start + minute) < reach })
+        or (next is some(save) and 0 <= save.minute() - (day.start + minute) < reach)
+    }
   }
 }
 
