@@ -60,6 +60,15 @@ fn Facts.project_called(self, name: Str) -> Text? {
 
 // The correction in a line, if it has one, with the project spelled as its folder is.
 fn Facts.correction_in(self, line: Line, day: Day) -> Correction? {
+  // It's what she typed, apart from the spelling of the name.
+  claim match corrections.parse(line.text, day) catch _ { none } {
+    none => result is none
+    some(typed) => result is some(fix)
+      and (fix.start, fix.end) == (typed.start, typed.end)
+      and fix.project.map(name => unicode.name_key(name))
+        == typed.project.map(name => unicode.name_key(name))
+  }
+
   typed = try (corrections.parse(line.text, day) catch _ { none })
   Correction { ..typed, project: typed.project.map(name => @project_called(name) else name) }
 }
@@ -74,6 +83,17 @@ fn in_section(lines: [Line], section: Int) -> List<Line> {
 
 // What the week comes to, given the lines that are hers.
 fn Facts.timesheet(self, typed: [Line]) -> Timesheet {
+  // Each day follows from the saves, and from the lines of hers that are under that day.
+  claim result.days.size == 7
+  claim every i in 0..7 {
+    result.days[i] == DaySheet.of(
+      @judged,
+      @days[i],
+      @corrections_in(in_section(typed, i + 1), @days[i]),
+      @preferences,
+    )
+  }
+
   Timesheet.of(List.filled_by(@days.size, i => {
     fixes = @corrections_in(in_section(typed, i + 1), @days[i])
     DaySheet.of(@judged, @days[i], fixes, @preferences)
@@ -81,22 +101,94 @@ fn Facts.timesheet(self, typed: [Line]) -> Timesheet {
 }
 
 // Every line of the program's but a block's begins with a bar, so it can't pass for a correction.
+spec fn is_remark(row: Row) -> Bool {
+  row.author is :program and (row.line.text.starts_with("|") or row.line.text.starts_with("  |"))
+}
+
+spec fn are_under(rows: [Row], section: Int) -> Bool {
+  every row in rows { row.line.section == section }
+}
+
+spec fn her_lines_in(rows: [Row]) -> [Line] {
+  rows.filter(row => row.author is :her).map(row => row.line)
+}
+
+fn remark(section: Int, text: Str) -> Row {
+  claim is_remark(result) and result.line.section == section
+
+  bar = if section == 0 { "|" } else { "  |" }
+  Row { line: Line { section, text: "{bar}{" {text}".trim_end()}" }, author: :program }
+}
+
 fn remarks(section: Int, texts: [Text]) -> List<Row> {
-  indent = if section == 0 { "" } else { "  " }
-  texts.map(text => Row {
-    line: Line { section, text: "{indent}| {text}".trim_end() },
-    author: :program,
-  })
+  claim are_under(result, section) and every row in result { is_remark(row) }
+  claim result.size == texts.size
+  claim every i in 0..texts.size { result[i] == remark(section, texts[i]) }
+
+  texts.map(text => remark(section, text))
+}
+
+fn block_row(section: Int, day: Day, block: Block) -> Row {
+  claim result.author is :program and result.line.section == section
+
+  text = Correction { start: block.start, end: block.end, project: block.project }.written(day)
+  Row { line: Line { section, text }, author: :program }
 }
 
 fn Facts.block_rows(self, section: Int, day: Day, block: Block) -> List<Row> {
   proved require block.start < block.end
 
-  text = Correction { start: block.start, end: block.end, project: block.project }.written(day)
+  // The block's line comes first, and the saves behind it follow as remarks.
+  claim result.first() == block_row(section, day, block)
+  claim every i in 1..result.size { is_remark(result[i]) }
+  claim every text in evidence.saves_in(block, @judged, day) { result.has(remark(section, text)) }
+  claim if evidence.save_cut_off(block, @judged, day) is some(save) {
+    result.has(remark(section, evidence.leading_up_to(save, day)))
+  }
+
+  claim are_under(result, section)
+
   var support = evidence.saves_in(block, @judged, day)
   if evidence.save_after(block, @judged, day) is some(save) { support.push(save) }
 
-  [Row { line: Line { section, text }, author: :program }] + remarks(section, support)
+  [block_row(section, day, block)] + remarks(section, support)
+}
+
+fn Facts.drafted_rows(self, section: Int, sheet: DaySheet) -> List<Row> {
+  claim are_under(result, section) and every row in result { row.author is :program }
+
+  // Each block is there with its saves right below it, and every other line is a remark.
+  claim every block in sheet.blocks {
+    any at in 0..result.size {
+      @block_rows(section, sheet.day, block).is_prefix_of(result[at..])
+    }
+  }
+
+  claim every row in result {
+    is_remark(row) or any block in sheet.blocks { row == block_row(section, sheet.day, block) }
+  }
+
+  var rows = List<Row>()
+  for done, block in sheet.blocks {
+    invariant are_under(rows, section) and every row in rows { row.author is :program }
+    invariant every each in sheet.blocks[..done] {
+      any at in 0..rows.size {
+        @block_rows(section, sheet.day, each).is_prefix_of(rows[at..])
+      }
+    }
+
+    invariant every row in rows {
+      is_remark(row)
+        or any each in sheet.blocks[..done] { row == block_row(section, sheet.day, each) }
+    }
+
+    spec before = rows
+    added = @block_rows(section, sheet.day, block)
+    rows.extend(added)
+    prove added.is_prefix_of(rows[before.size..])
+  }
+
+  rows
 }
 
 // Tells her what came of a line that she typed under a day. `below` has the later corrections.
@@ -124,9 +216,20 @@ fn Facts.reply(self, line: Line, day: Day, below: [Correction]) -> List<Text> {
 // Her lines in their order, each followed by the program's reply.
 fn with_replies(typed: [Line], reply: fn(Int) -> List<Text>) -> List<Row> {
   claim every line in typed { result.has(Row { line, author: :her }) }
+  claim her_lines_in(result) == typed
+  claim every row in result { row.author is :her or is_remark(row) }
+  claim every row in result {
+    any line in typed { row.line.section == line.section }
+  }
 
   var rows = List<Row>()
   for i, line in typed {
+    invariant her_lines_in(rows) == typed[..i]
+    invariant every row in rows { row.author is :her or is_remark(row) }
+    invariant every row in rows {
+      any each in typed { row.line.section == each.section }
+    }
+
     rows.push(Row { line, author: :her })
     rows.append(remarks(line.section, reply(i)))
   }
@@ -134,21 +237,32 @@ fn with_replies(typed: [Line], reply: fn(Int) -> List<Text>) -> List<Row> {
   rows
 }
 
+fn indented(line: Str) -> Text { "  {line}" }
+
 fn titled(title: Str, lines: [Text]) -> List<Text> {
-  if lines.is_empty() { [] } else { ["", title] + lines.map(line => "  {line}") }
+  if lines.is_empty() { [] } else { ["", title] + lines.map(line => indented(line)) }
 }
 
-fn totals(title: Str, charges: [Charge]) -> List<Text> {
-  all = Charge {
+fn total_of(charges: [Charge]) -> Charge {
+  claim result.worked == charges.sum(charge => charge.worked)
+  claim result.billed == charges.sum(charge => charge.billed)
+
+  Charge {
     project: "Total",
     worked: charges.sum(charge => charge.worked),
     billed: charges.sum(charge => charge.billed),
   }
+}
 
-  titled(
-    title,
-    if charges.is_empty() { [] } else { (charges + [all]).map(each => charge_line(each)) },
-  )
+fn totals(title: Str, charges: [Charge]) -> List<Text> {
+  // Below its title, it has a line for each charge, and then one for their sum.
+  claim result.size == if charges.is_empty() { 0 } else { charges.size + 3 }
+  claim every i, charge in charges { result[i + 2] == indented(charge_line(charge)) }
+  claim charges.is_empty() or result.last() == indented(charge_line(total_of(charges)))
+
+  if charges.is_empty() { return [] }
+
+  titled(title, (charges + [total_of(charges)]).map(each => charge_line(each)))
 }
 
 fn charge_line(charge: Charge) -> Text {
@@ -157,19 +271,45 @@ fn charge_line(charge: Charge) -> Text {
 }
 
 fn Facts.day_rows(self, section: Int, sheet: DaySheet, typed: [Line]) -> List<Row> {
+  proved require every line in typed { line.section == section }
+  claim are_under(result, section)
   claim every line in typed { result.has(Row { line, author: :her }) }
 
-  day = sheet.day
-  summary = titled("Not billed:", evidence.discounted(@judged, day))
-    + titled("The watcher:", evidence.watch_notices(@notices, day))
-    + totals("Billed:", sheet.charges)
+  // The day begins with the sheet's blocks, and the program writes no other line that bills time.
+  spec blocks = @drafted_rows(section, sheet)
+  claim blocks.is_prefix_of(result)
+  claim every i in blocks.size..result.size { result[i].author is :her or is_remark(result[i]) }
 
-  sheet.blocks.flat_map(block => @block_rows(section, day, block))
-    + with_replies(typed, i => @reply(typed[i], day, @corrections_in(typed[i + 1..], day)))
-    + remarks(section, summary)
+  // It has just her lines, in their order, and it ends with the sheet's charges.
+  claim her_lines_in(result) == typed
+  spec billed = remarks(section, totals("Billed:", sheet.charges))
+  claim billed.size <= result.size and result[result.size - billed.size..] == billed
+
+  day = sheet.day
+  drafted = @drafted_rows(section, sheet)
+  hers = with_replies(typed, i => @reply(typed[i], day, @corrections_in(typed[i + 1..], day)))
+  left_out = remarks(
+    section,
+    titled("Not billed:", evidence.discounted(@judged, day))
+      + titled("The watcher:", evidence.watch_notices(@notices, day)),
+  )
+  charged = remarks(section, totals("Billed:", sheet.charges))
+  prove her_lines_in(drafted).is_empty()
+    and her_lines_in(left_out).is_empty()
+    and her_lines_in(charged).is_empty()
+  spec rows = drafted + hers + left_out + charged
+  prove every row in hers { rows.has(row) }
+  prove her_lines_in(drafted + hers) == typed
+  prove her_lines_in(drafted + hers + left_out) == typed
+  drafted + hers + left_out + charged
 }
 
 fn rows_outside_days(typed: [Line]) -> List<Row> {
+  claim every row in result { row.author is :her or is_remark(row) }
+  claim every row in result {
+    any line in typed { row.line.section == line.section }
+  }
+
   claim every line in typed { result.has(Row { line, author: :her }) }
 
   with_replies(typed, i => if typed[i].text.trim().starts_with("#") {
@@ -180,6 +320,12 @@ fn rows_outside_days(typed: [Line]) -> List<Row> {
 }
 
 fn Facts.top_rows(self, charges: [Charge]) -> List<Row> {
+  claim are_under(result, 0) and every row in result { is_remark(row) }
+
+  // The week's charges are right below the first line.
+  claim result.size > 0
+    and remarks(0, totals("Billed this week:", charges)).is_prefix_of(result[1..])
+
   var lines = ["Timesheet for {@week.name()}, {@days[0].date} to {@days[6].date}"]
     + totals("Billed this week:", charges)
     + [""]
@@ -192,26 +338,63 @@ fn Facts.top_rows(self, charges: [Charge]) -> List<Row> {
   remarks(0, lines)
 }
 
+spec fn rows_under(rows: [Row], section: Int) -> [Row] {
+  rows.filter(row => row.line.section == section)
+}
+
+spec fn is_day(section: Int) -> Bool { 1 <= section <= 7 }
+
 // The whole draft, given the lines that are hers.
 fn Facts.rows(self, typed: [Line]) -> List<Row> {
   claim every line in typed { result.has(Row { line, author: :her }) }
 
+  // The top and each day show the timesheet that follows from her lines, and nothing else bills
+  // time.
+  spec sheet = @timesheet(typed)
+  claim @top_rows(sheet.charges).is_prefix_of(result)
+  claim every section in 1..8 {
+    rows_under(result, section)
+      == @day_rows(section, sheet.days[section - 1], in_section(typed, section))
+  }
+
+  claim every row in result {
+    is_day(row.line.section) or row.author is :her or is_remark(row)
+  }
+
   week = @timesheet(typed)
   var rows = @top_rows(week.charges)
+  spec top = rows
   for section in 0..page.last_section + 1 {
     invariant every line in typed {
       if line.section < section { rows.has(Row { line, author: :her }) }
     }
 
+    invariant top.is_prefix_of(rows)
+    invariant every row in rows { row.line.section < max(section, 1) }
+    invariant every row in rows {
+      is_day(row.line.section) or row.author is :her or is_remark(row)
+    }
+
+    invariant every done in 1..min(section, 8) {
+      rows_under(rows, done) == @day_rows(done, week.days[done - 1], in_section(typed, done))
+    }
+
     hers = in_section(typed, section)
-    is_day = 0 < section < page.last_section
-    rows.append(
-      if is_day {
-        @day_rows(section, week.days[section - 1], hers)
-      } else {
-        rows_outside_days(hers)
-      }
-    )
+    added = if 0 < section < page.last_section {
+      @day_rows(section, week.days[section - 1], hers)
+    } else {
+      rows_outside_days(hers)
+    }
+
+    prove are_under(added, section)
+    prove rows_under(added, section) == added
+    prove section == 0 or rows_under(rows, section).is_empty()
+    prove every done in 0..section { rows_under(added, done).is_empty() }
+    prove every done in 0..9 {
+      rows_under(rows + added, done) == rows_under(rows, done) + rows_under(added, done)
+    }
+
+    rows.append(added)
   }
 
   rows
