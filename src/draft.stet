@@ -74,10 +74,15 @@ fn Facts.correction_in(self, line: Line, day: Day) -> Correction? {
 }
 
 fn Facts.corrections_in(self, lines: [Line], day: Day) -> List<Correction> {
+  // None is left out, and they keep their order, which decides between two that overlap.
+  claim result == lines.filter_map(line => @correction_in(line, day))
+
   lines.filter_map(line => @correction_in(line, day))
 }
 
 fn in_section(lines: [Line], section: Int) -> List<Line> {
+  claim result == lines.filter(line => line.section == section)
+
   lines.filter(line => line.section == section)
 }
 
@@ -426,6 +431,11 @@ pub fn Facts.recalculate(self, found: [Line], drafted: [Line]) -> List<Row> {
   claim every line in found {
     drafted.has(line.squeezed()) or result.has(Row { line, author: :her })
   }
+
+  // The draft is worked out from those lines. What she deleted goes above them, so they overrule
+  // it.
+  spec hers = page.edits(found, drafted)
+  claim result == @rows(@strikes(hers) + hers.typed)
 
   edits = page.edits(found, drafted)
   @rows(@strikes(edits) + edits.typed)

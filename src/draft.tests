@@ -1,4 +1,5 @@
 import ./activity { Write, saves_among }
+import ./rounding
 import ./samples { berlin, date, her_hour, results, writes }
 
 // Berlin's clocks are an hour ahead of the times here.
@@ -287,4 +288,64 @@ test "a copy doesn't decide which of two saves at one instant came first" {
   saves = writes("Opera", "report.odt", "10:00", [0]) + writes("Dome", "model.skp", "10:00", [0])
   copied = Write { ..writes("Dome", "plan.pdf", "08:00", [0])[0], trace: :old_date }
   expect blocks_for(each(saves, [copied] + saves)) == ["Mon 09:56-10:01 Opera"]
+}
+
+type Weekday = Int where 0 <= it < 7
+
+// The lines below a title, as in "0:45  opera  (0:46 unrounded)", as (name, billed, worked).
+fn charges_in(text: Str, title: Str) -> List<(Text, Int, Int)> {
+  var found = List<(Text, Int, Int)>()
+  for line in (text.cut_text("{title}\n").1 else "").lines() {
+    words = line.words().list()
+    if words.size < 3 { break }
+    billed = minutes_in(words[1])
+    found.push((words[2], billed, if words.size > 3 { minutes_in(words[3][1..]) } else { billed }))
+  }
+
+  found
+}
+
+test "the printed hours add up, in a week when the clocks go back" (
+  saves: List<(Weekday, Slot, Hall)>,
+  lines: List<(Weekday, Slot, Hall?)>,
+  step: rounding.Step,
+) {
+  monday = date("2027-10-25")
+  all = saves.map(((day, slot, hall)) => Write {
+    at: monday.start_of_day() + 24h * day + 8h + 5m * slot,
+    project: hall.name,
+    file: "r",
+  })
+
+  typed = lines.map(((day, slot, hall)) => Line {
+    section: day + 1,
+    text: "{clock(slot)}-{clock(slot + 7)} {hall?.name else "unbilled"}",
+  })
+
+  rows =
+    Facts.of(Week.of(monday), Records { writes: all }, Preferences { step }, berlin()).rows(typed)
+
+  var days = List<(Text, Int, Int)>()
+  for section in 1..=7 {
+    owners = billed_by_text(rows.filter(row => row.line.section == section))
+    charges = charges_in(section_text(rows, section), "Billed:")
+    for name in ["opera", "dome"] {
+      (_, billed, worked) = charges.first_where(each => each.0 == name) else (name, 0, 0)
+      expect worked == owners.count((_, owner) => owner == name)
+      expect billed % step == 0 and (billed - worked).abs() < step
+    }
+
+    total = owners.count((_, owner) => owner != "unbilled")
+    rounded = (total + step / 2) / step * step
+    expect if total == 0 { charges.is_empty() } else { charges.last() == ("Total", rounded, total) }
+    expect charges.sum(each => each.1) == 2 * rounded
+    days.append(charges)
+  }
+
+  week = charges_in(section_text(rows, 0), "Billed this week:")
+  expect week.size == Set.of(days.map(each => each.0)).size
+  for (name, billed, worked) in week {
+    own = days.filter(each => each.0 == name)
+    expect billed == own.sum(each => each.1) and worked == own.sum(each => each.2)
+  }
 }

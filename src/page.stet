@@ -74,17 +74,25 @@ pub fn parse(text: Str, day_titles: [Text]) -> Page? {
 // What she has done to a draft. A line that she changed is in both lists.
 pub data Edits { typed: List<Line> = [], removed: List<Line> = [] }
 
+spec fn new_among(lines: [Line], drafted: [Line]) -> [Line] {
+  lines.filter(line => not drafted.has(line.squeezed()))
+}
+
 // `drafted` has the lines, squeezed, that the program wrote in this revision.
 pub fn edits(found: [Line], drafted: [Line]) -> Edits {
   // Whatever the program didn't write is kept as hers, to the letter.
   claim every line in found { drafted.has(line.squeezed()) or result.typed.has(line) }
+
+  // They keep their order, which decides between two that overlap.
+  claim new_among(result.typed, drafted) == new_among(found, drafted)
 
   // Nothing is made up in her name.
   claim every line in result.typed { found.has(line) }
   claim every line in result.removed { drafted.has(line) }
 
   var typed = List<Line>(), removed = copy drafted
-  for line in found {
+  for done, line in found {
+    invariant new_among(typed, drafted) == new_among(found[..done], drafted)
     invariant every each in removed { drafted.has(each) }
 
     if removed.find(line.squeezed()) is some(i) { _ = removed.remove(i) } else { typed.push(line) }

@@ -129,6 +129,17 @@ fn Sheets.try_to_redraft(self, week: Week, facts: Facts) -> Outcome? {
   // The history comes first, or after a crash the program's lines couldn't be told from hers.
   claim before DraftFile.replace(_, _, _) { Sheets.save_history returned _ }
 
+  // What's saved is the recalculated draft, and that starts from the lines that were read.
+  claim before DraftFile.replace(_, _, text) {
+    last page.render returned printed and text == printed
+  }
+
+  claim before page.render(rows, _, _) { last Facts.recalculate returned made and rows == made }
+  claim before Facts.recalculate(_, lines, _) {
+    (last page.parse returned some(read) and lines == read.lines)
+      or (last DraftFile.read returned snapshot and snapshot.bytes is none)
+  }
+
   file = @draft_file(week)
   seen = file.read()
   var history = @history(week), found = List<Line>(), drafted = List<Line>()
