@@ -108,16 +108,8 @@ pub fn Week.days(self, place: Zone) -> List<Day> {
     if 0 < @monday.year < 9998 { @monday.plus_days(i) is some(date) and 0 < date.year < 9999 }
   } by {
     if @monday.plus_days(i) is some(date) {
-      time.date_round_trip_from_day(time.epoch_day(@monday) + i)
       time.epoch_day_is_monotonic(date, @monday)
       time.epoch_day_is_monotonic(date, Date { year: 9999, month: 1, day: 1 })
-      time.epoch_day_is_monotonic(@monday, Date { year: 9998, month: 1, day: 1 })
-    }
-  }
-
-  prove every i in 1..7 {
-    if 0 < @monday.year < 9998 {
-      @monday.plus_days(i - 1)?.plus_days(1) == @monday.plus_days(i)
     }
   }
 

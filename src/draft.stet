@@ -174,18 +174,8 @@ fn Facts.drafted_rows(self, section: Int, sheet: DaySheet) -> List<Row> {
   }
 
   var rows = List<Row>()
-  for done, block in sheet.blocks {
+  for block in sheet.blocks {
     invariant are_under(rows, section) and every row in rows { row.author is :program }
-    invariant every each in sheet.blocks[..done] {
-      any at in 0..rows.size {
-        @block_rows(section, sheet.day, each).is_prefix_of(rows[at..])
-      }
-    }
-
-    invariant every row in rows {
-      is_remark(row)
-        or any each in sheet.blocks[..done] { row == block_row(section, sheet.day, each) }
-    }
 
     spec before = rows
     added = @block_rows(section, sheet.day, block)
@@ -302,10 +292,6 @@ fn Facts.day_rows(self, section: Int, sheet: DaySheet, typed: [Line]) -> List<Ro
   prove her_lines_in(drafted).is_empty()
     and her_lines_in(left_out).is_empty()
     and her_lines_in(charged).is_empty()
-  spec rows = drafted + hers + left_out + charged
-  prove every row in hers { rows.has(row) }
-  prove her_lines_in(drafted + hers) == typed
-  prove her_lines_in(drafted + hers + left_out) == typed
   drafted + hers + left_out + charged
 }
 

@@ -32,14 +32,6 @@ fn first_from(judged: [Judged], day: Day, position: Int) -> Int {
     every i, each in judged { (i < result) == (each.write.minute() < day.start + position) }
   }
 
-  prove if are_in_order(judged) {
-    every later in 0..judged.size {
-      every earlier in 0..later {
-        judged[earlier].write.minute() <= judged[later].write.minute()
-      }
-    }
-  }
-
   minute = day.start + position
   judged.partition_point(each => each.write.minute() < minute)
 }

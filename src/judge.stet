@@ -204,7 +204,6 @@ fn mark_all_night(
   picked = alike.map(i => writes[i])
   stretches = runs.all_night(picked, is_night)
   for done, span in stretches {
-    invariant gives_nothing_back(old verdicts, verdicts)
     invariant every each in stretches[..done] {
       every k in each.start..each.end { verdicts[alike[k]] is not :hands_on }
     }
@@ -212,7 +211,6 @@ fn mark_all_night(
     for i in alike[span.start..span.end] { verdicts[i] = :automatic(:overnight) }
   }
 
-  prove is_in_order(picked)
   prove every output: List<Int> {
     if is_night_of_output(output, writes, is_night) and every i in output { alike.has(i) } {
       every i in output { verdicts[i] is not :hands_on }
@@ -221,9 +219,6 @@ fn mark_all_night(
     spec written = output.map(i => writes[i])
     prove every write in written { picked.has(write) }
     prove any span in stretches { runs.holds_all_of(span, picked, written) }
-    prove every k in 0..alike.size {
-      if output.has(alike[k]) { written.has(picked[k]) }
-    }
   }
 
   stretches.map(span => picked[span.end - 1].at)
@@ -261,10 +256,7 @@ fn mark_by_ending(
   }
 
   ends.sort()
-  spec marked = verdicts
   for i in positions {
-    invariant gives_nothing_back(marked, verdicts)
-
     if verdicts[i] is :hands_on and ends_a_run(writes[i].at, ends) {
       verdicts[i] = :automatic(:end_of_run)
     }

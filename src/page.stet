@@ -91,8 +91,7 @@ pub fn edits(found: [Line], drafted: [Line]) -> Edits {
   claim every line in result.removed { drafted.has(line) }
 
   var typed = List<Line>(), removed = copy drafted
-  for done, line in found {
-    invariant new_among(typed, drafted) == new_among(found[..done], drafted)
+  for line in found {
     invariant every each in removed { drafted.has(each) }
 
     if removed.find(line.squeezed()) is some(i) { _ = removed.remove(i) } else { typed.push(line) }

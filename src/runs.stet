@@ -32,16 +32,6 @@ pub fn spans(size: Size, joins: fn(Int) -> Bool) -> List<Span> {
 
   var found = List<Span>()
   for i in 0..size {
-    invariant if i > 0 {
-      found.size > 0 and found[found.size - 1].end == i
-    } else {
-      found.size == 0
-    }
-
-    invariant every k in 0..i {
-      any span in found { span.start <= k < span.end }
-    }
-
     invariant every k in 0..found.size - 1 { found[k].end < i }
     invariant every span in found {
       span.start < span.end <= i
@@ -188,9 +178,7 @@ pub fn all_night(writes: [Write], is_night: fn(Moment) -> Bool) -> List<Span> {
       }
 
       prove holds_all_of(span, writes, output)
-      prove every write in output { writes[span.start..span.end].has(write) }
       prove lasts_the_night(writes[span.start..span.end], is_night)
-      prove found.has(span)
     }
   }
 

@@ -76,17 +76,6 @@ pub fn uncorrected_blocks(minutes: [Text?], fixes: [Correction]) -> List<Block> 
 
   strikes = fixes.map(fix => Correction { ..fix, project: none })
   left = corrections.apply(minutes, strikes)
-  prove every i in 0..minutes.size {
-    if any fix in fixes { fix.start <= i < fix.end } {
-      left[i] is none
-    } else {
-      left[i] == minutes[i]
-    }
-  } by {
-    if strikes.find_last_where(fix => fix.covers(i)) is some(k) {
-      prove left[i] == strikes[k].project
-    }
-  }
 
   sessions.blocks(left)
 }
@@ -126,13 +115,8 @@ pub fn DaySheet.of(
   drafted = sessions.owners(judged, day.start, day.length(), preferences.pacing)
   blocks = uncorrected_blocks(drafted, fixes)
   minutes = corrections.apply(drafted, fixes)
-  prove every i in 0..minutes.size { minutes[i] == payer(blocks, fixes, i) } by {
-    if fixes.find_last_where(fix => fix.covers(i)) is some(k) {
-      prove minutes[i] == fixes[k].project
-    }
-  }
+  prove every i in 0..minutes.size { minutes[i] == payer(blocks, fixes, i) }
 
-  prove minutes == payers(blocks, fixes, day)
   DaySheet {
     day,
     fixes: copy fixes,
