@@ -64,3 +64,9 @@ pub spec fn are_in_order(judged: [Judged]) -> Bool {
 pub fn minute_of(at: Moment) -> Int { at.ms().floor_div(60_000) }
 
 pub fn Write.minute(self) -> Int { minute_of(@at) }
+
+// Whatever was automatic still is.
+pub spec fn gives_nothing_back(before: [Verdict], after: [Verdict]) -> Bool {
+  after.size == before.size
+    and every i in 0..after.size { before[i] is :hands_on or after[i] is not :hands_on }
+}

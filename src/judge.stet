@@ -2,7 +2,10 @@
 // files of a simulation are known by those that followed them.
 import glob
 import zone { Zone }
-import ./activity { Judged, Reason, Trace, Verdict, Write, are_in_order, is_in_order, saves_among }
+import ./activity {
+  Judged, Reason, Trace, Verdict, Write, are_in_order, gives_nothing_back, is_in_order, saves_among,
+}
+import ./endings
 import ./preferences { Preferences }
 import ./runs { Span }
 
@@ -13,10 +16,6 @@ const burst_pause = 10s
 // This many of a burst's files may be a run's. Any more, and the rest look just like a save by hand
 // beside a busy simulation.
 const run_files_in_a_burst = 4
-
-// A calculation often writes its summary just before or soon after its last step.
-const before_run_ends = 10s
-const after_run_ends = 1m
 
 table copy_reason(trace: Trace) -> Reason? {
   :old_date            => :old_date
@@ -68,11 +67,6 @@ fn mark_shared_bursts(edit reasons: [Reason?], writes: [Write]) {
   }
 }
 
-fn ends_a_run(at: Moment, ends: [Moment]) -> Bool {
-  next = ends.partition_point(end => end < at - after_run_ends)
-  next < ends.size and ends[next] <= at + before_run_ends
-}
-
 // `writes` are one project's, in order of time.
 fn judge_project(writes: [Write], preferences: Preferences, place: Zone) -> List<Verdict> {
   automatic = Patterns.of(preferences.automatic)
@@ -95,7 +89,7 @@ fn judge_project(writes: [Write], preferences: Preferences, place: Zone) -> List
       :pattern
     } else if write.trace is :left_open {
       :left_open
-    } else if found.reasons[i] is none | :shared_burst and ends_a_run(write.at, found.ends) {
+    } else if found.reasons[i] is none | :shared_burst and runs.ends_a_run(write.at, found.ends) {
       :end_of_run
     } else {
       found.reasons[i]
@@ -103,11 +97,6 @@ fn judge_project(writes: [Write], preferences: Preferences, place: Zone) -> List
 
     if reason is some(why) { :automatic(why) } else { :hands_on }
   })
-}
-
-spec fn gives_nothing_back(before: [Verdict], after: [Verdict]) -> Bool {
-  after.size == before.size
-    and every i in 0..after.size { before[i] is :hands_on or after[i] is not :hands_on }
 }
 
 // A quiet calculation may write just one result, hours after she has left. So at night a write only
@@ -147,122 +136,6 @@ fn first_verdicts(writes: [Write], preferences: Preferences, place: Zone) -> Lis
   verdicts
 }
 
-// What follows the last dot of the file's own name, if it has a dot.
-fn ending(file: Str) -> Text? {
-  // Nothing before the ending matters.
-  claim every dot in 0..file.size {
-    if file[dot] == '.' and every i in dot + 1..file.size { file[i] is not '.' | '/' } {
-      result is some(found) and found.bytes == file.bytes[dot + 1..].lower_ascii()
-    }
-  }
-
-  name = file.cut_last('/').1 else file
-  (try name.cut_last('.').1).lower_ascii()
-}
-
-// `positions` are some of those in `writes`, in order of time.
-spec fn picks_in_order(positions: [Int], writes: [Write]) -> Bool {
-  is_in_order(writes)
-    and (every i in positions { 0 <= i < writes.size })
-    and every later in 0..positions.size {
-      every earlier in 0..later { positions[earlier] < positions[later] }
-    }
-}
-
-proof fn a_project_is_in_order(positions: [Int], writes: [Write], project: Text) {
-  require picks_in_order(positions, writes)
-  claim picks_in_order(positions.filter(i => writes[i].project == project), writes)
-}
-
-// The writes at the positions in `output` are one project's, have one ending and go on all night.
-spec fn is_night_of_output(output: [Int], writes: [Write], is_night: fn(Moment) -> Bool) -> Bool {
-  output.size > 0
-    and (every i in output { 0 <= i < writes.size })
-    and (every i in output {
-      writes[i].project == writes[output[0]].project
-        and ending(writes[i].file) == ending(writes[output[0]].file)
-    })
-    and runs.goes_on_all_night(output.map(i => writes[i]), is_night)
-}
-
-// `alike` has the positions of one project's writes with one ending. Returns when each stretch
-// ends.
-fn mark_all_night(
-  edit verdicts: [Verdict],
-  writes: [Write],
-  alike: [Int],
-  is_night: fn(Moment) -> Bool,
-) -> List<Moment> {
-  proved require verdicts.size == writes.size and picks_in_order(alike, writes)
-  claim gives_nothing_back(old verdicts, verdicts)
-  claim every output: List<Int> {
-    if is_night_of_output(output, writes, is_night) and every i in output { alike.has(i) } {
-      every i in output { verdicts[i] is not :hands_on }
-    }
-  }
-
-  picked = alike.map(i => writes[i])
-  stretches = runs.all_night(picked, is_night)
-  for done, span in stretches {
-    invariant every each in stretches[..done] {
-      every k in each.start..each.end { verdicts[alike[k]] is not :hands_on }
-    }
-
-    for i in alike[span.start..span.end] { verdicts[i] = :automatic(:overnight) }
-  }
-
-  prove every output: List<Int> {
-    if is_night_of_output(output, writes, is_night) and every i in output { alike.has(i) } {
-      every i in output { verdicts[i] is not :hands_on }
-    }
-  } by {
-    spec written = output.map(i => writes[i])
-    prove every write in written { picked.has(write) }
-    prove any span in stretches { runs.holds_all_of(span, picked, written) }
-  }
-
-  stretches.map(span => picked[span.end - 1].at)
-}
-
-// A calculation may call its results anything, but seldom changes their ending. `positions` are
-// those of one project's writes that take part.
-fn mark_by_ending(
-  edit verdicts: [Verdict],
-  writes: [Write],
-  positions: [Int],
-  is_night: fn(Moment) -> Bool,
-) {
-  proved require verdicts.size == writes.size and picks_in_order(positions, writes)
-  claim gives_nothing_back(old verdicts, verdicts)
-  claim every output: List<Int> {
-    if is_night_of_output(output, writes, is_night) and every i in output { positions.has(i) } {
-      every i in output { verdicts[i] is not :hands_on }
-    }
-  }
-
-  var ends = List<Moment>()
-  by_ending = positions.group_by(i => ending(writes[i].file))
-  for _, alike in by_ending {
-    invariant gives_nothing_back(old verdicts, verdicts)
-    invariant every output: List<Int> {
-      if is_night_of_output(output, writes, is_night)
-          and (every i in output { positions.has(i) })
-          and not _rest.has(ending(writes[output[0]].file)) {
-        every i in output { verdicts[i] is not :hands_on }
-      }
-    }
-
-    ends.append(mark_all_night(edit verdicts, writes, alike, is_night))
-  }
-
-  ends.sort()
-  for i in positions {
-    if verdicts[i] is :hands_on and ends_a_run(writes[i].at, ends) {
-      verdicts[i] = :automatic(:end_of_run)
-    }
-  }
-}
-
 // No other sign has found the write, and she hasn't named it as hers.
 spec fn is_unexplained(write: Write, verdict: Verdict, preferences: Preferences) -> Bool {
   verdict is :hands_on | :automatic(:night | :shared_burst)
@@ -279,7 +152,7 @@ spec fn is_overnight_output(
   place: Zone,
 ) -> Bool {
   first.size == writes.size
-    and is_night_of_output(output, writes, at => preferences.night.has(at, place))
+    and endings.is_night_of_output(output, writes, at => preferences.night.has(at, place))
     and every i in output { is_unexplained(writes[i], first[i], preferences) }
 }
 
@@ -310,7 +183,7 @@ fn discount_overnight_output(
     prove all[i] == i
   }
 
-  prove picks_in_order(open, writes)
+  prove endings.picks_in_order(open, writes)
   by_project = open.group_by(i => writes[i].project)
   for project, positions in by_project {
     invariant gives_nothing_back(old verdicts, verdicts)
@@ -321,7 +194,9 @@ fn discount_overnight_output(
       }
     }
 
-    prove picks_in_order(positions, writes) by { a_project_is_in_order(open, writes, project) }
+    prove endings.picks_in_order(positions, writes) by {
+      endings.a_project_is_in_order(open, writes, project)
+    }
 
     prove every i in open {
       if writes[i].project == project { positions.has(i) }
@@ -334,7 +209,7 @@ fn discount_overnight_output(
       }
     }
 
-    mark_by_ending(edit verdicts, writes, positions, at => preferences.night.has(at, place))
+    endings.mark_by_ending(edit verdicts, writes, positions, at => preferences.night.has(at, place))
   }
 }
 

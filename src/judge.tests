@@ -153,9 +153,6 @@ test "output that goes on all night is never hers, whatever it's called" (
   expect hers.size == her_hour().size and hers == her_hour()
 }
 
-expect ending("v1.2/Seat.IR.Wav") == "wav" and ending("É.É") == "É"
-expect ending("v1.2/out") is none and ending("out.") == ""
-
 // The verdict on one more write in Opera, `second` seconds after the last of `all`.
 fn verdict_after(all: [Write], file: Str, second: Int, settings: Str = "") -> Verdict {
   write = Write { at: all[all.size - 1].at + 1s * second, project: "Opera", file }

@@ -298,3 +298,12 @@ pub fn find(writes: [Write], is_night: fn(Moment) -> Bool) -> Runs {
   runs.ends.sort()
   runs
 }
+
+// A calculation often writes its summary just before or soon after its last step.
+const before_run_ends = 10s
+const after_run_ends = 1m
+
+pub fn ends_a_run(at: Moment, ends: [Moment]) -> Bool {
+  next = ends.partition_point(end => end < at - after_run_ends)
+  next < ends.size and ends[next] <= at + before_run_ends
+}
