@@ -6,6 +6,8 @@ import server/scenarios {
   CommandResult, HostProcess, check_concurrent, main_host, move_clock, set_disk_fault, read_file,
   run_command, start_command, wait, write_file,
 }
+import time
+import ./samples
 
 fn with_tool(scene: fn()) {
   files = [("Opera/brief", "x".bytes), ("Big Hall/brief", "x".bytes), ("Opera/out/old", "x".bytes)]
@@ -271,5 +273,23 @@ test "a project's folder that goes away is watched again when it's back" with sc
     expect text.contains("09:00 lost the folder of Opera")
     expect text.contains("model at 09:03") and text.contains("report at 09:05")
     stop(process)
+  })
+}
+
+test "a night of results across the week's edge is billed in neither week" with scenarios {
+  with_tool(() => {
+    // These run from Sunday 17:20 until Monday 07:00, after her hour on Sunday.
+    for write in samples.her_hour() + samples.results() {
+      at = write.at + 24h * 55
+      path = "s/.timesheet/journal/{time.date(at)}.jsonl"
+      entry = `"type":"write","project":"Opera","trace":"saved"`
+      line = "\{{entry},\"file\":\"{write.file}\",\"at\":\"{at}\"}\n"
+      write_file(path, ((read_file(path) else "").bytes) + line)
+    }
+
+    expect not redraft().contains("Total") and draft_text().contains("all through the night")
+    expect run_command("--sheets s draft 2027-02-28").exit_code == 0
+    earlier = read_file("s/2027-W08.txt") else panic("there's no draft")
+    expect earlier.contains("\n16:00-17:00 Opera\n") and earlier.count(" 1:00  Total\n") == 2
   })
 }
