@@ -5,7 +5,7 @@
   a save beside a simulation has to count, and it may not be known for one until the run has gone
   on. So these can still go from automatic to mine:
   - a save just after a run's latest step, when that turns out not to be its last;
-  - up to three files of a burst, when the rest turn out to be a run's;
+  - up to three files at a time from a burst, when the rest turn out to be a run's;
   - what's left of a night's output, as in the next question;
   - what's left of a run, if a burst rewrites its files, and the steps outside that burst are too
     few to be a run.
@@ -27,14 +27,14 @@
 1. No minute is billed to two projects.
 2. A day's rounded project hours add up to that day's rounded total, and rounding moves no project
    by a whole step.
-3. Activity judged to be automatic never starts or extends a session: with all of it gone from the
-   journal, the sessions are the same.
+3. Activity judged to be automatic never starts or extends a session. In particular, the sessions
+   are the same with all of it gone from the journal.
 4. My corrections always survive a recalculation: my lines stay in the draft, and they overrule
    whatever the saves say.
 5. Every drafted block shows the saves behind it.
 6. The watcher never changes my project files, and never reads what's in them.
 7. Output that goes on all night isn't billed, whatever its files are called before their ending.
-   The first open question has the exception.
+   The second open question has the exception.
 
 ## Other rules
 ### What counts as a write

@@ -60,7 +60,8 @@ and writes at night that carry on no session are found by other signs. Otherwise
 - Output that pauses for over an hour, or changes its ending (.001, .002 after different names), so
   that no one ending lasts four hours of the night. A time when the watcher was off is a pause too.
 - What's left of a night's output when another sign finds part of it, if the rest doesn't last the
-  four hours alone. Named results in the evening, followed by numbered ones, are an example.
+  four hours alone. Named results in the evening, followed by numbered ones, are an example. So is
+  a burst that takes in one result, if the rest then pause for over an hour.
 - A few files with another ending beside the results, or a summary over a minute after the last one.
 
 Have your calculations write to a folder of their own, and name it in settings.txt, as in
@@ -89,22 +90,45 @@ night's output can't be found by its ending.
 
 ## What's proved
 
-- Blocks never overlap, and a day's unrounded project totals count each billed minute just once.
-- A day's rounded project totals add up to its total, rounded to the nearest step, and none is moved
-  by a whole step.
-- Once the writes are judged, adding or removing automatic ones changes no minute of any session.
-  A minute is only drafted for a project that has a hands-on save soon after it, and the minutes just
-  before a hands-on save always go to some project.
-- A recalculation keeps each line that it finds in the draft and didn't write itself, to the letter
-  and under the same day. When corrections are laid over a day, each minute that they cover is as the
-  lowest of them says, and no other minute changes.
+These hold of the draft that's saved, for any journal, settings and lines of yours. The proofs run
+from the journal's entries to the draft's rows. They don't rule out a crash, and turning a time, an
+amount or a name into text, and back, is only tested.
+
+- **No minute is billed twice.** A block shares no minute with another block or with a correction,
+  and the week's days don't overlap (in the years up to 9997). A project's unrounded total for a day
+  is just the minutes that its blocks and your lines give it.
+- **Rounding.** A day's rounded project totals add up to its total, rounded to the nearest step, and
+  none is moved by a whole step. The week's totals, for each project and in all, are the sums of its
+  days'.
+- **Automatic activity bills nothing.** If all that was judged automatic is taken out of the
+  journal, and the rest is judged afresh, the same corrections give each day the same blocks and
+  totals. That holds because the program judges what's left again, each time, until it finds nothing
+  more. Each minute of a block has a hands-on save in its project within the pause (or the lead-in,
+  if that's longer), and the lead-in to a hands-on save is always in some block, unless you
+  corrected it.
+- **Your lines overrule the saves.** A recalculation keeps each line that it finds in the draft and
+  didn't write itself, to the letter, under the same day and in the same order. A minute that your
+  corrections cover is billed as the lowest of them says.
+- **A block shows its saves.** Below it is a line for each file that you saved in its project and
+  its minutes, and for the save that it leads up to, if it was cut off from that. Each of its
+  minutes is followed by one of those saves, within the same limit.
+- **All-night output is never yours.** Take any of one project's writes with the same ending, that
+  you haven't named as `hands-on` and that no other sign finds. If they go on through four hours of
+  the night with no pause of over an hour, all of them are automatic, and so is all that the other
+  signs find. Which times are at night, which files a pattern names, and the grouping of files with
+  no dot are only tested.
 - The code that watches a project opens none of its files, and writes only to the journal.
 
 ## What's only tested
 
-- Which activity is automatic, all-night output included, and what's made of the system's notices.
-- Reading and printing the draft's text and times, passing the minutes from one proved step to the
-  next, the weekly totals, the evidence, and keeping a deleted block deleted.
+- The other signs of automatic activity, that your ordinary saves aren't taken for it, and what's
+  made of the system's notices.
+- That more automatic activity doesn't undo a verdict: a copy doesn't hide a run, and a run doesn't
+  break up a burst that it has up to four files in. This has exceptions, which are first in
+  NOTES.md.
+- Just which minutes between two saves are in a session, and which project gets them.
+- Reading the journal, reading and writing the draft's text, printing times and hours, the counts
+  and times in a block's evidence, the "Not billed" list, and keeping a deleted block deleted.
 - That your corrections survive on the disk: through crashes, disk faults, an editor that saves an
   old version, and a save during a recalculation. If a crash and your save both fall in the instant
   when the draft is replaced, your version is put beside it, as WEEK.rescued-….txt. On a disk that
