@@ -107,6 +107,17 @@ test "a correction survives new saves and new settings" with scenarios {
   })
 }
 
+test "a block that she shortens twice stays as she last left it" with scenarios {
+  with_draft(() => {
+    write_file(draft_path, draft_text().replace("09:56-10:21", "09:56-10:15"))
+    write_file(draft_path, redraft().replace("09:56-10:15", "09:56-10:05"))
+    text = redraft()
+    expect text.contains("Total  (0:09 unrounded)")
+    expect text.contains("\n10:05-10:15 unbilled  # you took this out of Opera\n")
+    expect redraft() == text
+  })
+}
+
 test "her editor may save an old revision over a newer one" with scenarios {
   with_draft(() => {
     opened = draft_text()
