@@ -1,3 +1,4 @@
+import random
 import ./activity { Write, saves_among }
 import ./rounding
 import ./samples { berlin, date, her_hour, results, writes }
@@ -193,6 +194,33 @@ test "whatever she saves and edits, her word stands and the totals follow the li
   }
 
   expect after_edit(rows, facts, text => text) == rows
+}
+
+test "time that she cuts off a line is unbilled, however often she has changed it" (seed: u32) {
+  var rng = random.new(seed), all = List<Write>()
+  for i, second in samples.uneven(8, 300, 2400, seed) {
+    all.append(writes(["opera", "dome"][rng.below(2)], "{Char(u8(97 + i))}", "08:00", [second]))
+  }
+
+  facts = facts_of(all)
+  var rows = facts.rows([]), expected = billed_by_text(rows)
+  for _ in 0..6 {
+    lines = rows
+      .map(row => row.line.text)
+      .filter(text => text[0].is_digit() and not text.contains("unbilled"))
+    line = rng.choice(lines) else panic("no line is cut down to nothing")
+    (start, end) = (minutes_in(line[..5]), minutes_in(line[6..11]))
+    new_start = start + rng.below(2) * rng.below(end - start)
+    new_end = end - rng.below(2) * rng.below(end - new_start)
+    times = [new_start, new_end].map(minutes => calendar.ClockTime { minutes }.written())
+    changed = times.join("-") + line[11..] + ["", " # checked"][rng.below(2)]
+    rows = after_edit(rows, facts, text => text.replace("\n{line}\n", "\n{changed}\n"))
+    for minute in start..end {
+      if not (new_start <= minute < new_end) { expected[minute] = "unbilled" }
+    }
+
+    expect billed_by_text(rows) == expected
+  }
 }
 
 fn facts_in_utc(all: [Write], settings: Str = "") -> Facts {
