@@ -87,6 +87,9 @@
 ### Drafts and projects
 - A correction may name a project in any case. One that names an unknown project is billed under that
   name, and marked CHECK.
+- If I shorten a line of mine, the minutes that the saves would give back to its project are written
+  down as unbilled. Another project's come back. Deleting my line, giving it to another project, or
+  moving it clear of its old times takes it back, and the saves count there again.
 - Blank lines, and changes to the spacing of the program's lines, aren't kept.
 - A draft is left as it is, with an error, if a day's heading is missing or repeated, it isn't UTF-8,
   or its record in .timesheet is gone. Removing a draft starts that week afresh.

@@ -37,10 +37,10 @@ Correct it in any text editor. Change or delete a block's line, or type lines un
     12:00-12:45 unbilled
     # A note to myself
 
-Your lines stay, and overrule the saves. Time that you delete from a block is written down as an
-`unbilled` line, and deleting that brings it back. A line that can't be followed, such as a total
-that you typed over, is kept and marked CHECK. When you've sent a week off, delete the draft's
-`== End of draft` line, and it's never changed again.
+Your lines stay, and overrule the saves. Time that you delete from a block, or cut off a line of
+your own, is written down as an `unbilled` line, and deleting that brings it back. A line that can't
+be followed, such as a total that you typed over, is kept and marked CHECK. When you've sent a week
+off, delete the draft's `== End of draft` line, and it's never changed again.
 
 settings.txt, beside the drafts, sets the pause that ends a session (30 minutes), the work that a
 first save stands for (5), the rounding (15) and the night's hours. The judgment is made from timing,

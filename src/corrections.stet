@@ -8,6 +8,10 @@ pub data Correction { start: Size, end: Size, project: Text? }
 
 pub fn Correction.covers(self, minute: Int) -> Bool { @start <= minute < @end }
 
+pub fn Correction.overlaps(self, other: Correction) -> Bool {
+  @start < other.end and other.start < @end
+}
+
 pub table Mistake | advice: Str {
   no_times        | "Write times and a project, or begin a note with #."
   no_project      | "Put a project or \"unbilled\" after the times."

@@ -6,6 +6,7 @@ import ./billing { Charge }
 import ./calendar { Day, Week }
 import ./corrections { Correction }
 import ./evidence { hours }
+import ./history { Revision }
 import ./journal { Records }
 import ./judge
 import ./page { Line, Row }
@@ -201,7 +202,7 @@ fn Facts.reply(self, line: Line, day: Day, below: [Correction]) -> List<Text> {
     }
   }
 
-  if below.any(other => other.start < fix.end and fix.start < other.end) {
+  if below.any(other => other.overlaps(fix)) {
     replies.push("CHECK: a line of yours below overlaps this one, and counts where it does.")
   }
 
@@ -391,38 +392,55 @@ fn Facts.rows(self, typed: [Line]) -> List<Row> {
   rows
 }
 
-// A block that she deleted or shortened would come back at the next recalculation. So the minutes
-// that she took out of it are written down as a correction, which is hers from then on.
-fn Facts.strikes(self, edits: page.Edits) -> List<Line> {
+// The minutes that the saves would give back to a project, where she has changed the times of her
+// own line for it. A line that she only deleted is taken back, so it has none.
+fn Facts.under_changed_lines(
+  self,
+  day: Day,
+  before: [Correction],
+  now: [Correction],
+) -> List<Text?> {
+  added = now.filter(fix => not before.has(fix))
+  changed = before.filter(was => added.any(fix => fix.project == was.project and fix.overlaps(was)))
+  owners = sessions.owners(@judged, day.start, day.length(), @preferences.pacing)
+  List.filled_by(owners.size, i => {
+    if changed.any(was => was.covers(i) and was.project == owners[i]) { owners[i] } else { none }
+  })
+}
+
+// Time that she took out of a block, or out of a line of her own, would come back from the saves at
+// the next recalculation. So it's written down as a correction, which is hers from then on.
+fn Facts.strikes(self, edits: page.Edits, typed_before: [Line]) -> List<Line> {
   var lines = List<Line>()
-  for removed in edits.removed {
-    day = @days.get(removed.section - 1) else continue
-    block = @correction_in(removed, day) else continue
-    fixes = @corrections_in(in_section(edits.typed, removed.section), day)
-    minutes = corrections.apply(List<Text?>.filled(day.length(), none), [block])
+  for i, day in @days {
+    section = i + 1
+    fixes = @corrections_in(in_section(edits.typed, section), day)
+    before = @corrections_in(in_section(typed_before, section), day)
+    removed = @corrections_in(in_section(edits.removed, section), day)
+    minutes = corrections.apply(@under_changed_lines(day, before, fixes), removed)
     for gone in timesheet.uncorrected_blocks(minutes, fixes) {
       strike = Correction { start: gone.start, end: gone.end, project: none }
       text = "{strike.written(day)}  # you took this out of {gone.project}"
-      lines.push(Line { section: removed.section, text })
+      lines.push(Line { section, text })
     }
   }
 
   lines
 }
 
-// `found` is what her draft has now, and `drafted` is what the program had written in it.
-pub fn Facts.recalculate(self, found: [Line], drafted: [Line]) -> List<Row> {
+// `found` is what her draft has now, and `written` is what it had when the program wrote it.
+pub fn Facts.recalculate(self, found: [Line], written: Revision) -> List<Row> {
   // Whatever the journal and the settings are, each line that she typed or changed is in the new
   // draft, to the letter and under the same day.
   claim every line in found {
-    drafted.has(line.squeezed()) or result.has(Row { line, author: :her })
+    written.drafted.has(line.squeezed()) or result.has(Row { line, author: :her })
   }
 
   // The draft is worked out from those lines. What she deleted goes above them, so they overrule
   // it.
-  spec hers = page.edits(found, drafted)
-  claim result == @rows(@strikes(hers) + hers.typed)
+  spec hers = page.edits(found, written.drafted)
+  claim result == @rows(@strikes(hers, written.typed) + hers.typed)
 
-  edits = page.edits(found, drafted)
-  @rows(@strikes(edits) + edits.typed)
+  edits = page.edits(found, written.drafted)
+  @rows(@strikes(edits, written.typed) + edits.typed)
 }

@@ -69,10 +69,9 @@ test "the week adds up its days, and a session is split at local midnight" {
 
 // Recalculates a draft, after `change` has edited its text as she would.
 fn after_edit(rows: [Row], facts: Facts, change: fn(Text) -> Text) -> List<Row> {
-  drafted = rows.filter(row => row.author is :program).map(row => row.line.squeezed())
   edited = change(page.render(rows, facts.day_titles(), "r"))
   found = page.parse(edited, facts.day_titles()) else panic("it has its end line")
-  facts.recalculate(found.lines, drafted)
+  facts.recalculate(found.lines, Revision.of(rows))
 }
 
 fn her_lines(rows: [Row]) -> List<Text> {
@@ -103,6 +102,29 @@ test "a block that she changes is billed as she changed it" {
   reassigned = monday_after("09:00-09:46 Opera", "09:00-09:46 Big Hall")
   expect her_lines(reassigned) == ["09:00-09:46 Big Hall"]
   expect section_text(reassigned, 0).contains("1:15  Big Hall  (1:20 unrounded)")
+}
+
+// Her lines and Monday's blocks after she types a line under Monday, and later changes it.
+fn after_retyping(first: Str, second: Str) -> (List<Text>, List<Text>) {
+  typed = monday_after("\n== Tuesday", "{first}\n\n== Tuesday")
+  rows = after_edit(typed, facts_of(monday_writes()), text => text.replace(first, second))
+  (her_lines(rows), blocks_in(rows))
+}
+
+test "a line of hers that she deletes, or moves elsewhere, is taken back" {
+  second = each("", "15:00-16:00 Opera")
+  expect after_retyping("09:00-10:20 Opera", second)
+    == (second.lines().map(line => "{line}"), ["Mon 09:00-09:46 Opera", "Mon 09:46-10:20 Big Hall"])
+}
+
+test "shortening her line only takes time from the project that it names" {
+  expect after_retyping("08:00-11:00 Opera", "08:00-09:30 Opera")
+    == (
+      ["09:30-09:46 unbilled  # you took this out of Opera", "08:00-09:30 Opera"],
+      ["Mon 09:46-10:20 Big Hall"],
+    )
+  expect after_retyping("08:00-11:00 unbilled", "08:00-09:30 unbilled")
+    == (["08:00-09:30 unbilled"], ["Mon 09:30-09:46 Opera", "Mon 09:46-10:20 Big Hall"])
 }
 
 test "a total that she types over is kept and flagged, and the true one comes back" {

@@ -1,28 +1,46 @@
 // Remembers which lines the program wrote in each revision of a week's draft, so that any other
-// line is known to be hers. Old revisions are kept, since her editor may save one over a newer
-// draft.
+// line is known to be hers, and which were hers already, to see how she changes them. Old revisions
+// are kept, since her editor may save one over a newer draft.
 import codec
 import json { Json }
 import sha256
 import ./page { Line, Row }
 
-// Revisions mostly share their lines, so each has positions in one list of them.
-pub type History { lines: List<Line> = [], revisions: Map<Text, List<Size>> = Map() }
+// Revisions mostly share their lines, so each has positions in one list of them. `revisions` has
+// those of the program's lines, and `typed` those of hers, if the revision had any.
+pub type History {
+  lines: List<Line> = [],
+  revisions: Map<Text, List<Size>> = Map(),
+  typed: Map<Text, List<Size>> = Map(),
+}
 
 pub History is Json { is_saved = true }
 
 pub fn History.new() -> History { History {} }
 
-// Returns the revision's name, which comes from its lines. So a draft whose history was lost can't
-// be mistaken for some later one.
-pub fn History.remember(edit self, rows: [Row]) -> Text {
-  drafted = rows.filter(row => row.author is :program).map(row => row.line.squeezed())
-  content = drafted.map(line => "{line.section} {line.text}\n").join("")
-  revision = codec.hex(sha256.sha256(content)).first_bytes(12)
+// The lines that a draft had when it was written, squeezed: the program's and hers.
+pub data Revision { drafted: List<Line> = [], typed: List<Line> = [] }
 
+pub fn Revision.of(rows: [Row]) -> Revision {
+  Revision {
+    drafted: rows.filter(row => row.author is :program).map(row => row.line.squeezed()),
+    typed: rows.filter(row => row.author is :her).map(row => row.line.squeezed()),
+  }
+}
+
+// The name comes from the lines, so a draft whose history was lost can't be mistaken for some later
+// one.
+fn Revision.name(self) -> Text {
+  content = @drafted.map(line => "{line.section} {line.text}\n")
+    + @typed.map(line => "her {line.section} {line.text}\n")
+  codec.hex(sha256.sha256(content.join(""))).first_bytes(12)
+}
+
+// Adds the lines that are new.
+fn History.positions_of(edit self, lines: [Line]) -> List<Size> {
   var known = Map<Line, Size>(), positions = List<Size>()
   for position, line in @lines { known[line] = position }
-  for line in drafted {
+  for line in lines {
     if not known.has(line) {
       known[line] = @lines.size
       @lines.push(line)
@@ -31,25 +49,48 @@ pub fn History.remember(edit self, rows: [Row]) -> Text {
     positions.push(known[line])
   }
 
-  @revisions[revision] = positions
-  revision
+  positions
+}
+
+// Returns the revision's name.
+pub fn History.remember(edit self, rows: [Row]) -> Text {
+  revision = Revision.of(rows)
+  name = revision.name()
+  @revisions[name] = @positions_of(revision.drafted)
+  if not revision.typed.is_empty() { @typed[name] = @positions_of(revision.typed) }
+  name
+}
+
+fn History.lines_at(self, positions: [Size]) -> List<Line>? {
+  var found = List<Line>()
+  for position in positions { found.push(try @lines.get(position)) }
+  found
 }
 
 // Returns none if the revision is unknown, or its record is damaged.
-pub fn History.drafted_in(self, revision: Str) -> List<Line>? {
-  var drafted = List<Line>()
-  for position in try @revisions.get(revision) { drafted.push(try @lines.get(position)) }
-  drafted
+pub fn History.recall(self, name: Str) -> Revision? {
+  Revision {
+    drafted: try @lines_at(try @revisions.get(name)),
+    typed: if @typed.get(name) is some(positions) { try @lines_at(positions) } else { [] },
+  }
 }
 
-test "each revision gives back the program's lines" (first: List<Row>, second: List<Row>) {
+test "each revision gives back the program's lines and hers" (first: List<Row>, second: List<Row>) {
   var history = History.new()
   names = [history.remember(first), history.remember(second)]
   saved = json.decode_saved<History>(json.encode(history))
   for i, rows in [first, second] {
-    expect saved.drafted_in(names[i])
-      == rows.filter(row => row.author is :program).map(row => row.line.squeezed())
+    expect saved.recall(names[i]) == Revision {
+      drafted: rows.filter(row => row.author is :program).map(row => row.line.squeezed()),
+      typed: rows.filter(row => row.author is :her).map(row => row.line.squeezed()),
+    }
   }
 
-  expect saved.drafted_in("other") is none
+  expect saved.recall("other") is none
+}
+
+test "a history that has none of her lines is still read" {
+  saved = `{"lines":[{"section":1,"text":"09:00-10:00 Opera"}],"revisions":{"8bd62c595b6c":[0]}}`
+  expect json.decode_saved<History>(saved).recall("8bd62c595b6c")
+    == Revision { drafted: [Line { section: 1, text: "09:00-10:00 Opera" }] }
 }

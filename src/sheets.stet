@@ -9,7 +9,7 @@ import zone { Zone }
 import ./calendar { Week, days_after }
 import ./draft { Facts }
 import ./draft_file { DraftFile }
-import ./history { History }
+import ./history { History, Revision }
 import ./journal { Journal }
 import ./page { Line }
 import ./preferences { Preferences }
@@ -142,16 +142,16 @@ fn Sheets.try_to_redraft(self, week: Week, facts: Facts) -> Outcome? {
 
   file = @draft_file(week)
   seen = file.read()
-  var history = @history(week), found = List<Line>(), drafted = List<Line>()
+  var history = @history(week), found = List<Line>(), written = Revision {}
   if seen.bytes is some(bytes) {
     text = bytes.utf8() else fail error.other("it has to be saved as plain text, in UTF-8")
     current = page.parse(text, facts.day_titles()) else return :final
     found = current.lines
-    drafted = history.drafted_in(current.revision)
+    written = history.recall(current.revision)
       else fail error.other("its end line names no draft that was made here")
   }
 
-  rows = facts.recalculate(found, drafted)
+  rows = facts.recalculate(found, written)
   updated = page.render(rows, facts.day_titles(), history.remember(rows))
   if seen.bytes is some(bytes) and bytes == updated.bytes { return :up_to_date }
 
