@@ -243,6 +243,38 @@ test "the last saves before a long absence are drafted when she's back" with sce
   })
 }
 
+test "a laptop that slept for weeks drafts its last saves, in New York too" with scenarios {
+  with_tool(() => {
+    write_file("s/.timesheet/zone", "EST5EDT,M3.2.0,M11.1.0")
+    move_clock(6h)
+    process = start_watching()
+    wait(10m)
+    write_file("Opera/report", "1")
+    wait(10s)
+
+    // She saves as soon as it wakes, on a Monday. In New York that day's journal begins on Sunday.
+    move_clock(24h * 21)
+    write_file("Opera/notes", "1")
+    wait(16m)
+    expect draft_text().contains("report at 10:10")
+    stop(process)
+  })
+}
+
+test "last week's draft is recalculated, though nothing was saved in that week" with scenarios {
+  with_draft(() => {
+    move_clock(24h * 7)
+    expect run_command("--sheets s draft").exit_code == 0
+    path = "s/2027-W10.txt"
+    write_file(path, with_monday_line(read_file(path) else "", "09:00-17:00 Opera # on site"))
+
+    move_clock(24h * 7)
+    process = start_watching()
+    expect (read_file(path) else "").contains("8:00  Total")
+    stop(process)
+  })
+}
+
 test "the recording goes on while a draft can't be updated" with scenarios {
   with_tool(() => {
     process = start_watching()
