@@ -82,6 +82,8 @@
   blocks. Removing .timesheet/zone takes up the machine's again.
 - Half a step rounds up. Spare steps go to the projects that lost most, and in a tie to the one worked
   on first. Corrected time is rounded with the rest, and a week is the sum of its rounded days.
+- After weeks away, the last week that I worked is recalculated too. Older drafts wait for
+  `timesheet draft DATE`.
 - New settings apply to any draft that's recalculated, last week's included.
 
 ### Drafts and projects

@@ -68,3 +68,14 @@ pub fn Journal.read(self, first: Date, last: Date) -> Records {
 
   records
 }
+
+// The day of the last entry before `end`.
+pub fn Journal.last_date_before(self, end: Moment) -> Date? {
+  last = time.date(end)
+  records = @read(last, last)
+  if records.writes.any(write => write.at < end) or records.notices.any(notice => notice.at < end) {
+    return last
+  }
+
+  @dates().last_where(date => date < last)
+}

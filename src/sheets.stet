@@ -89,23 +89,24 @@ fn Sheets.facts(self, week: Week) -> Frozen<Facts> {
     else fail error.other("it was interrupted")
 }
 
-// This week, and the last one that had any entries, which may be long ago if she has been away.
+// This week, last week if it has a draft, and the last one that had any entries, which may be long
+// ago if she has been away.
 pub fn Sheets.weeks_due(self, now: Moment) -> List<Week> {
   place = @time_zone()
   this_week = Week.of(place.to_local(now).date)
-
-  // A day of the journal may lie in two local weeks.
-  var earlier = List<Week>()
-  for date in reverse @journal().dates() {
+  var due = List<Week>()
+  if @journal().last_date_before(place.start_of_day(this_week.monday)) is some(date) {
+    // A day of the journal may lie in two local weeks.
     for at in [date.start_of_day(), date.start_of_day() + 24h - 1ms] {
-      week = Week.of(place.to_local(at).date)
-      if week.monday < this_week.monday { earlier.push_unique(week) }
+      due.push_unique(Week.of(place.to_local(at).date))
     }
-
-    if not earlier.is_empty() { break }
   }
 
-  earlier + [this_week]
+  last_week = Week.of(days_after(this_week.monday, -7))
+  if io.exists(@draft_file(last_week).path()) { due.push_unique(last_week) }
+
+  due.push_unique(this_week)
+  due
 }
 
 pub type Outcome = up_to_date | final
