@@ -60,6 +60,10 @@ test "a line that may not do what she meant is kept and flagged" {
   expect section_text(facts_of([]).rows([stray]), stray.section).contains("Put it under a day")
 }
 
+test "unbilled with a comma after it takes time off, and isn't billed as a project" {
+  expect monday_with(["09:00-09:46 unbilled, dentist"]).ends_with("0:30  Total  (0:34 unrounded)")
+}
+
 test "the week adds up its days, and a session is split at local midnight" {
   rows = facts_of(writes("Opera", "r", "22:34", [0, 1200, 2400, 3300])).rows([])
   expect section_text(rows, 1).starts_with("23:30-24:00 Opera")
