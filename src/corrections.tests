@@ -17,6 +17,17 @@ test "unbilled takes time off, with or without a reason" {
   expect parse(line, monday()) == Correction { start: 1380, end: 1440, project: none }
 }
 
+test "the word unbilled bills nobody, whatever sets it off from the reason" (reason: Text) {
+  mark = each([" ", ",", ":", ";", ".", "!", "(", "-", "/", "–", "\u{a0}"])
+  expect parse("9:00-10:00 Unbilled{mark}{reason}", monday())
+    == Correction { start: 540, end: 600, project: none }
+}
+
+test "a longer word that only begins like it is a project" {
+  name = each("Unbilledhall", "unbilled2", "unbilledé")
+  expect parse("9:00-10:00 {name}", monday())?.project == name
+}
+
 test "a note isn't a correction" { expect parse(" # 9:00-10:00 Opera", monday()) is none }
 
 test "a line that can't be followed says why" {
