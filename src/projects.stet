@@ -7,7 +7,13 @@ import unicode
 // What a correction says in place of a project, to take time off the bill.
 pub const unbilled = "unbilled"
 
-pub fn means_unbilled(name: Str) -> Bool { name.lower_ascii().words().first() == unbilled }
+// The word may have a reason after it, as in "unbilled, lunch".
+pub fn means_unbilled(name: Str) -> Bool {
+  lower = name.lower_ascii()
+  rest = lower.strip_prefix(unbilled) else return false
+  next = rest.chars.first() else return true
+  not unicode.is_letter(next) and not unicode.is_digit(next)
+}
 
 pub data Project { name: Text, folder: Path }
 
