@@ -298,6 +298,15 @@ test "a numbered run doesn't take in her saves with the same ending" {
     == ["Mon 16:00-17:00 Opera", "Mon 21:00-21:30 Opera"]
 }
 
+test "her hour is billed beside fast results that she has named as automatic" {
+  output = List.filled_by(900, i => {
+    name = "{Char(u8(97 + i % 26))}{Char(u8(97 + i / 26 % 26))}{Char(u8(97 + i / 676))}"
+    writes("Opera", "results/{name}.wav", "15:30", [i * 8])[0]
+  })
+
+  expect blocks_for(her_hour() + output, "automatic Opera/results/") == ["Mon 16:00-17:00 Opera"]
+}
+
 test "results that stop at 04:00 aren't billed" {
   expect blocks_for(her_hour() + results()[..33]) == ["Mon 16:00-17:00 Opera"]
 }
