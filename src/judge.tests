@@ -153,6 +153,20 @@ test "output that goes on all night is never hers, whatever it's called" (
   expect hers.size == her_hour().size and hers == her_hour()
 }
 
+test "her saves count beside output that she has named, whatever its names and pace" (seed: u32) {
+  var rng = random.new(seed), output = List<Write>()
+  (name, pace) = (["*.wav", "step#.dat", "log"][rng.below(3)], rng.between(1, 15))
+  for i, second in uneven(1200 / pace, pace, pace + 3, seed) {
+    letters = List.filled_by(6, _ => "{Char(u8(97 + rng.below(26)))}").join("")
+    file = name.replace("*", letters).replace("#", "{i}")
+    output.append(writes("a", "out/{file}", "09:00", [second]))
+  }
+
+  saves = many_files(rng.between(1, 3), "09:02", rng.below(3)) + writes("a", "r", "09:09", [0, 333])
+  judged = judge(output + saves, preferences.parse("automatic a/out/"), Zone.new_utc())
+  expect saves_among(judged) == saves
+}
+
 // The verdict on one more write in Opera, `second` seconds after the last of `all`.
 fn verdict_after(all: [Write], file: Str, second: Int, settings: Str = "") -> Verdict {
   write = Write { at: all[all.size - 1].at + 1s * second, project: "Opera", file }
