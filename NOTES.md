@@ -49,6 +49,8 @@
 - A file that stays open for writing for a minute or more.
 - A burst: eight or more files of one project, with no pause of over ten seconds between them. Four
   of the eight may be a run's, so a save of up to three files beside a simulation is still mine.
+  Files named as `automatic` count as a run's here, if they aren't copies and keep coming for a
+  minute with no pause of over 30 seconds.
 - A run, among files whose paths differ only in their digits. Writes within two seconds are one step,
   and a pause of over three hours ends a run. Any of these makes one, with or without the copies and
   held-open files among them:

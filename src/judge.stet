@@ -17,6 +17,9 @@ const burst_pause = 10s
 // beside a busy simulation.
 const run_files_in_a_burst = 4
 
+// This is well over a burst's pause, or a hiccup would cut the output into bursts.
+const named_output_pause = 30s
+
 table copy_reason(trace: Trace) -> Reason? {
   :old_date            => :old_date
   :with_folder         => :with_folder
@@ -35,6 +38,18 @@ fn Patterns.has(self, write: Write) -> Bool {
 }
 
 fn count_files(writes: [Write]) -> Int { Set.of(writes.map(write => write.file)).size }
+
+// Output that she has named is a run if it keeps coming. A moment of it may be part of a download.
+fn mark_named_runs(edit reasons: [Reason?], writes: [Write], is_named: fn(Write) -> Bool) {
+  positions =
+    List.filled_by(writes.size, i => i).filter(i => reasons[i] is none and is_named(writes[i]))
+  named = positions.map(i => writes[i])
+  for span in runs.unbroken(named, named_output_pause) {
+    if named[span.end - 1].at - named[span.start].at >= runs.shortest_run {
+      for i in positions[span.start..span.end] { reasons[i] = :pattern }
+    }
+  }
+}
 
 // A run's files are left out, or every save beside a busy simulation would be part of a burst.
 fn mark_bursts(edit reasons: [Reason?], writes: [Write]) {
@@ -72,6 +87,10 @@ fn judge_project(writes: [Write], preferences: Preferences, place: Zone) -> List
   automatic = Patterns.of(preferences.automatic)
   hers = Patterns.of(preferences.hands_on)
   var found = runs.find(writes, at => preferences.night.has(at, place))
+  mark_named_runs(edit found.reasons, writes, write => {
+    automatic.has(write) and not hers.has(write) and copy_reason(write.trace) is none
+  })
+
   mark_bursts(edit found.reasons, writes)
   for Span { start, end } in runs.unbroken(writes, burst_pause) {
     if end - start >= burst_files {

@@ -167,6 +167,13 @@ test "her saves count beside output that she has named, whatever its names and p
   expect saves_among(judged) == saves
 }
 
+test "files that she has named still make a burst with the rest of a download or a slow sync" {
+  (pace, trace) = each((1, Trace.saved), (9, Trace.old_date))
+  named = many_files(12, "09:00", pace).map(write => Write { ..write, trace })
+  all = named + writes("a", "plan.dwg", "09:00:05", [0])
+  expect not verdicts(all, "automatic *.pdf").contains("hers")
+}
+
 // The verdict on one more write in Opera, `second` seconds after the last of `all`.
 fn verdict_after(all: [Write], file: Str, second: Int, settings: Str = "") -> Verdict {
   write = Write { at: all[all.size - 1].at + 1s * second, project: "Opera", file }

@@ -5,7 +5,7 @@ import ./activity { Reason, Write, is_in_order }
 const longest_step = 3h
 
 // Anything shorter may be one export by hand. If it's large, it's found as a burst.
-const shortest_run = 1m
+pub const shortest_run = 1m
 
 // Files that are written this close together are one step of a run.
 const same_step = 2s
