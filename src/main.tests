@@ -243,6 +243,29 @@ test "the last saves before a long absence are drafted when she's back" with sce
   })
 }
 
+test "a calculation that replaces its file every two seconds isn't billed" with scenarios {
+  with_tool(() => {
+    process = start_watching()
+    is_by_rename = each(true, false)
+    for _ in 0..200 {
+      if is_by_rename {
+        write_file("Opera/state.tmp", "1")
+        main_host().run_function(() => io.rename("Opera/state.tmp", "Opera/state.dat"))
+      } else {
+        main_host().run_function(() => io.remove("Opera/state.dat"))
+        write_file("Opera/state.dat", "1")
+      }
+
+      wait(2s)
+    }
+
+    wait(10s)
+    text = redraft()
+    expect not text.contains("Total") and text.contains("09:00 to 09:06 Opera: written")
+    stop(process)
+  })
+}
+
 test "a laptop that slept for weeks drafts its last saves, in New York too" with scenarios {
   with_tool(() => {
     write_file("s/.timesheet/zone", "EST5EDT,M3.2.0,M11.1.0")

@@ -36,6 +36,11 @@ test "a save is one write, however the program goes about it" {
   expect recorded(notices) == "r saved"
 }
 
+test "a save that swaps the new file with the old one is a write" {
+  swap = "moved_away .new, moved_here r, moved_away r, moved_here .new, removed .new"
+  expect recorded("created .new, written .new, closed_after_write .new, {swap}") == "r saved"
+}
+
 test "opening, renaming, removing and scratch files aren't writes" {
   notices = each(
     "closed_after_write r, metadata_changed r",
