@@ -1,3 +1,4 @@
+import random
 import ./samples { monday_at }
 
 fn after(seconds: Int) -> Moment { monday_at("09:00") + Duration.from_seconds(seconds) }
@@ -11,9 +12,13 @@ fn Recorder.play(edit self, seconds: Int, notices: Str) {
   }
 }
 
+fn file_dated(seconds: Int, size: Int = 1) -> system.Stat {
+  modified = system.FileTime.of(after(seconds))
+  system.Stat { kind: :file, size, modified, device: 1, inode: 1 }
+}
+
 fn Recorder.recorded(edit self, seconds: Int, dated: Int = 0, size: Int = 1) -> Text {
-  modified = system.FileTime.of(after(dated))
-  found = system.Stat { kind: :file, size, modified, device: 1, inode: 1 }
+  found = file_dated(dated, size)
   settled = @take_settled(after(seconds))
   writes = settled.filter_map(changed => changed.as_write("a", found, after(seconds)))
   writes.map(write => "{write.file} {write.trace.name}").join(", ")
@@ -39,6 +44,37 @@ test "a save is one write, however the program goes about it" {
 test "a save that swaps the new file with the old one is a write" {
   swap = "moved_away .new, moved_here r, moved_away r, moved_here .new, removed .new"
   expect recorded("created .new, written .new, closed_after_write .new, {swap}") == "r saved"
+}
+
+// Each leaves a new version of r, and no other file.
+const ways_to_save = [
+  "written r, closed_after_write r",
+  "removed r, created r, written r, closed_after_write r",
+  "created t, written t, closed_after_write t, moved_away t, moved_here r",
+  "moved_away .t, moved_here r, moved_away r, moved_here .t, removed .t",
+  "moved_away r, moved_here r~, created r, written r, closed_after_write r, removed r~",
+  "moved_here r",
+]
+
+test "a file is recorded once for every five seconds of saves, however it's saved" (seed: u32) {
+  var rng = random.new(seed), recorder = Recorder.new(), expected = List<Int>(), found = List<Int>()
+  var latest = 0
+  for second in 0..60 {
+    for changed in recorder.take_settled(after(second)) {
+      if changed.file != "r" { continue }
+      write = changed.as_write("a", file_dated(latest), after(second)) else panic("it's there")
+      expect write.trace is :saved
+      found.push((write.at - after(0)).seconds())
+    }
+
+    if second < 50 and rng.chance(0.4) {
+      recorder.play(second, ways_to_save[rng.below(ways_to_save.size)])
+      latest = second
+      if second - (expected.last() else -5) >= 5 { expected.push(second) }
+    }
+  }
+
+  expect found == expected and recorder.is_idle()
 }
 
 test "opening, renaming, removing and scratch files aren't writes" {
