@@ -40,6 +40,22 @@ test "saves in two projects at once are both recorded, even just before a signal
   })
 }
 
+test "a file that's removed or renamed as it settles isn't recorded by that name" with scenarios {
+  with_tool(() => {
+    process = start_watching()
+    for file in ["Opera/doomed", "Opera/xA7"] { write_file(file, "1") }
+    main_host().run_function(() => {
+      io.remove("Opera/doomed")
+      io.rename("Opera/xA7", "Opera/report")
+    })
+
+    wait(10s)
+    stop(process)
+    expect journal().count(`"type":"write"`) == 1 and journal().contains(`"file":"report"`)
+    expect not journal().contains("missed")
+  })
+}
+
 test "a second watcher is refused" with scenarios {
   with_tool(() => {
     process = start_watching()

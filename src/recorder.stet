@@ -75,16 +75,15 @@ pub fn Recorder.see(edit self, change: Change, now: Moment) {
       if @held_open.has(file) { changed.trace = :left_open }
     }
     // A close with no write before it is a file that was only opened, and isn't a save.
-    :closed_after_write => {
-      if edit @settling.get(file) is some(changed) { changed.is_open = false }
-      @held_open.swap_remove(file)
-    }
+    :closed_after_write => @close(file)
+    // The name goes on settling, since another file may take it. If none does, it's found missing.
     :removed | :moved_away => {
-      changed = @settling.swap_remove(file)
-      was_held_open = @held_open.swap_remove(file)
       if change.kind is :moved_away {
+        (changed, was_held_open) = (@settling.get(file), @held_open.has(file))
         @departure = Departure { move_id: change.move_id, file, changed, was_held_open }
       }
+
+      @close(file)
     }
     :moved_here => @see_arrival(file, change.move_id, now)
     // The closes may be among what was lost.
@@ -96,20 +95,32 @@ pub fn Recorder.see(edit self, change: Change, now: Moment) {
   }
 }
 
-fn Recorder.see_arrival(edit self, file: Str, move_id: Int, now: Moment) {
+fn Recorder.close(edit self, file: Str) {
+  if edit @settling.get(file) is some(changed) { changed.is_open = false }
   @held_open.swap_remove(file)
+}
+
+fn Recorder.see_arrival(edit self, file: Str, move_id: Int, now: Moment) {
+  @close(file)
   if @departure.take() is some(source) and source.move_id == move_id {
     if source.was_held_open { @held_open.add(file) }
     if has_name_like(source.file, delivery_names) {
-      @settling[file] = Changed { file, at: now, trace: :delivered }
+      @replace(Changed { file, at: now, trace: :delivered })
     } else if source.changed is some(changed) {
-      @settling[file] = Changed { ..changed, file }
+      @replace(Changed { ..changed, file, at: now })
     } else if is_scratch(source.file) {
-      @settling[file] = Changed { file, at: now }
+      @replace(Changed { file, at: now })
     }
   } else {
-    @settling[file] = Changed { file, at: now, slack: moved_in_date_slack }
+    @replace(Changed { file, at: now, slack: moved_in_date_slack })
   }
+}
+
+// A name that's already settling keeps its time. Otherwise a file that's replaced every few seconds
+// would never settle.
+fn Recorder.replace(edit self, changed: Changed) {
+  at = @settling.get(changed.file)?.at else changed.at
+  @settling[changed.file] = Changed { ..changed, at }
 }
 
 fn Changed.has_settled(self, now: Moment) -> Bool {

@@ -17,17 +17,24 @@ fn file_dated(seconds: Int, size: Int = 1) -> system.Stat {
   system.Stat { kind: :file, size, modified, device: 1, inode: 1 }
 }
 
-fn Recorder.recorded(edit self, seconds: Int, dated: Int = 0, size: Int = 1) -> Text {
+// Any file is on the disk by then, unless it's the one that's `gone`.
+fn Recorder.recorded(
+  edit self,
+  seconds: Int,
+  dated: Int = 0,
+  size: Int = 1,
+  gone: Str = "",
+) -> Text {
   found = file_dated(dated, size)
-  settled = @take_settled(after(seconds))
+  settled = @take_settled(after(seconds)).filter(changed => changed.file != gone)
   writes = settled.filter_map(changed => changed.as_write("a", found, after(seconds)))
   writes.map(write => "{write.file} {write.trace.name}").join(", ")
 }
 
-fn recorded(notices: Str, dated: Int = 0, size: Int = 1) -> Text {
+fn recorded(notices: Str, dated: Int = 0, size: Int = 1, gone: Str = "") -> Text {
   var recorder = Recorder.new()
   recorder.play(0, notices)
-  recorder.recorded(5, dated, size)
+  recorder.recorded(5, dated, size, gone)
 }
 
 test "a save is one write, however the program goes about it" {
@@ -38,7 +45,7 @@ test "a save is one write, however the program goes about it" {
     "moved_away .goutputstream-1, moved_here r",
     "moved_here r",
   )
-  expect recorded(notices) == "r saved"
+  expect recorded(notices, gone: "xA7") == "r saved"
 }
 
 test "a save that swaps the new file with the old one is a write" {
@@ -81,10 +88,10 @@ test "opening, renaming, removing and scratch files aren't writes" {
   notices = each(
     "closed_after_write r, metadata_changed r",
     "moved_away r, moved_here s",
-    "written r, closed_after_write r, removed r",
     "created .~lock.r#, created in/~$r.docx, created in/.cache/x, created r.BAK, created r.part",
   )
   expect recorded(notices) == ""
+  expect recorded("written r, closed_after_write r, removed r", gone: "r") == ""
 }
 
 test "a browser's placeholder is skipped, and its download is known by its temporary name" {
