@@ -100,6 +100,20 @@ test "a browser's placeholder is skipped, and its download is known by its tempo
   expect recorded("moved_away {source}, moved_here r.zip") == "r.zip delivered"
 }
 
+test "two downloads that finish at once are both known" {
+  var recorder = Recorder.new()
+  for (kind, name, move_id) in [
+    (unix.ChangeKind.moved_away, "a.part", 1),
+    (unix.ChangeKind.moved_away, "in/b.part", 2),
+    (unix.ChangeKind.moved_here, "a", 1),
+    (unix.ChangeKind.moved_here, "in/b", 2),
+  ] {
+    recorder.see(Change { id: 1, kind, move_id, name: copy name.bytes }, after(0))
+  }
+
+  expect recorder.recorded(5) == "a delivered, in/b delivered"
+}
+
 test "a copy is known by its date" {
   expect recorded("written r, closed_after_write r", each(-61, 66)) == "r old_date"
   expect recorded("written r, closed_after_write r", -20) == "r saved"
