@@ -4,11 +4,11 @@ import ./samples { monday_at }
 fn after(seconds: Int) -> Moment { monday_at("09:00") + Duration.from_seconds(seconds) }
 
 // Each notice is a kind of change and a file, such as "written report.odt".
-fn Recorder.play(edit self, seconds: Int, notices: Str) {
+fn Recorder.play(edit self, seconds: Int, notices: Str, move_id: Int = 0) {
   for notice in notices.split(',') {
     (word, file) = notice.trim().cut(' ')
     kind = unix.ChangeKind.from_name(word) else panic("{word} isn't a kind of change")
-    @see(Change { id: 1, kind, name: copy (file else "").bytes }, after(seconds))
+    @see(Change { id: 1, kind, move_id, name: copy (file else "").bytes }, after(seconds))
   }
 }
 
@@ -102,16 +102,39 @@ test "a browser's placeholder is skipped, and its download is known by its tempo
 
 test "two downloads that finish at once are both known" {
   var recorder = Recorder.new()
-  for (kind, name, move_id) in [
-    (unix.ChangeKind.moved_away, "a.part", 1),
-    (unix.ChangeKind.moved_away, "in/b.part", 2),
-    (unix.ChangeKind.moved_here, "a", 1),
-    (unix.ChangeKind.moved_here, "in/b", 2),
-  ] {
-    recorder.see(Change { id: 1, kind, move_id, name: copy name.bytes }, after(0))
+  recorder.play(0, "moved_away a.part", move_id: 1)
+  recorder.play(0, "moved_away in/b.part", move_id: 2)
+  recorder.play(0, "moved_here a", move_id: 1)
+  recorder.play(0, "moved_here in/b", move_id: 2)
+  expect recorder.recorded(5) == "a delivered, in/b delivered"
+}
+
+// What's recorded of each job, if anything. Its files are in a folder of its own.
+table Job  | notices: Str                 | trace: Trace? {
+  save     | "created .t, written .t, closed_after_write .t, moved_away .t, moved_here r" | :saved
+  download | "written r.part, closed_after_write r.part, moved_away r.part, moved_here r" | :delivered
+  rename   | "moved_away s, moved_here r" | none
+  move_out | "moved_away r"               | none
+  move_in  | "moved_here r"               | :saved
+}
+
+test "what's made of one program's files doesn't depend on others at work just then" (seed: u32) {
+  var rng = random.new(seed), recorder = Recorder.new()
+  jobs = List.filled_by(4, _ => Job.all[rng.below(Job.all.size)])
+  var left = jobs.map(job => job.notices.split(',').list().reversed())
+  while left.any(notices => not notices.is_empty()) {
+    i = rng.below(jobs.size)
+    notice = left[i].pop() else continue
+    recorder.play(0, notice.trim().replace(" ", " {i}/"), move_id: i)
   }
 
-  expect recorder.recorded(5) == "a delivered, in/b delivered"
+  found = recorder.recorded(5)
+  for i, job in jobs {
+    expect found.split(',')
+        .map(write => "{write.trim()}")
+        .filter(write => write.starts_with("{i}/"))
+      == [job.trace].filter_map(trace => "{i}/r {(try trace).name}")
+  }
 }
 
 test "a copy is known by its date" {
