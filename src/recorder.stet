@@ -50,12 +50,13 @@ pub type Changed {
 }
 
 // The first half of a rename.
-data Departure { move_id: Int, file: Text, changed: Changed?, was_held_open: Bool }
+data Departure { at: Moment, file: Text, changed: Changed?, was_held_open: Bool }
 
 pub type Recorder {
   settling: Map<Text, Changed> = Map(),
   held_open: Set<Text> = Set(),
-  departure: Departure? = none,
+  // These are by the move's id, since other renames may be reported between its halves.
+  departures: Map<Int, Departure> = Map(),
 }
 
 pub fn Recorder.new() -> Recorder { Recorder {} }
@@ -80,7 +81,7 @@ pub fn Recorder.see(edit self, change: Change, now: Moment) {
     :removed | :moved_away => {
       if change.kind is :moved_away {
         (changed, was_held_open) = (@settling.get(file), @held_open.has(file))
-        @departure = Departure { move_id: change.move_id, file, changed, was_held_open }
+        @departures[change.move_id] = Departure { at: now, file, changed, was_held_open }
       }
 
       @close(file)
@@ -102,7 +103,7 @@ fn Recorder.close(edit self, file: Str) {
 
 fn Recorder.see_arrival(edit self, file: Str, move_id: Int, now: Moment) {
   @close(file)
-  if @departure.take() is some(source) and source.move_id == move_id {
+  if @departures.swap_remove(move_id) is some(source) {
     if source.was_held_open { @held_open.add(file) }
     if has_name_like(source.file, delivery_names) {
       @replace(Changed { file, at: now, trace: :delivered })
@@ -138,6 +139,9 @@ pub fn Recorder.take_settled(edit self, now: Moment, is_ending: Bool = false) ->
   }
 
   @settling.retain((_, changed) => not is_ending and not changed.has_settled(now))
+
+  // A file that was moved out of the project has no second half.
+  @departures.retain((_, departure) => now - departure.at < settling_time)
   settled
 }
 
