@@ -161,6 +161,23 @@ test "a file that stays open is marked until it's closed" {
   expect recorder.recorded(995, 990) == "log saved"
 }
 
+test "a new file that's opened long before it's written was held open" {
+  var recorder = Recorder.new()
+  recorder.play(0, "created out")
+  expect recorder.recorded(5, size: 0) == "" and recorder.recorded(60, size: 0) == ""
+  recorder.play(9000, "written out, closed_after_write out")
+  expect recorder.recorded(9005, 9000) == "out left_open"
+}
+
+// Linux reports a change of a file's date alone as a write, and no close follows.
+test "her save counts after a sync has set the file's date" {
+  var recorder = Recorder.new()
+  recorder.play(0, "written r")
+  expect recorder.recorded(60, dated: -9000) == "r old_date"
+  recorder.play(900, "written r, closed_after_write r")
+  expect recorder.recorded(905, 900) == "r saved"
+}
+
 test "a clock that's set back doesn't hold a write up" {
   var recorder = Recorder.new()
   recorder.play(0, "written r, closed_after_write r")
