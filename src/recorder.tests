@@ -178,6 +178,49 @@ test "her save counts after a sync has set the file's date" {
   expect recorder.recorded(905, 900) == "r saved"
 }
 
+// What a program does with r, and the first notice of that. The last two don't open it.
+table Use   | notices: Str {
+  new_file  | "removed r, created r"
+  overwrite | "written r"
+  link      | "removed r, created r"
+  set_date  | "written r"
+}
+
+test "a write is held open just if its file was open for a minute, whatever came before" (
+  seed: u32,
+) {
+  var rng = random.new(seed), recorder = Recorder.new()
+  for start in 0..1200 by 300 {
+    use = Use.all[rng.below(Use.all.size)]
+    is_opened = use is :new_file | :overwrite
+    closed = rng.below(150)
+    filled = if is_opened { rng.between(0, closed) } else { 0 }
+    dated = if use is :set_date { -9000 } else { start }
+    var traces = Set<Text>()
+    recorder.play(start, use.notices)
+    for second in 0..300 {
+      now = start + second
+      found = if second <= filled {
+        recorder.recorded(now, dated, size: 0)
+      } else {
+        recorder.recorded(now, dated + filled)
+      }
+
+      if found != "" { traces.add(found) }
+      if is_opened and second == filled { recorder.play(now, "written r") }
+      if is_opened and second == closed { recorder.play(now, "closed_after_write r") }
+    }
+
+    expected: Trace = match use {
+      :set_date => :old_date
+      :new_file | :overwrite if closed >= 60 => :left_open
+      else => :saved
+    }
+
+    expect traces.keys() == ["r {expected.name}"]
+  }
+}
+
 test "a clock that's set back doesn't hold a write up" {
   var recorder = Recorder.new()
   recorder.play(0, "written r, closed_after_write r")
