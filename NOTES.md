@@ -46,7 +46,7 @@
 ### What's automatic
 - A copy: a file dated more than a minute from when it appeared (three seconds, if it was moved in),
   one that came with its folder, or one renamed from a download's or a sync program's temporary name.
-- A file that stays open for writing for a minute or more.
+- A file that stays open for writing for a minute or more, from when it's made or first written to.
 - A burst: eight or more files of one project, with no pause of over ten seconds between them. Four
   of the eight may be a run's, so a save of up to three files beside a simulation is still mine.
   Files named as `automatic` count as a run's here, if they aren't copies and keep coming for a

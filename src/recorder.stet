@@ -40,12 +40,16 @@ fn is_scratch(file: Str) -> Bool {
     or has_name_like(file, delivery_names)
 }
 
+// The latest notice that bears on whether a file is open. No close follows a new link, or a change
+// of date that's reported as a write, so the notices alone can't tell.
+type Stage = created | written | closed
+
 // A file that has changed, and hasn't been recorded yet.
 pub type Changed {
   pub readonly file: Text,
   at: Moment,
   trace: Trace = :saved,
-  is_open: Bool = false,
+  stage: Stage = :closed,
   slack: Duration = date_slack,
 }
 
@@ -71,7 +75,7 @@ pub fn Recorder.see(edit self, change: Change, now: Moment) {
     :created | :written => {
       if change.kind is :created { @held_open.swap_remove(file) }
       edit changed = @settling.get_or_insert(file, Changed { file, at: now })
-      if change.kind is :written { changed.is_open = true }
+      changed.stage = if change.kind is :created { :created } else { :written }
       if change.was_listed { changed.trace = :with_folder }
       if @held_open.has(file) { changed.trace = :left_open }
     }
@@ -90,14 +94,14 @@ pub fn Recorder.see(edit self, change: Change, now: Moment) {
     // The closes may be among what was lost.
     :events_lost | :watch_ended => {
       @held_open.clear()
-      for _, edit changed in @settling { changed.is_open = false }
+      for _, edit changed in @settling { changed.stage = :closed }
     }
     :metadata_changed | :unreadable => {}
   }
 }
 
 fn Recorder.close(edit self, file: Str) {
-  if edit @settling.get(file) is some(changed) { changed.is_open = false }
+  if edit @settling.get(file) is some(changed) { changed.stage = :closed }
   @held_open.swap_remove(file)
 }
 
@@ -126,7 +130,7 @@ fn Recorder.replace(edit self, changed: Changed) {
 
 fn Changed.has_settled(self, now: Moment) -> Bool {
   // If the clock has been set back, waiting for it to catch up could take hours.
-  now < @at or now - @at >= if @is_open { longest_save } else { settling_time }
+  now < @at or now - @at >= if @stage is :closed { settling_time } else { longest_save }
 }
 
 // Removes and returns the files that have settled, or all of them if the watch is ending.
@@ -134,7 +138,7 @@ pub fn Recorder.take_settled(edit self, now: Moment, is_ending: Bool = false) ->
   var settled = List<Changed>()
   for file, changed in @settling {
     if not is_ending and not changed.has_settled(now) { continue }
-    if changed.is_open { @held_open.add(file) }
+    if changed.stage is not :closed { @held_open.add(file) }
     if not is_scratch(file) { settled.push(changed) }
   }
 
@@ -145,22 +149,42 @@ pub fn Recorder.take_settled(edit self, now: Moment, is_ending: Bool = false) ->
   settled
 }
 
-// `found` is what's at the file's name now. An empty file is only a marker or a placeholder, such
-// as a browser makes before it downloads.
-pub fn Changed.as_write(self, project: Str, found: system.Stat, now: Moment) -> Write? {
+// Returns the write, if any, that a settled change was. `found` is what's at the file's name now.
+pub fn Recorder.record(
+  edit self,
+  changed: Changed,
+  project: Str,
+  found: system.Stat,
+  now: Moment,
+) -> Write? {
+  if not changed.is_open(found, now) { @held_open.swap_remove(changed.file) }
+
+  // An empty file is only a marker or a placeholder, such as a browser makes before it downloads.
   if found.kind is not :file or found.size == 0 { return none }
 
-  (earliest, latest) = (@at - @slack, max(@at, now) + @slack)
-  is_fresh = system.FileTime.of(earliest) <= found.modified <= system.FileTime.of(latest)
-  trace: Trace = if @trace is not :saved {
-    @trace
-  } else if not is_fresh {
+  trace: Trace = if changed.trace is not :saved {
+    changed.trace
+  } else if not changed.is_fresh(found, now) {
     :old_date
-  } else if @is_open {
+  } else if changed.is_open(found, now) {
     :left_open
   } else {
     :saved
   }
 
-  Write { at: @at, project, file: @file, trace }
+  Write { at: changed.at, project, file: changed.file, trace }
+}
+
+fn Changed.is_fresh(self, found: system.Stat, now: Moment) -> Bool {
+  (earliest, latest) = (@at - @slack, max(@at, now) + @slack)
+  system.FileTime.of(earliest) <= found.modified <= system.FileTime.of(latest)
+}
+
+// A link has contents though nothing was written, and a real write leaves a fresh date.
+fn Changed.is_open(self, found: system.Stat, now: Moment) -> Bool {
+  match @stage {
+    :created => found.size == 0
+    :written => @is_fresh(found, now)
+    :closed => false
+  }
 }

@@ -27,7 +27,7 @@ fn Recorder.recorded(
 ) -> Text {
   found = file_dated(dated, size)
   settled = @take_settled(after(seconds)).filter(changed => changed.file != gone)
-  writes = settled.filter_map(changed => changed.as_write("a", found, after(seconds)))
+  writes = settled.filter_map(changed => @record(changed, "a", found, after(seconds)))
   writes.map(write => "{write.file} {write.trace.name}").join(", ")
 }
 
@@ -69,7 +69,8 @@ test "a file is recorded once for every five seconds of saves, however it's save
   for second in 0..60 {
     for changed in recorder.take_settled(after(second)) {
       if changed.file != "r" { continue }
-      write = changed.as_write("a", file_dated(latest), after(second)) else panic("it's there")
+      write =
+        recorder.record(changed, "a", file_dated(latest), after(second)) else panic("it's there")
       expect write.trace is :saved
       found.push((write.at - after(0)).seconds())
     }

@@ -107,7 +107,8 @@ fn Watcher.record_settled(edit self, is_ending: Bool = false) {
       continue
     }
 
-    if found is some(stat) and changed.as_write(@project.name, stat, Clock.now()) is some(write) {
+    stat = found else continue
+    if @recorder.record(changed, @project.name, stat, Clock.now()) is some(write) {
       @unsaved.push(:write(write))
     }
   }
