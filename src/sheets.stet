@@ -141,6 +141,20 @@ fn Sheets.try_to_redraft(self, week: Week, facts: Facts) -> Outcome? {
       or (last DraftFile.read returned snapshot and snapshot.bytes is none)
   }
 
+  // The lines that are taken for the program's are those that the history has for that revision.
+  claim before Facts.recalculate(_, _, revision) {
+    (last History.recall returned some(recalled) and revision == recalled)
+      or (last DraftFile.read returned snapshot and snapshot.bytes is none)
+  }
+
+  claim before History.recall(_, name) {
+    last page.parse returned some(read) and name == read.revision
+  }
+
+  claim before page.render(rows, _, name) {
+    last History.remember(_, remembered) returned given and rows == remembered and name == given
+  }
+
   file = @draft_file(week)
   seen = file.read()
   var history = @history(week), found = List<Line>(), written = Revision {}
