@@ -345,6 +345,15 @@ test "a save is given back if what it was taken for turns out to be a run beside
   expect verdicts(run + later) == "numbered hers numbered"
 }
 
+test "a night's output passes for hers if a burst takes in the result that made four hours" {
+  sync = many_files(8, "04:00", 0).map(write => {
+    Write { ..write, at: write.at + 24h, project: "Opera", trace: :delivered }
+  })
+
+  expect verdicts(results()[..33]) == "overnight"
+  expect verdicts(results()[..33] + sync) == "hers burst delivered"
+}
+
 test "a run is lost if a burst rewrites its files and takes some of its steps" {
   timer = writes("a", "out", "09:00", [0, 600, 1200, 1800, 2400])
   sync = many_files(8, "09:20:05", 0) + writes("a", "out", "09:20:05", [0])
