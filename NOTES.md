@@ -14,7 +14,18 @@
   17:20 to 22:00 and numbered ones from then on, the first part is billed. It looks just like my own
   saves beside a numbered run, which must be billed, so the rule is followed as it's given. A burst
   that happens to take in one result can do the same, if the rest then pause for over an hour or
-  miss the four hours.
+  miss the four hours. With my hour and results from 17:20 to 04:00, a sync at 04:00 turns 1:00 into
+  11:45. A burst's files could take part in the rule, but a program that writes bursts all night
+  would then take in my own saves with the same endings.
+- **Should the watcher start though something is wrong?** It refuses to if one folder is missing or
+  settings.txt has a mistake. That suits a terminal, but from my startup programs I wouldn't see it,
+  and no project's saves would be recorded. It could warn, and record what it can.
+- **Must the four hours be in one night?** They run from the first write at night to the last. With
+  `night 22:00-07:00`, an unbroken day on .odt files from 06:50 to 22:19 is all left out.
+- **Is a sync across projects one burst?** Each project is judged alone, so seven freshly dated files
+  in each of three projects, all in one second, pass for my saves.
+- **Are two folders of the same name one project?** They are, with no warning, though Berlin/Opera
+  and Oslo/Opera may have different clients. They could be refused until a link names one.
 - **Which way should doubt fall?** Linux says that a file changed, but not who changed it, so the
   judgment rests on timing, names and dates. Where those look like a machine, the time is left
   unbilled and listed in the draft, since overcharging a client is the worse mistake.
@@ -39,8 +50,10 @@
 ## Other rules
 ### What counts as a write
 - Hidden files, empty files, links, and lock, backup and temporary names are never recorded. Nor is
-  opening, renaming or removing a file.
-- Changes to one file within five seconds are one write.
+  opening, renaming or removing a file. A renamed folder's files are listed as having come with it,
+  and so is a save in it during the five seconds before.
+- Changes to one name within five seconds are one write, even if they replace the file. A file that's
+  gone by then isn't recorded.
 - Changes that another machine makes on a network disk aren't seen.
 
 ### What's automatic
@@ -73,7 +86,10 @@
 - A write at night, unless it carries on a session.
 - Whatever these signs find once the automatic writes are taken away, until they find no more.
 - `hands-on` in the settings overrules `automatic` and every sign but a copy and the night. Patterns
-  ignore the case of ASCII letters.
+  ignore the case of ASCII letters. Hands-on files can still make a burst or a run's end that takes
+  in another save beside them.
+- A pattern is the whole rest of its line, with no note after it. One that matches nothing isn't
+  reported.
 
 ### Sessions and rounding
 - A session ends with the minute of its last save. A minute with saves in two projects goes to the
@@ -89,8 +105,8 @@
 - New settings apply to any draft that's recalculated, last week's included.
 
 ### Drafts and projects
-- A correction may name a project in any case. One that names an unknown project is billed under that
-  name, and marked CHECK.
+- A correction may name a project in any case, if the journal has that project in the week or within
+  two days of it. Any other name is billed just as it's spelled, and marked CHECK.
 - If I shorten a line of mine, the minutes that the saves would give back to its project are written
   down as unbilled. Another project's come back. Deleting my line, giving it to another project, or
   moving it clear of its old times takes it back, and the saves count there again.

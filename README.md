@@ -63,10 +63,14 @@ and writes at night that carry on no session are found by other signs. Otherwise
   four hours alone. Named results in the evening, followed by numbered ones, are an example. So is
   a burst that takes in one result, if the rest then pause for over an hour.
 - A few files with another ending beside the results, or a summary over a minute after the last one.
+- The last file of a calculation that removes each earlier one within five seconds.
 
 Have your calculations write to a folder of their own, and name it in settings.txt, as in
 `automatic Opera/results/`. That settles all of these. For a single time, delete the block in the
 draft, or type a line such as `17:00-24:00 unbilled`.
+
+A copy, download or sync of fewer than eight files is billed too, if they get a fresh date and come
+by no temporary name that gives them away, as with a plain `cp`.
 
 **Work of yours that passes for a program's.** These are listed under "Not billed":
 
@@ -80,7 +84,9 @@ draft, or type a line such as `17:00-24:00 unbilled`.
 - An autosave on a timer, eight numbered files in a row, eight files saved at once, six hours on one
   file with no pause of over 20 minutes, or a file that your program holds open.
 - Four files saved at once, if a calculation writes four more just then.
-- Files that you copy or download into the project.
+- Any save in a project while named results come every ten seconds or faster, unless an `automatic`
+  line names them.
+- Files that you copy or download into the project, if they're known for copies.
 
 Type the time into the draft, as in `21:00-23:30 Opera`, which always overrules the judgment. Or name
 your files in settings.txt, as in `hands-on measured*.wav`, which overrules every sign but a copy and
@@ -107,8 +113,9 @@ amount or a name into text, and back, is only tested.
   if that's longer), and the lead-in to a hands-on save is always in some block, unless you
   corrected it.
 - **Your lines overrule the saves.** A recalculation keeps each line that it finds in the draft and
-  didn't write itself, to the letter, under the same day and in the same order. A minute that your
-  corrections cover is billed as the lowest of them says.
+  has no record of writing itself, to the letter, under the same day and in the same order. A minute
+  that your corrections cover is billed as the lowest of them says. Keeping that record, and keeping
+  time that you deleted off the bill, are only tested.
 - **A block shows its saves.** Below it is a line for each file that you saved in its project and
   its minutes, and for the save that it leads up to, if it was cut off from that. Each of its
   minutes is followed by one of those saves, within the same limit.
@@ -128,7 +135,7 @@ amount or a name into text, and back, is only tested.
   NOTES.md.
 - Just which minutes between two saves are in a session, and which project gets them.
 - Reading the journal, reading and writing the draft's text, printing times and hours, the counts
-  and times in a block's evidence, the "Not billed" list, and keeping a deleted block deleted.
+  and times in a block's evidence, the "Not billed" list, and which weeks the watcher updates.
 - That your corrections survive on the disk: through crashes, disk faults, an editor that saves an
   old version, and a save during a recalculation. If a crash and your save both fall in the instant
   when the draft is replaced, your version is put beside it, as WEEK.rescued-….txt. On a disk that
