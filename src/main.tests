@@ -375,3 +375,23 @@ test "a night of results across the week's edge is billed in neither week" with 
     expect earlier.contains("\n16:00-17:00 Opera\n") and earlier.count(" 1:00  Total\n") == 2
   })
 }
+
+test "a folder that's missing at the start is waited for, beside the others" with scenarios {
+  with_tool(() => {
+    main_host().run_function(() => io.remove_tree("Big Hall"))
+    process = start_watching()
+    write_file("Opera/report", "1")
+    wait(3m + 20s)
+    expect process.stderr().count("can't watch \"Big Hall\"") == 1
+
+    main_host().run_function(() => io.make_folders("Big Hall"))
+    wait(2m)
+    write_file("Big Hall/model", "1")
+    wait(10s)
+    text = redraft()
+    expect text.contains("report at 09:00") and text.contains("model at 09:05")
+    expect text.contains("09:00 waiting for the missing folder of Big Hall\n")
+    expect text.count("missing") == 1 and text.contains("09:04 started watching Big Hall\n")
+    stop(process)
+  })
+}
