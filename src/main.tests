@@ -1,11 +1,13 @@
 // These tests run the real main on a simulated machine, whose clock starts at 09:00 UTC on Monday
 // 1 March 2027.
+import file_details
 import io
 import sim
 import server/scenarios {
   CommandResult, HostProcess, check_concurrent, main_host, move_clock, set_disk_fault, read_file,
   run_command, start_command, wait, write_file,
 }
+import system
 import time
 import ./samples
 
@@ -392,6 +394,115 @@ test "a folder that's missing at the start is waited for, beside the others" wit
     expect text.contains("report at 09:00") and text.contains("model at 09:05")
     expect text.contains("09:00 waiting for the missing folder of Big Hall\n")
     expect text.count("missing") == 1 and text.contains("09:04 started watching Big Hall\n")
+    stop(process)
+  })
+}
+
+// What's at a project's path when the watcher starts.
+type Found = folder | nothing | file | broken_link | link_loop | denied | unreadable
+
+fn set_up(name: Str, found: Found) {
+  path: Path = "./{name}"
+  main_host().run_function(() => match found {
+    :folder | :denied => io.make_folders(path)
+    :nothing => {}
+    :file => io.save(path, "x")
+    :broken_link => file_details.make_symlink("nowhere", path)
+    :link_loop => file_details.make_symlink(system.any_path(name), path)
+    :unreadable => {
+      io.make_folders(path)
+      file_details.chmod(path, 0)
+    }
+  })
+
+  if found is :denied { main_host().edit_disk(disk => disk.denied.push(name)) }
+}
+
+fn mend(name: Str) {
+  main_host().edit_disk(disk => disk.denied.retain(path => path != name))
+  main_host().run_function(() => {
+    io.remove("./{name}")
+    io.make_folders("./{name}")
+  })
+}
+
+type Minute = Int where 0 <= it < 4
+
+test "each save in a folder that's there is recorded, whatever is wrong with the others" (
+  first: (Found, Minute),
+  others: List<(Found, Minute)>,
+) with scenarios {
+  with_tool(() => {
+    halls = [first] + others.first_items(2)
+    names = List.filled_by(halls.size, i => "hall{i}")
+    for i, (found, _) in halls { set_up(names[i], found) }
+
+    process = start_command("--sheets s watch {names.join(" ")}")
+    wait(10s)
+    var saves = List<Text>()
+    for minute in 0..5 {
+      for i, (found, mended_at) in halls {
+        if found is :folder or minute > mended_at {
+          write_file("{names[i]}/r{minute}", "1")
+          saves.push("\"project\":\"{names[i]}\",\"file\":\"r{minute}\",\"trace\":\"saved\"")
+        } else if minute == mended_at {
+          mend(names[i])
+        }
+      }
+
+      wait(1m)
+    }
+
+    expect process.exit_code() is none
+    expect saves.all(save => journal().count(save) == 1)
+    notices = redraft().lines().filter(line => line.contains("folder of")).join("\n")
+    for i, (found, _) in halls {
+      warnings = if found is :folder { 0 } else { 1 }
+      expect process.stderr().count("can't watch {names[i]}") == warnings
+      expect notices.count(names[i]) == warnings
+    }
+
+    stop(process)
+  })
+}
+
+// `given` is missing when the watcher starts, and then turns up as a link to `target`.
+table Latecomer | given: Str | target: Str | message: Str {
+  inside        | "Dome"     | "Opera/out" | "is within"
+  same          | "Dome"     | "Opera"     | "is within"
+  around        | "Dome"     | "."         | "can't be kept inside"
+  sheets        | "Dome"     | "s"         | "can't be kept inside"
+  nameless      | "unbilled" | "Big Hall"  | "can't name a project"
+}
+
+test "a folder that turns up later isn't watched if it would have been refused" with scenarios {
+  with_tool(() => {
+    late = each(Latecomer.all)
+    process = start_command("--sheets s watch {late.given} Opera")
+    wait(10s)
+    main_host().run_function(() => {
+      file_details.make_symlink(system.any_path(late.target), "./{late.given}")
+    })
+
+    wait(3m)
+    for file in ["Opera/out/report", "Big Hall/model"] { write_file(file, "1") }
+    wait(10s)
+    expect process.exit_code() is none and process.stderr().count(late.message) == 1
+    expect journal().count(`"type":"write"`) == 1
+    expect journal().contains(`"project":"Opera","file":"out/report"`)
+    expect redraft().contains("09:01 couldn't watch the folder of {late.given}\n")
+    stop(process)
+  })
+}
+
+test "a missing folder is refused for nothing until it's there" with scenarios {
+  with_tool(() => {
+    folders = each("Opera/sub", "Dome Dome", "Dome Dome/sub", "Dome/..", "Opera/brief")
+    process = start_command("--sheets s watch {folders} Opera")
+    wait(10s)
+    write_file("Opera/report", "1")
+    wait(10s)
+    expect process.exit_code() is none and journal().count(`"file":"report"`) == 1
     stop(process)
   })
 }
