@@ -17,8 +17,8 @@
   miss the four hours. With my hour and results from 17:20 to 04:00, a sync at 04:00 turns 1:00 into
   11:45. A burst's files could take part in the rule, but a program that writes bursts all night
   would then take in my own saves with the same endings.
-- **Should the watcher start though something is wrong?** It refuses to if one folder is missing or
-  settings.txt has a mistake. That suits a terminal, but from my startup programs I wouldn't see it,
+- **Should the watcher start though something is wrong?** It refuses to if settings.txt has a
+  mistake. That suits a terminal, but from my startup programs I wouldn't see it,
   and no project's saves would be recorded. It could warn, and record what it can.
 - **Must the four hours be in one night?** They run from the first write at night to the last. With
   `night 22:00-07:00`, an unbroken day on .odt files from 06:50 to 22:19 is all left out.
@@ -46,6 +46,7 @@
 6. The watcher never changes my project files, and never reads what's in them.
 7. Output that goes on all night isn't billed, whatever its files are called before their ending.
    The second open question has the exception.
+8. One project's missing folder never costs me a save in a folder that's there.
 
 ## Other rules
 ### What counts as a write
@@ -117,6 +118,11 @@
   a link gives a folder another name. A name can't begin with the word "unbilled".
 - A project can't be inside another or hold the timesheets, and one watcher at a time may use a folder
   of timesheets.
-- A folder that goes away is tried again each minute. The draft shows when the watcher started,
-  stopped, lost a folder or may have missed saves.
+- A folder that's missing, isn't a folder, can't be watched or goes away is tried again each minute.
+  Standard error has a warning, which is repeated only if the reason changes.
+- A folder that's there is refused at the start for its name or its place. One that turns up or comes
+  back later is checked then, against all the given folders that are there, and if it would have been
+  refused, it gets a warning and isn't watched. So of two that turn up one inside the other, neither is.
+- The draft shows when the watcher started, stopped, lost a folder, found one missing, couldn't watch
+  one or may have missed saves.
 - Commands exit with 1 if they fail, and with 2 for a wrong command line.

@@ -14,11 +14,13 @@ pub data Write { at: Moment, project: Text, file: Text, trace: Trace = :saved }
 // Something about the watch itself, which may explain a gap in the evidence.
 pub data Notice { at: Moment, project: Text, event: Event }
 
-pub table Event | description: Str {
-  started       | "started watching"
-  stopped       | "stopped watching"
-  missed        | "may have missed saves in"
-  folder_lost   | "lost the folder of"
+pub table Event  | description: Str {
+  started        | "started watching"
+  stopped        | "stopped watching"
+  missed         | "may have missed saves in"
+  folder_lost    | "lost the folder of"
+  folder_missing | "waiting for the missing folder of"
+  cant_watch     | "couldn't watch the folder of"
 }
 
 // Why a write was judged to be automatic.

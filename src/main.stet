@@ -56,8 +56,13 @@ fn keep_drafting(sheets: Sheets) {
 }
 
 fn watch(sheets: Sheets, folders: [cli.File]) {
-  watched = folders.map(folder => Project.of(folder.path(), folder.text()))
-  projects.check_apart(watched, sheets.folder)
+  all = folders.map(folder => Project.of(folder.path(), folder.text()))
+  watched = projects.each_with_others(all)
+  for (project, others) in watched {
+    // A folder that isn't there is checked when it turns up.
+    if project.is_there() { project.check(others, sheets.folder) }
+  }
+
   sheets.create()
   _lock = sheets.lock_for_watching()
 
@@ -66,7 +71,7 @@ fn watch(sheets: Sheets, folders: [cli.File]) {
 
   (_, received) = sockets.until_signal([:int, :term, :hup], 20s, () => {
     _ = tasks.all(
-      () => tasks.map(watched, project => watcher.watch(project, sheets.journal())),
+      () => tasks.map(watched, ((project, others)) => watcher.watch(project, others, sheets)),
       () => keep_drafting(sheets),
     )
   })

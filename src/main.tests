@@ -68,8 +68,7 @@ test "a second watcher is refused" with scenarios {
 }
 
 table Mistake | arguments: Str                     | message: Str {
-  missing     | "--sheets s watch Dome"            | "isn't a folder"
-  file        | "--sheets s watch Opera/brief"     | "isn't a folder"
+  nameless    | "--sheets s watch Opera unbilled"  | "can't name a project"
   nested      | "--sheets s watch Opera Opera/out" | "is within"
   twice       | "--sheets s watch Opera ./Opera/"  | "is within"
   own_saves   | "--sheets Opera/s watch Opera"     | "can't be kept inside"
@@ -77,6 +76,7 @@ table Mistake | arguments: Str                     | message: Str {
 
 test "folders that would be billed wrongly are refused" with scenarios {
   with_tool(() => {
+    main_host().run_function(() => io.make_folders("unbilled"))
     for mistake in Mistake.all {
       result = run_command(mistake.arguments)
       expect result.exit_code == 1 and result.stderr.contains(mistake.message)

@@ -15,7 +15,8 @@ pub fn means_unbilled(name: Str) -> Bool {
   not unicode.is_letter(next) and not unicode.is_digit(next)
 }
 
-pub data Project { name: Text, folder: Path }
+// `given` is the folder as she wrote it on the command line.
+pub data Project { name: Text, folder: Path, given: Text }
 
 // Makes a folder's name fit for a line of a draft, where a # would start a note.
 fn tidy_name(name: Str) -> Text {
@@ -24,32 +25,51 @@ fn tidy_name(name: Str) -> Text {
 
 fn last_name(path: Str) -> Text { path.split('/').filter(name => name != "").last() else "" }
 
-// A project is named for its folder as `given`, so that she can name it with a link.
+// A project is named for its folder as `given`, so that she can name it with a link. The folder
+// needn't be there, but a path such as Opera/. has the name "" until it is.
 pub fn Project.of(folder: Path, given: Str) -> Project {
-  if io.stat(folder)?.kind != :folder { fail error.other("{given} isn't a folder") }
-
-  is_relative = last_name(given) is "." | ".."
-  name = tidy_name(if is_relative { last_name(io.real_path(folder)) } else { last_name(given) })
-  if name == "" or means_unbilled(name) {
-    fail error.other("{given} can't name a project. Give it by a link that has another name")
+  path: Text = if last_name(given) is "." | ".." {
+    io.real_path(folder) catch _ { "" }
+  } else {
+    given
   }
 
-  Project { name, folder }
+  Project { name: tidy_name(last_name(path)), folder, given }
 }
 
-// A save must be in one project only, and the program's own saves in none.
-pub fn check_apart(projects: [Project], sheets: Path) {
-  for i, project in projects {
-    if io.is_within(sheets, project.folder) {
-      fail error.other("the timesheets can't be kept inside the project {project.name}")
-    }
+// What a notice calls it, even if it has no name.
+pub fn Project.label(self) -> Text {
+  if @name == "" { tidy_name(@given) } else { @name }
+}
 
-    for j, other in projects {
-      if i != j and io.is_within(project.folder, other.folder) {
-        fail error.other("the folder of {project.name} is within that of {other.name}")
+// A folder that can't be looked up counts as missing, so that it never holds up another.
+pub fn Project.is_there(self) -> Bool {
+  (io.stat(@folder) catch _ { none })?.kind == :folder
+}
+
+// Fails if its saves would be billed wrongly. A save must be in one project only, and the program's
+// own saves in none.
+pub fn Project.check(self, others: [Project], sheets: Path) {
+  if @name == "" or means_unbilled(@name) {
+    fail error.other("{@given} can't name a project. Give it by a link that has another name")
+  }
+
+  if io.is_within(sheets, @folder) {
+    fail error.other("the timesheets can't be kept inside the project {@name}")
+  }
+
+  for other in others.filter(other => other.is_there()) {
+    for (inner, outer) in [(self, other), (other, self)] {
+      if io.is_within(inner.folder, outer.folder) {
+        fail error.other("the folder of {inner.label()} is within that of {outer.label()}")
       }
     }
   }
+}
+
+// Each project, with all the others.
+pub fn each_with_others(all: [Project]) -> List<(Project, List<Project>)> {
+  List.filled_by(all.size, i => (all[i], all[..i] + all[i + 1..]))
 }
 
 expect tidy_name(" Hall #2\n") == "Hall 2\u{fffd}"

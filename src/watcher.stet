@@ -7,9 +7,12 @@ import ./activity { Event, Notice }
 import ./journal { Entry, Journal }
 import ./projects { Project }
 import ./recorder { Recorder }
+import ./sheets { Sheets }
 
 const busy_tick = 1s
 const idle_tick = 1m
+
+const no_folder = "it's missing, or isn't a folder"
 
 type Watcher {
   project: Project,
@@ -18,42 +21,68 @@ type Watcher {
   // If the disk is full, entries wait here until there's room.
   unsaved: List<Entry> = [],
   is_save_failing: Bool = false,
+  // The latest reason that she was given for the folder not being watched.
+  reported: Text = "",
 }
 
-// Watches until the task is canceled. It fails only if it can't begin. A folder that goes away
-// later, as on a disk that's unplugged, is tried again each minute.
-pub fn watch(project: Project, journal: Journal) {
+// Watches until the task is canceled. A folder that can't be watched, as on a disk that isn't
+// mounted, is tried again each minute.
+pub fn watch(project: Project, others: [Project], sheets: Sheets) {
   // It opens none of her files, and writes only to the journal.
   claim never uses files except [
     io.stat,
     io.stat_no_follow,
+    io.real_path,
+    io.is_within,
     file_watch.watch_tree,
     TreeWatch.next,
     Journal.drain,
   ]
 
-  var watcher = Watcher { project, journal }
-  watcher.follow(start_watch(project))
-  while tasks.sleep(idle_tick) is :woke {
+  // A failure would end the other projects' watches too.
+  claim succeeds
+
+  var watcher = Watcher { project, journal: sheets.journal() }
+  loop {
+    watcher.try_to_watch(others, sheets.folder) catch e { watcher.report(:cant_watch, "{e}") }
     watcher.save()
-    watcher.follow(start_watch(project) catch _ { continue })
+    if tasks.sleep(idle_tick) is not :woke { break }
   }
 
   as_cleanup(() => watcher.save())
 }
 
-// `top` is the folder that the path led to when the watch began.
-type Started { tree: TreeWatch, top: system.Stat }
+fn Watcher.try_to_watch(edit self, others: [Project], sheets: Path) {
+  // However late a folder turns up, it isn't watched if it would have been refused.
+  claim before file_watch.watch_tree(_, _) { Project.check returned _ }
 
-fn start_watch(project: Project) -> Started {
-  top = io.stat(project.folder) else fail io.error(project.folder, :missing)
-  Started { tree: file_watch.watch_tree(project.folder, [".git"]), top }
+  found = io.stat(@project.folder)
+  if found is some(top) and top.kind is :folder {
+    if @project.name == "" { @project = Project.of(@project.folder, @project.given) }
+    @project.check(others, sheets)
+    @follow(file_watch.watch_tree(@project.folder, [".git"]), top)
+
+    // Its loss has been reported.
+    @reported = no_folder
+  } else {
+    @report(:folder_missing, no_folder)
+  }
 }
 
-fn Watcher.follow(edit self, take started: Started) {
+// Says why the folder isn't being watched, but not again each minute.
+fn Watcher.report(edit self, event: Event, problem: Str) {
+  if problem == @reported or tasks.is_canceled() { return }
+
+  @reported = problem
+  Log.line("can't watch {@project.given}, and will keep trying: {system.unquoted_line(problem)}")
+  @note(event)
+}
+
+// `top` is the folder that the path led to when the watch began.
+fn Watcher.follow(edit self, take tree: TreeWatch, top: system.Stat) {
   Log.line("watching {@project.folder.display()} as {@project.name}")
   @note(:started)
-  @record_changes(edit started.tree, started.top) catch e {
+  @record_changes(edit tree, top) catch e {
     if not tasks.is_canceled() { Log.line("lost {@project.name}, and will keep trying: {e}") }
   }
 
@@ -95,7 +124,7 @@ fn Watcher.record_changes(edit self, edit tree: TreeWatch, top: system.Stat) {
 }
 
 fn Watcher.note(edit self, event: Event) {
-  @unsaved.push(:notice(Notice { at: Clock.now(), project: @project.name, event }))
+  @unsaved.push(:notice(Notice { at: Clock.now(), project: @project.label(), event }))
 }
 
 fn Watcher.record_settled(edit self, is_ending: Bool = false) {
