@@ -506,3 +506,28 @@ test "a missing folder is refused for nothing until it's there" with scenarios {
     stop(process)
   })
 }
+
+test "her hour is recorded though settings.txt has a mistake, and drafted once it's mended"
+    with scenarios {
+  with_tool(() => {
+    write_file("s/.timesheet/zone", "UTC0")
+    before = redraft()
+    write_file("s/settings.txt", "round 15\npuase 45\n")
+    process = start_watching()
+    expect process.stderr().contains("settings.txt, line 2")
+    for (minutes, file) in [(4, "report.odt"), (27, "report.odt"), (28, "model.skp")] {
+      wait(1m * minutes)
+      write_file("Opera/{file}", "1")
+    }
+
+    wait(2m)
+    result = run_command("--sheets s draft")
+    expect result.exit_code == 1 and result.stderr.contains("settings.txt, line 2")
+    expect draft_text() == before
+
+    write_file("s/settings.txt", "round 15\n")
+    wait(15m)
+    expect draft_text().contains("\n09:00-10:00 Opera\n")
+    stop(process)
+  })
+}
