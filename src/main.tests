@@ -531,3 +531,46 @@ test "her hour is recorded though settings.txt has a mistake, and drafted once i
     stop(process)
   })
 }
+
+type Word = pause | puase | round | night | automatic | hands_on | number(i8) | hours | other(Text)
+
+// What's at the name settings.txt.
+type Settings = lines(List<List<Word>>) | bytes(List<u8>) | folder | denied
+
+fn spelled(word: Word) -> Text {
+  match word {
+    :hands_on => "hands-on"
+    :number(n) => "{n}"
+    :hours => "24:00-9:30"
+    :other(text) => text
+    else => "{word}"
+  }
+}
+
+test "a save is recorded whatever the settings are, and she's warned if they stop the drafts" (
+  chosen: Settings,
+) with scenarios {
+  with_tool(() => {
+    path = "s/settings.txt"
+    match chosen {
+      :lines(lines) =>
+        write_file(path, lines.map(line => line.map(word => spelled(word)).join(" ")).join("\n"))
+      :bytes(bytes) => write_file(path, bytes)
+      :folder => write_file("{path}/x", "x")
+      :denied => {
+        write_file(path, "")
+        main_host().run_function(() => file_details.chmod("s/settings.txt", 0))
+      }
+    }
+
+    process = start_watching()
+    write_file("Opera/report", "1")
+    wait(10s)
+    expect journal().count(`"file":"report"`) == 1
+
+    is_drafted = read_file(draft_path) is not none
+    expect process.stderr().contains("settings.txt") != is_drafted
+    expect run_command("--sheets s draft").exit_code == if is_drafted { 0 } else { 1 }
+    stop(process)
+  })
+}
