@@ -17,9 +17,6 @@
   miss the four hours. With my hour and results from 17:20 to 04:00, a sync at 04:00 turns 1:00 into
   11:45. A burst's files could take part in the rule, but a program that writes bursts all night
   would then take in my own saves with the same endings.
-- **Should the watcher start though something is wrong?** It refuses to if settings.txt has a
-  mistake. That suits a terminal, but from my startup programs I wouldn't see it,
-  and no project's saves would be recorded. It could warn, and record what it can.
 - **Must the four hours be in one night?** They run from the first write at night to the last. With
   `night 22:00-07:00`, an unbroken day on .odt files from 06:50 to 22:19 is all left out.
 - **Is a sync across projects one burst?** Each project is judged alone, so seven freshly dated files
@@ -46,7 +43,8 @@
 6. The watcher never changes my project files, and never reads what's in them.
 7. Output that goes on all night isn't billed, whatever its files are called before their ending.
    The second open question has the exception.
-8. One project's missing folder never costs me a save in a folder that's there.
+8. One project's missing folder, or a mistake in the settings, never costs me a save in a folder
+   that's there.
 
 ## Other rules
 ### What counts as a write
@@ -114,6 +112,8 @@
 - Blank lines, and changes to the spacing of the program's lines, aren't kept.
 - A draft is left as it is, with an error, if a day's heading is missing or repeated, it isn't UTF-8,
   or its record in .timesheet is gone. Removing a draft starts that week afresh.
+- While settings.txt has a mistake or can't be read, every draft is left as it is. The watcher warns
+  at its start and at each recalculation, and `draft` fails, both with the line's number.
 - A project has its folder's name as given, less any #. Folders of the same name are one project, and
   a link gives a folder another name. A name can't begin with the word "unbilled".
 - A project can't be inside another or hold the timesheets, and one watcher at a time may use a folder

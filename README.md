@@ -13,6 +13,10 @@ are only seen while it runs. Every 15 minutes it updates this week's draft and t
     out/timesheet draft
     out/timesheet draft 2027-01-04
 
+If a project's folder isn't there, the watcher warns, records the others and tries it again each
+minute, and the draft says so. If settings.txt has a mistake, the recording goes on, but no draft is
+updated until you mend it. `timesheet draft` gives the line's number.
+
 ## The draft
 
     == Monday 2027-01-04 ==

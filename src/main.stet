@@ -49,6 +49,8 @@ fn draft_weeks_due(sheets: Sheets) {
 
 // A draft that can't be updated is only reported, since the recording has to go on.
 fn keep_drafting(sheets: Sheets) {
+  claim succeeds
+
   while not tasks.is_canceled() {
     draft_weeks_due(sheets) catch e { warn("can't draft: {e}") }
     _ = clock.sleep_until(Clock.now() + drafting_interval)
@@ -66,8 +68,8 @@ fn watch(sheets: Sheets, folders: [cli.File]) {
   sheets.create()
   _lock = sheets.lock_for_watching()
 
-  // She's looking at the terminal now, and may not be later.
-  _ = (sheets.preferences(), sheets.time_zone())
+  // The zone has to be usable. The settings are left to the drafting, which only warns of them.
+  _ = sheets.time_zone()
 
   (_, received) = sockets.until_signal([:int, :term, :hup], 20s, () => {
     _ = tasks.all(

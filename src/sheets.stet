@@ -38,7 +38,7 @@ pub fn Sheets.create(self) {
 
 pub fn Sheets.exists(self) -> Bool { io.exists(@own_folder()) }
 
-pub fn Sheets.preferences(self) -> Preferences {
+fn Sheets.preferences(self) -> Preferences {
   text = io.read_text("{@folder}/settings.txt") catch io.Error { reason: :missing, .. } { "" }
   preferences.parse(text)
 }
