@@ -1,7 +1,7 @@
 import random
 import ./activity { Write, saves_among }
 import ./rounding
-import ./samples { berlin, date, her_hour, results, writes }
+import ./samples { berlin, date, her_early_hour, her_hour, pdfs, results, writes }
 
 // Berlin's clocks are an hour ahead of the times here.
 fn monday_writes() -> List<Write> {
@@ -351,6 +351,29 @@ test "a copy doesn't decide which of two saves at one instant came first" {
   saves = writes("Opera", "report.odt", "10:00", [0]) + writes("Dome", "model.skp", "10:00", [0])
   copied = Write { ..writes("Dome", "plan.pdf", "08:00", [0])[0], trace: :old_date }
   expect blocks_for(each(saves, [copied] + saves)) == ["Mon 09:56-10:01 Opera"]
+}
+
+test "a sync of seven files to each of three projects isn't billed, and is listed for each" {
+  halls = ["Big Hall", "Studio", "Opera"]
+  rows = facts_in_utc(her_early_hour() + halls.flat_map(hall => pdfs(hall, 7, "10:25"))).rows([])
+  expect blocks_in(rows) == ["Mon 09:00-10:00 Opera"]
+
+  lines =
+    halls.map(hall => "  |   10:25 {hall}: a burst of many files at once (a.pdf and 6 more)\n")
+  expect section_text(rows, 1).contains("Not billed:\n{lines.join("")}")
+}
+
+test "four files in each of two projects are a burst, unless over ten seconds lie between" {
+  start = her_early_hour() + pdfs("Big Hall", 4, "10:25")
+  expect blocks_for(start + pdfs("Studio", 4, "10:25:10")) == ["Mon 09:00-10:00 Opera"]
+  expect blocks_for(start + pdfs("Studio", 4, "10:25:11"))
+    == ["Mon 09:00-10:00 Opera", "Mon 10:00-10:26 Big Hall"]
+}
+
+test "her save during a slow burst in another project is billed" {
+  all = her_early_hour() + pdfs("Big Hall", 12, "09:58:30", 5)
+  expect blocks_for(all) == ["Mon 09:00-10:00 Opera"]
+  expect saves_among(facts_in_utc(all).judged) == her_early_hour()
 }
 
 type Weekday = Int where 0 <= it < 7

@@ -49,3 +49,13 @@ pub fn results(file: Str = "results/*.wav") -> List<Write> {
     Write { ..all[i], file: all[i].file.replace("*", seat) }
   })
 }
+
+// Her work in Opera from 09:00 to 10:00.
+pub fn her_early_hour() -> List<Write> {
+  writes("Opera", "report.odt", "09:04", [0, 1620]) + writes("Opera", "model.skp", "09:59", [0])
+}
+
+// a.pdf, b.pdf and so on, `step` seconds apart.
+pub fn pdfs(project: Str, count: Size, start: Str, step: Int = 0) -> List<Write> {
+  List.filled_by(count, i => writes(project, "{Char(u8(97 + i))}.pdf", start, [i * step])[0])
+}
