@@ -1,5 +1,5 @@
 import random
-import ./samples { her_hour, results, uneven, writes }
+import ./samples { her_hour, pdfs, results, uneven, writes }
 
 fn verdicts(all: [Write], settings: Str = "") -> Text {
   judged = judge(all, preferences.parse(settings), Zone.new_utc())
@@ -331,6 +331,117 @@ test "copies never hide a run that shows without them" (seed: u32) {
   for i, each in after.filter(each => each.write.trace is :saved) {
     expect in_run[i] is none or each.verdict is not :hands_on
   }
+}
+
+// A slow model of the rule for bursts across projects. This counts the different files that can be
+// reached from `write`, by steps of at most ten seconds. `among` is in order.
+fn model_files_around(write: Write, among: [Write]) -> Int {
+  var first = write.at, last = write.at, files = List<(Text, Text)>()
+  for each in reverse among {
+    if first - 10s <= each.at < first { first = each.at }
+  }
+
+  for each in among {
+    if last < each.at <= last + 10s { last = each.at }
+    if first <= each.at <= last { files.push_unique((each.project, each.file)) }
+  }
+
+  files.size
+}
+
+// It's hers, but in a run or a burst of its own project.
+fn model_is_found_alone(write: Write, mine: [Write]) -> Bool {
+  own = mine.filter(each => each.project == write.project)
+  reasons = runs.find(own, at => is_before_six(Write { ..write, at })).reasons
+  reasons[own.find(write) else panic("it's hers")] is not none
+    or model_files_around(write, own) >= 8
+}
+
+fn model_bursts(mine: [Write]) -> List<Write> {
+  alone = mine.filter(write => model_is_found_alone(write, mine))
+  mine.filter(write => {
+    counted = mine.filter(each => each.project == write.project or not alone.has(each))
+    model_files_around(write, counted) >= 8
+  })
+}
+
+// The other signs go on until they find no more, and only then is a burst across projects sought.
+fn model_across(
+  all: [Write],
+  chosen: Preferences,
+  is_named_hers: fn(Write) -> Bool,
+) -> List<Judged> {
+  var judged = in_time_order(all).map(write => Judged { write, verdict: :hands_on })
+  loop {
+    mine = saves_among(judged)
+    var found = judge_once(mine, chosen, Zone.new_utc())
+    if not found.any(verdict => verdict is :automatic(_)) {
+      bursts = model_bursts(mine).filter(write => not is_named_hers(write))
+      found = mine.map(write => if bursts.has(write) { :automatic(:burst) } else { :hands_on })
+    }
+
+    if not found.any(verdict => verdict is :automatic(_)) { return judged }
+    revise(edit judged, found)
+  }
+}
+
+// A few streams of writes in three projects around midnight, which often meet or just miss.
+fn busy_projects(seed: Int) -> List<Write> {
+  var rng = random.new(seed), all = List<Write>()
+  for _ in 0..rng.between(2, 7) {
+    project = ["a", "b", "c"][rng.below(3)]
+    name = ["*.pdf", "*.pdf", "mine_*", "mine#", "mine", "step#", "out"][rng.below(7)]
+    (start, pace) = ([0, 0, 10, 11, 20, 600][rng.below(6)], [0, 0, 1, 10, 11, 120][rng.below(6)])
+    for i in 0..rng.between(1, 9) {
+      file = name.replace("*", "{Char(u8(97 + i))}").replace("#", "{i}")
+      trace: Trace = if rng.chance(0.05) { :old_date } else { :saved }
+      all.push(Write { ..writes(project, file, "23:58", [start + i * pace])[0], trace })
+    }
+  }
+
+  all
+}
+
+test "the rule for bursts across projects agrees with a slow model" (seed: u32) {
+  (all, chosen) = (busy_projects(seed), preferences.parse("hands-on mine*"))
+  expect judge(all, chosen, Zone.new_utc())
+    == model_across(all, chosen, write => write.file.starts_with("mine"))
+}
+
+test "a sync of eight files or more is never hers, however it's shared among projects" (seed: u32) {
+  var rng = random.new(seed), sync = List<Write>()
+  var files = ["Opera", "b", "c", "d"].flat_map(project => pdfs(project, 7, "17:20"))
+  rng.shuffle(edit files)
+  for i, second in uneven(Size(rng.between(8, 28)), 0, 10, seed) {
+    sync.push(Write { ..files[i], at: files[i].at + 1s * second })
+  }
+
+  expect saves_among(judge(her_hour() + sync, Preferences {}, Zone.new_utc())) == her_hour()
+}
+
+test "a burst or a run in one project never takes in her save in another" (seed: u32) {
+  var rng = random.new(seed)
+  pace = rng.between(0, 10)
+  output = [
+    pdfs("a", Size(rng.between(8, 26)), "09:00", pace),
+    writes("a", "step#.pdf", "09:00", List.filled_by(90, i => i * pace)),
+    writes("a", "log", "09:00", List.filled_by(400, i => i * max(pace, 1))),
+  ][rng.below(3)]
+  saves = pdfs("b", Size(rng.between(1, 7)), "09:00:{rng.below(60).zero_pad(2)}", rng.below(11))
+  chosen = preferences.parse(each("", "hands-on a/", "automatic a/"))
+  judged = judge(output + saves, chosen, Zone.new_utc())
+  expect saves_among(judged).filter(save => save.project == "b") == saves
+}
+
+test "files named as hands-on count toward a burst across projects, but stay hers" {
+  all = pdfs("a", 7, "09:00") + pdfs("b", 1, "09:00")
+  expect verdicts(all, "hands-on a/") == "hers burst"
+  expect verdicts(all[1..], "hands-on a/") == "hers"
+}
+
+test "a burst across projects doesn't lead a session into the night" {
+  all = pdfs("a", 4, "23:55") + pdfs("b", 4, "23:55") + writes("a", "r", "23:55", [600])
+  expect verdicts(all) == "burst night"
 }
 
 // These are the exceptions that NOTES.md asks about.
