@@ -19,8 +19,6 @@
   would then take in my own saves with the same endings.
 - **Must the four hours be in one night?** They run from the first write at night to the last. With
   `night 22:00-07:00`, an unbroken day on .odt files from 06:50 to 22:19 is all left out.
-- **Is a sync across projects one burst?** Each project is judged alone, so seven freshly dated files
-  in each of three projects, all in one second, pass for my saves.
 - **Are two folders of the same name one project?** They are, with no warning, though Berlin/Opera
   and Oslo/Opera may have different clients. They could be refused until a link names one.
 - **Which way should doubt fall?** Linux says that a file changed, but not who changed it, so the
@@ -45,6 +43,7 @@
    The second open question has the exception.
 8. One project's missing folder, or a mistake in the settings, never costs me a save in a folder
    that's there.
+9. A burst or a run that's found in one project alone never takes in my save in another.
 
 ## Other rules
 ### What counts as a write
@@ -84,6 +83,12 @@
     no others. One that would be left out for the night alone is still listed for that.
 - A write at night, unless it carries on a session.
 - Whatever these signs find once the automatic writes are taken away, until they find no more.
+- Only then, a burst across projects: eight or more different files among the writes that are still
+  mine, in all projects together, with no pause of over ten seconds. It's listed for each project,
+  and what's left is judged again.
+  - Files in different projects are different files.
+  - Files named as `hands-on` count toward the eight, but stay mine. If they're a burst or a run in
+    their own project alone, they count only for saves in that project, because of rule 9.
 - `hands-on` in the settings overrules `automatic` and every sign but a copy and the night. Patterns
   ignore the case of ASCII letters. Hands-on files can still make a burst or a run's end that takes
   in another save beside them.

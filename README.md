@@ -74,7 +74,9 @@ Have your calculations write to a folder of their own, and name it in settings.t
 draft, or type a line such as `17:00-24:00 unbilled`.
 
 A copy, download or sync of fewer than eight files is billed too, if they get a fresh date and come
-by no temporary name that gives them away, as with a plain `cp`.
+by no temporary name that gives them away, as with a plain `cp`. The eight may be in several
+projects. But a few synced files in one project, beside a burst in another, are still billed, since
+they look just like your saves.
 
 **Work of yours that passes for a program's.** These are listed under "Not billed":
 
@@ -85,8 +87,8 @@ by no temporary name that gives them away, as with a plain `cp`.
   .wav, that can be your whole afternoon on other .wav files.
 - Any save in that project from ten seconds before a run's end to a minute after.
 - Work that starts at night, even while a calculation is running.
-- An autosave on a timer, eight numbered files in a row, eight files saved at once, six hours on one
-  file with no pause of over 20 minutes, or a file that your program holds open.
+- An autosave on a timer, eight numbered files in a row, eight files saved at once (in all your
+  projects together), six hours on one file with no pause of over 20 minutes, or a file that your program holds open.
 - Four files saved at once, if a calculation writes four more just then.
 - Any save in a project while named results come every ten seconds or faster, unless an `automatic`
   line names them.
@@ -144,6 +146,6 @@ amount or a name into text, and back, is only tested.
   old version, and a save during a recalculation. If a crash and your save both fall in the instant
   when the draft is replaced, your version is put beside it, as WEEK.rescued-….txt. On a disk that
   can't swap two files, such as NFS, a save in that instant can be lost, so keep the drafts locally.
-- Size: a week of a million writes is drafted in 2 to 4 seconds and under 500 MB.
+- Size: a week of a million writes is drafted in 2 to 5 seconds and under 500 MB.
 
 That the program writes nowhere but the folder of timesheets is checked at run time.

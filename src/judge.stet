@@ -37,7 +37,16 @@ fn Patterns.has(self, write: Write) -> Bool {
   @rules.ignores("{write.project}/{write.file}".lower_ascii(), false)
 }
 
-fn count_files(writes: [Write]) -> Int { Set.of(writes.map(write => write.file)).size }
+// Files in different projects are different files.
+fn has_files(writes: [Write], count: Int) -> Bool {
+  var files = Set<(Text, Text)>()
+  for write in writes {
+    files.add((write.project, write.file))
+    if files.size >= count { return true }
+  }
+
+  false
+}
 
 // Output that she has named is a run if it keeps coming. A moment of it may be part of a download.
 fn mark_named_runs(edit reasons: [Reason?], writes: [Write], is_named: fn(Write) -> Bool) {
@@ -51,14 +60,24 @@ fn mark_named_runs(edit reasons: [Reason?], writes: [Write], is_named: fn(Write)
   }
 }
 
+// Whether each write is in a burst of those that take part. They're in order of time.
+fn bursts_among(writes: [Write], takes_part: fn(Int) -> Bool) -> List<Bool> {
+  positions = List.filled_by(writes.size, i => i).filter(takes_part)
+  rest = positions.map(i => writes[i])
+  var in_burst = List.filled(writes.size, false)
+  for span in runs.unbroken(rest, burst_pause) {
+    if has_files(rest[span.start..span.end], burst_files) {
+      for i in positions[span.start..span.end] { in_burst[i] = true }
+    }
+  }
+
+  in_burst
+}
+
 // A run's files are left out, or every save beside a busy simulation would be part of a burst.
 fn mark_bursts(edit reasons: [Reason?], writes: [Write]) {
-  positions = List.filled_by(writes.size, i => i).filter(i => reasons[i] is none)
-  rest = positions.map(i => writes[i])
-  for span in runs.unbroken(rest, burst_pause) {
-    if count_files(rest[span.start..span.end]) >= burst_files {
-      for i in positions[span.start..span.end] { reasons[i] = :burst }
-    }
+  for i, is_in_burst in bursts_among(writes, i => reasons[i] is none) {
+    if is_in_burst { reasons[i] = :burst }
   }
 }
 
@@ -75,8 +94,8 @@ fn mark_shared_bursts(edit reasons: [Reason?], writes: [Write]) {
     group = rest[span.start..span.end]
     start = max(group[0] - run_files_in_a_burst, 0)
     end = min(group[group.size - 1] + 1 + run_files_in_a_burst, writes.size)
-    if count_files(group.map(i => writes[i])) >= burst_files - run_files_in_a_burst
-        and count_files(writes[start..end]) >= burst_files {
+    if has_files(group.map(i => writes[i]), burst_files - run_files_in_a_burst)
+        and has_files(writes[start..end], burst_files) {
       for i in group { reasons[i] = :shared_burst }
     }
   }
@@ -267,6 +286,52 @@ fn in_time_order(writes: [Write]) -> List<Write> {
 
 fn are_all_hers(verdicts: [Verdict]) -> Bool { verdicts.all(verdict => verdict is :hands_on) }
 
+// Whether each of one project's saves is in a run or a burst of that project alone, and so is only
+// hers because she has named it.
+fn found_alone(saves: [Write], preferences: Preferences, place: Zone) -> List<Bool> {
+  in_run = runs.find(saves, at => preferences.night.has(at, place)).reasons
+  in_burst = bursts_among(saves, _ => true)
+  List.filled_by(saves.size, i => in_run[i] is not none or in_burst[i])
+}
+
+// A sync may bring each project too few files for a burst. `saves` are in order of time, and no
+// other sign finds any of them.
+fn judge_across_projects(saves: [Write], preferences: Preferences, place: Zone) -> List<Verdict> {
+  claim result.size == saves.size
+
+  hers = Patterns.of(preferences.hands_on)
+  by_project = List.filled_by(saves.size, i => i).group_by(i => saves[i].project)
+
+  // What's found in one project alone mustn't take in her save in another.
+  var is_alone = List.filled(saves.size, false)
+  for _, positions in by_project {
+    if not positions.any(i => hers.has(saves[i])) { continue }
+    found = found_alone(positions.map(i => saves[i]), preferences, place)
+    for k, i in positions { is_alone[i] = found[k] }
+  }
+
+  var in_burst = bursts_among(saves, i => not is_alone[i])
+  for project, positions in by_project {
+    if not positions.any(i => is_alone[i]) { continue }
+    with_its_own = bursts_among(saves, i => not is_alone[i] or saves[i].project == project)
+    for i in positions { in_burst[i] = with_its_own[i] }
+  }
+
+  List.filled_by(saves.size, i => {
+    if in_burst[i] and not hers.has(saves[i]) { :automatic(:burst) } else { :hands_on }
+  })
+}
+
+// Bursts across projects come last. They're only sought among writes that would otherwise be hers.
+fn judge_further(writes: [Write], preferences: Preferences, place: Zone) -> List<Verdict> {
+  proved require is_in_order(writes)
+  claim result.size == writes.size
+  claim gives_nothing_back(judge_once(writes, preferences, place), result)
+
+  verdicts = judge_once(writes, preferences, place)
+  if are_all_hers(verdicts) { judge_across_projects(writes, preferences, place) } else { verdicts }
+}
+
 // Gives the hands-on writes these verdicts, in order.
 fn revise(edit judged: [Judged], verdicts: [Verdict]) {
   claim every i, each in judged {
@@ -299,13 +364,13 @@ pub fn judge(writes: [Write], preferences: Preferences, place: Zone) -> List<Jud
     }
   }
 
-  claim are_all_hers(judge_once(saves_among(result), preferences, place))
-  claim if are_all_hers(judge_once(in_time_order(writes), preferences, place)) {
+  claim are_all_hers(judge_further(saves_among(result), preferences, place))
+  claim if are_all_hers(judge_further(in_time_order(writes), preferences, place)) {
     every each in result { each.verdict is :hands_on }
   }
 
   in_order = in_time_order(writes)
-  first = judge_once(in_order, preferences, place)
+  first = judge_further(in_order, preferences, place)
   var judged = List.filled_by(in_order.size, i => Judged { write: in_order[i], verdict: first[i] })
   if are_all_hers(first) {
     prove saves_among(judged) == in_order
@@ -321,7 +386,7 @@ pub fn judge(writes: [Write], preferences: Preferences, place: Zone) -> List<Jud
       first[i] is :hands_on or judged[i].verdict is not :hands_on
     }
 
-    again = judge_once(saves_among(judged), preferences, place)
+    again = judge_further(saves_among(judged), preferences, place)
     if are_all_hers(again) { return judged }
     revise(edit judged, again)
   }

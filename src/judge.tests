@@ -444,6 +444,10 @@ test "a burst across projects doesn't lead a session into the night" {
   expect verdicts(all) == "burst night"
 }
 
+test "a few synced files beside a burst in another project pass for hers" {
+  expect verdicts(pdfs("a", 8, "09:00") + pdfs("b", 7, "09:00")) == "burst hers"
+}
+
 // These are the exceptions that NOTES.md asks about.
 test "a save is given back if what it was taken for turns out to be a run beside it" {
   run = writes("a", "step_#.dat", "09:00", List.filled_by(600, i => i * 3))
@@ -469,4 +473,10 @@ test "a run is lost if a burst rewrites its files and takes some of its steps" {
   timer = writes("a", "out", "09:00", [0, 600, 1200, 1800, 2400])
   sync = many_files(8, "09:20:05", 0) + writes("a", "out", "09:20:05", [0])
   expect verdicts(timer + sync) == "hers burst hers"
+}
+
+test "a burst across projects is lost if another sign finds one project's share" {
+  sync = pdfs("a", 4, "09:00") + pdfs("b", 4, "09:00")
+  expect verdicts(sync) == "burst"
+  expect verdicts(sync + pdfs("b", 8, "09:00:05")) == "hers burst"
 }

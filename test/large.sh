@@ -35,6 +35,22 @@ done
 test "$(grep -c 'written all through the night' sheets/2021-W05.txt)" = $((5 * 28))
 if grep '^[0-9]' sheets/2021-W05.txt; then echo "named results were billed"; exit 1; fi
 
+# By day, each of 40 projects gets a file every 12 seconds, so only together are they a burst.
+for day in 1 2 3 4 5; do
+  awk -v day=$day 'BEGIN {
+    for (i = 0; i < 200000; i++) {
+      t = 25200 + int(i * 0.3); name = ""
+      for (n = day * 200000 + i; n > 0; n = int(n / 26)) name = name sprintf("%c", 97 + n % 26)
+      printf "{\"type\":\"write\",\"at\":\"2021-03-0%dT%02d:%02d:%02dZ\",", day, t / 3600, t / 60 % 60, t % 60
+      printf "\"project\":\"Hall %d\",\"file\":\"%s.pdf\",\"trace\":\"saved\"}\n", i % 40, name
+    }
+  }' > sheets/.timesheet/journal/2021-03-0$day.jsonl
+done
+
+"$PROGRAM" draft 2021-03-01 --sheets sheets > /dev/null
+test "$(grep -c 'a burst of many files' sheets/2021-W09.txt)" = $((5 * 40))
+if grep '^[0-9]' sheets/2021-W09.txt; then echo "a sync across projects was billed"; exit 1; fi
+
 # The files are copied with fresh dates into a folder that's already watched, so only their number
 # and pace give them away. With no night, the hour at which this runs doesn't matter.
 (cd download; seq 20000 | tr 0-9 a-j | while read -r name; do echo x > "$name"; done)
