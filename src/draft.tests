@@ -376,6 +376,17 @@ test "her save during a slow burst in another project is billed" {
   expect saves_among(facts_in_utc(all).judged) == her_early_hour()
 }
 
+test "results aren't billed though the pattern that names them has a note after it" {
+  output = [
+    ("stalls", "18:04"),
+    ("circle", "18:25"),
+    ("box", "18:41"),
+    ("gallery", "18:59"),
+  ].flat_map(((seat, time)) => writes("Opera", "results/{seat}.wav", time, [0]))
+  settings = "automatic Opera/results/  # calculations" + each("", "\npause 45 # minutes")
+  expect bills_in_all(facts_in_utc(her_early_hour() + output, settings).rows([]), "1:00")
+}
+
 type Weekday = Int where 0 <= it < 7
 
 // The lines below a title, as in "0:45  opera  (0:46 unrounded)", as (name, billed, worked).

@@ -46,6 +46,13 @@ test "a pattern may name one project's folder" {
   expect verdicts(traced("out/x", :saved), "automatic b/out/") == "hers"
 }
 
+test "a # that starts no note is part of a pattern" {
+  file = each("take #2.wav", "take# 2.wav", "#2.wav")
+  saved = [Write { ..traced("x", :saved)[0], file }]
+  expect verdicts(saved, "automatic {file}") == "pattern"
+  expect verdicts(saved + traced("take", :saved), "automatic {file}") == "pattern hers"
+}
+
 // Eight files, `pace` seconds apart from 10:00. Some, from position `first`, are a run's.
 fn burst_with_steps(first: Size, steps: Size, pace: Int) -> List<Write> {
   files = many_files(8, "10:00", pace)
