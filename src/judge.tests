@@ -53,6 +53,25 @@ test "a # that starts no note is part of a pattern" {
   expect verdicts(saved + traced("take", :saved), "automatic {file}") == "pattern hers"
 }
 
+type Piece = letter | hash | space | tab
+
+test "a pattern names the file that it spells, up to its note" (first: Piece, rest: List<Piece>) {
+  spelled = ([first] + rest).map(piece => ["x", "#", " ", "\t"][Int(piece)]).join("")
+
+  // With a space at each end and no tabs, a note always begins with the same three characters.
+  before_note = " {spelled} ".replace("\t", " ").cut_text(" # ").0.size
+  file = spelled.first_bytes(before_note).trim()
+  setting = each("automatic", "hands-on")
+  if file == "" {
+    expect preferences.parse("{setting} {spelled}") fails preferences.BadSetting { .. }
+  } else {
+    saved = [Write { ..traced("x", :left_open)[0], file }]
+    expected = if setting == "automatic" { "pattern" } else { "hers" }
+    expect verdicts(saved, "{setting} {spelled}") == expected
+    expect verdicts(traced("y", :left_open), "{setting} {spelled}") == "left_open"
+  }
+}
+
 // Eight files, `pace` seconds apart from 10:00. Some, from position `first`, are a run's.
 fn burst_with_steps(first: Size, steps: Size, pace: Int) -> List<Write> {
   files = many_files(8, "10:00", pace)

@@ -13,6 +13,24 @@ test "each setting is read" {
 }
 
 test "a wrong setting is refused with its line" {
-  line = each("round 0", "round 61", "pause", "pause x", "night 23:00", "automatic", "rond 5")
+  line = each(
+    "round 0",
+    "round 61",
+    "pause",
+    "pause x",
+    "night 23:00",
+    "automatic",
+    "rond 5",
+    "automatic # results",
+    "pause 45 #minutes",
+    "pause 45# minutes",
+  )
   expect parse("# first\n{line}") fails BadSetting { line_number: 2, .. }
+}
+
+test "a note changes nothing on any line, whatever it says" (note: Text) {
+  setting =
+    each("pause 45", "lead-in 9", "round 6", "night 23:00-5:30", "automatic a #1/", "hands-on b#")
+  words = note.replace("\n", "")
+  expect parse(setting + each(" # {words}", "\t#\t{words}", "  #", " #\r\n")) == parse(setting)
 }
