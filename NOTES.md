@@ -92,8 +92,10 @@
 - `hands-on` in the settings overrules `automatic` and every sign but a copy and the night. Patterns
   ignore the case of ASCII letters. Hands-on files can still make a burst or a run's end that takes
   in another save beside them.
-- A pattern is the whole rest of its line, with no note after it. One that matches nothing isn't
-  reported.
+- On any line of settings.txt, a # starts a note if it has a space or a tab before it, and a space, a
+  tab or the line's end after it. A line that begins with # is a note too.
+- A pattern is the rest of its line, up to any note. Any other # is part of it, even at its start. One
+  that matches nothing isn't reported.
 
 ### Sessions and rounding
 - A session ends with the minute of its last save. A minute with saves in two projects goes to the

@@ -47,7 +47,8 @@ be followed, such as a total that you typed over, is kept and marked CHECK. When
 off, delete the draft's `== End of draft` line, and it's never changed again.
 
 settings.txt, beside the drafts, sets the pause that ends a session (30 minutes), the work that a
-first save stands for (5), the rounding (15) and the night's hours. The judgment is made from timing,
+first save stands for (5), the rounding (15) and the night's hours. A setting may have a note after
+it, as in `pause 45  # minutes`. The judgment is made from timing,
 names and dates, so it can be wrong. NOTES.md lists the signs that it goes by.
 
 ## Where the judgment goes wrong

@@ -30,7 +30,9 @@ table copy_reason(trace: Trace) -> Reason? {
 type Patterns { rules: glob.Gitignore }
 
 fn Patterns.of(patterns: [Text]) -> Patterns {
-  Patterns { rules: glob.parse_gitignore(patterns.join("\n").lower_ascii()) }
+  // In a .gitignore, a line that begins with a bare # is a comment.
+  lines = patterns.map(pattern => if pattern.starts_with("#") { "\\{pattern}" } else { pattern })
+  Patterns { rules: glob.parse_gitignore(lines.join("\n").lower_ascii()) }
 }
 
 fn Patterns.has(self, write: Write) -> Bool {

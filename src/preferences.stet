@@ -28,7 +28,7 @@ pub const template = """
 
   # Files that only programs write, and files that are yours even when they look like a program's.
   # Give one pattern to a line, as in .gitignore. A path starts with the project's name.
-  #   automatic Opera/results/
+  #   automatic Opera/results/  # A note may follow any setting.
   #   automatic *.log
   #   hands-on seat_*.wav
 
@@ -70,12 +70,26 @@ fn Preferences.set(edit self, name: Str, value: Str) -> Text? {
   none
 }
 
+// A note starts at a # that stands alone, so that a pattern can name "take #2.wav".
+fn without_note(line: Str) -> Str {
+  for i in 1..line.size {
+    if line[i] == '#'
+        and line[i - 1] is ' ' | '\t'
+        and (i + 1 == line.size or line[i + 1] is ' ' | '\t') {
+      return line[..i]
+    }
+  }
+
+  line
+}
+
 pub fn parse(text: Str) -> Preferences {
   var preferences = Preferences {}
   for index, line in text.lines() {
-    if line.is_blank() or line.trim().starts_with("#") { continue }
-    name = line.words().first() else panic("a line that isn't blank has a word")
-    if preferences.set(name, line.trim().trim_prefix(name).trim()) is some(expected) {
+    setting = without_note(line).trim()
+    if setting == "" or setting.starts_with("#") { continue }
+    name = setting.words().first() else panic("a line that isn't blank has a word")
+    if preferences.set(name, setting.trim_prefix(name).trim()) is some(expected) {
       fail BadSetting { line_number: index + 1, expected }
     }
   }
