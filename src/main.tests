@@ -574,3 +574,26 @@ test "a save is recorded whatever the settings are, and she's warned if they sto
     stop(process)
   })
 }
+
+fn namesake_warnings(text: Str) -> List<Text> {
+  text.lines().filter_map(line => "{try line.cut_text("billed as one project: ").1}")
+}
+
+test "two folders of one name are one project, and she's warned at each start" with scenarios {
+  with_tool(() => {
+    for city in ["Berlin", "Oslo"] { write_file("{city}/Opera/brief", "x") }
+    for starts in 1..=2 {
+      process = start_command("--sheets s watch Berlin/Opera Oslo/Opera")
+      wait(10s)
+      warning = "Opera (Berlin/Opera, Oslo/Opera)"
+      expect namesake_warnings(process.stderr()) == [warning]
+      expect namesake_warnings(draft_text()).count(each => each == warning) == starts
+
+      write_file("{["Berlin", "Oslo"][starts - 1]}/Opera/report{starts}", "1")
+      wait(10m)
+      stop(process)
+    }
+
+    expect redraft().contains("\n08:56-09:11 Opera\n  | 0:15 with 2 saves\n")
+  })
+}
