@@ -597,3 +597,51 @@ test "two folders of one name are one project, and she's warned at each start" w
     expect redraft().contains("\n08:56-09:11 Opera\n  | 0:15 with 2 saves\n")
   })
 }
+
+// Ways to give a folder, and the project that each is for.
+table Naming | folder: Str | ending: Str | project: Str {
+  plain      | "Opera"     | ""          | "Opera"
+  slash      | "Opera"     | "/"         | "Opera"
+  hash       | "Opera#"    | ""          | "Opera"
+  lower      | "opera"     | ""          | "opera"
+  dome       | "Dome"      | ""          | "Dome"
+}
+
+test "she's warned of just the folders that share a project, whether or not they're there" (
+  first: (Naming, Bool),
+  others: List<(Naming, Bool)>,
+) with scenarios {
+  with_tool(() => {
+    var given = List<Text>(), by_project = Map<Text, List<Text>>()
+    for i, (naming, is_there) in [first] + others.first_items(4) {
+      if is_there { write_file("city{i}/{naming.folder}/brief", "x") }
+      given.push("city{i}/{naming.folder}{naming.ending}")
+      by_project.get_or_insert(naming.project, []).push(given[i])
+    }
+
+    expected = by_project.filter_map((name, all) => if all.size > 1 {
+      "{name} ({all.join(", ")})"
+    } else {
+      none
+    })
+
+    process = start_command("--sheets s watch {given.map(path => "\"{path}\"").join(" ")}")
+    wait(10s)
+    expect namesake_warnings(process.stderr()) == expected
+    expect namesake_warnings(draft_text()) == expected
+    stop(process)
+  })
+}
+
+test "the warning about folders of one name waits while the disk is full" with scenarios {
+  with_tool(() => {
+    stop(start_watching())
+    set_disk_fault(:full)
+    process = start_command("--sheets s watch Opera Oslo/Opera")
+    wait(5m)
+    set_disk_fault(:ok)
+    wait(11m)
+    expect namesake_warnings(draft_text()) == ["Opera (Opera, Oslo/Opera)"]
+    stop(process)
+  })
+}
