@@ -19,8 +19,6 @@
   would then take in my own saves with the same endings.
 - **Must the four hours be in one night?** They run from the first write at night to the last. With
   `night 22:00-07:00`, an unbroken day on .odt files from 06:50 to 22:19 is all left out.
-- **Are two folders of the same name one project?** They are, with no warning, though Berlin/Opera
-  and Oslo/Opera may have different clients. They could be refused until a link names one.
 - **Which way should doubt fall?** Linux says that a file changed, but not who changed it, so the
   judgment rests on timing, names and dates. Where those look like a machine, the time is left
   unbilled and listed in the draft, since overcharging a client is the worse mistake.
@@ -123,6 +121,8 @@
   at its start and at each recalculation, and `draft` fails, both with the line's number.
 - A project has its folder's name as given, less any #. Folders of the same name are one project, and
   a link gives a folder another name. A name can't begin with the word "unbilled".
+- At each start, the watcher warns of folders of the same name, on standard error and in that day's
+  draft, with the folders as I gave them, even if one is missing.
 - A project can't be inside another or hold the timesheets, and one watcher at a time may use a folder
   of timesheets.
 - A folder that's missing, isn't a folder, can't be watched or goes away is tried again each minute.

@@ -15,7 +15,9 @@ are only seen while it runs. Every 15 minutes it updates this week's draft and t
 
 If a project's folder isn't there, the watcher warns, records the others and tries it again each
 minute, and the draft says so. If settings.txt has a mistake, the recording goes on, but no draft is
-updated until you mend it. `timesheet draft` gives the line's number.
+updated until you mend it. `timesheet draft` gives the line's number. Two folders of the same name are
+one project, so the watcher warns of that at each start, and in that day's draft. To bill them apart,
+give one by a link that has another name.
 
 ## The draft
 

@@ -1,4 +1,5 @@
 // What the watcher sees, and what's made of it.
+import printf
 
 // What the system showed about how a file came to change.
 pub type Trace =
@@ -11,8 +12,16 @@ pub type Trace =
 // One change to a file. `file` is the path below the project's folder.
 pub data Write { at: Moment, project: Text, file: Text, trace: Trace = :saved }
 
-// Something about the watch itself, which may explain a gap in the evidence.
-pub data Notice { at: Moment, project: Text, event: Event }
+// Something about the watch itself, which may explain a gap in the evidence. `folders` has the
+// project's folders as she gave them, if the notice is about their sharing its name.
+pub data Notice { at: Moment, project: Text, event: Event, folders: List<Text> = [] }
+
+// A folder with a line break in its path could otherwise pass for a correction.
+pub fn Notice.subject(self) -> Text {
+  if @folders.is_empty() { return @project }
+
+  "{@project} ({printf.replace_control_chars(@folders.join(", "))})"
+}
 
 pub table Event  | description: Str {
   started        | "started watching"
@@ -21,6 +30,7 @@ pub table Event  | description: Str {
   folder_lost    | "lost the folder of"
   folder_missing | "waiting for the missing folder of"
   cant_watch     | "couldn't watch the folder of"
+  namesakes      | "CHECK: folders of one name are billed as one project:"
 }
 
 // Why a write was judged to be automatic.

@@ -155,9 +155,9 @@ pub fn watch_notices(notices: [Notice], day: Day) -> List<Text> {
   today = notices.filter(notice => 0 <= minute_of(notice.at) - day.start < day.length())
   today
     .sorted_by(notice => notice.at)
-    .group_by(notice => (time_of(notice.at, day), notice.event))
+    .group_by(notice => (time_of(notice.at, day), notice.event, notice.folders))
     .map((key, group) => {
-      names = Set.of(group.map(notice => notice.project)).keys().sorted()
+      names = Set.of(group.map(notice => notice.subject())).keys().sorted()
       "{key.0} {key.1.description} {names.join(", ")}"
     })
 }

@@ -45,3 +45,9 @@ test "notices of the same minute share a line" {
   notices = ["b", "a"].map(project => Notice { at: monday_at("08:30"), project, event: :started })
   expect watch_notices(notices, monday()) == ["08:30 started watching a, b"]
 }
+
+test "a folder's path can't start a line of the draft" {
+  folders: List<Text> = ["x\n09:00-17:00 b/a", "y/a"]
+  notice = Notice { at: monday_at("08:30"), project: "a", event: :namesakes, folders }
+  expect watch_notices([notice], monday())[0].ends_with(" a (x\u{fffd}09:00-17:00 b/a, y/a)")
+}

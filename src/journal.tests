@@ -35,3 +35,9 @@ test "what a full disk refused is saved later, once" {
   Journal.at("j").drain(edit entries)
   expect read_days("2027-01-04", "2027-01-05") == Records { writes: all }
 }
+
+test "a notice that has no folders is still read" {
+  line = `{"type":"notice","at":"2027-01-04T09:00:00Z","project":"a","event":"started"}`
+  expect parse_entry(line)
+    == :notice(Notice { at: samples.monday_at("09:00"), project: "a", event: :started })
+}

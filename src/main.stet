@@ -6,9 +6,12 @@ import error
 import io
 import settings
 import sockets
+import system
 import tasks
 import time { Date }
+import ./activity { Notice }
 import ./calendar { Week }
+import ./journal { Entry }
 import ./projects { Project }
 import ./sheets { Outcome, Sheets }
 import ./watcher
@@ -47,11 +50,25 @@ fn draft_weeks_due(sheets: Sheets) {
   }
 }
 
-// A draft that can't be updated is only reported, since the recording has to go on.
-fn keep_drafting(sheets: Sheets) {
+// Folders of one name may have different clients. Returns the same warnings for the journal.
+fn warn_of_namesakes(all: [Project]) -> List<Entry> {
+  projects.namesakes(all).map(((project, folders)) => {
+    notice = Notice { at: Clock.now(), project, event: :namesakes, folders }
+    warn(system.unquoted_line("{notice.event.description} {notice.subject()}"))
+    :notice(notice)
+  })
+}
+
+// A draft that can't be updated is only reported, since the recording has to go on. The warnings
+// go in the journal first, so that the first draft has them.
+fn keep_drafting(sheets: Sheets, take warnings: List<Entry>) {
   claim succeeds
 
   while not tasks.is_canceled() {
+    tasks.uncanceled(1m, () => sheets.journal().drain(edit warnings)) catch e {
+      warn("can't add to the journal, and will keep trying: {e}")
+    }
+
     draft_weeks_due(sheets) catch e { warn("can't draft: {e}") }
     _ = clock.sleep_until(Clock.now() + drafting_interval)
   }
@@ -74,7 +91,7 @@ fn watch(sheets: Sheets, folders: [cli.File]) {
   (_, received) = sockets.until_signal([:int, :term, :hup], 20s, () => {
     _ = tasks.all(
       () => tasks.map(watched, ((project, others)) => watcher.watch(project, others, sheets)),
-      () => keep_drafting(sheets),
+      () => keep_drafting(sheets, warn_of_namesakes(all)),
     )
   })
 

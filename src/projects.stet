@@ -72,5 +72,12 @@ pub fn each_with_others(all: [Project]) -> List<(Project, List<Project>)> {
   List.filled_by(all.size, i => (all[i], all[..i] + all[i + 1..]))
 }
 
+// The folders, as she gave them, of each project that has more than one.
+pub fn namesakes(all: [Project]) -> List<(Text, List<Text>)> {
+  all.group_by(project => project.name).filter_map((name, group) => {
+    if name != "" and group.size > 1 { (name, group.map(project => project.given)) } else { none }
+  })
+}
+
 expect tidy_name(" Hall #2\n") == "Hall 2\u{fffd}"
 expect last_name("/work/Big Hall/") == "Big Hall"

@@ -59,3 +59,27 @@ TZ=JST-9 "$PROGRAM" --sheets sheets draft "$day" > /dev/null
 grep -q 'big hall  # it was their report$' "$draft"
 grep -q '^| *0:00  Big Hall' "$draft"
 if grep -q '^[0-9:-]* Opera$' "$draft"; then echo "the corrected block came back"; exit 1; fi
+
+# No mistake at login stops the recording: a missing folder, a typo, or two folders of one name.
+rm -r sheets
+mkdir -p sheets Oslo/Opera
+echo 'puase 45' > sheets/settings.txt
+"$PROGRAM" --sheets sheets watch Dome Opera Oslo/Opera 2> log &
+watcher=$!
+wait_for grep -q '^watching Oslo/Opera' log
+echo text > Oslo/Opera/brief.odt
+expect_write brief.odt saved
+wait_for grep -q 'settings.txt, line 1' log
+grep -q "can't watch Dome" log
+grep -qF 'Opera (Opera, Oslo/Opera)' log
+if ls sheets/2*.txt 2> /dev/null; then echo "a draft was made with bad settings"; exit 1; fi
+
+echo 'pause 45  # minutes' > sheets/settings.txt
+for day in sheets/.timesheet/journal/*; do
+  "$PROGRAM" --sheets sheets draft "$(basename "$day" .jsonl)" > /dev/null
+done
+
+grep -q 'missing folder of Dome' sheets/2*.txt
+grep -qF 'Opera (Opera, Oslo/Opera)' sheets/2*.txt
+kill -TERM $watcher
+wait $watcher || test $? = 143
