@@ -387,6 +387,54 @@ test "results aren't billed though the pattern that names them has a note after 
   expect bills_in_all(facts_in_utc(her_early_hour() + output, settings).rows([]), "1:00")
 }
 
+// It's drafted as 09:00-12:00 Opera.
+fn her_morning() -> Facts {
+  times = ["09:04", "09:31", "09:59", "10:20", "10:47", "11:15", "11:33", "11:59"]
+  facts_in_utc(times.flat_map(time => writes("Opera", "report.odt", time, [0])))
+}
+
+// She replaces her morning's block with `typed`, and after a recalculation changes `from` to `to`.
+fn morning_after(typed: Str, from: Str, to: Str) -> List<Row> {
+  facts = her_morning()
+  rows = after_edit(facts.rows([]), facts, text => text.replace("09:00-12:00 Opera", typed))
+  after_edit(rows, facts, text => text.replace(from, to))
+}
+
+test "giving her line to another project takes it back" {
+  line = "09:00-12:00 Opera  # report"
+  rows = morning_after(line, line, "09:00-11:00 Big Hall")
+  expect her_lines(rows) == ["09:00-11:00 Big Hall"]
+    and blocks_in(rows) == ["Mon 11:00-12:00 Opera"]
+  expect section_text(rows, 0).contains("2:00  Big Hall\n|    1:00  Opera\n|    3:00  Total\n")
+}
+
+test "deleting her line takes it back, though another of hers overlaps it" {
+  (report, call) = ("09:00-12:00 Opera  # report", "11:00-12:00 Opera  # call")
+  rows = morning_after("{report}\n{call}", report, "")
+  expect her_lines(rows) == [call] and blocks_in(rows) == ["Mon 09:00-11:00 Opera"]
+  expect section_text(rows, 0).contains("3:00  Opera\n|    3:00  Total\n")
+}
+
+test "a line that she takes back leaves no trace, whatever her other lines are" (seed: u32) {
+  var rng = random.new(seed), typed = List<Line>()
+  for i in 0..rng.between(1, 4) {
+    (start, name) = (rng.below(24), ["Opera", "Opera", "Big Hall", "unbilled"][rng.below(4)])
+    text = "{clock(start)}-{clock(start + rng.between(1, 24))} {name}  # {i}"
+    typed.push(Line { section: 1, text })
+  }
+
+  // She deletes one of them, or gives it to Studio at any times.
+  (facts, start) = (her_morning(), rng.below(24))
+  given = Line { section: 1, text: "{clock(start)}-{clock(start + rng.between(1, 24))} Studio" }
+  for at, line in typed {
+    deleted = after_edit(facts.rows(typed), facts, text => text.replace(line.text, ""))
+    expect deleted == facts.rows(typed[..at] + typed[at + 1..])
+
+    moved = after_edit(facts.rows(typed), facts, text => text.replace(line.text, given.text))
+    expect moved == facts.rows(typed[..at] + [given] + typed[at + 1..])
+  }
+}
+
 type Weekday = Int where 0 <= it < 7
 
 // The lines below a title, as in "0:45  opera  (0:46 unrounded)", as (name, billed, worked).
