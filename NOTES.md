@@ -1,31 +1,7 @@
 # Notes
 
 ## Open questions
-- **May more automatic writes ever give a save back to me?** Read most strictly, rule 3 says no. But
-  a save beside a simulation has to count, and it may not be known for one until the run has gone
-  on. So these can still go from automatic to mine:
-  - a save just after a run's latest step, when that turns out not to be its last;
-  - up to three files at a time from a burst, when the rest turn out to be a run's;
-  - what's left of a night's output, as in the next question;
-  - what's left of a run, if a burst rewrites its files, and the steps outside that burst are too
-    few to be a run.
-- **What if another sign finds only part of a night's output?** All-night output must not be billed,
-  but the rule for endings leaves out what other signs have found. So if results with names run from
-  17:20 to 22:00 and numbered ones from then on, the first part is billed. It looks just like my own
-  saves beside a numbered run, which must be billed, so the rule is followed as it's given. A burst
-  that happens to take in one result can do the same, if the rest then pause for over an hour or
-  miss the four hours. With my hour and results from 17:20 to 04:00, a sync at 04:00 turns 1:00 into
-  11:45. A burst's files could take part in the rule, but a program that writes bursts all night
-  would then take in my own saves with the same endings.
-- **Must the four hours be in one night?** They run from the first write at night to the last. With
-  `night 22:00-07:00`, an unbroken day on .odt files from 06:50 to 22:19 is all left out.
-- **Which way should doubt fall?** Linux says that a file changed, but not who changed it, so the
-  judgment rests on timing, names and dates. Where those look like a machine, the time is left
-  unbilled and listed in the draft, since overcharging a client is the worse mistake.
-- **Whose is the time between a save in one project and a save in another?** The spec doesn't say.
-  It goes to the later save's project, because work comes before its save.
-- **What if two of her corrections claim the same minute?** Both can't be billed. Both lines are
-  kept, the lower one counts, and the draft says so.
+None.
 
 ## Rules that must always hold
 1. No minute is billed to two projects.
@@ -38,7 +14,7 @@
 5. Every drafted block shows the saves behind it.
 6. The watcher never changes my project files, and never reads what's in them.
 7. Output that goes on all night isn't billed, whatever its files are called before their ending.
-   The second open question has the exception.
+   The exception is output that another sign finds in part, under "What's automatic".
 8. One project's missing folder, or a mistake in the settings, never costs me a save in a folder
    that's there.
 9. A burst or a run that's found in one project alone never takes in my save in another.
@@ -53,6 +29,8 @@
 - Changes that another machine makes on a network disk aren't seen.
 
 ### What's automatic
+- Doubt falls toward not billing. Linux says that a file changed, but not who changed it, so where
+  timing, names and dates look like a machine's, the time is left unbilled and listed in the draft.
 - A copy: a file dated more than a minute from when it appeared (three seconds, if it was moved in),
   one that came with its folder, or one renamed from a download's or a sync program's temporary name.
 - A file that stays open for writing for a minute or more, from when it's made or first written to.
@@ -76,7 +54,10 @@
   - The ending follows the last dot of the file's own name, ignoring the case of ASCII letters. Files
     with no dot belong together, apart from those whose name ends in a dot.
   - Files that only make a burst with a run's take part too.
-  - The four hours are from the stretch's first write at night to its last write at night.
+  - The four hours are from the stretch's first write at night to its last write at night, and
+    needn't be in one night.
+  - If another sign finds part of a night's output, the rest has to last the four hours alone, or
+    it's billed. It looks just like my own saves beside a numbered run.
   - It takes in other writes in that project from ten seconds before its end to a minute after, and
     no others. One that would be left out for the night alone is still listed for that.
 - A write at night, unless it carries on a session.
@@ -90,12 +71,23 @@
 - `hands-on` in the settings overrules `automatic` and every sign but a copy and the night. Patterns
   ignore the case of ASCII letters. Hands-on files can still make a burst or a run's end that takes
   in another save beside them.
-- On any line of settings.txt, a # starts a note if it has a space or a tab before it, and a space, a
-  tab or the line's end after it. A line that begins with # is a note too.
-- A pattern is the rest of its line, up to any note. Any other # is part of it, even at its start. One
-  that matches nothing isn't reported.
+- On any line of settings.txt, a # starts a note if it has a space or a tab before it, and a space,
+  a tab or the line's end after it. A line that begins with # is a note too.
+- A pattern is the rest of its line, up to any note. Any other # is part of it, even at its start.
+  A pattern that matches nothing isn't reported.
+
+### When more automatic writes give a save back
+These may go from automatic to mine:
+- a save just after a run's latest step, when that turns out not to be its last;
+- up to three files at a time from a burst, when the rest turn out to be a run's;
+- what's left of a night's output, when another sign comes to find part of it;
+- what's left of a run, if a burst rewrites its files, and the steps outside that burst are too few
+  to be a run;
+- what's left of a burst across projects, when one project's share comes to be found by another
+  sign, and the rest are too few.
 
 ### Sessions and rounding
+- The time between a save in one project and a save in another goes to the later save's project.
 - A session ends with the minute of its last save. A minute with saves in two projects goes to the
   first of them, or at the same instant to the one that was recorded first.
 - Days are split at local midnight, and weeks start on Monday. The hour that repeats when the clocks
@@ -111,6 +103,8 @@
 ### Drafts and projects
 - A correction may name a project in any case, if the journal has that project in the week or within
   two days of it. Any other name is billed just as it's spelled, and marked CHECK.
+- If two of my corrections claim the same minute, both lines are kept, the lower one counts, and the
+  draft says so.
 - If I shorten a line of mine, the minutes that the saves would give back to its project are written
   down as unbilled. Another project's come back. Deleting my line, giving it to another project, or
   moving it clear of its old times takes it back, and the saves count there again.
@@ -127,9 +121,10 @@
   of timesheets.
 - A folder that's missing, isn't a folder, can't be watched or goes away is tried again each minute.
   Standard error has a warning, which is repeated only if the reason changes.
-- A folder that's there is refused at the start for its name or its place. One that turns up or comes
-  back later is checked then, against all the given folders that are there, and if it would have been
-  refused, it gets a warning and isn't watched. So of two that turn up one inside the other, neither is.
+- Only a folder that's there can be refused at the start, for its name or its place. One that turns
+  up or comes back later is checked then, against all the given folders that are there. If it would
+  have been refused, it gets a warning and isn't watched. So if two turn up together, one inside the
+  other, neither is watched.
 - The draft shows when the watcher started, stopped, lost a folder, found one missing, couldn't watch
   one or may have missed saves.
 - Commands exit with 1 if they fail, and with 2 for a wrong command line.

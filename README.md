@@ -15,9 +15,9 @@ are only seen while it runs. Every 15 minutes it updates this week's draft and t
 
 If a project's folder isn't there, the watcher warns, records the others and tries it again each
 minute, and the draft says so. If settings.txt has a mistake, the recording goes on, but no draft is
-updated until you mend it. `timesheet draft` gives the line's number. Two folders of the same name are
-one project, so the watcher warns of that at each start, and in that day's draft. To bill them apart,
-give one by a link that has another name.
+updated until you mend it. `timesheet draft` gives the line's number. Two folders of the same name
+are one project, so the watcher warns of that at each start, and in that day's draft. To bill them
+apart, give one by a link that has another name.
 
 ## The draft
 
@@ -50,8 +50,8 @@ off, delete the draft's `== End of draft` line, and it's never changed again.
 
 settings.txt, beside the drafts, sets the pause that ends a session (30 minutes), the work that a
 first save stands for (5), the rounding (15) and the night's hours. A setting may have a note after
-it, as in `pause 45  # minutes`. The judgment is made from timing,
-names and dates, so it can be wrong. NOTES.md lists the signs that it goes by.
+it, as in `pause 45  # minutes`. The judgment is made from timing, names and dates, so it can be
+wrong. NOTES.md lists the signs that it goes by.
 
 ## Where the judgment goes wrong
 
@@ -85,13 +85,18 @@ they look just like your saves.
 
 - Your own work through four hours of the night on files with one ending, with all the unbroken work
   on such files before and after it.
+- An unbroken day that touches two nights, since the four hours run from the first write at night to
+  the last. With `night 22:00-07:00`, a day on .odt files from 06:50 to 22:19 can pass for all-night
+  output.
 - Your saves with the same ending as a night's named results, in the same project: while they're
   being written, and before and after them as far as a pause of over an hour. If the results are
   .wav, that can be your whole afternoon on other .wav files.
 - Any save in that project from ten seconds before a run's end to a minute after.
 - Work that starts at night, even while a calculation is running.
 - An autosave on a timer, eight numbered files in a row, eight files saved at once (in all your
-  projects together), six hours on one file with no pause of over 20 minutes, or a file that your program holds open.
+  projects together), six hours on one file with no pause of over 20 minutes, or a file that your
+  program holds open.
+- A save within ten seconds of a sync that brings a few files to each of several projects.
 - Four files saved at once, if a calculation writes four more just then.
 - Any save in a project while named results come every ten seconds or faster, unless an `automatic`
   line names them.
@@ -134,14 +139,16 @@ amount or a name into text, and back, is only tested.
   signs find. Which times are at night, which files a pattern names, and the grouping of files with
   no dot are only tested.
 - The code that watches a project opens none of its files, and writes only to the journal.
+- An error in watching one folder, or in updating a draft, isn't passed on to end the other watches.
 
 ## What's only tested
 
-- The other signs of automatic activity, that your ordinary saves aren't taken for it, and what's
-  made of the system's notices.
+- The other signs of automatic activity, bursts across projects among them, that your ordinary saves
+  aren't taken for it, and what's made of the system's notices.
+- That a missing folder or a mistake in the settings costs you no save elsewhere, which folders are
+  refused, the warnings, and reading settings.txt.
 - That more automatic activity doesn't undo a verdict: a copy doesn't hide a run, and a run doesn't
-  break up a burst that it has up to four files in. This has exceptions, which are first in
-  NOTES.md.
+  break up a burst that it has up to four files in. NOTES.md lists the exceptions.
 - Just which minutes between two saves are in a session, and which project gets them.
 - Reading the journal, reading and writing the draft's text, printing times and hours, the counts
   and times in a block's evidence, the "Not billed" list, and which weeks the watcher updates.

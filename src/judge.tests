@@ -474,7 +474,13 @@ test "a few synced files beside a burst in another project pass for hers" {
   expect verdicts(pdfs("a", 8, "09:00") + pdfs("b", 7, "09:00")) == "burst hers"
 }
 
-// These are the exceptions that NOTES.md asks about.
+test "an unbroken day that touches two nights passes for all-night output" {
+  day = List.filled_by(21, i => writes("a", "{Char(u8(97 + i))}.odt", "06:50", [i * 2787])[0])
+  expect verdicts(day, "night 22:00-07:00") == "overnight"
+  expect verdicts(day) == "hers"
+}
+
+// These are the exceptions that NOTES.md lists.
 test "a save is given back if what it was taken for turns out to be a run beside it" {
   run = writes("a", "step_#.dat", "09:00", List.filled_by(600, i => i * 3))
   save = writes("a", "report.odt", "09:00:10", [0])
