@@ -645,3 +645,21 @@ test "the warning about folders of one name waits while the disk is full" with s
     stop(process)
   })
 }
+
+test "a project that needs more watches than the system has doesn't hold up another"
+    with scenarios {
+  with_tool(() => {
+    for i in 0..30 { write_file("Opera/part{i}/old", "x") }
+    main_host().edit_disk(disk => { disk.max_watches = 10 })
+    process = start_command("--sheets s watch {each(`Opera "Big Hall"`, `"Big Hall" Opera`)}")
+    wait(10s)
+    for minute in 0..3 {
+      write_file("Big Hall/model{minute}", "1")
+      wait(1m)
+    }
+
+    expect journal().count(`"file":"model`) == 3 and process.stderr().count("can't watch") == 1
+    expect redraft().contains("09:00 couldn't watch the folder of Opera\n")
+    stop(process)
+  })
+}
