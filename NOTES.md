@@ -1,7 +1,9 @@
 # Notes
 
 ## Open questions
-None.
+- A row carries my notes, and a bill for one project shows no other project's name. What if I name
+  another project in a note, as in `# same method as Big Hall`? For now the note is that row's, and
+  is printed as I typed it, so I should read a bill before I send it.
 
 ## Rules that must always hold
 1. No minute is billed to two projects.
@@ -18,6 +20,10 @@ None.
 8. One project's missing folder, or a mistake in the settings, never costs me a save in a folder
    that's there.
 9. A burst or a run that's found in one project alone never takes in my save in another.
+10. A bill has just the hours that my sheets give its days, so the rows of bills for adjoining
+    periods are exactly those of one bill for both, and their hours and amounts add up.
+11. Making a bill never changes a final sheet, or loses a correction.
+12. What's printed for one project shows no other project's name, hours, rate or notes.
 
 ## Other rules
 ### What counts as a write
@@ -128,3 +134,25 @@ These may go from automatic to mine:
 - The draft shows when the watcher started, stopped, lost a folder, found one missing, couldn't watch
   one or may have missed saves.
 - Commands exit with 1 if they fail, and with 2 for a wrong command line.
+
+### Rates
+- A rate is digits, with a point and one or two more if it has decimals, from 0 to 999999.99.
+- The rest of the line, after any `from DATE`, is the project's name. It's read like a folder's name,
+  less any #, and so is the name after `--project`. A name that matches nothing isn't reported.
+
+### Bills
+- A week has nothing in it if it has no draft, and a new one would have no line under any day.
+- A final sheet can't be read if a day's heading is missing or repeated, it isn't UTF-8, its record in
+  .timesheet is damaged, or another program has it open for writing.
+- In a final sheet, the blocks are those of the recorded draft that's most like it. If the record is
+  gone, a block is a line that has no note, and has its own length printed right below it.
+- When a final day's lines win, only the lines count. The saves don't come back where I deleted or
+  shortened a line of mine.
+- A line in a final sheet may name a project in any case, as in a draft. If the day comes to its
+  printed hours with the sheet's own projects, the journal isn't asked.
+- A line that was below the end line, and is still marked CHECK for it, isn't billed to Sunday.
+- A final day with a line that can't be followed is named as having a CHECK, as it would be in a draft.
+- The program's own note, "you took this out of ...", is never on a bill, because of rule 12.
+- `--project` keeps all the projects whose names differ from it only in case. Standard error still
+  names all the period's days that need a look, but names no project.
+- With no rows, `--csv` prints just its header.
