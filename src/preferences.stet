@@ -2,6 +2,7 @@
 import glob
 import system
 import ./calendar { ClockTime, Hours }
+import ./rates { Rate }
 import ./rounding { Step }
 import ./sessions { Minutes, Pacing }
 
@@ -11,6 +12,7 @@ pub data Preferences {
   night: Hours = Hours { start: 0, end: 6 * 60 },
   automatic: List<Text> = [],
   hands_on: List<Text> = [],
+  rates: List<Rate> = [],
 }
 
 pub const template = """
@@ -31,6 +33,11 @@ pub const template = """
   #   automatic Opera/results/  # A note may follow any setting.
   #   automatic *.log
   #   hands-on seat_*.wav
+
+  # Hourly rates, for "timesheet bill". One that names no project is for those that have none.
+  #   rate 100
+  #   rate 120 Opera
+  #   rate 135.50 from 2027-02-01 Opera
 
   """
 
@@ -55,6 +62,8 @@ fn parse_pattern(text: Str) -> Text? {
   text
 }
 
+const expected_rate = "a rate from 0 to 999999.99, such as 120 or 135.50 from 2027-02-01 Opera"
+
 // Returns what was expected, if the setting is wrong.
 fn Preferences.set(edit self, name: Str, value: Str) -> Text? {
   match name {
@@ -64,7 +73,8 @@ fn Preferences.set(edit self, name: Str, value: Str) -> Text? {
     "night" => @night = parse_hours(value) else return "hours such as 23:00-06:00"
     "automatic" => @automatic.push(parse_pattern(value) else return "a pattern such as *.log")
     "hands-on" => @hands_on.push(parse_pattern(value) else return "a pattern such as *.wav")
-    else => return "pause, lead-in, round, night, automatic or hands-on"
+    "rate" => @rates.push(Rate.parse(value) else return expected_rate)
+    else => return "pause, lead-in, round, night, automatic, hands-on or rate"
   }
 
   none

@@ -1,5 +1,10 @@
 test "the template gives the defaults" { expect parse(template) == Preferences {} }
 
+test "the template shows how to give a rate" {
+  expect parse(template.replace("#   rate", "rate")).rates.map(rate => rate.hourly.text())
+    == ["100.00", "120.00", "135.50"]
+}
+
 test "each setting is read" {
   text =
     "pause 45\n lead-in\t10\r\nround 6\nnight 23:00-5:30\nautomatic Big Hall/out/\nhands-on *.wav"
@@ -24,13 +29,24 @@ test "a wrong setting is refused with its line" {
     "automatic # results",
     "pause 45 #minutes",
     "pause 45# minutes",
+    "rate",
+    "rate 120,50 Opera",
+    "rate 120 from Opera",
   )
   expect parse("# first\n{line}") fails BadSetting { line_number: 2, .. }
 }
 
 test "a note changes nothing on any line, whatever it says" (note: Text) {
-  setting =
-    each("pause 45", "lead-in 9", "round 6", "night 23:00-5:30", "automatic a #1/", "hands-on b#")
+  setting = each(
+    "pause 45",
+    "lead-in 9",
+    "round 6",
+    "night 23:00-5:30",
+    "automatic a #1/",
+    "hands-on b#",
+    "rate 9",
+    "rate 9 A",
+  )
   words = note.replace("\n", "")
   expect parse(setting + each(" # {words}", "\t#\t{words}", "  #", " #\r\n")) == parse(setting)
 }

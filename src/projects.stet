@@ -19,7 +19,7 @@ pub fn means_unbilled(name: Str) -> Bool {
 pub data Project { name: Text, folder: Path, given: Text }
 
 // Makes a folder's name fit for a line of a draft, where a # would start a note.
-fn tidy_name(name: Str) -> Text {
+pub fn tidy_name(name: Str) -> Text {
   unicode.trim(printf.replace_control_chars(name).replace("#", " ")).words().list().join(" ")
 }
 
