@@ -11,6 +11,7 @@ import ./journal { Records }
 import ./judge
 import ./page { Line, Row }
 import ./preferences { Preferences }
+import ./projects
 import ./sessions { Block }
 import ./timesheet { DaySheet, Timesheet }
 
@@ -37,27 +38,18 @@ pub fn Facts.of(week: Week, records: Records, preferences: Preferences, place: Z
   claim result.judged == judge.judge(records.writes, preferences, place)
   claim result.days == week.days(place) and result.preferences == preferences
 
-  var names = Set<Text>()
-  for write in records.writes { names.add(write.project) }
-  for notice in records.notices { names.add(notice.project) }
-
   Facts {
     week,
     days: week.days(place),
     judged: judge.judge(records.writes, preferences, place),
     notices: records.notices,
-    projects: names.keys(),
+    projects: records.projects(),
     damaged_lines: records.damaged_lines,
     preferences,
   }
 }
 
 pub fn Facts.day_titles(self) -> List<Text> { @days.map(day => day.title()) }
-
-fn Facts.project_called(self, name: Str) -> Text? {
-  @projects.first_where(known => known == name)
-    else @projects.first_where(known => unicode.name_key(known) == unicode.name_key(name))
-}
 
 // The correction in a line, if it has one, with the project spelled as its folder is.
 fn Facts.correction_in(self, line: Line, day: Day) -> Correction? {
@@ -71,7 +63,10 @@ fn Facts.correction_in(self, line: Line, day: Day) -> Correction? {
   }
 
   typed = try (corrections.parse(line.text, day) catch _ { none })
-  Correction { ..typed, project: typed.project.map(name => @project_called(name) else name) }
+  Correction {
+    ..typed,
+    project: typed.project.map(name => projects.called(name, @projects) else name),
+  }
 }
 
 fn Facts.corrections_in(self, lines: [Line], day: Day) -> List<Correction> {
@@ -81,7 +76,7 @@ fn Facts.corrections_in(self, lines: [Line], day: Day) -> List<Correction> {
   lines.filter_map(line => @correction_in(line, day))
 }
 
-fn in_section(lines: [Line], section: Int) -> List<Line> {
+pub fn in_section(lines: [Line], section: Int) -> List<Line> {
   claim result == lines.filter(line => line.section == section)
 
   lines.filter(line => line.section == section)
@@ -187,6 +182,10 @@ fn Facts.drafted_rows(self, section: Int, sheet: DaySheet) -> List<Row> {
   rows
 }
 
+pub fn unknown_name(project: Str) -> Text {
+  "CHECK the name: nothing was saved in a project called \"{project}\" this week."
+}
+
 // Tells her what came of a line that she typed under a day. `below` has the later corrections.
 fn Facts.reply(self, line: Line, day: Day, below: [Correction]) -> List<Text> {
   _ = corrections.parse(line.text, day) catch mistake {
@@ -197,9 +196,7 @@ fn Facts.reply(self, line: Line, day: Day, below: [Correction]) -> List<Text> {
   var replies = List<Text>()
   if fix.project is some(project) {
     replies = evidence.saves_in(Block { start: fix.start, end: fix.end, project }, @judged, day)
-    if not @projects.has(project) {
-      replies.push("CHECK the name: nothing was saved in a project called \"{project}\" this week.")
-    }
+    if not @projects.has(project) { replies.push(unknown_name(project)) }
   }
 
   if below.any(other => other.overlaps(fix)) {
@@ -408,6 +405,8 @@ fn Facts.under_changed_lines(
   })
 }
 
+pub const strike_note = "you took this out of "
+
 // Time that she took out of a block, or out of a line of her own, would come back from the saves at
 // the next recalculation. So it's written down as a correction, which is hers from then on.
 fn Facts.strikes(self, edits: page.Edits, typed_before: [Line]) -> List<Line> {
@@ -420,7 +419,7 @@ fn Facts.strikes(self, edits: page.Edits, typed_before: [Line]) -> List<Line> {
     minutes = corrections.apply(@under_changed_lines(day, before, fixes), removed)
     for gone in timesheet.uncorrected_blocks(minutes, fixes) {
       strike = Correction { start: gone.start, end: gone.end, project: none }
-      text = "{strike.written(day)}  # you took this out of {gone.project}"
+      text = "{strike.written(day)}  # {strike_note}{gone.project}"
       lines.push(Line { section, text })
     }
   }

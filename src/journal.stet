@@ -51,6 +51,14 @@ pub fn Journal.dates(self) -> List<Date> {
 // A power cut may leave part of a line. That's counted in `damaged_lines`, and the rest is used.
 pub data Records { writes: List<Write> = [], notices: List<Notice> = [], damaged_lines: Int = 0 }
 
+// In the order that they first come, with those that only have notices last.
+pub fn Records.projects(self) -> List<Text> {
+  var names = Set<Text>()
+  for write in @writes { names.add(write.project) }
+  for notice in @notices { names.add(notice.project) }
+  names.keys()
+}
+
 pub fn Journal.read(self, first: Date, last: Date) -> Records {
   var records = Records {}
   for date in @dates() {

@@ -15,6 +15,12 @@ pub fn means_unbilled(name: Str) -> Bool {
   not unicode.is_letter(next) and not unicode.is_digit(next)
 }
 
+// The project that a line of hers names, in any case.
+pub fn called(name: Str, known: [Text]) -> Text? {
+  known.first_where(each => each == name)
+    else known.first_where(each => unicode.name_key(each) == unicode.name_key(name))
+}
+
 // `given` is the folder as she wrote it on the command line.
 pub data Project { name: Text, folder: Path, given: Text }
 

@@ -1,0 +1,154 @@
+// Reads back the hours that a week's sheet gives each day.
+import time { Date }
+import unicode
+import ./activity { Event }
+import ./bill { Item }
+import ./billing { Charge }
+import ./calendar { Day }
+import ./corrections { Correction }
+import ./draft
+import ./page { Line, Row }
+import ./projects
+import ./rounding { Step }
+
+// `lines` has all of them, and `typed` those that are hers.
+pub data Sheet { days: List<Day>, lines: List<Line>, typed: List<Line> }
+
+pub fn Sheet.drafted(days: [Day], rows: [Row]) -> Sheet {
+  typed = rows.filter(row => row.author is :her).map(row => row.line)
+  Sheet { days: copy days, lines: rows.map(row => row.line), typed }
+}
+
+// A day is recounted if its lines of time don't come to the hours that are printed for it.
+pub data DayHours { date: Date, items: List<Item>, is_recounted: Bool, has_check: Bool }
+
+// What a line says after its bar, if it has one.
+fn remark_in(line: Line) -> Text? { (try line.squeezed().text.strip_prefix("|")).trim() }
+
+fn parse_hours(text: Str) -> Int? {
+  (hours, some(minutes)) = text.cut(':') else return none
+  if hours.size > 2 or minutes.size != 2 { return none }
+
+  Int(try hours.parse_digits(10)) * 60 + Int(try minutes.parse_digits(10))
+}
+
+// Reads "0:45 Opera (0:46 unrounded)".
+fn parse_charge(text: Str) -> Charge? {
+  (time, some(rest)) = text.cut(' ') else return none
+  billed = try parse_hours(time)
+  if rest.strip_suffix(" unrounded)")?.cut_last('(') is some((name, some(exact))) {
+    return Charge { project: name.trim(), worked: try parse_hours(exact), billed }
+  }
+
+  Charge { project: rest, worked: billed, billed }
+}
+
+// A total that she typed over is kept above the true ones. A project may be called Total.
+fn printed_charges(lines: [Line]) -> List<Charge> {
+  remarks = lines.filter_map(line => remark_in(line))
+  title = remarks.find_last_where(text => text == "Billed:") else return []
+  var charges = remarks[title + 1..].filter_map(text => parse_charge(text))
+  if charges.last()?.project == "Total" { _ = charges.pop() }
+
+  charges
+}
+
+// The projects that the sheet bills, less the names that it says are no project's.
+fn Sheet.projects(self) -> List<Text> {
+  remarks = Set.of(@lines.filter_map(line => remark_in(line)))
+  List
+    .filled_by(@days.size, i => printed_charges(draft.in_section(@lines, i + 1)))
+    .flat_map(charges => charges.map(charge => charge.project))
+    .filter(name => not remarks.has(draft.unknown_name(name)))
+}
+
+// A file, a project or a note of hers may have the word in it too.
+fn is_check(line: Line) -> Bool {
+  text = remark_in(line) else return false
+  text.starts_with("CHECK: ")
+    or text.starts_with("CHECK the name: ")
+    or text.contains(Event.namesakes.description)
+}
+
+// In a sheet that's final, such a line may not have had its CHECK yet.
+fn is_mistaken(line: Line, day: Day) -> Bool {
+  _ = corrections.parse(line.text, day) catch _ { return remark_in(line) is none }
+  false
+}
+
+// The program's own note names a project, which may be another client's if she has reused the line.
+fn note_in(line: Line) -> Text? {
+  note = unicode.trim(try line.text.cut('#').1)
+  if note == "" or note.starts_with(draft.strike_note) { none } else { note }
+}
+
+data LineOfTime { fix: Correction, note: Text? }
+
+fn lines_of_time(lines: [Line], day: Day, known: [Text]) -> List<LineOfTime> {
+  lines.filter_map(line => {
+    typed = try (corrections.parse(line.text, day) catch _ { none })
+    project = typed.project.map(name => projects.called(name, known) else name)
+    LineOfTime { fix: Correction { ..typed, project }, note: note_in(line) }
+  })
+}
+
+// Whether it has a minute that no line below it takes.
+fn has_a_minute(fix: Correction, below: [LineOfTime]) -> Bool {
+  for minute in fix.start..fix.end {
+    if not below.any(other => other.fix.covers(minute)) { return true }
+  }
+
+  false
+}
+
+fn notes_for(project: Str, hers: [LineOfTime]) -> List<Text> {
+  var notes = List<Text>()
+  for i, line in hers {
+    if line.note is some(note)
+        and line.fix.project == project
+        and has_a_minute(line.fix, hers[i + 1..]) {
+      notes.push(note)
+    }
+  }
+
+  notes
+}
+
+fn unrounded(charges: [Charge]) -> List<(Text, Int)> {
+  charges.map(charge => (charge.project, charge.worked)).sorted()
+}
+
+// `known` has the projects that her lines may name in any case.
+fn Sheet.day_hours(self, index: Size, step: Step, known: [Text]) -> DayHours {
+  day = @days[index]
+  (lines, typed) = (draft.in_section(@lines, index + 1), draft.in_section(@typed, index + 1))
+  hers = lines_of_time(typed, day, known)
+
+  // Hers are laid on again, since they overrule the blocks even from above them.
+  fixes = (lines_of_time(lines, day, known) + hers).map(line => line.fix)
+  counted = billing.charges(corrections.apply(List<Text?>.filled(day.length(), none), fixes), step)
+  printed = printed_charges(lines)
+  is_recounted = unrounded(counted) != unrounded(printed)
+  charges = if is_recounted { counted } else { printed }
+
+  DayHours {
+    date: day.date,
+    items: charges.map(charge => Item {
+      date: day.date,
+      project: charge.project,
+      minutes: charge.billed,
+      notes: notes_for(charge.project, hers),
+    }),
+    is_recounted,
+    has_check: lines.any(line => is_check(line)) or typed.any(line => is_mistaken(line, day)),
+  }
+}
+
+// `recorded` has the journal's projects. It and `step` have no say in a day that adds up.
+pub fn Sheet.hours(self, step: Step, recorded: [Text] = []) -> List<DayHours> {
+  own = @projects()
+  List.filled_by(@days.size, i => {
+    found = @day_hours(i, step, own)
+    if found.is_recounted { @day_hours(i, step, recorded + own) } else { found }
+  })
+}
