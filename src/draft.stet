@@ -293,6 +293,9 @@ fn Facts.day_rows(self, section: Int, sheet: DaySheet, typed: [Line]) -> List<Ro
   drafted + hers + left_out + charged
 }
 
+pub const outside_days =
+  "CHECK: the line above changes no hours. Put it under a day, or begin a note with #."
+
 fn rows_outside_days(typed: [Line]) -> List<Row> {
   claim every row in result { row.author is :her or is_remark(row) }
   claim every row in result {
@@ -301,11 +304,7 @@ fn rows_outside_days(typed: [Line]) -> List<Row> {
 
   claim every line in typed { result.has(Row { line, author: :her }) }
 
-  with_replies(typed, i => if typed[i].text.trim().starts_with("#") {
-    []
-  } else {
-    ["CHECK: the line above changes no hours. Put it under a day, or begin a note with #."]
-  })
+  with_replies(typed, i => if typed[i].text.trim().starts_with("#") { [] } else { [outside_days] })
 }
 
 fn Facts.top_rows(self, charges: [Charge]) -> List<Row> {

@@ -75,6 +75,18 @@ pub fn History.recall(self, name: Str) -> Revision? {
   }
 }
 
+// A final sheet no longer names its revision. This is the one that differs from it by the fewest
+// lines, or in a tie the later.
+pub fn History.most_like(self, found: [Line]) -> Revision? {
+  present = Set.of(found.map(line => line.squeezed()))
+  name = try @revisions.keys().reversed().max_by(each => {
+    revision = @recall(each) else Revision {}
+    (revision.drafted + revision.typed).sum(line => if present.has(line) { 1 } else { -1 })
+  })
+
+  @recall(name)
+}
+
 test "each revision gives back the program's lines and hers" (first: List<Row>, second: List<Row>) {
   var history = History.new()
   names = [history.remember(first), history.remember(second)]

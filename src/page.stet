@@ -51,14 +51,20 @@ pub BadHeading is Shown {
 
 fn revision_in(line: Str) -> Text? { (try squeezed(line).strip_prefix(end_prefix)).cut('.').0 }
 
-// Returns none if there's no end line. Either she has made the draft final, or her editor is only
-// partway through writing it.
+// Either she has made the draft final, or her editor is only partway through writing it.
+pub fn lacks_end_line(text: Str) -> Bool { text.lines().all(line => revision_in(line) is none) }
+
+// Returns none if there's no end line.
 pub fn parse(text: Str, day_titles: [Text]) -> Page? {
-  all = text.lines()
-  revision = try all.filter_map(line => revision_in(line)).first()
+  revision = try text.lines().filter_map(line => revision_in(line)).first()
+  Page { lines: lines_in(text, day_titles), revision }
+}
+
+// With no end line, whatever was below it is under the last day.
+pub fn lines_in(text: Str, day_titles: [Text]) -> List<Line> {
   headings = day_titles.map(title => heading(title)) + [end_prefix.trim()]
   var lines = List<Line>(), section = 0
-  for line in all {
+  for line in text.lines() {
     opened = if revision_in(line) is none { headings.find(squeezed(line)) } else { day_titles.size }
     if opened is some(index) {
       if index != section { fail BadHeading { heading: headings[min(index, section)] } }
@@ -68,7 +74,9 @@ pub fn parse(text: Str, day_titles: [Text]) -> Page? {
     }
   }
 
-  Page { lines, revision }
+  if section < day_titles.size { fail BadHeading { heading: headings[section] } }
+
+  lines
 }
 
 // What she has done to a draft. A line that she changed is in both lists.

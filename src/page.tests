@@ -33,6 +33,12 @@ test "a missing or repeated heading is named" {
   expect parse(text + text.lines()[15], titles) fails BadHeading { heading: "== End of draft" }
 }
 
+test "a final sheet needs all its headings too" {
+  text = rendered([line(7, "a")]).cut_text("== End").0
+  expect lacks_end_line(text) and lines_in(text, titles) == [line(7, "a")]
+  expect lines_in(text.cut_text("== Sat").0, titles) fails BadHeading { heading: "== Sat ==" }
+}
+
 test "changed, moved, copied and deleted lines are told from those that are only indented" {
   drafted = [line(1, "a b"), line(1, "c"), line(1, "d"), line(1, "e"), line(1, "f")]
   found = [line(1, "\ta  b "), line(1, "c!"), line(1, "e"), line(1, "e"), line(2, "d")]

@@ -7,6 +7,8 @@ import ./billing { Charge }
 import ./calendar { Day }
 import ./corrections { Correction }
 import ./draft
+import ./evidence
+import ./history { History }
 import ./page { Line, Row }
 import ./projects
 import ./rounding { Step }
@@ -17,6 +19,40 @@ pub data Sheet { days: List<Day>, lines: List<Line>, typed: List<Line> }
 pub fn Sheet.drafted(days: [Day], rows: [Row]) -> Sheet {
   typed = rows.filter(row => row.author is :her).map(row => row.line)
   Sheet { days: copy days, lines: rows.map(row => row.line), typed }
+}
+
+// Reads a sheet that has no end line.
+pub fn Sheet.final(days: [Day], text: Str, history: History) -> Sheet {
+  lines = without_strays(page.lines_in(text, days.map(day => day.title())))
+  drafted = history.most_like(lines)?.drafted else seemingly_drafted(lines, days)
+  Sheet { days: copy days, lines, typed: page.edits(lines, drafted).typed }
+}
+
+// A line that was below the end line now seems to be Sunday's, but the sheet says that it isn't.
+fn without_strays(lines: [Line]) -> List<Line> {
+  var kept = List<Line>()
+  for i, line in lines {
+    is_stray =
+      line.section == 7 and lines.get(i + 1) is some(next) and remark_in(next) == draft.outside_days
+    if not is_stray { kept.push(line) }
+  }
+
+  kept
+}
+
+// With no record of the draft, a block is known by having no note, and its own length below it.
+fn seemingly_drafted(lines: [Line], days: [Day]) -> List<Line> {
+  var blocks = List<Line>()
+  for i, line in lines {
+    day = days.get(line.section - 1) else continue
+    fix = (corrections.parse(line.text, day) catch _ { none }) else continue
+    below = remark_in(lines.get(i + 1) else continue) else continue
+    if not line.text.has('#') and below.starts_with("{evidence.hours(fix.end - fix.start)} with ") {
+      blocks.push(line.squeezed())
+    }
+  }
+
+  blocks
 }
 
 // A day is recounted if its lines of time don't come to the hours that are printed for it.

@@ -1,3 +1,4 @@
+import random
 import ./activity { Notice, Write }
 import ./calendar { Week }
 import ./draft { Facts }
@@ -87,4 +88,132 @@ test "each kind of CHECK is seen, but not the word in her note" {
   }
 
   expect drafted_monday([], Records { notices: [notice] }).has_check
+}
+
+// Recalculates a draft as the program does, and keeps its record.
+fn redraft(text: Str, facts: Facts, edit history: History) -> Text {
+  rows = recalculated(text, facts, history)
+  page.render(rows, facts.day_titles(), history.remember(rows))
+}
+
+fn recalculated(text: Str, facts: Facts, history: History) -> List<Row> {
+  found = page.parse(text, facts.day_titles()) else return facts.recalculate([], Revision {})
+  facts.recalculate(found.lines, history.recall(found.revision) else panic("it was made here"))
+}
+
+fn without_end_line(text: Str) -> Text {
+  text.lines().filter(line => not line.starts_with("== End")).join("\n")
+}
+
+// She changes `from` to `to` and deletes the end line in one save. The step is now 10 minutes.
+fn final_monday(from: Str, to: Str, has_record: Bool = true) -> DayHours {
+  var history = History.new()
+  text = redraft("", facts_of(Records { writes: morning() }), edit history)
+  if not has_record { history = History.new() }
+
+  sent = without_end_line(text.replace(from, to))
+  Sheet.final(week(), sent, history).hours(10, ["Opera", "Big Hall", "Dome"])[0]
+}
+
+test "a final day that adds up is billed as printed, whatever the step is now" {
+  day = final_monday("09:00-09:46 Opera", "08:00-08:46 opera # report", each(true, false))
+  expect summary(day) == ["0:45 Opera report", "0:30 Big Hall"] and not day.is_recounted
+}
+
+test "her line overrules a final day's blocks from above them, even with the record gone" {
+  to = each("09:00-10:00 Opera", "09:46-10:00 opera\n09:00-09:46 Opera")
+  day = final_monday("09:00-09:46 Opera", to, each(true, false))
+  expect summary(day) == ["1:00 Opera", "0:20 Big Hall"] and day.is_recounted
+}
+
+test "a final day's new line may name a project that only the journal has" {
+  day = final_monday("09:46-10:20 Big Hall", "09:46-10:20 dome")
+  expect summary(day) == ["0:50 Opera", "0:30 Dome"] and day.is_recounted
+}
+
+test "a final day's line that can't be followed counts as a CHECK" {
+  day = final_monday("\n== Tuesday", "14-15 Opera\n== Tuesday")
+  expect summary(day) == ["0:45 Opera", "0:30 Big Hall"] and day.has_check
+}
+
+test "a line that was below the end line isn't billed to Sunday" {
+  facts = facts_of(Records { writes: morning() })
+  var history = History.new()
+  first = redraft("", facts, edit history)
+  text = redraft(first + "15:00-16:00 Opera\n", facts, edit history)
+  sunday = Sheet.final(week(), without_end_line(text), history).hours(15)[6]
+  expect sunday.items.is_empty() and not sunday.is_recounted
+}
+
+test "her line is hers, though an earlier draft had a block just like it" {
+  var history = History.new()
+  all = writes("Opera", "report.odt", "08:04", [0, 1500, 3000])
+  early = redraft("", facts_of(Records { writes: all[..2] }), edit history)
+  late = redraft(early, facts_of(Records { writes: all }), edit history)
+  expect early.contains("\n09:00-09:30 Opera\n")
+
+  text = late.replace("09:00-09:55 Opera", "09:15-10:00 Dome\n09:00-09:30 Opera")
+  expect summary(Sheet.final(week(), without_end_line(text), history).hours(15)[0])
+    == ["0:30 Opera", "0:30 Dome"]
+}
+
+test "no text crashes the reader of a final sheet" (text: Text, digits: u64) {
+  _ = final_monday("0:45  Opera", each(text.replace("==", ""), "{digits}:00 Opera"))
+}
+
+// Types a line anywhere under Monday, or deletes or moves the end of one of the blocks.
+fn edited(text: Str, blocks: [Text], edit rng: random.Rng) -> Text {
+  var lines = text.lines().map(line => "{line}")
+  (start, length) = (540 + rng.below(120), rng.between(1, 60))
+  times = [start, start + length].map(minutes => calendar.ClockTime { minutes }.written())
+  if rng.chance(0.3) and rng.choice(blocks) is some(block) and lines.find(block) is some(at) {
+    lines[at] = if rng.chance(0.5) { "" } else { block[..6] + times[1] + block[11..] }
+  } else {
+    name = ["Opera", "opera", "Big Hall", "DOME", "Annex", "annex", "unbilled"][rng.below(7)]
+    note = if rng.chance(0.5) { "  # note {rng.below(99)}" } else { "" }
+    [some(top), some(end)] = ["== Mon", "== Tue"].map(
+      day => lines.find_where(line => line.starts_with(day))
+    ) else panic("a draft has its headings")
+    lines.insert(rng.between(top + 1, end), "{times.join("-")} {name}{note}")
+  }
+
+  lines.join("\n")
+}
+
+fn monday_totals(rows: [Row]) -> List<(Text, Int)> {
+  unrounded(printed_charges(draft.in_section(rows.map(row => row.line), 1)))
+}
+
+test "correcting a day as she makes it final bills what a recalculation would" (
+  seed: u32,
+  step: Step,
+) {
+  var rng = random.new(seed), history = History.new(), text = "", records = Records {}
+  for _ in 0..rng.between(1, 3) {
+    for _ in 0..3 {
+      project = ["Opera", "Big Hall", "Dome"][rng.below(3)]
+      records.writes.append(writes(project, "r", "08:00", [rng.below(7200)]))
+    }
+
+    (facts, known) = (facts_of(records, step), records.projects())
+    before = recalculated(text, facts, history)
+    text = redraft(text, facts, edit history)
+    untouched = Sheet.final(week(), without_end_line(text), history).hours(61 - step, known)[0]
+    expect untouched == Sheet.drafted(week(), before).hours(step, known)[0]
+    expect not untouched.is_recounted
+
+    blocks = before
+      .filter(row => row.author is :program and row.line.text[0].is_digit())
+      .map(row => row.line.text)
+    for _ in 0..rng.below(4) { text = edited(text, blocks, edit rng) }
+
+    after = recalculated(text, facts, history)
+    final = Sheet.final(week(), without_end_line(text), history).hours(step, known)[0]
+    expect final.is_recounted == (monday_totals(after) != monday_totals(before))
+    if final.is_recounted {
+      expect final.items == Sheet.drafted(week(), after).hours(step, known)[0].items
+    } else {
+      expect final.items.map(item => item.minutes) == untouched.items.map(item => item.minutes)
+    }
+  }
 }
