@@ -28,7 +28,7 @@ pub type Facts {
   days: List<Day>,
   judged: List<Judged>,
   notices: List<Notice>,
-  projects: List<Text>,
+  pub readonly projects: List<Text>,
   damaged_lines: Int,
   preferences: Preferences,
 }
@@ -387,6 +387,9 @@ fn Facts.rows(self, typed: [Line]) -> List<Row> {
 
   rows
 }
+
+// Whether a new draft would have no line under any day.
+pub fn Facts.is_empty(self) -> Bool { @rows([]).all(row => row.line.section == 0) }
 
 // The minutes that the saves would give back to a project, where she has changed the times of her
 // own line for it. A line that she only deleted is taken back, so it has none.

@@ -16,6 +16,11 @@ pub fn DraftFile.path(self) -> Path { "{@folder}/{@week}.txt" }
 
 pub fn DraftFile.read(self) -> Snapshot { file_changes.snapshot(@path()) }
 
+// Whether her editor has finished writing what was read.
+pub fn DraftFile.has_settled(self, contents: [u8]) -> Bool {
+  io.is_open_for_writing(@path()) != true and @read().bytes is some(now) and now == contents
+}
+
 fn fingerprint(contents: [u8]) -> Text { codec.hex(sha256.sha256(contents)).first_bytes(32) }
 
 // Returns false, and leaves her version in place, if she has changed the draft since it was `seen`.

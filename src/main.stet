@@ -1,5 +1,6 @@
 // timesheet watch PROJECT... [--sheets FOLDER]
 // timesheet draft [DATE] [--sheets FOLDER]
+// timesheet bill PERIOD [--project NAME] [--csv] [--sheets FOLDER]
 import cli
 import clock
 import error
@@ -10,8 +11,11 @@ import system
 import tasks
 import time { Date }
 import ./activity { Notice }
+import ./bill { Scope }
+import ./bill_text
 import ./calendar { Week }
 import ./journal { Entry }
+import ./period { Period }
 import ./projects { Project }
 import ./sheets { Outcome, Sheets }
 import ./watcher
@@ -25,11 +29,23 @@ data Options {
 type Command =
   | watch(projects: Folders)  // record the saves in these folders, and keep the drafts up to date
   | draft(date: Recent?)      // recalculate this week's draft, or that of the week with this date
+  // print the bill for a month, or a first and a last date
+  | bill(period: PeriodWords, BillOptions)
+
+data BillOptions {
+  project: Text?,  // keep just this project
+  csv: Bool,       // print the rows as CSV
+}
+
+type PeriodWords = List<Text>
+  where it.size > 0 and Period.parse(it) is not none,
+    "must be a month, as in 2027-01, or a first and a last date of 3,660 days at most"
 
 type Recent = Date where 1970 <= it.year < 9999, "must be in the years 1970 to 9998"
 type Folders = List<cli.File> where it.size > 0
 
 Options is cli.Cli { sheets as "--sheets FOLDER", command as "COMMAND" }
+BillOptions is cli.Cli { project as "--project NAME" }
 
 const drafting_interval = 15m
 
@@ -98,17 +114,40 @@ fn watch(sheets: Sheets, folders: [cli.File]) {
   if received is some(signal) { Signals.exit_with_signal(signal) }
 }
 
-fn draft(sheets: Sheets, date: Date?) {
+fn check_exists(sheets: Sheets) {
   if not sheets.exists() {
     fail error.other("{sheets.folder.display()} has no timesheets. Start with: timesheet watch")
   }
+}
 
+fn draft(sheets: Sheets, date: Date?) {
+  check_exists(sheets)
   week = Week.of(date else sheets.time_zone().to_local(Clock.now()).date)
   if update_draft(sheets, week) is :final {
     Log.line("{week.name()} has no end line, so it's final and is left alone")
   }
 
   Console.print("{sheets.draft_file(week).path().display()}")
+}
+
+fn print_bill(sheets: Sheets, words: PeriodWords, options: BillOptions) {
+  scope = Scope {
+    period: Period.parse(words) else panic("the command line was checked"),
+    project: options.project.map(name => projects.tidy_name(name)),
+  }
+
+  check_exists(sheets)
+  chosen = sheets.preferences()
+  weeks = scope.period.weeks().map(week => sheets.hours(week, chosen.step) catch e {
+    fail error.other("{week.name()} can't be billed: {e}")
+  })
+
+  for warning in weeks.flat_map(week => week.warnings(scope)) {
+    warn(system.unquoted_line(warning))
+  }
+
+  rows = bill.rows(weeks.flat_map(week => week.items()), scope, chosen.rates)
+  io.write_stdout(if options.csv { bill_text.as_csv(rows) } else { bill_text.plain(rows, scope) })
 }
 
 fn run(options: Options) {
@@ -119,6 +158,7 @@ fn run(options: Options) {
   match options.command {
     :watch(folders) => watch(Sheets.at(folder), folders)
     :draft(date) => draft(Sheets.at(folder), date)
+    :bill(words, billing) => print_bill(Sheets.at(folder), words, billing)
   }
 }
 

@@ -663,3 +663,228 @@ test "a project that needs more watches than the system has doesn't hold up anot
     stop(process)
   })
 }
+
+// Adds a day's saves in a project to the journal. `times` are as in "09:04 09:31".
+fn record_saves(date: Str, project: Str, times: Str) {
+  path = "s/.timesheet/journal/{date}.jsonl"
+  write = "\"type\":\"write\",\"project\":\"{project}\",\"file\":\"report.odt\",\"trace\":\"saved\""
+  lines = times.words().map(time => "\{{write},\"at\":\"{date}T{time}:00Z\"}\n")
+  write_file(path, ((read_file(path) else "").bytes) + lines.join(""))
+}
+
+const one_hour = "09:04 09:31 09:59"
+const three_hours = "09:04 09:31 09:59 10:20 10:47 11:15 11:33 11:59"
+const first_week = "s/2027-W01.txt"
+
+fn with_settings(text: Str, scene: fn()) {
+  with_tool(() => {
+    write_file("s/.timesheet/zone", "UTC0")
+    write_file("s/settings.txt", text)
+    scene()
+  })
+}
+
+fn run_bill(arguments: Str) -> CommandResult { run_command("bill {arguments} --sheets s") }
+
+// The days and weeks that standard error names.
+fn named_by(result: CommandResult) -> Text {
+  expect result.exit_code == 0
+  result.stderr.lines().map(line => line.cut(' ').0).join(" ")
+}
+
+fn draft_first_week() {
+  expect run_command("draft 2027-01-04 --sheets s").exit_code == 0
+}
+
+fn first_sheet() -> Text { read_file(first_week) else panic("there's no sheet") }
+
+fn change_first_week(from: Str, to: Str) {
+  expect first_sheet().contains(from)
+  write_file(first_week, first_sheet().replace(from, to))
+}
+
+fn make_first_week_final() { write_file(first_week, first_sheet().cut_text("== End").0) }
+
+fn record_first_monday() {
+  record_saves("2027-01-04", "Opera", "09:04 09:15 09:39 09:45")
+  record_saves("2027-01-04", "Big Hall", "09:58 10:19")
+}
+
+test "a bill splits the weeks at its edges, and drafts no empty week" with scenarios {
+  with_settings("rate 95\nrate 120 Opera\nrate 135.50 from 2027-02-01 Opera\n", () => {
+    record_saves("2026-12-31", "Opera", "23:04 23:31 23:59")
+    record_saves("2027-01-01", "Opera", "00:29")
+    record_first_monday()
+    record_saves("2027-01-31", "Opera", three_hours)
+    record_saves("2027-02-01", "Opera", one_hour)
+    month = run_bill("2027-01")
+    expect month.stdout == """
+      Bill for 2027-01-01 to 2027-01-31
+
+      Big Hall
+        Date          Hours       Rate         Amount
+        2027-01-04     0:30      95.00          47.50
+        Total          0:30                     47.50
+
+      Opera
+        Date          Hours       Rate         Amount
+        2027-01-01     0:30     120.00          60.00
+        2027-01-04     0:45     120.00          90.00
+        2027-01-31     3:00     120.00         360.00
+        Total          4:15                    510.00
+
+      All projects     4:45                    557.50
+
+      """
+    expect named_by(month) == "2026-W53 2027-W01 2027-W04"
+    expect read_file("s/2027-W02.txt") is none and read_file("s/2027-W03.txt") is none
+
+    expect run_bill("2026-12-31 2027-02-01 --csv").stdout == """
+      date,project,minutes,hours,rate,amount,notes
+      2027-01-04,Big Hall,30,0.50,95.00,47.50,
+      2026-12-31,Opera,60,1.00,120.00,120.00,
+      2027-01-01,Opera,30,0.50,120.00,60.00,
+      2027-01-04,Opera,45,0.75,120.00,90.00,
+      2027-01-31,Opera,180,3.00,120.00,360.00,
+      2027-02-01,Opera,60,1.00,135.50,135.50,
+
+      """
+  })
+}
+
+test "a row takes its project's latest rate, or else the latest for any" with scenarios {
+  chosen = """
+    rate 110 from 2027-01-07
+    rate 100
+    rate 90 from 2027-01-05 Opera
+    rate 100.1 from 2027-01-05 OPERA  # agreed later
+    rate 500 from 2027-01-09 Opera
+    """
+  with_settings(chosen, () => {
+    for day in 4..=7 { record_saves("2027-01-0{day}", "Opera", "09:04 09:07") }
+    for day in [4, 7] { record_saves("2027-01-0{day}", "annex", "14:04 14:31 14:59") }
+    record_saves("2027-01-08", "Opera", "09:04 09:06")
+    expect run_bill("2027-01-04 2027-01-10").stdout == """
+      Bill for 2027-01-04 to 2027-01-10
+
+      annex
+        Date          Hours       Rate         Amount
+        2027-01-04     1:00     100.00         100.00
+        2027-01-07     1:00     110.00         110.00
+        Total          2:00                    210.00
+
+      Opera
+        Date          Hours       Rate         Amount
+        2027-01-04     0:15     100.00          25.00
+        2027-01-05     0:15     100.10          25.03
+        2027-01-06     0:15     100.10          25.03
+        2027-01-07     0:15     100.10          25.03
+        Total          1:00                    100.09
+
+      All projects     3:00                    310.09
+
+      """
+  })
+}
+
+test "a bill for one project takes up her new corrections, and has its own notes" with scenarios {
+  with_settings("rate 95 Big Hall\nrate 120 Opera\n", () => {
+    record_saves("2027-01-04", "Opera", three_hours)
+    record_saves("2027-01-05", "Big Hall", one_hour)
+    record_saves("2027-01-06", "Opera", one_hour)
+    draft_first_week()
+    typed = """
+      14:00-15:00 opera  # site visit
+      15:00-15:30 Opera  # call
+      16:00-16:30 Opera  # overruled
+      16:00-17:00 Big Hall  # tender
+      12:00-12:45 unbilled  # lunch
+      # A note to myself
+      """
+    change_first_week("09:00-12:00 Opera", "09:00-11:00 Opera  # report")
+    change_first_week("09:00-10:00 Big Hall", "{typed}\n09:00-10:00 Big Hall")
+    change_first_week("09:00-10:00 Opera\n", "")
+    result = run_bill("2027-01 --project opera")
+    expect result.stdout == """
+      Bill for 2027-01-01 to 2027-01-31
+
+      Opera
+        Date          Hours       Rate         Amount
+        2027-01-04     2:00     120.00         240.00  report
+        2027-01-05     1:30     120.00         180.00  site visit; call
+        Total          3:30                    420.00
+
+      """
+    expect named_by(result) == "2027-01-05 2027-W01" and not result.stderr.contains("Hall")
+    expect typed.lines().all(line => first_sheet().contains("\n{line}\n"))
+  })
+}
+
+test "a final week is billed as printed, under new settings" with scenarios {
+  with_settings("round 10", () => {
+    record_first_monday()
+    record_saves("2027-01-11", "Opera", one_hour)
+    draft_first_week()
+    change_first_week("\n== Wed", `14:00-15:10 Opera  # stalls, and the "royal" box` + "\n== Wed")
+    draft_first_week()
+    make_first_week_final()
+    write_file("s/settings.txt", "pause 10\nround 6\nrate 100 Opera\n")
+    result = run_bill("2027-01 --csv")
+    expect result.stdout == """
+      date,project,minutes,hours,rate,amount,notes
+      2027-01-04,Big Hall,30,0.50,,,
+      2027-01-04,Opera,50,0.83,100.00,83.33,
+      2027-01-05,Opera,70,1.17,100.00,116.67,"stalls, and the ""royal"" box"
+      2027-01-11,Opera,18,0.30,100.00,30.00,
+
+      """
+    expect named_by(result) == "2027-W02"
+  })
+}
+
+test "days that she corrected as she made them final are billed by their lines" with scenarios {
+  with_settings("rate 120 Opera\n", () => {
+    record_saves("2027-01-04", "Opera", three_hours)
+    record_saves("2027-01-05", "Opera", one_hour)
+    record_saves("2027-01-06", "Big Hall", one_hour)
+    draft_first_week()
+    change_first_week("09:00-12:00 Opera", "10:00-10:40 Big Hall  # call\n09:00-12:00 Opera")
+    change_first_week("09:00-10:00 Opera\n", "")
+    make_first_week_final()
+    sent = first_sheet()
+    result = run_bill("2027-01")
+    expect result.stdout == """
+      Bill for 2027-01-01 to 2027-01-31
+
+      Big Hall
+        Date          Hours       Rate         Amount
+        2027-01-04     0:45                            call
+        2027-01-06     1:00
+        Total          1:45
+
+      Opera
+        Date          Hours       Rate         Amount
+        2027-01-04     2:15     120.00         270.00
+        Total          2:15                    270.00
+
+      All projects     4:00
+
+      """
+    expect named_by(result) == "2027-01-04 2027-01-05" and first_sheet() == sent
+  })
+}
+
+test "a malformed rate stops the bill, as it does the draft" with scenarios {
+  with_settings("rate 100\nrate 120,50 Opera\n", () => {
+    record_saves("2027-01-04", "Opera", one_hour)
+    result = run_command("--sheets s " + each("bill 2027-01", "draft"))
+    expect result.exit_code == 1 and result.stdout == "" and result.stderr.contains("line 2")
+  })
+}
+
+test "anything but a period is a wrong command line" with scenarios {
+  with_settings("rate 100\n", () => {
+    result = run_bill(each("2027-01-31 2027-01-01", "", "2027-01-04", "2027-01-01 2037-01-08"))
+    expect result.exit_code == 2 and result.stdout == ""
+  })
+}

@@ -2,9 +2,9 @@
 import time { Date }
 import unicode
 import ./activity { Event }
-import ./bill { Item }
+import ./bill { Item, Scope }
 import ./billing { Charge }
-import ./calendar { Day }
+import ./calendar { Day, Week }
 import ./corrections { Correction }
 import ./draft
 import ./evidence
@@ -183,8 +183,32 @@ fn Sheet.day_hours(self, index: Size, step: Step, known: [Text]) -> DayHours {
 // `recorded` has the journal's projects. It and `step` have no say in a day that adds up.
 pub fn Sheet.hours(self, step: Step, recorded: [Text] = []) -> List<DayHours> {
   own = @projects()
+  all = recorded + own
   List.filled_by(@days.size, i => {
     found = @day_hours(i, step, own)
-    if found.is_recounted { @day_hours(i, step, recorded + own) } else { found }
+    if found.is_recounted { @day_hours(i, step, all) } else { found }
   })
+}
+
+pub data WeekHours { week: Week, is_final: Bool, days: List<DayHours> }
+
+pub fn WeekHours.items(self) -> List<Item> { @days.flat_map(day => day.items) }
+
+// What she should look at before she sends the bill. It names no project.
+pub fn WeekHours.warnings(self, scope: Scope) -> List<Text> {
+  var warnings = List<Text>()
+  for day in @days {
+    if not scope.period.has(day.date) { continue }
+    if day.is_recounted {
+      warnings.push("{day.date} is billed by its lines, which don't come to its printed hours")
+    }
+
+    if day.has_check { warnings.push("{day.date} has a line to CHECK") }
+  }
+
+  if not @is_final and @items().any(item => scope.bills(item)) {
+    warnings.push("{@week.name()} isn't final, so its hours may still change")
+  }
+
+  warnings
 }

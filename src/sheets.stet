@@ -10,9 +10,11 @@ import ./calendar { Week, days_after }
 import ./draft { Facts }
 import ./draft_file { DraftFile }
 import ./history { History, Revision }
-import ./journal { Journal }
-import ./page { Line }
+import ./journal { Journal, Records }
+import ./page { Line, Row }
 import ./preferences { Preferences }
+import ./rounding { Step }
+import ./sheet { Sheet, WeekHours }
 
 // A run or a session may cross the week's edge, and the journal's days aren't local ones.
 const days_of_context = 2
@@ -38,7 +40,7 @@ pub fn Sheets.create(self) {
 
 pub fn Sheets.exists(self) -> Bool { io.exists(@own_folder()) }
 
-fn Sheets.preferences(self) -> Preferences {
+pub fn Sheets.preferences(self) -> Preferences {
   text = io.read_text("{@folder}/settings.txt") catch io.Error { reason: :missing, .. } { "" }
   preferences.parse(text)
 }
@@ -79,10 +81,14 @@ fn Sheets.history(self, week: Week) -> History {
   }
 }
 
-fn Sheets.facts(self, week: Week) -> Frozen<Facts> {
+fn Sheets.records(self, week: Week) -> Records {
   first = days_after(week.monday, -days_of_context)
   last = days_after(week.monday, 6 + days_of_context)
-  (records, chosen, place) = (@journal().read(first, last), @preferences(), @time_zone())
+  @journal().read(first, last)
+}
+
+fn Sheets.facts(self, week: Week) -> Frozen<Facts> {
+  (records, chosen, place) = (@records(week), @preferences(), @time_zone())
 
   // A save is timed by when the watcher reads its notice, so a busy week mustn't hold that up.
   cores.compute(() => Frozen.of(Facts.of(week, records, chosen, place)))
@@ -109,20 +115,31 @@ pub fn Sheets.weeks_due(self, now: Moment) -> List<Week> {
   due
 }
 
-pub type Outcome = up_to_date | final
+fn Sheets.lock_drafts(self) -> io.Lock { io.lock("{@own_folder()}/draft.lock") }
 
-// Brings a week's draft up to date. If it can't tell which lines are hers, it fails, and leaves the
-// draft as it is.
-pub fn Sheets.redraft(self, week: Week) -> Outcome {
-  _lock = io.lock("{@own_folder()}/draft.lock")
-  @draft_file(week).clear_parking()
-  facts = @facts(week)
+// `attempt` returns none if a save of hers got in its way.
+fn beside_an_editor<T, E>(attempt: fn() -> T? fails E) -> T {
   for _ in 0..tries_beside_an_editor {
-    if @try_to_redraft(week, facts) is some(outcome) { return outcome }
+    if attempt() is some(result) { return result }
     _ = tasks.sleep(200ms)
   }
 
   fail error.other("another program is writing to it")
+}
+
+fn text_of(bytes: [u8]) -> Str {
+  bytes.utf8() else fail error.other("it has to be saved as plain text, in UTF-8")
+}
+
+pub type Outcome = up_to_date(List<Row>) | final
+
+// Brings a week's draft up to date. If it can't tell which lines are hers, it fails, and leaves the
+// draft as it is.
+pub fn Sheets.redraft(self, week: Week) -> Outcome {
+  _lock = @lock_drafts()
+  @draft_file(week).clear_parking()
+  facts = @facts(week)
+  beside_an_editor(() => @try_to_redraft(week, facts))
 }
 
 // Returns none if she saved the draft meanwhile.
@@ -159,8 +176,7 @@ fn Sheets.try_to_redraft(self, week: Week, facts: Facts) -> Outcome? {
   seen = file.read()
   var history = @history(week), found = List<Line>(), written = Revision {}
   if seen.bytes is some(bytes) {
-    text = bytes.utf8() else fail error.other("it has to be saved as plain text, in UTF-8")
-    current = page.parse(text, facts.day_titles()) else return :final
+    current = page.parse(text_of(bytes), facts.day_titles()) else return :final
     found = current.lines
     written = history.recall(current.revision)
       else fail error.other("its end line names no draft that was made here")
@@ -168,12 +184,49 @@ fn Sheets.try_to_redraft(self, week: Week, facts: Facts) -> Outcome? {
 
   rows = facts.recalculate(found, written)
   updated = page.render(rows, facts.day_titles(), history.remember(rows))
-  if seen.bytes is some(bytes) and bytes == updated.bytes { return :up_to_date }
+  if seen.bytes is some(bytes) and bytes == updated.bytes { return :up_to_date(rows) }
 
   @save_history(week, history)
-  if file.replace(seen, updated) { :up_to_date } else { none }
+  if file.replace(seen, updated) { :up_to_date(rows) } else { none }
 }
 
 fn Sheets.save_history(self, week: Week, history: History) {
   io.save(@history_file(week), json.encode(history))
+}
+
+// The hours that a week's sheet gives, after a recalculation unless it's final or has nothing in
+// it.
+pub fn Sheets.hours(self, week: Week, step: Step) -> WeekHours {
+  _lock = @lock_drafts()
+  @draft_file(week).clear_parking()
+  beside_an_editor(() => @try_for_hours(week, step))
+}
+
+fn Sheets.try_for_hours(self, week: Week, step: Step) -> WeekHours? {
+  file = @draft_file(week)
+  seen = file.read()
+  if seen.bytes is some(bytes) and page.lacks_end_line(text_of(bytes)) {
+    if not file.has_settled(bytes) { return none }
+    return @final_hours(week, text_of(bytes), step)
+  }
+
+  facts = @facts(week)
+  if seen.bytes is none and facts.is_empty() {
+    return WeekHours { week, is_final: false, days: [] }
+  }
+
+  // If she has just made it final, the next try reads it.
+  some(:up_to_date(rows)) = @try_to_redraft(week, facts) else return none
+  drafted = Sheet.drafted(week.days(@time_zone()), rows)
+  WeekHours { week, is_final: false, days: drafted.hours(step, facts.projects) }
+}
+
+fn Sheets.final_hours(self, week: Week, text: Str, step: Step) -> WeekHours {
+  sent = Sheet.final(week.days(@time_zone()), text, @history(week))
+  var days = sent.hours(step)
+
+  // The journal is only needed to spell the projects in the lines that she has changed.
+  if days.any(day => day.is_recounted) { days = sent.hours(step, @records(week).projects()) }
+
+  WeekHours { week, is_final: true, days }
 }
