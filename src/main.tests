@@ -888,3 +888,199 @@ test "anything but a period is a wrong command line" with scenarios {
     expect result.exit_code == 2 and result.stdout == ""
   })
 }
+
+// Starts with a draft of three hours on Monday 4 January, at a rate of 100.
+fn with_first_week(scene: fn()) {
+  with_settings("rate 100", () => {
+    record_saves("2027-01-04", "Opera", three_hours)
+    draft_first_week()
+    scene()
+  })
+}
+
+// The rows of a bill for the first week, or for `arguments`.
+fn csv_rows(arguments: Str = "2027-01-04 2027-01-10") -> List<Text> {
+  result = run_bill("{arguments} --csv")
+  expect result.exit_code == 0
+  result.stdout.lines()[1..].map(line => "{line}")
+}
+
+const as_drafted = "2027-01-04,Opera,180,3.00,100.00,300.00,"
+const as_corrected = "2027-01-04,Opera,120,2.00,100.00,200.00,visit"
+
+test "a week that can't be read is named, and no bill is printed" with scenarios {
+  with_first_week(() => {
+    record_saves("2027-01-01", "Opera", one_hour)
+    if each(true, false) { make_first_week_final() }
+    match each(0..4) {
+      0 => change_first_week("== Friday", "Friday")
+      1 => write_file(first_week, first_sheet().cut_text("== Sunday").0)
+      2 => write_file(first_week, concat([first_sheet().bytes, [u8(0xe9)]]))
+      else => write_file("s/.timesheet/2027-W01.json", "[")
+    }
+
+    result = run_bill("2027-01")
+    expect result.exit_code == 1 and result.stdout == "" and result.stderr.contains("2027-W01")
+  })
+}
+
+test "a final week needs neither its saves nor its record" with scenarios {
+  with_first_week(() => {
+    make_first_week_final()
+    main_host().run_function(() => {
+      io.remove("s/.timesheet/2027-W01.json")
+      file_details.chmod("s/.timesheet/journal/2027-01-04.jsonl", 0)
+    })
+
+    expect csv_rows() == [as_drafted]
+  })
+}
+
+test "a sheet that her editor is partway through writing isn't taken for final" with scenarios {
+  with_first_week(() => {
+    make_first_week_final()
+    main_host().run_function(() => {
+      _file = io.open_to_write("s/2027-W01.txt")
+      result = run_bill("2027-01")
+      expect result.exit_code == 1 and result.stderr.contains("another program is writing")
+    })
+  })
+}
+
+test "only the period's days are named, and only weeks with rows in the bill" with scenarios {
+  with_first_week(() => {
+    change_first_week("\n== Wed", "9-10 Opera\n== Wed")
+    expect named_by(run_bill("2027-01-04 2027-01-04")) == "2027-W01"
+    expect named_by(run_bill("2027-01-05 2027-01-10")) == "2027-01-05"
+    expect named_by(run_bill("2027-01 --project Dome")) == "2027-01-05"
+  })
+}
+
+test "a week whose only time leads up to the next week's save is billed" with scenarios {
+  with_settings("night 00:00-00:00\nround 1", () => {
+    record_saves("2027-01-11", "Opera", "00:01")
+    expect csv_rows() == ["2027-01-10,Opera,3,0.05,,,"]
+  })
+}
+
+test "a period with no sheets has nothing to bill, even at the calendar's ends" with scenarios {
+  with_first_week(() => {
+    result = run_bill(each("0000-01", "0001-01", "1969-12", "9998-12", "9999-12"))
+    expect named_by(result) == "" and result.stdout.ends_with("\n\nNothing to bill.\n")
+    expect run_command("bill 2027-01 --sheets t").exit_code == 1
+  })
+}
+
+test "a rate never shows in a sheet" with scenarios {
+  with_first_week(() => {
+    before = first_sheet()
+    write_file("s/settings.txt", "rate 7 Opera\nrate 8 Dome")
+    expect csv_rows() == ["2027-01-04,Opera,180,3.00,7.00,21.00,"] and first_sheet() == before
+  })
+}
+
+test "a bill can be made while the watcher runs" with scenarios {
+  with_tool(() => {
+    process = start_watching()
+    for minutes in [10, 25] {
+      wait(1m * minutes)
+      write_file("Opera/report", "1")
+    }
+
+    wait(10s)
+    expect csv_rows("2027-03") == ["2027-03-01,Opera,30,0.50,,,"]
+    stop(process)
+  })
+}
+
+test "a bill and a recalculation at once act as if one ran after the other" with scenarios {
+  with_first_week(() => {
+    change_first_week("09:00-12:00 Opera", "09:00-11:00 Opera # visit")
+    check_concurrent("bill 2027-01-04 2027-01-10 --sheets s", "draft 2027-01-04 --sheets s")
+  })
+}
+
+test "a save of hers at any point in a bill is kept, and one that's final stays as it is"
+    with scenarios {
+  with_first_week(() => {
+    is_final = each(true, false)
+    corrected = first_sheet().replace("09:00-12:00 Opera", "09:00-11:00 Opera # visit")
+    hers: Text = if is_final { corrected.cut_text("== End").0 } else { corrected }
+    record_saves("2027-01-04", "Dome", "15:00")
+    operation = each(1..=160)
+    (found, saved) = sim.pause_at_file_operation(
+      operation,
+      1m,
+      () => csv_rows(),
+      _ => write_file(first_week, hers),
+    )
+
+    expect found == [as_drafted] or found == [as_corrected]
+    if operation == 160 { expect saved is none }  // So no operation was left out.
+    if saved is not none {
+      expect csv_rows() == [as_corrected] and (first_sheet() == hers) == is_final
+    }
+  })
+}
+
+test "whatever fails, a bill is right or isn't printed, and her sheet is safe" with scenarios {
+  with_first_week(() => {
+    change_first_week("09:00-12:00 Opera", "09:00-11:00 Opera # visit")
+    is_final = each(true, false)
+    if is_final { make_first_week_final() }
+    before = first_sheet()
+    simulate(() => {
+      result = run_bill("2027-01-04 2027-01-10 --csv")
+      if result.exit_code == 0 { expect result.stdout.lines()[1..] == [as_corrected] }
+      if result.exit_code == 1 { expect result.stdout == "" }
+    })
+
+    expect csv_rows() == [as_corrected] and (first_sheet() == before) == is_final
+  })
+}
+
+type DayOfMonth = Int where 4 <= it <= 16
+type Client = opera | dome
+
+test "adjoining bills have just the sheets' hours, and a client's shows nothing of another" (
+  work: List<(DayOfMonth, Client, Minute)>,
+  split: DayOfMonth,
+  is_final: Bool,
+) with scenarios {
+  with_settings("round 6\nrate 11.11 dome\nrate 99.99", () => {
+    for (day, client, hour) in work.first_items(8) {
+      record_saves("2027-01-{day.zero_pad(2)}", client.name, "1{hour}:04 1{hour}:{day + 10}")
+    }
+
+    draft_first_week()
+    change_first_week("\n== Wed", "10:10-10:50 Dome # dome's note\n== Wed")
+    if is_final {
+      draft_first_week()
+      make_first_week_final()
+    }
+
+    early = csv_rows("2027-01-04 2027-01-{split.zero_pad(2)}")
+    late = csv_rows("2027-01-{(split + 1).zero_pad(2)} 2027-01-17")
+    whole = csv_rows("2027-01-04 2027-01-17")
+    expect whole.sorted() == (early + late).sorted()
+
+    // Each row is printed under its day, and each line that bills time there has a row.
+    var printed = List<Text>()
+    for section in (first_sheet() + (read_file("s/2027-W02.txt") else "")).split_text("day 2027-") {
+      for line in (section.cut_text("| Billed:\n").1 else "").lines() {
+        [_, clock, name, ..] = line.words().list() else break
+        if name == "Total" { break }
+        minutes = Int(clock[0] - '0') * 60 + (clock[2..].to_int() else panic("it has minutes"))
+        if minutes > 0 { printed.push("2027-{section[..5]},{name},{minutes}") }
+      }
+    }
+
+    expect whole.map(row => row.split(',').list()[..3].join(",")).sorted() == printed.sorted()
+
+    own = run_bill("2027-01-04 2027-01-17 --project OPERA" + each("", " --csv"))
+    shown = (own.stdout + own.stderr).lower_ascii()
+    expect own.exit_code == 0 and not shown.contains("dome") and not shown.contains(" 11.11 ")
+    expect csv_rows("2027-01-04 2027-01-17 --project OPERA")
+      == whole.filter(row => row.contains(",opera,"))
+  })
+}
