@@ -18,6 +18,7 @@ done
 "$PROGRAM" draft 2021-01-04 --sheets sheets > /dev/null
 test "$(grep -c '^09:00-10:00 Opera$' sheets/2021-W01.txt)" = 5
 grep -q '^|    5:00  Total$' sheets/2021-W01.txt
+"$PROGRAM" bill 2021-01 --sheets sheets 2> /dev/null | grep -qx 'All projects     5:00'
 
 # Each of 28 projects gets a result every 12 seconds, under a name that has no digits to go by.
 for day in 1 2 3 4 5; do
