@@ -28,6 +28,12 @@ fn priced(item: Item, all: [Rate]) -> Row {
 pub data Scope { period: Period, project: Text? = none }
 
 pub fn Scope.bills(self, item: Item) -> Bool {
+  claim result
+    == (item.minutes > 0
+      and time.days_between(@period.first, item.date) >= 0
+      and time.days_between(item.date, @period.last) >= 0
+      and (@project is none or @project?.lower_ascii() == item.project.lower_ascii()))
+
   item.minutes > 0
     and @period.has(item.date)
     and if @project is some(name) { is_same_name(name, item.project) } else { true }
@@ -35,6 +41,17 @@ pub fn Scope.bills(self, item: Item) -> Bool {
 
 // Projects are in alphabetical order, and their days in order of date.
 pub fn rows(items: [Item], scope: Scope, all: [Rate]) -> List<Row> {
+  // It has a row for each item with time in its scope, and no other.
+  claim is_permutation(
+    result,
+    items.filter(item => scope.bills(item)).map(item => priced(item, all)),
+  )
+
+  // A client's bill has no row of another's.
+  claim if scope.project is some(name) {
+    every row in result { row.item.project.lower_ascii() == name.lower_ascii() }
+  }
+
   items
     .filter(item => scope.bills(item))
     .map(item => priced(item, all))
@@ -43,11 +60,80 @@ pub fn rows(items: [Item], scope: Scope, all: [Rate]) -> List<Row> {
 
 pub data Total { minutes: Int, amount: Money? }
 
+spec fn cents(row: Row) -> Int { row.amount?.units else 0 }
+
 // A total that includes a row with no rate has no amount.
 pub fn total_of(rows: [Row]) -> Total {
+  claim result.minutes == rows.sum(row => row.item.minutes)
+  claim (result.amount is none) == rows.any(row => row.amount is none)
+  claim if result.amount is some(sum) { sum.units == rows.sum(row => cents(row)) }
+
   amounts = rows.filter_map(row => row.amount)
   Total {
     minutes: rows.sum(row => row.item.minutes),
     amount: if amounts.size == rows.size { amounts.sum(amount => amount) } else { none },
   }
+}
+
+// Bills for adjoining periods have just the rows of one bill for both, so their hours and amounts
+// add up.
+pub proof fn adjoining_bills_add_up(
+  items: [Item],
+  early: Period,
+  late: Period,
+  project: Text?,
+  all: [Rate],
+) {
+  require time.days_between(early.first, early.last) >= 0,
+    time.days_between(late.first, late.last) >= 0
+  require time.days_between(early.last, late.first) == 1
+
+  spec both = Period { first: early.first, last: late.last }
+  claim if rows(items, Scope { period: early, project }, all) returns first
+      and rows(items, Scope { period: late, project }, all) returns second
+      and rows(items, Scope { period: both, project }, all) returns whole {
+    is_permutation(whole, first + second)
+      and whole.sum(row => row.item.minutes)
+        == first.sum(row => row.item.minutes) + second.sum(row => row.item.minutes)
+      and whole.sum(row => cents(row))
+        == first.sum(row => cents(row)) + second.sum(row => cents(row))
+  }
+
+  spec due = items.filter(item => Scope { period: both, project }.bills(item))
+  spec due_early = items.filter(item => Scope { period: early, project }.bills(item))
+  spec due_late = items.filter(item => Scope { period: late, project }.bills(item))
+  split_in_two(
+    items,
+    item => Scope { period: both, project }.bills(item),
+    item => Scope { period: early, project }.bills(item),
+    item => Scope { period: late, project }.bills(item),
+  )
+  if rows(items, Scope { period: early, project }, all) returns first
+      and rows(items, Scope { period: late, project }, all) returns second
+      and rows(items, Scope { period: both, project }, all) returns whole {
+    permutation_map(due, due_early + due_late, item => priced(item, all))
+    prove is_permutation(whole, (due_early + due_late).map(item => priced(item, all)))
+    prove identical(
+      (due_early + due_late).map(item => priced(item, all)),
+      due_early.map(item => priced(item, all)) + due_late.map(item => priced(item, all)),
+    )
+    prove is_permutation(whole, first + second)
+    permutation_sum(whole, first + second, row => row.item.minutes)
+    permutation_sum(whole, first + second, row => cents(row))
+  }
+}
+
+proof fn split_in_two(
+  items: [Item],
+  either: fn(Item) -> Bool,
+  one: fn(Item) -> Bool,
+  other: fn(Item) -> Bool,
+) {
+  require every item in items {
+    either(item) == (one(item) or other(item)) and not (one(item) and other(item))
+  }
+
+  claim is_permutation(items.filter(either), items.filter(one) + items.filter(other))
+
+  permutation_partition(items.filter(either), one, other)
 }

@@ -131,6 +131,9 @@ fn draft(sheets: Sheets, date: Date?) {
 }
 
 fn print_bill(sheets: Sheets, words: PeriodWords, options: BillOptions) {
+  // No bill is printed if a week is missing from it.
+  claim before io.write_stdout(_) { Sheets.hours never failed }
+
   scope = Scope {
     period: Period.parse(words) else panic("the command line was checked"),
     project: options.project.map(name => projects.tidy_name(name)),

@@ -172,6 +172,13 @@ fn Sheets.try_to_redraft(self, week: Week, facts: Facts) -> Outcome? {
     last History.remember(_, remembered) returned given and rows == remembered and name == given
   }
 
+  // A sheet is only replaced if it had its end line when it was read.
+  claim before DraftFile.replace(_, expected, _) {
+    last DraftFile.read returned snapshot
+      and expected.bytes == snapshot.bytes
+      and (snapshot.bytes is none or last page.parse returned some(_))
+  }
+
   file = @draft_file(week)
   seen = file.read()
   var history = @history(week), found = List<Line>(), written = Revision {}
@@ -203,6 +210,9 @@ pub fn Sheets.hours(self, week: Week, step: Step) -> WeekHours {
 }
 
 fn Sheets.try_for_hours(self, week: Week, step: Step) -> WeekHours? {
+  // It only changes a sheet as `draft` does.
+  claim never uses DraftFile.replace except [Sheets.try_to_redraft]
+
   file = @draft_file(week)
   seen = file.read()
   if seen.bytes is some(bytes) and page.lacks_end_line(text_of(bytes)) {
