@@ -107,10 +107,7 @@ pub fn Week.days(self, place: Zone) -> List<Day> {
   prove every i in 0..=7 {
     if 0 < @monday.year < 9998 { @monday.plus_days(i) is some(date) and 0 < date.year < 9999 }
   } by {
-    if @monday.plus_days(i) is some(date) {
-      time.epoch_day_is_monotonic(date, @monday)
-      time.epoch_day_is_monotonic(date, Date { year: 9999, month: 1, day: 1 })
-    }
+    if @monday.plus_days(i) is some(date) { time.epoch_day_is_monotonic(date, @monday) }
   }
 
   days

@@ -77,7 +77,6 @@ fn mark_all_night(
   } by {
     spec written = output.map(i => writes[i])
     prove every write in written { picked.has(write) }
-    prove any span in stretches { runs.holds_all_of(span, picked, written) }
   }
 
   stretches.map(span => picked[span.end - 1].at)

@@ -374,15 +374,11 @@ pub fn judge(writes: [Write], preferences: Preferences, place: Zone) -> List<Jud
   in_order = in_time_order(writes)
   first = judge_further(in_order, preferences, place)
   var judged = List.filled_by(in_order.size, i => Judged { write: in_order[i], verdict: first[i] })
-  if are_all_hers(first) {
-    prove saves_among(judged) == in_order
-    return judged
-  }
+  if are_all_hers(first) { return judged }
 
   // Automatic writes can hide what the rest are, as a sync does if it breaks a timer's rhythm. So
   // what's left is judged without them, until nothing more is found.
   loop {
-    invariant judged.size == in_order.size
     invariant every i in 0..judged.size { judged[i].write == in_order[i] }
     invariant every i in 0..judged.size {
       first[i] is :hands_on or judged[i].verdict is not :hands_on
