@@ -146,6 +146,8 @@ These may go from automatic to mine:
   .timesheet is damaged, or another program has it open for writing.
 - In a final sheet, the blocks are those of the recorded draft that's most like it. If the record is
   gone, a block is a line that has no note, and has its own length printed right below it.
+- If I type over a final day's rounded hours, and its unrounded ones still match its lines, it's billed
+  as I typed it, with no warning.
 - When a final day's lines win, only the lines count. The saves don't come back where I deleted or
   shortened a line of mine.
 - A line in a final sheet may name a project in any case, as in a draft. If the day comes to its

@@ -123,6 +123,7 @@ pub proof fn adjoining_bills_add_up(
   }
 }
 
+// Two filters that share out what a third one passes neither lose nor repeat an item.
 proof fn split_in_two(
   items: [Item],
   either: fn(Item) -> Bool,

@@ -126,6 +126,13 @@ test "her line overrules a final day's blocks from above them, even with the rec
   expect summary(day) == ["1:00 Opera", "0:20 Big Hall"] and day.is_recounted
 }
 
+test "rounded hours that she types over in a final sheet are billed as printed" {
+  day = final_monday("  |    0:45  Opera", "  |    1:00  Opera")
+  expect summary(day) == ["1:00 Opera", "0:30 Big Hall"]
+    and not day.is_recounted
+    and not day.has_check
+}
+
 test "a final day's new line may name a project that only the journal has" {
   day = final_monday("09:46-10:20 Big Hall", "09:46-10:20 dome")
   expect summary(day) == ["0:50 Opera", "0:30 Dome"] and day.is_recounted
