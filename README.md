@@ -1,7 +1,8 @@
 # Timesheet from my saves
 
 Watches your project folders on Linux, tells your own saves from unpacked downloads, sync bursts and
-simulation output, and drafts a weekly timesheet that shows the saves behind every block.
+simulation output, and drafts a weekly timesheet that shows the saves behind every block. It also
+makes a month's bill from those sheets.
 
     stet release -o out/timesheet
     out/timesheet watch ~/Projects/Opera ~/Projects/"Big Hall"
@@ -52,6 +53,54 @@ settings.txt, beside the drafts, sets the pause that ends a session (30 minutes)
 first save stands for (5), the rounding (15) and the night's hours. A setting may have a note after
 it, as in `pause 45  # minutes`. The judgment is made from timing, names and dates, so it can be
 wrong. NOTES.md lists the signs that it goes by.
+
+## A month's bill
+
+1. Give your hourly rates in settings.txt. A day takes its project's latest rate that has begun, or
+   else the latest that names no project. In a tie, the lower line counts. Rates apply to final
+   weeks too, so when one changes, add a line with `from` and keep the old one.
+
+       rate 95
+       rate 120 Opera
+       rate 135.50 from 2027-02-01 Opera
+
+2. Print the month, or a first and a last date of up to 3,660 days. The watcher can keep running.
+
+       out/timesheet bill 2027-01
+
+       Bill for 2027-01-01 to 2027-01-31
+
+       Big Hall
+         Date          Hours       Rate         Amount
+         2027-01-04     0:30      95.00          47.50
+         Total          0:30                     47.50
+
+       Opera
+         Date          Hours       Rate         Amount
+         2027-01-04     0:45     120.00          90.00
+         2027-01-05     1:30     120.00         180.00  site visit
+         Total          2:15                    270.00
+
+       All projects     2:45                    317.50
+
+   A row has a day's rounded hours, and the notes on those of your lines that give it time. A row
+   with no rate has no amount, and nor has a total that includes it.
+
+3. Read the warnings on standard error. They name each day with a CHECK, and each week in the bill
+   that isn't final. Correct those drafts, print the bill again, and delete their end lines. Leave
+   the end line on a week that isn't over, or its later saves won't be billed.
+
+4. Make each client's bill, and a copy for your books. Your notes are printed as you typed them, so
+   read them before you send it.
+
+       out/timesheet bill 2027-01 --project opera > opera-2027-01.txt
+       out/timesheet bill 2027-01-01 2027-01-31 --csv > 2027-01.csv
+
+A week that isn't final is recalculated first. A final one is billed as printed, whatever the saves
+and settings now say. But if a final day's lines of time don't come to its printed unrounded hours,
+as when you correct it and delete the end line in one save, the lines win. They're rounded at today's
+step, and a warning names the day. If a week can't be recalculated or read, the command names it and
+prints no bill.
 
 ## Where the judgment goes wrong
 
@@ -141,6 +190,19 @@ amount or a name into text, and back, is only tested.
 - The code that watches a project opens none of its files, and writes only to the journal.
 - An error in watching one folder, or in updating a draft, isn't passed on to end the other watches.
 
+These hold of a bill, given the hours that were read from the sheets and the rates that were read
+from the settings. Reading those, and printing the bill, are only tested.
+
+- **Rows.** Each project's day in the period that has time gets one row, and there are no others.
+  With `--project`, the rows are just those of that name, in any case.
+- **Rates.** A row has its project's latest rate that has begun, or else the latest that names no
+  project, and never another project's. Which line wins a tie is only tested.
+- **Amounts.** A row's amount is its hours times its rate, to the nearest cent, with a half rounding
+  up. A total is the sum of the rows that it's given, and has no amount just when one of them has none.
+- **Adjoining bills** have exactly the rows of one bill for both, so their hours and amounts add up.
+- No bill is printed after a week has failed. A sheet is only replaced by a recalculation that found
+  an end line in it. A save that makes it final after that is only tested.
+
 ## What's only tested
 
 - The other signs of automatic activity, bursts across projects among them, that your ordinary saves
@@ -156,6 +218,12 @@ amount or a name into text, and back, is only tested.
   old version, and a save during a recalculation. If a crash and your save both fall in the instant
   when the draft is replaced, your version is put beside it, as WEEK.rescued-….txt. On a disk that
   can't swap two files, such as NFS, a save in that instant can be lost, so keep the drafts locally.
-- Size: a week of a million writes is drafted in 2 to 5 seconds and under 500 MB.
+- That a bill has the hours that the sheets print, and that a day corrected as it's made final is
+  billed as a recalculation would bill it. Also reading the period and finding its weeks, the notes,
+  the order of the rows, the warnings, and that one project's bill shows nothing of another's.
+- That making a bill keeps your corrections and leaves a final sheet alone, through faults and
+  through a save at any point in it.
+- Size: a week of a million writes is drafted in 2 to 5 seconds and under 500 MB. A bill for 3,660
+  ordinary days takes a second or two.
 
 That the program writes nowhere but the folder of timesheets is checked at run time.
