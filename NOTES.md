@@ -1,9 +1,9 @@
 # Notes
 
 ## Open questions
-- A row carries my notes, and a bill for one project shows no other project's name. What if I name
-  another project in a note, as in `# same method as Big Hall`? For now the note is that row's, and
-  is printed as I typed it, so I should read a bill before I send it.
+- Should a bill that starts partway through a month get the whole cap again? I asked for the rows
+  "on the bill" to be added up, but then two half-month bills could each charge the cap, against
+  rule 10. For now the month's earlier days use up the cap first, whether or not I billed them.
 
 ## Rules that must always hold
 1. No minute is billed to two projects.
@@ -23,7 +23,10 @@
 10. A bill has just the hours that my sheets give its days, so the rows of bills for adjoining
     periods are exactly those of one bill for both, and their hours and amounts add up.
 11. Making a bill never changes a final sheet, or loses a correction.
-12. What's printed for one project shows no other project's name, hours, rate or notes.
+12. What's printed for one project shows no other project's name, hours, rate or notes. But my own
+    note is printed as I typed it, even if it names another project.
+13. No bill charges a project more than its cap for any one month.
+14. A cap never raises an amount, or changes a row of a project that it doesn't name.
 
 ## Other rules
 ### What counts as a write
@@ -139,6 +142,16 @@ These may go from automatic to mine:
 - A rate is digits, with a point and one or two more if it has decimals, from 0 to 999999.99.
 - The rest of the line, after any `from DATE`, is the project's name. It's read like a folder's name,
   less any #, and so is the name after `--project`. A name that matches nothing isn't reported.
+
+### Caps
+- A cap's amount and name are read as in a rate, and a name that matches nothing isn't reported. Once
+  any # is gone, the name can't be empty or begin with the word `from`. Only lower case is refused,
+  so a project called "from Oslo" is capped as `From Oslo`.
+- A cap has no date, so changing it changes the bills for past months too.
+- A row whose amount is 0.00 anyway isn't lowered, even after the cap is reached.
+- If a capped project has a row in a bill's first month, that month's earlier weeks are read too. As
+  with the period's own, one that isn't final is recalculated, and one that can't be read stops the
+  bill. Standard error doesn't name their days, or say that they aren't final.
 
 ### Bills
 - A week has nothing in it if it has no draft, and a new one would have no line under any day.
