@@ -882,6 +882,16 @@ test "a malformed rate stops the bill, as it does the draft" with scenarios {
   })
 }
 
+test "a cap with no name, or with a date, is a mistake in the settings" with scenarios {
+  (lines, place) =
+    each(("cap 5000", "line 2"), ("cap 5000 Opera\ncap 6000 from 2027-02-01 Opera", "line 3"))
+  with_settings("rate 100\n{lines}\n", () => {
+    record_saves("2027-01-04", "Opera", one_hour)
+    result = run_command("--sheets s " + each("bill 2027-01", "draft"))
+    expect result.exit_code == 1 and result.stdout == "" and result.stderr.contains(place)
+  })
+}
+
 test "anything but a period is a wrong command line" with scenarios {
   with_settings("rate 100\n", () => {
     result = run_bill(each("2027-01-31 2027-01-01", "", "2027-01-04", "2027-01-01 2037-01-08"))

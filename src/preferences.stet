@@ -2,6 +2,7 @@
 import glob
 import system
 import ./calendar { ClockTime, Hours }
+import ./caps { Cap }
 import ./rates { Rate }
 import ./rounding { Step }
 import ./sessions { Minutes, Pacing }
@@ -13,6 +14,7 @@ pub data Preferences {
   automatic: List<Text> = [],
   hands_on: List<Text> = [],
   rates: List<Rate> = [],
+  caps: List<Cap> = [],
 }
 
 pub const template = """
@@ -39,6 +41,9 @@ pub const template = """
   #   rate 120 Opera
   #   rate 135.50 from 2027-02-01 Opera
 
+  # The most that a bill charges a project for a calendar month.
+  #   cap 5000 Opera
+
   """
 
 pub data BadSetting { line_number: Int, expected: Text }
@@ -63,6 +68,7 @@ fn parse_pattern(text: Str) -> Text? {
 }
 
 const expected_rate = "a rate from 0 to 999999.99, such as 120 or 135.50 from 2027-02-01 Opera"
+const expected_cap = "a cap from 0 to 999999.99 and a project, with no \"from\", such as 5000 Opera"
 
 // Returns what was expected, if the setting is wrong.
 fn Preferences.set(edit self, name: Str, value: Str) -> Text? {
@@ -74,7 +80,8 @@ fn Preferences.set(edit self, name: Str, value: Str) -> Text? {
     "automatic" => @automatic.push(parse_pattern(value) else return "a pattern such as *.log")
     "hands-on" => @hands_on.push(parse_pattern(value) else return "a pattern such as *.wav")
     "rate" => @rates.push(Rate.parse(value) else return expected_rate)
-    else => return "pause, lead-in, round, night, automatic, hands-on or rate"
+    "cap" => @caps.push(Cap.parse(value) else return expected_cap)
+    else => return "pause, lead-in, round, night, automatic, hands-on, rate or cap"
   }
 
   none

@@ -5,6 +5,10 @@ test "the template shows how to give a rate" {
     == ["100.00", "120.00", "135.50"]
 }
 
+test "the template shows how to give a cap" {
+  expect parse(template.replace("#   cap", "cap")).caps == [Cap { most: 5000, project: "Opera" }]
+}
+
 test "each setting is read" {
   text =
     "pause 45\n lead-in\t10\r\nround 6\nnight 23:00-5:30\nautomatic Big Hall/out/\nhands-on *.wav"
@@ -32,6 +36,9 @@ test "a wrong setting is refused with its line" {
     "rate",
     "rate 120,50 Opera",
     "rate 120 from Opera",
+    "cap",
+    "cap 5000 # Opera",
+    "cap Opera 5000",
   )
   expect parse("# first\n{line}") fails BadSetting { line_number: 2, .. }
 }
@@ -46,6 +53,7 @@ test "a note changes nothing on any line, whatever it says" (note: Text) {
     "hands-on b#",
     "rate 9",
     "rate 9 A",
+    "cap 9 A",
   )
   words = note.replace("\n", "")
   expect parse(setting + each(" # {words}", "\t#\t{words}", "  #", " #\r\n")) == parse(setting)

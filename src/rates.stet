@@ -3,7 +3,10 @@ import time { Date }
 import ./projects
 
 pub type Money = Decimal(2)
-pub type Hourly = Money where 0 <= it <= 999_999.99
+
+// An amount that she may give in the settings.
+pub type Figure = Money where 0 <= it <= 999_999.99
+pub type Hourly = Figure
 
 // With no `since` it has always been in force, and with no `project` it's for any that has none.
 pub data Rate { hourly: Hourly, since: Date? = none, project: Text? = none }
@@ -11,18 +14,18 @@ pub data Rate { hourly: Hourly, since: Date? = none, project: Text? = none }
 fn is_digits(text: Str) -> Bool { text != "" and text.bytes.all(byte => byte.is_digit()) }
 
 // Decimal.read would also take a sign, an exponent or more zeros, as in 1.000.
-fn parse_hourly(text: Str) -> Hourly? {
+pub fn parse_figure(text: Str) -> Figure? {
   (whole, fraction) = text.cut('.')
   if not is_digits(whole) { return none }
   if fraction is some(digits) and not (is_digits(digits) and digits.size <= 2) { return none }
 
-  Hourly.of(try Money.read(text))
+  Figure.of(try Money.read(text))
 }
 
 // Reads what follows "rate" in the settings, such as "135.50 from 2027-02-01 Opera".
 pub fn Rate.parse(text: Str) -> Rate? {
   words = text.words().list()
-  hourly = try parse_hourly(try words.first())
+  hourly = try parse_figure(try words.first())
   since: Date? = if words.get(1) == "from" { try Date.parse(try words.get(2)) } else { none }
   name = words[if since is none { 1 } else { 3 }..].join(" ")
   Rate { hourly, since, project: if name == "" { none } else { projects.tidy_name(name) } }
