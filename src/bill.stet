@@ -1,13 +1,14 @@
 // Prices the hours that her sheets give a period.
-import time { Date }
+import time { Date, YearMonth }
+import ./caps { Cap }
 import ./period { Period }
 import ./rates { Hourly, Money, Rate, is_same_name }
 
 // One project on one day of a sheet. `minutes` is its rounded time.
 pub data Item { date: Date, project: Text, minutes: Size, notes: List<Text> = [] }
 
-// A row with no rate has no amount.
-pub data Row { item: Item, rate: Hourly?, amount: Money? }
+// A row with no rate has no amount. A lowered one is charged what was left of its project's cap.
+pub data Row { item: Item, rate: Hourly?, amount: Money?, is_lowered: Bool = false }
 
 fn amount(minutes: Size, rate: Hourly) -> Money {
   // It's the nearest cent, with a half rounding up.
@@ -22,6 +23,38 @@ fn priced(item: Item, all: [Rate]) -> Row {
 
   rate = rates.in_force(all, item.project, item.date)?.hourly
   Row { item, rate, amount: rate.map(hourly => amount(item.minutes, hourly)) }
+}
+
+// The rows that share a cap: those of one name, in any case, in one calendar month.
+data Account { name: Text, month: YearMonth }
+
+fn Item.account(self) -> Account {
+  Account { name: @project.lower_ascii(), month: @date.year_month() }
+}
+
+fn Row.limited_to(self, left: Money) -> Row {
+  if @amount is some(full) and full > left {
+    Row { ..self, amount: left, is_lowered: true }
+  } else {
+    self
+  }
+}
+
+// The rows use up their caps in the order that they're given.
+fn capped(full: [Row], limits: [Cap]) -> List<Row> {
+  var used = Map<Account, Money>(), found = List<Row>()
+  for row in full {
+    if caps.in_force(limits, row.item.project) is some(cap) {
+      edit sum = used.get_or_insert(row.item.account(), 0)
+      charged = row.limited_to(cap - sum)
+      sum += charged.amount else 0
+      found.push(charged)
+    } else {
+      found.push(row)
+    }
+  }
+
+  found
 }
 
 // What a bill is for. With no `project`, it's for all of them.
@@ -39,22 +72,20 @@ pub fn Scope.bills(self, item: Item) -> Bool {
     and if @project is some(name) { is_same_name(name, item.project) } else { true }
 }
 
-// Projects are in alphabetical order, and their days in order of date.
-pub fn rows(items: [Item], scope: Scope, all: [Rate]) -> List<Row> {
+// Projects are in alphabetical order, and their days in order of date. Items from before the period
+// get no row, but still use up their month's cap.
+pub fn rows(items: [Item], scope: Scope, all: [Rate], limits: [Cap] = []) -> List<Row> {
   // It has a row for each item with time in its scope, and no other.
-  claim is_permutation(
-    result,
-    items.filter(item => scope.bills(item)).map(item => priced(item, all)),
-  )
+  claim is_permutation(result.map(row => row.item), items.filter(item => scope.bills(item)))
 
   // A client's bill has no row of another's.
   claim if scope.project is some(name) {
     every row in result { row.item.project.lower_ascii() == name.lower_ascii() }
   }
 
-  items
-    .filter(item => scope.bills(item))
-    .map(item => priced(item, all))
+  in_turn = items.sorted_by(item => (item.date, item.project))
+  capped(in_turn.map(item => priced(item, all)), limits)
+    .filter(row => scope.bills(row.item))
     .sorted_by(row => (row.item.project.lower_ascii(), row.item.project, row.item.date))
 }
 

@@ -6,7 +6,12 @@ import ./rates { Money }
 
 fn money(amount: Money?) -> Text { amount?.text() else "" }
 
-fn notes_of(row: Row) -> Text { row.item.notes.join("; ") }
+fn notes_of(row: Row) -> Text {
+  var notes = copy row.item.notes
+  if row.is_lowered { notes.push("monthly cap reached") }
+
+  notes.join("; ")
+}
 
 fn columns(label: Str, time: Str, rate: Str, amount: Str, notes: Str = "") -> Text {
   line = "{label.pad_end(12)} {time.pad_start(8)} {rate.pad_start(10)} {amount.pad_start(14)}"

@@ -1,4 +1,5 @@
 import ./bill { Item }
+import ./caps { Cap }
 import ./period { Period }
 import ./rates { Rate }
 import ./samples { date }
@@ -7,13 +8,13 @@ fn january(project: Text? = none) -> Scope {
   Scope { period: Period { first: date("2027-01-01"), last: date("2027-01-31") }, project }
 }
 
-fn rows_for(scope: Scope) -> List<Row> {
+fn rows_for(scope: Scope, limits: [Cap] = []) -> List<Row> {
   items = [
     Item { date: date("2027-01-04"), project: "Opera", minutes: 50, notes: ["visit", "=call"] },
     Item { date: date("2027-01-04"), project: "Hall, big", minutes: 1, notes: [`the "box"`] },
     Item { date: date("2027-01-05"), project: "Opera", minutes: 1500 },
   ]
-  bill.rows(items, scope, [Rate { hourly: 999_999.99, project: "Opera" }])
+  bill.rows(items, scope, [Rate { hourly: 999_999.99, project: "Opera" }], limits)
 }
 
 test "each project has its days and its total" {
@@ -51,5 +52,12 @@ test "only a field with a comma or a quote is quoted" {
     `2027-01-04,"Hall, big",1,0.02,,,"the ""box"""`,
     "2027-01-04,Opera,50,0.83,999999.99,833333.33,visit; =call",
     "2027-01-05,Opera,1500,25.00,999999.99,24999999.75,",
+  ]
+}
+
+test "a lowered row says so in its last note" {
+  expect as_csv(rows_for(january(), [Cap { most: 10, project: "Opera" }])).lines()[2..] == [
+    "2027-01-04,Opera,50,0.83,999999.99,10.00,visit; =call; monthly cap reached",
+    "2027-01-05,Opera,1500,25.00,999999.99,0.00,monthly cap reached",
   ]
 }
