@@ -72,6 +72,19 @@ pub fn Scope.bills(self, item: Item) -> Bool {
     and if @project is some(name) { is_same_name(name, item.project) } else { true }
 }
 
+// The days whose hours decide the rows, given the period's own items. If a capped project has a row
+// in its first month, they go back to that month's start, or two bills could each charge the cap.
+pub fn Scope.days_counted(self, items: [Item], limits: [Cap]) -> Period {
+  month = @period.first.year_month()
+  is_capped = items.any(item => {
+    @bills(item)
+      and item.date.year_month() == month
+      and caps.in_force(limits, item.project) is not none
+  })
+
+  if is_capped { Period { ..@period, first: month.first_day() } } else { @period }
+}
+
 // Projects are in alphabetical order, and their days in order of date. Items from before the period
 // get no row, but still use up their month's cap.
 pub fn rows(items: [Item], scope: Scope, all: [Rate], limits: [Cap] = []) -> List<Row> {

@@ -141,15 +141,26 @@ fn print_bill(sheets: Sheets, words: PeriodWords, options: BillOptions) {
 
   check_exists(sheets)
   chosen = sheets.preferences()
-  weeks = scope.period.weeks().map(week => sheets.hours(week, chosen.step) catch e {
+  billed = scope.period.weeks()
+  weeks = billed.map(week => sheets.hours(week, chosen.step) catch e {
     fail error.other("{week.name()} can't be billed: {e}")
   })
+
+  var items = weeks.flat_map(week => week.items())
+  for week in scope.days_counted(items, chosen.caps).weeks() {
+    if billed.has(week) { continue }
+    earlier = sheets.hours(week, chosen.step) catch e {
+      fail error.other("{week.name()} can't be counted toward its month's cap: {e}")
+    }
+
+    items.append(earlier.items())
+  }
 
   for warning in weeks.flat_map(week => week.warnings(scope)) {
     warn(system.unquoted_line(warning))
   }
 
-  rows = bill.rows(weeks.flat_map(week => week.items()), scope, chosen.rates)
+  rows = bill.rows(items, scope, chosen.rates, chosen.caps)
   io.write_stdout(if options.csv { bill_text.as_csv(rows) } else { bill_text.plain(rows, scope) })
 }
 
