@@ -29,6 +29,16 @@ test "$(grep -c '500000.00  short$' bill.txt)" = 366
 test "$(grep -c 'billed by its lines' log)" = 366
 test "$(cat sheets/2*.txt | cksum)" = "$before"
 
+# Each of the 121 months gets just its cap from each project, since a day's amount is over it.
+for hall in $(seq 0 9); do echo "cap 100 Hall $hall"; done >> sheets/settings.txt
+bill
+grep -qx 'All projects  3477:00  *121000.00' bill.txt
+test "$(grep -c 'monthly cap reached$' bill.txt)" = 3660
+
+# By the 14th, each project has had a day, so the rest of the month is free.
+"$PROGRAM" bill 2027-01-14 2027-01-31 --sheets sheets 2> log | grep -qx 'All projects  *17:00  *0.00'
+test "$(cat sheets/2*.txt | cksum)" = "$before"
+
 # A sheet that's still being written has no end line either.
 exec 3>> sheets/2027-W01.txt
 if bill; then echo "an unfinished sheet was billed"; exit 1; fi
