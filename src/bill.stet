@@ -1,4 +1,6 @@
 // Prices the hours that her sheets give a period.
+part proofs/bill
+
 import time { Date, YearMonth }
 import ./caps { Cap }
 import ./period { Period }
@@ -29,6 +31,9 @@ fn priced(item: Item, all: [Rate]) -> Row {
 data Account { name: Text, month: YearMonth }
 
 fn Item.account(self) -> Account {
+  claim result.name == @project.lower_ascii()
+  claim result.month.year == @date.year and result.month.month == @date.month
+
   Account { name: @project.lower_ascii(), month: @date.year_month() }
 }
 
@@ -40,12 +45,49 @@ fn Row.limited_to(self, left: Money) -> Row {
   }
 }
 
+spec fn cents(row: Row) -> Int { row.amount?.units else 0 }
+
+// What the rows charge one account, in cents.
+spec fn spent(rows: [Row], account: Account) -> Int {
+  rows.sum(row => if row.item.account() == account { cents(row) } else { 0 })
+}
+
+// What a row is charged, if its account's earlier rows would come to `earlier` cents with no cap.
+spec fn due(row: Row, earlier: Int, limits: [Cap]) -> Row {
+  cap = caps.in_force(limits, row.item.project) else return row
+  left = max(cap.units - max(earlier, 0), 0)
+  if cents(row) > left { Row { ..row, amount: Money.units(left), is_lowered: true } } else { row }
+}
+
 // The rows use up their caps in the order that they're given.
 fn capped(full: [Row], limits: [Cap]) -> List<Row> {
+  proved require every row in full { cents(row) >= 0 }
+  claim result.size == full.size
+  claim every i in 0..full.size {
+    result[i] == due(full[i], spent(full[..i], full[i].item.account()), limits)
+  }
+
+  claim every account: Account {
+    if caps.in_force(limits, account.name) is some(cap) { spent(result, account) <= cap.units }
+  }
+
   var used = Map<Account, Money>(), found = List<Row>()
-  for row in full {
-    if caps.in_force(limits, row.item.project) is some(cap) {
-      edit sum = used.get_or_insert(row.item.account(), 0)
+  for done, row in full {
+    invariant found.size == done
+    invariant every i in 0..done {
+      found[i] == due(full[i], spent(full[..i], full[i].item.account()), limits)
+    }
+
+    invariant every account: Account {
+      if caps.in_force(limits, account.name) is some(cap) {
+        spent(found, account) == (used.get(account)?.units else 0)
+          and 0 <= spent(found, account) == min(spent(full[..done], account), cap.units)
+      }
+    }
+
+    account = row.item.account()
+    if caps.in_force(limits, account.name) is some(cap) {
+      edit sum = used.get_or_insert(account, 0)
       charged = row.limited_to(cap - sum)
       sum += charged.amount else 0
       found.push(charged)
@@ -55,6 +97,63 @@ fn capped(full: [Row], limits: [Cap]) -> List<Row> {
   }
 
   found
+}
+
+// A row for each item, whichever bill it's on. The caps are used in order of date, and then of
+// name.
+fn charged_rows(items: [Item], all: [Rate], limits: [Cap]) -> List<Row> {
+  spec full = items.map(item => priced(item, all))
+  claim is_permutation(result.map(row => row.item), items)
+  claim every row in result { is_fair(row, priced(row.item, all), limits) }
+  claim every account: Account {
+    if caps.in_force(limits, account.name) is some(cap) { spent(result, account) <= cap.units }
+  }
+
+  claim if has_no_repeats(full) {
+    is_permutation(result, full.map(row => due(row, spent_before(row, full), limits)))
+  }
+
+  in_turn = items.map(item => priced(item, all)).sorted_by(row => (row.item.date, row.item.project))
+  found = capped(in_turn, limits)
+  prove identical(found.map(row => row.item), in_turn.map(row => row.item))
+  prove identical(full.map(row => row.item), items)
+  proof permutation_map(in_turn, full, row => row.item)
+  prove if has_no_repeats(full) {
+    is_permutation(found, full.map(row => due(row, spent_before(row, full), limits)))
+  } by {
+    caps_go_by_date(full, in_turn, found, limits)
+  }
+
+  found
+}
+
+// A cap only lowers an amount, only in a project that it names, and never without saying so.
+spec fn is_fair(row: Row, full: Row, limits: [Cap]) -> Bool {
+  if not row.is_lowered { return row == full }
+
+  row.item == full.item
+    and row.rate == full.rate
+    and row.amount is some(amount)
+    and 0 <= amount.units < cents(full)
+    and any cap in limits { cap.project.lower_ascii() == row.item.project.lower_ascii() }
+}
+
+// A sheet gives each name one figure for a day.
+spec fn has_no_repeats(rows: [Row]) -> Bool {
+  every later in 0..rows.size {
+    every earlier in 0..later {
+      rows[earlier].item.date != rows[later].item.date
+        or rows[earlier].item.project != rows[later].item.project
+    }
+  }
+}
+
+spec fn comes_before(a: Item, b: Item) -> Bool {
+  a.account() == b.account() and (a.date < b.date or (a.date == b.date and a.project < b.project))
+}
+
+spec fn spent_before(row: Row, rows: [Row]) -> Int {
+  rows.sum(other => if comes_before(other.item, row.item) { cents(other) } else { 0 })
 }
 
 // What a bill is for. With no `project`, it's for all of them.
@@ -72,9 +171,20 @@ pub fn Scope.bills(self, item: Item) -> Bool {
     and if @project is some(name) { is_same_name(name, item.project) } else { true }
 }
 
+// Whether these days have the item, and all that could use its cap before it.
+spec fn counts_all_for(item: Item, days: Period, limits: [Cap]) -> Bool {
+  days.has(item.date)
+    and (caps.in_force(limits, item.project) is none
+      or days.has(item.date.year_month().first_day()))
+}
+
 // The days whose hours decide the rows, given the period's own items. If a capped project has a row
 // in its first month, they go back to that month's start, or two bills could each charge the cap.
 pub fn Scope.days_counted(self, items: [Item], limits: [Cap]) -> Period {
+  claim every item in items {
+    if @bills(item) { counts_all_for(item, result, limits) }
+  }
+
   month = @period.first.year_month()
   is_capped = items.any(item => {
     @bills(item)
@@ -91,20 +201,37 @@ pub fn rows(items: [Item], scope: Scope, all: [Rate], limits: [Cap] = []) -> Lis
   // It has a row for each item with time in its scope, and no other.
   claim is_permutation(result.map(row => row.item), items.filter(item => scope.bills(item)))
 
+  claim if charged_rows(items, all, limits) returns charged {
+    is_permutation(result, charged.filter(row => scope.bills(row.item)))
+  }
+
+  // A cap never raises an amount, or changes a row of a project that it doesn't name.
+  claim every row in result {
+    if priced(row.item, all) returns full { is_fair(row, full, limits) }
+  }
+
+  // No project is charged more than its cap for any one month.
+  claim every account: Account {
+    if caps.in_force(limits, account.name) is some(cap) { spent(result, account) <= cap.units }
+  }
+
   // A client's bill has no row of another's.
   claim if scope.project is some(name) {
     every row in result { row.item.project.lower_ascii() == name.lower_ascii() }
   }
 
-  in_turn = items.sorted_by(item => (item.date, item.project))
-  capped(in_turn.map(item => priced(item, all)), limits)
-    .filter(row => scope.bills(row.item))
-    .sorted_by(row => (row.item.project.lower_ascii(), row.item.project, row.item.date))
+  every_row = charged_rows(items, all, limits)
+  own = every_row.filter(row => scope.bills(row.item))
+  prove every account: Account { spent(own, account) <= spent(every_row, account) } by {
+    some_rows_spend_no_more(every_row, row => scope.bills(row.item), account)
+  }
+
+  found = own.sorted_by(row => (row.item.project.lower_ascii(), row.item.project, row.item.date))
+  proof filters_agree(found, every_row, items, item => scope.bills(item))
+  found
 }
 
 pub data Total { minutes: Int, amount: Money? }
-
-spec fn cents(row: Row) -> Int { row.amount?.units else 0 }
 
 // A total that includes a row with no rate has no amount.
 pub fn total_of(rows: [Row]) -> Total {
@@ -117,68 +244,4 @@ pub fn total_of(rows: [Row]) -> Total {
     minutes: rows.sum(row => row.item.minutes),
     amount: if amounts.size == rows.size { amounts.sum(amount => amount) } else { none },
   }
-}
-
-// Bills for adjoining periods have just the rows of one bill for both, so their hours and amounts
-// add up.
-pub proof fn adjoining_bills_add_up(
-  items: [Item],
-  early: Period,
-  late: Period,
-  project: Text?,
-  all: [Rate],
-) {
-  require time.days_between(early.first, early.last) >= 0,
-    time.days_between(late.first, late.last) >= 0
-  require time.days_between(early.last, late.first) == 1
-
-  spec both = Period { first: early.first, last: late.last }
-  claim if rows(items, Scope { period: early, project }, all) returns first
-      and rows(items, Scope { period: late, project }, all) returns second
-      and rows(items, Scope { period: both, project }, all) returns whole {
-    is_permutation(whole, first + second)
-      and whole.sum(row => row.item.minutes)
-        == first.sum(row => row.item.minutes) + second.sum(row => row.item.minutes)
-      and whole.sum(row => cents(row))
-        == first.sum(row => cents(row)) + second.sum(row => cents(row))
-  }
-
-  spec due = items.filter(item => Scope { period: both, project }.bills(item))
-  spec due_early = items.filter(item => Scope { period: early, project }.bills(item))
-  spec due_late = items.filter(item => Scope { period: late, project }.bills(item))
-  split_in_two(
-    items,
-    item => Scope { period: both, project }.bills(item),
-    item => Scope { period: early, project }.bills(item),
-    item => Scope { period: late, project }.bills(item),
-  )
-  if rows(items, Scope { period: early, project }, all) returns first
-      and rows(items, Scope { period: late, project }, all) returns second
-      and rows(items, Scope { period: both, project }, all) returns whole {
-    permutation_map(due, due_early + due_late, item => priced(item, all))
-    prove is_permutation(whole, (due_early + due_late).map(item => priced(item, all)))
-    prove identical(
-      (due_early + due_late).map(item => priced(item, all)),
-      due_early.map(item => priced(item, all)) + due_late.map(item => priced(item, all)),
-    )
-    prove is_permutation(whole, first + second)
-    permutation_sum(whole, first + second, row => row.item.minutes)
-    permutation_sum(whole, first + second, row => cents(row))
-  }
-}
-
-// Two filters that share out what a third one passes neither lose nor repeat an item.
-proof fn split_in_two(
-  items: [Item],
-  either: fn(Item) -> Bool,
-  one: fn(Item) -> Bool,
-  other: fn(Item) -> Bool,
-) {
-  require every item in items {
-    either(item) == (one(item) or other(item)) and not (one(item) and other(item))
-  }
-
-  claim is_permutation(items.filter(either), items.filter(one) + items.filter(other))
-
-  permutation_partition(items.filter(either), one, other)
 }

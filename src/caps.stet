@@ -15,5 +15,8 @@ pub fn Cap.parse(text: Str) -> Cap? {
 
 // If a project has two, the lower line counts.
 pub fn in_force(caps: [Cap], project: Str) -> Figure? {
+  spec own = caps.filter(cap => cap.project.lower_ascii() == project.lower_ascii())
+  claim result == own.last()?.most
+
   caps.last_where(cap => is_same_name(cap.project, project))?.most
 }
