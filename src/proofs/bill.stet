@@ -15,10 +15,6 @@ spec fn is_in_turn(rows: [Row]) -> Bool {
 proof fn rows_above_come_before(rows: [Row], at: Int) {
   require is_in_turn(rows), has_no_repeats(rows), 0 <= at < rows.size
   claim spent(rows[..at], rows[at].item.account()) == spent_before(rows[at], rows)
-
-  prove spent(rows[..at], rows[at].item.account()) == spent_before(rows[at], rows[..at])
-  prove spent_before(rows[at], rows[at..]) == 0
-  prove identical(rows, rows[..at] + rows[at..])
 }
 
 proof fn caps_go_by_date(full: [Row], in_turn: [Row], found: [Row], limits: [Cap]) {
@@ -30,7 +26,6 @@ proof fn caps_go_by_date(full: [Row], in_turn: [Row], found: [Row], limits: [Cap
 
   claim is_permutation(found, full.map(row => due(row, spent_before(row, full), limits)))
 
-  prove has_no_repeats(in_turn)
   prove every i in 0..found.size {
     found[i] == due(in_turn[i], spent_before(in_turn[i], full), limits)
   } by {
@@ -52,8 +47,6 @@ proof fn filters_agree(found: [Row], rows: [Row], items: [Item], keep: fn(Item) 
   require is_permutation(found, rows.filter(row => keep(row.item)))
   claim is_permutation(found.map(row => row.item), items.filter(keep))
 
-  permutation_map(found, rows.filter(row => keep(row.item)), row => row.item)
-  permutation_filter(rows.map(row => row.item), items, keep)
   prove identical(
     rows.filter(row => keep(row.item)).map(row => row.item),
     rows.map(row => row.item).filter(keep),
@@ -150,7 +143,6 @@ pub proof fn bills_by_date(items: [Item], scope: Scope, all: [Rate], limits: [Ca
 
   if rows(items, scope, all, limits) returns _ {
     spec owed = full.map(row => due(row, spent_before(row, full), limits))
-    permutation_filter(charged_rows(items, all, limits), owed, row => scope.bills(row.item))
     prove identical(
       owed.filter(row => scope.bills(row.item)),
       full
@@ -218,30 +210,8 @@ pub proof fn adjoining_bills_add_up(
   if rows(items, Scope { period: early, project }, all, limits) returns first
       and rows(items, Scope { period: late, project }, all, limits) returns second
       and rows(items, Scope { period: both, project }, all, limits) returns whole {
-    split_in_two(
-      charged_rows(items, all, limits),
-      row => Scope { period: both, project }.bills(row.item),
-      row => Scope { period: early, project }.bills(row.item),
-      row => Scope { period: late, project }.bills(row.item),
-    )
     prove is_permutation(whole, first + second)
     permutation_sum(whole, first + second, row => row.item.minutes)
     permutation_sum(whole, first + second, row => cents(row))
   }
-}
-
-// Two filters that share out what a third one passes neither lose nor repeat a row.
-proof fn split_in_two(
-  rows: [Row],
-  either: fn(Row) -> Bool,
-  one: fn(Row) -> Bool,
-  other: fn(Row) -> Bool,
-) {
-  require every row in rows {
-    either(row) == (one(row) or other(row)) and not (one(row) and other(row))
-  }
-
-  claim is_permutation(rows.filter(either), rows.filter(one) + rows.filter(other))
-
-  permutation_partition(rows.filter(either), one, other)
 }
