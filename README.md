@@ -102,6 +102,29 @@ as when you correct it and delete the end line in one save, the lines win. They'
 step, and a warning names the day. If a week can't be recalculated or read, the command names it and
 prints no bill.
 
+### A monthly cap
+
+If a contract limits what you may charge in a month, give the amount and the project in settings.txt:
+
+    cap 200 Opera
+
+The project's rows use up the cap in order of date, afresh in each calendar month, and a row that
+would go over it is charged only what's left. The bill above then has:
+
+    Opera
+      Date          Hours       Rate         Amount
+      2027-01-04     0:45     120.00          90.00
+      2027-01-05     1:30     120.00         110.00  site visit; monthly cap reached
+      Total          2:15                    200.00
+
+A row with no rate uses none of the cap. Names that differ only in case share one, and if a project
+has two, the lower line counts. Caps never show in a sheet. They apply to final weeks too, and take
+no `from`, so a new cap also changes a past month's bill if you print it again.
+
+A bill that starts partway through a month only gets what that month's earlier days have left of the
+cap, so two half-month bills add up to the month's. It reads those days' weeks as it does its own,
+but doesn't warn of them, so make them final first.
+
 ## Where the judgment goes wrong
 
 A project's files with the same ending, such as .wav, are taken for a program's if they go on through
@@ -190,16 +213,27 @@ amount or a name into text, and back, is only tested.
 - The code that watches a project opens none of its files, and writes only to the journal.
 - An error in watching one folder, or in updating a draft, isn't passed on to end the other watches.
 
-These hold of a bill, given the hours that were read from the sheets and the rates that were read
-from the settings. Reading those, and printing the bill, are only tested.
+These hold of a bill, given the hours that were read from the sheets and the rates and caps that were
+read from the settings. Reading those, and printing the bill, are only tested.
 
 - **Rows.** Each project's day in the period that has time gets one row, and there are no others.
   With `--project`, the rows are just those of that name, in any case.
 - **Rates.** A row has its project's latest rate that has begun, or else the latest that names no
   project, and never another project's. Which line wins a tie is only tested.
-- **Amounts.** A row's amount is its hours times its rate, to the nearest cent, with a half rounding
-  up. A total is the sum of the rows that it's given, and has no amount just when one of them has none.
-- **Adjoining bills** have exactly the rows of one bill for both, so their hours and amounts add up.
+- **Amounts.** Unless a cap lowers it, a row's amount is its hours times its rate, to the nearest
+  cent, with a half rounding up. A total is the sum of the rows that it's given, and has no amount
+  just when one of them has none.
+- **No bill charges a project more than its cap** for any one month, with its names in any case taken
+  together. Of two caps, the lower line counts.
+- **A cap never raises an amount,** takes one below 0.00, changes a row's hours or rate, or changes a
+  row of a project that it doesn't name.
+- **A cap takes off no more than it has to.** If each name has one row a day, a row is lowered just
+  when it's more than the month's earlier rows have left, and is then charged what's left. Earlier
+  is by date, and then by the name's bytes.
+- **Adjoining bills** that are made from the same hours have exactly the rows of one bill for both, so
+  their hours and amounts add up, even under a cap. If each name has one row a day, the days that a
+  bill doesn't ask for would change none of its rows. Reading the weeks of those that it does ask for
+  is only tested.
 - No bill is printed after a week has failed. A sheet is only replaced by a recalculation that found
   an end line in it. A save that makes it final after that is only tested.
 
@@ -224,6 +258,6 @@ from the settings. Reading those, and printing the bill, are only tested.
 - That making a bill keeps your corrections and leaves a final sheet alone, through faults and
   through a save at any point in it.
 - Size: a week of a million writes is drafted in 2 to 5 seconds and under 500 MB. A bill for 3,660
-  ordinary days takes a second or two.
+  ordinary days takes a second or two, with or without caps.
 
 That the program writes nowhere but the folder of timesheets is checked at run time.
