@@ -117,9 +117,9 @@ would go over it is charged only what's left. The bill above then has:
       2027-01-05     1:30     120.00         110.00  site visit; monthly cap reached
       Total          2:15                    200.00
 
-A row with no rate uses none of the cap. Names that differ only in case share one, and if a project
-has two, the lower line counts. Caps never show in a sheet. They apply to final weeks too, and take
-no `from`, so a new cap also changes a past month's bill if you print it again.
+A row with no rate uses none of the cap. Names that differ only in the case of A to Z share one, and
+if a project has two, the one further down counts. Caps never show in a sheet. They apply to final
+weeks too, and take no `from`, so a new cap also changes a past month's bill if you print it again.
 
 A bill that starts partway through a month only gets what that month's earlier days have left of the
 cap, so two half-month bills add up to the month's. It reads those days' weeks as it does its own,
@@ -182,9 +182,9 @@ night's output can't be found by its ending.
 
 ## What's proved
 
-These hold of the draft that's saved, for any journal, settings and lines of yours. The proofs run
-from the journal's entries to the draft's rows. They don't rule out a crash, and turning a time, an
-amount or a name into text, and back, is only tested.
+These hold of a draft, for any record of saves (the journal), any settings and any lines of yours.
+Reading those from their files, and turning the draft into text, are only tested. The proofs don't
+rule out a crash.
 
 - **No minute is billed twice.** A block shares no minute with another block or with a correction,
   and the week's days don't overlap (in the years up to 9997). A project's unrounded total for a day
@@ -192,50 +192,53 @@ amount or a name into text, and back, is only tested.
 - **Rounding.** A day's rounded project totals add up to its total, rounded to the nearest step, and
   none is moved by a whole step. The week's totals, for each project and in all, are the sums of its
   days'.
-- **Automatic activity bills nothing.** If all that was judged automatic is taken out of the
-  journal, and the rest is judged afresh, the same corrections give each day the same blocks and
-  totals. That holds because the program judges what's left again, each time, until it finds nothing
-  more. Each minute of a block has a hands-on save in its project within the pause (or the lead-in,
-  if that's longer), and the lead-in to a hands-on save is always in some block, unless you
-  corrected it.
-- **Your lines overrule the saves.** A recalculation keeps each line that it finds in the draft and
-  has no record of writing itself, to the letter, under the same day and in the same order. A minute
-  that your corrections cover is billed as the lowest of them says. Keeping that record, and keeping
-  time that you deleted off the bill, are only tested.
-- **A block shows its saves.** Below it is a line for each file that you saved in its project and
-  its minutes, and for the save that it leads up to, if it was cut off from that. Each of its
-  minutes is followed by one of those saves, within the same limit.
-- **All-night output is never yours.** Take any of one project's writes with the same ending, that
-  you haven't named as `hands-on` and that no other sign finds. If they go on through four hours of
-  the night with no pause of over an hour, all of them are automatic, and so is all that the other
-  signs find. Which times are at night, which files a pattern names, and the grouping of files with
-  no dot are only tested.
+- **Automatic activity bills nothing.** If all that was judged automatic were taken out of the
+  journal, each day would have the same blocks and totals. That's checked on every recalculation,
+  which judges what's left again until it finds nothing more.
+- **Blocks follow your saves.** Each minute of a block is followed by a hands-on save in its project,
+  within the `pause` setting (or `lead-in`, if that's longer). The lead-in to a hands-on save is
+  always in some project's block, unless you corrected it.
+- **Your lines overrule the saves.** A recalculation keeps each line that it has no record of writing
+  itself, to the letter, under the same day and in the same order. A minute that you corrected is
+  billed as your line says, or if several cover it, as the one furthest down says. Keeping that
+  record, and keeping time that you deleted off the bill, are only tested.
+- **A block shows its saves.** Below it is a line for each file that you saved in its project during
+  the block. If midnight or a correction cut it off from the save that it leads up to, that save is
+  shown too.
+- **All-night output is left out, unless another sign finds part of it.** Take one project's writes
+  with the same ending, less those that you named as `hands-on` or that another sign finds. If they go
+  on through four hours of the night with no pause of over an hour, all of them are automatic. What
+  the other signs find stays automatic. Which times are at night, which files a pattern names, and
+  the grouping of files with no dot are only tested.
 - The code that watches a project opens none of its files, and writes only to the journal.
 - An error in watching one folder, or in updating a draft, isn't passed on to end the other watches.
 
-These hold of a bill, given the hours that were read from the sheets and the rates and caps that were
-read from the settings. Reading those, and printing the bill, are only tested.
+These hold of a bill, given the hours from the sheets and the rates and caps from the settings.
+Reading those, passing them all to the calculation, and printing the bill are only tested. Names count
+as the same if they differ only in the case of A to Z, so `opera` is `Opera`, but `élysée` isn't
+`Élysée`.
 
 - **Rows.** Each project's day in the period that has time gets one row, and there are no others.
-  With `--project`, the rows are just those of that name, in any case.
+  With `--project`, the rows are just those of that name.
 - **Rates.** A row has its project's latest rate that has begun, or else the latest that names no
-  project, and never another project's. Which line wins a tie is only tested.
+  project, and never another project's. The choice among the rates that match is proved. Matching a
+  rate's name and `from` date to the row, and which line wins a tie, are only tested.
 - **Amounts.** Unless a cap lowers it, a row's amount is its hours times its rate, to the nearest
-  cent, with a half rounding up. A total is the sum of the rows that it's given, and has no amount
-  just when one of them has none.
-- **No bill charges a project more than its cap** for any one month, with its names in any case taken
-  together. Of two caps, the lower line counts.
+  cent, with a half rounding up. A total is the sum of its rows, and has no amount just when one of
+  them has none. Which rows go into each total is only tested.
+- **No bill charges a project more than its cap** for any one month. Of two caps for a project, the
+  one further down in the settings counts.
 - **A cap never raises an amount,** takes one below 0.00, changes a row's hours or rate, or changes a
   row of a project that it doesn't name.
-- **A cap takes off no more than it has to.** If each name has one row a day, a row is lowered just
-  when it's more than the month's earlier rows have left, and is then charged what's left. Earlier
-  is by date, and then by the name's bytes.
-- **Adjoining bills** that are made from the same hours have exactly the rows of one bill for both, so
-  their hours and amounts add up, even under a cap. If each name has one row a day, the days that a
-  bill doesn't ask for would change none of its rows. Reading the weeks of those that it does ask for
-  is only tested.
-- No bill is printed after a week has failed. A sheet is only replaced by a recalculation that found
-  an end line in it. A save that makes it final after that is only tested.
+- **A cap takes off no more than it has to.** A row is lowered only when it's more than the month's
+  earlier rows have left, even those before the bill's first day, and is then charged what's left.
+  This relies on a sheet giving each name one figure a day, which is only tested.
+- **Adjoining bills** have exactly the rows of one bill for both, so their hours and amounts add up,
+  even under a cap. That's if the sheets' hours and the settings don't change between them. That the
+  later bill reads the month's earlier weeks is only tested.
+- No bill is printed if one of its weeks can't be read or recalculated.
+- A sheet is only replaced if it had its end line when it was read. That it's left alone if you delete
+  that line during a recalculation is only tested.
 
 ## What's only tested
 
@@ -253,8 +256,9 @@ read from the settings. Reading those, and printing the bill, are only tested.
   when the draft is replaced, your version is put beside it, as WEEK.rescued-….txt. On a disk that
   can't swap two files, such as NFS, a save in that instant can be lost, so keep the drafts locally.
 - That a bill has the hours that the sheets print, and that a day corrected as it's made final is
-  billed as a recalculation would bill it. Also reading the period and finding its weeks, the notes,
-  the order of the rows, the warnings, and that one project's bill shows nothing of another's.
+  billed by its lines. That can be less than a recalculation gives, since the saves don't come back
+  where you deleted a line of yours. Also reading the period and finding its weeks, the notes, the
+  order of the rows, the warnings, and that one project's bill shows nothing of another's.
 - That making a bill keeps your corrections and leaves a final sheet alone, through faults and
   through a save at any point in it.
 - Size: a week of a million writes is drafted in 2 to 5 seconds and under 500 MB. A bill for 3,660
