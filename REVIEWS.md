@@ -66,3 +66,87 @@ These are as the documents say or allow, but could cost her or a client. I saw e
 7. **Some work is left out.** Five saves exactly ten minutes apart, as from an autosave, bill nothing,
    though they're listed. A save below a link to a folder outside the project, or one made through
    `mmap`, isn't even listed.
+
+## 2027-01-09, of 6ff3d95
+
+The code is as it was for the review above, so its bugs and gaps still stand.
+
+### What I tried
+All of it was on the built program, where that review didn't look.
+
+- **Corrections:** lines that are moved, copied or retyped. Also 9,600 saves of a draft, in place, by
+  renaming and as vim does, while `draft` and `bill` ran in a loop. None of those saves was lost.
+- **The watcher:** odd file names, subfolders that move between projects or swap names, an overflow
+  of the kernel's queue, `nohup`, programs that only read, a held-open log whose folder is renamed,
+  a slow sync, and the timesheets put inside a project by a link or by `..`.
+- **Settings:** nine patterns, seven forms of `TZ`, and names with a # or an accent.
+- **Size:** up to 4.3 million writes in a week, 30 patterns, 1,440 corrections in a day, and
+  recalculating a draft that's already very long.
+
+I saw no panic. The cases below are in UTC, with `rate 100`, and "Monday" is as above.
+
+### Bugs
+**1. Her line is dropped if it reads the same as a block that she took out.**
+- Input: in one save, delete Monday's `09:00-09:46 Opera`, and type these at the foot of the day.
+  Run `draft 2027-01-04`.
+
+      08:00-17:00 Big Hall
+      09:00-09:46 Opera
+
+- Right: both lines stay and the lower one counts, so Big Hall has 8:15 and Opera 0:45, with a CHECK.
+  That's rule 4, and it's what happens if she leaves the block's line where it was.
+- Seen: the Opera line is gone from the draft, and there's no CHECK. Big Hall is billed 900.00 for
+  9:00, and Opera nothing.
+- With `00:00-24:00 unbilled` as the upper line, her Opera line goes too, and the day bills nothing.
+
+**2. Recalculating a very long draft takes minutes, and costs her the saves made meanwhile.**
+- Input: `hands-on *.wav`, and a week's journal with writes to `ir/seat_N.wav`, each with its own N,
+  spread evenly over Monday to Friday. README.md warns that this pattern bills the results, but not
+  of any other harm. Run `draft 2027-01-04` twice.
+- Right: the second run takes seconds, as the first does. README.md gives 2 to 5 seconds for a
+  million writes.
+- Seen: for a million writes, the first took 6 seconds and the second 586. For 300,000, with the
+  pattern taken out again in between, they took 2 and 47. If that sheet is made final instead, a
+  `bill` that reads it takes 45.
+- Input: with such a draft of 500,000 writes for the current week, take the pattern out, start the
+  watcher on Big Hall, and 15 seconds later save `model.skp` there.
+- Right: the save is hers, at the time when she made it.
+- Seen: it was recorded two minutes late, when the recalculation ended, and is listed under
+  "Not billed" as `copied in with an old date`. The journal has it so, and no setting brings it back.
+
+**3. A file's name can raise a false warning.** This is a small one.
+- Input: saves of `CHECK: levels.txt` on Monday, and then `bill 2027-01`.
+- Right: no day is named, since the draft has no line to check.
+- Seen: `2027-01-04 has a line to CHECK`.
+
+### Gaps for the owner to decide
+These are as the documents say or allow, but could cost her or a client. I saw each one.
+
+1. **A lost folder is only shown on the day when it goes.** If she renames a project's folder and
+   leaves the watcher running, later days and the next week's draft say nothing, and nor does `bill`.
+   Her work there isn't recorded.
+2. **Moving the folder of timesheets splits the journal, with no warning.** A running watcher makes
+   the old folder again, with no settings, and records there. A bill from the moved one lacks those
+   saves.
+3. **A correction that gives a folder's real name can bill another client.** With the folders
+   `Studio` and `Studio #2`, `14:00-16:00 Studio #2` is billed to Studio with the note `2`, and no
+   CHECK. A rate takes that spelling for the second project. `automatic Hall #2/results/` silently
+   matches nothing in the folder `Hall #2`.
+4. **Names that look the same can miss a rate and a cap.** If the folder `Opéra` has its accent as a
+   separate character, as one from a Mac may, a typed `Opéra` matches it in a correction but nowhere
+   else. With `rate 150 Opéra` and `cap 50 Opéra`, 3:15 was billed as 325.00, and `--project Opéra`
+   had no rows.
+5. **An overlap that's typed as the sheet is made final has no warning.** Type `09:00-09:46 Big Hall`
+   right under Monday's heading, above an `unbilled` line for that time, and delete the end line. It
+   isn't billed, and standard error is empty. In a draft it gets a CHECK.
+6. **A project's saves can be missing from the draft altogether.** Six times in two hours, she saves
+   a note in Opera, and 35 seconds later in the same minute her model in Big Hall. Opera gets 2:00,
+   and Big Hall isn't mentioned, even under "Not billed".
+7. **A slow sync takes in all her saves in that project,** even if its files are known for copies by
+   their dates. With a photo arriving every four seconds, each save of report.odt was "a burst".
+   README.md's list of such cases doesn't have this one.
+8. **If a day's journal file is removed, `bill` empties that day** in a draft that isn't final, and
+   says nothing. She may want to remove them, since nothing else does: ten results a second for five
+   days take 450 MB, and drafting them takes 2.1 GB of memory, even if they're named as `automatic`.
+9. **`--csv` leaves a note such as `=1+1` or `-20% agreed` as it is,** so a spreadsheet may take it
+   for a formula.
