@@ -1,9 +1,7 @@
 # Notes
 
 ## Open questions
-- Should a bill that starts partway through a month get the whole cap again? I asked for the rows
-  "on the bill" to be added up, but then two half-month bills could each charge the cap, against
-  rule 10. For now the month's earlier days use up the cap first, whether or not I billed them.
+None.
 
 ## Rules that must always hold
 1. No minute is billed to two projects.
@@ -27,6 +25,7 @@
     note is printed as I typed it, even if it names another project.
 13. No bill charges a project more than its cap for any one month.
 14. A cap never raises an amount, or changes a row of a project that it doesn't name.
+15. A month's earlier days use up its cap first, whether or not I billed them.
 
 ## Other rules
 ### What counts as a write
