@@ -1290,3 +1290,44 @@ test "whatever fails, a bill for part of a month counts its earlier weeks or isn
     expect csv_rows("2027-01") == [as_corrected, lowered]
   })
 }
+
+// Starts with the Monday that README.md shows, drafted as 09:00-09:46 Opera and 09:46-10:20 Big
+// Hall.
+fn with_first_monday(scene: fn()) {
+  with_settings("rate 100\n", () => {
+    record_first_monday()
+    draft_first_week()
+    scene()
+  })
+}
+
+const opera_row = "2027-01-04,Opera,45,0.75,100.00,75.00,"
+const monday_check = "2027-01-04 has a line to CHECK\n"
+
+test "her line stays and counts, though it reads like a block that she took out" with scenarios {
+  with_first_monday(() => {
+    (upper, expected): (Str, List<Text>) = each(
+      ("08:00-17:00 Big Hall", ["2027-01-04,Big Hall,495,8.25,100.00,825.00,", opera_row]),
+      ("00:00-24:00 unbilled", [opera_row]),
+    )
+    change_first_week("09:00-09:46 Opera\n", "")
+    change_first_week("== Tuesday", "{upper}\n09:00-09:46 Opera\n== Tuesday")
+    for turn in 0..4 {
+      if turn == 3 { make_first_week_final() }
+      expect csv_rows() == expected and run_bill("2027-01").stderr.contains(monday_check)
+      expect first_sheet().lines().filter(line => line.starts_with("0"))
+        == [upper, "09:00-09:46 Opera"]
+    }
+  })
+}
+
+test "a block that she leaves in place gives way to a line typed above it" with scenarios {
+  with_first_monday(() => {
+    change_first_week("09:00-09:46 Opera", "08:00-17:00 Big Hall\n09:00-09:46 Opera")
+    saves = "  | 0:46 with 4 saves\n  |   report.odt at 09:04 09:15 09:39 09:45\n"
+    change_first_week(saves, each(saves, "", "# A note to myself\n{saves}"))
+    if each(false, true) { make_first_week_final() }
+    expect csv_rows() == ["2027-01-04,Big Hall,540,9.00,100.00,900.00,"]
+    expect not run_bill("2027-01").stderr.contains("CHECK")
+  })
+}
