@@ -437,6 +437,11 @@ pub fn Facts.recalculate(self, found: [Line], written: Revision) -> List<Row> {
     written.drafted.has(line.squeezed()) or result.has(Row { line, author: :her })
   }
 
+  // That goes for a line at the foot of a day even if it reads like a block.
+  claim every i, line in found {
+    if page.is_at_foot(found, i) { result.has(Row { line, author: :her }) }
+  }
+
   // The draft is worked out from those lines. What she deleted goes above them, so they overrule
   // it.
   spec hers = page.edits(found, written.drafted)

@@ -435,6 +435,57 @@ test "a line that she takes back leaves no trace, whatever her other lines are" 
   }
 }
 
+// Where one of the blocks is, and how many lines it has with its saves.
+fn any_block(rows: [Row], edit rng: random.Rng) -> (Int, Int) {
+  at = rng.choice(List.filled_by(rows.size, i => i).filter(i => not rows[i].line.has_bar()))
+    else panic("each save is in a block")
+  saves = rows[at + 1..].find_where(row => not row.line.has_bar() or row.line.text == "  |")
+  (at, 1 + (saves else panic("the totals are below it")))
+}
+
+// Whether a line of the program's has a bar, and is the only one that reads so.
+fn marks_a_place(row: Row, rows: [Row]) -> Bool {
+  row.line.has_bar() and rows.count(other => other.line == row.line) == 1
+}
+
+test "the lines that she typed are hers, whatever they read like, and no others are" (seed: u32) {
+  var rng = random.new(seed), all = List<Write>()
+  for i in 0..rng.between(1, 6) {
+    project = ["Opera", "Dome"][rng.below(2)]
+    all.append(writes(project, "{Char(u8(97 + i))}", "09:00", [i * 2400 + rng.below(2) * 900]))
+  }
+
+  facts = facts_in_utc(all)
+  written = facts.rows([])
+  var monday = written.filter(row => row.line.section == 1)
+  (from, size) = any_block(monday, edit rng)
+  if rng.chance(0.2) {
+    // She moves a block with its saves, to the top or the foot.
+    (block, rest) = (monday[from..from + size], monday[..from] + monday[from + size..])
+    monday = if rng.chance(0.5) { block + rest } else { rest + block }
+  } else {
+    // She may delete a block's saves. She types a block's line in another place, and may delete
+    // that block, with its saves or without.
+    if rng.chance(0.5) { monday.remove_range(from + 1, from + size) }
+
+    (at, length) = any_block(monday, edit rng)
+    retyped = Row { ..monday[at], author: :her }
+    monday.remove_range(at, at + [0, 1, length][rng.below(3)])
+    to = rng.below(monday.size + 1)
+    if not monday[min(at, to)..max(at, to)].any(row => marks_a_place(row, written)) { return }
+    monday.insert(to, retyped)
+  }
+
+  times = "{clock(rng.below(12))}-{clock(rng.between(12, 60))}"
+  other = Line { section: 1, text: "{times} {["Studio", "unbilled"][rng.below(2)]}" }
+  monday.insert(rng.below(monday.size + 1), Row { line: other, author: :her })
+
+  found = written.filter(row => row.line.section == 0) + monday
+  rows = facts.recalculate(found.map(row => row.line), Revision.of(written))
+  expect rows == facts.rows(found.filter(row => row.author is :her).map(row => row.line))
+  expect after_edit(rows, facts, text => text) == rows
+}
+
 type Weekday = Int where 0 <= it < 7
 
 // The lines below a title, as in "0:45  opera  (0:46 unrounded)", as (name, billed, worked).

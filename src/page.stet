@@ -20,6 +20,9 @@ fn squeezed(text: Str) -> Text { text.words().list().join(" ") }
 
 pub fn Line.squeezed(self) -> Line { Line { section: @section, text: squeezed(@text) } }
 
+// Of the program's lines, all but the blocks' do.
+pub fn Line.has_bar(self) -> Bool { @text.trim_start().starts_with("|") }
+
 pub fn render(rows: [Row], day_titles: [Text], revision: Str) -> Text {
   var text = ""
   for section in 0..=last_section {
@@ -86,10 +89,22 @@ spec fn new_among(lines: [Line], drafted: [Line]) -> [Line] {
   lines.filter(line => not drafted.has(line.squeezed()))
 }
 
+// Neither it nor any line below it in its section has a bar.
+pub spec fn is_at_foot(lines: [Line], i: Int) -> Bool {
+  0 <= i < lines.size and every j in i..lines.size {
+    lines[j].section != lines[i].section or not lines[j].has_bar()
+  }
+}
+
 // `drafted` has the lines, squeezed, that the program wrote in this revision.
 pub fn edits(found: [Line], drafted: [Line]) -> Edits {
   // Whatever the program didn't write is kept as hers, to the letter.
   claim every line in found { drafted.has(line.squeezed()) or result.typed.has(line) }
+
+  // So is what's at the foot of a day, whatever it reads like.
+  claim every i, line in found {
+    if is_at_foot(found, i) { result.typed.has(line) }
+  }
 
   // They keep their order, which decides between two that overlap.
   claim new_among(result.typed, drafted) == new_among(found, drafted)
