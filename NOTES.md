@@ -10,7 +10,8 @@ None.
 3. Activity judged to be automatic never starts or extends a session. In particular, the sessions
    are the same with all of it gone from the journal.
 4. My corrections always survive a recalculation: my lines stay in the draft, and they overrule
-   whatever the saves say.
+   whatever the saves say. That goes for a line that reads like a block that I took out, unless it's
+   in that block's place.
 5. Every drafted block shows the saves behind it.
 6. The watcher never changes my project files, and never reads what's in them.
 7. Output that goes on all night isn't billed, whatever its files are called before their ending.
@@ -113,6 +114,9 @@ These may go from automatic to mine:
   two days of it. Any other name is billed just as it's spelled, and marked CHECK.
 - If two of my corrections claim the same minute, both lines are kept, the lower one counts, and the
   draft says so.
+- A `|` line that its day has twice, such as `| 0:05 with 1 save`, doesn't mark a block's place. Of two
+  lines that read like a block in its place, the lower is the block. If I delete all the `|` lines
+  below a block, its line is mine.
 - If I shorten a line of mine, the minutes that the saves would give back to its project are written
   down as unbilled. Another project's come back. Deleting my line, giving it to another project, or
   moving it clear of its old times takes it back, and the saves count there again.

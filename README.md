@@ -49,6 +49,11 @@ your own, is written down as an `unbilled` line, and deleting that brings it bac
 be followed, such as a total that you typed over, is kept and marked CHECK. When you've sent a week
 off, delete the draft's `== End of draft` line, and it's never changed again.
 
+A block gives way to any line of yours, and of two lines of yours, the lower counts. A line that reads
+just like a block is told by its place: **it's the block if it's still above the same `|` line, and
+anywhere else it's yours.** That's the block's own saves, or if you deleted those, the day's next `|`
+line that you kept. So whatever you type at the foot of a day, below all its `|` lines, is yours.
+
 settings.txt, beside the drafts, sets the pause that ends a session (30 minutes), the work that a
 first save stands for (5), the rounding (15) and the night's hours. A setting may have a note after
 it, as in `pause 45  # minutes`. The judgment is made from timing, names and dates, so it can be
@@ -199,9 +204,10 @@ rule out a crash.
   within the `pause` setting (or `lead-in`, if that's longer). The lead-in to a hands-on save is
   always in some project's block, unless you corrected it.
 - **Your lines overrule the saves.** A recalculation keeps each line that it has no record of writing
-  itself, to the letter, under the same day and in the same order. A minute that you corrected is
-  billed as your line says, or if several cover it, as the one furthest down says. Keeping that
-  record, and keeping time that you deleted off the bill, are only tested.
+  itself, to the letter, under the same day and in the same order. It also keeps each line at the foot
+  of a day, even one that reads like a block. A minute that you corrected is billed as your line says,
+  or if several cover it, as the one furthest down says. Keeping that record, telling your line from a
+  block further up the day, and keeping time that you deleted off the bill are only tested.
 - **A block shows its saves.** Below it is a line for each file that you saved in its project during
   the block. If midnight or a correction cut it off from the save that it leads up to, that save is
   shown too.

@@ -56,6 +56,9 @@ fn History.positions_of(edit self, lines: [Line]) -> List<Size> {
 pub fn History.remember(edit self, rows: [Row]) -> Text {
   revision = Revision.of(rows)
   name = revision.name()
+
+  // One that comes back is the latest again.
+  @revisions.retain((other, _) => other != name)
   @revisions[name] = @positions_of(revision.drafted)
   if not revision.typed.is_empty() { @typed[name] = @positions_of(revision.typed) }
   name

@@ -89,11 +89,64 @@ spec fn new_among(lines: [Line], drafted: [Line]) -> [Line] {
   lines.filter(line => not drafted.has(line.squeezed()))
 }
 
+fn tally(lines: [Line]) -> Map<Line, Int> {
+  var counts = Map<Line, Int>()
+  for line in lines { counts.increment(line) }
+  counts
+}
+
+// The lines with a bar that are there just once, both as drafted and as found.
+fn landmarks(found: [Line], drafted: [Line]) -> Set<Line> {
+  claim every line in result { line.has_bar() }
+
+  (now, before) = (tally(found), tally(drafted))
+  Set.of(drafted.filter(line => line.has_bar() and now.get(line) == 1 and before.get(line) == 1))
+}
+
+// A line's place is known by the next landmark in its section. Of two that read the same above one
+// landmark, only the lower has it.
+fn place_of(lines: [Line], at: Int, marks: Set<Line>) -> Line? {
+  require 0 <= at < lines.size
+  claim if result is some(mark) {
+    marks.has(mark)
+      and mark.section == lines[at].section
+      and any j in at..lines.size { lines[j] == mark }
+  }
+
+  next = try lines[at + 1..].first_where(line => line == lines[at] or marks.has(line))
+  if marks.has(next) and next.section == lines[at].section { next } else { none }
+}
+
 // Neither it nor any line below it in its section has a bar.
 pub spec fn is_at_foot(lines: [Line], i: Int) -> Bool {
   0 <= i < lines.size and every j in i..lines.size {
     lines[j].section != lines[i].section or not lines[j].has_bar()
   }
+}
+
+// Whether each line is where the program could have put it. One with a bar may be anywhere, but
+// away from its place, a block's line may be one that she typed.
+fn are_in_place(found: [Line], drafted: [Line]) -> List<Bool> {
+  claim result.size == found.size
+  claim every i in 0..found.size {
+    if is_at_foot(found, i) { not result[i] }
+  }
+
+  lines = found.map(line => line.squeezed())
+  marks = landmarks(lines, drafted)
+  prove every i in 0..found.size {
+    if is_at_foot(found, i) { not lines[i].has_bar() and place_of(lines, i, marks) is none }
+  }
+
+  var blocks = Map<Line, Line>()
+  for i, line in drafted {
+    if not line.has_bar() and place_of(drafted, i, marks) is some(place) { blocks[line] = place }
+  }
+
+  List.filled_by(lines.size, i => {
+    lines[i].has_bar()
+      or (blocks.get(lines[i]) is some(place) and place_of(lines, i, marks) == place)
+  })
 }
 
 // `drafted` has the lines, squeezed, that the program wrote in this revision.
@@ -113,11 +166,16 @@ pub fn edits(found: [Line], drafted: [Line]) -> Edits {
   claim every line in result.typed { found.has(line) }
   claim every line in result.removed { drafted.has(line) }
 
+  in_place = are_in_place(found, drafted)
   var typed = List<Line>(), removed = copy drafted
-  for line in found {
+  for i, line in found {
     invariant every each in removed { drafted.has(each) }
 
-    if removed.find(line.squeezed()) is some(i) { _ = removed.remove(i) } else { typed.push(line) }
+    if in_place[i] and removed.find(line.squeezed()) is some(at) {
+      _ = removed.remove(at)
+    } else {
+      typed.push(line)
+    }
   }
 
   Edits { typed, removed }

@@ -42,8 +42,20 @@ test "a final sheet needs all its headings too" {
 test "changed, moved, copied and deleted lines are told from those that are only indented" {
   drafted = [line(1, "a b"), line(1, "c"), line(1, "d"), line(1, "e"), line(1, "f")]
   found = [line(1, "\ta  b "), line(1, "c!"), line(1, "e"), line(1, "e"), line(2, "d")]
-  expect edits(found, drafted) == Edits {
+  total = [line(1, "| total")]
+  expect edits(found[..4] + total + found[4..], drafted[..] + total) == Edits {
     typed: [line(1, "c!"), line(1, "e"), line(2, "d")],
     removed: [line(1, "c"), line(1, "d"), line(1, "f")],
   }
+}
+
+test "a block's line is hers once the day has no line with a bar below it" {
+  drafted = [line(1, "a"), line(1, "| saves"), line(2, "| total")]
+  expect edits([line(1, "a"), line(2, "| total")], drafted).typed == [line(1, "a")]
+}
+
+test "of two lines that read like a block, the one that's nearer to its saves is the block" {
+  drafted = [line(1, "a"), line(1, "| saves")]
+  expect edits([line(1, "a"), line(1, "b")] + drafted, drafted).typed
+    == [line(1, "a"), line(1, "b")]
 }

@@ -42,17 +42,19 @@ fn without_strays(lines: [Line]) -> List<Line> {
 
 // With no record of the draft, a block is known by having no note, and its own length below it.
 fn seemingly_drafted(lines: [Line], days: [Day]) -> List<Line> {
-  var blocks = List<Line>()
+  var drafted = List<Line>()
   for i, line in lines {
+    if line.has_bar() { drafted.push(line.squeezed()) }
+
     day = days.get(line.section - 1) else continue
     fix = (corrections.parse(line.text, day) catch _ { none }) else continue
     below = remark_in(lines.get(i + 1) else continue) else continue
     if not line.text.has('#') and below.starts_with("{evidence.hours(fix.end - fix.start)} with ") {
-      blocks.push(line.squeezed())
+      drafted.push(line.squeezed())
     }
   }
 
-  blocks
+  drafted
 }
 
 // A day is recounted if its lines of time don't come to the hours that are printed for it.

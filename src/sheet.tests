@@ -164,6 +164,26 @@ test "her line is hers, though an earlier draft had a block just like it" {
     == ["0:30 Opera", "0:30 Dome"]
 }
 
+test "a block that she moved and took back is the program's again in a final sheet" {
+  (facts, block) = (facts_of(Records { writes: morning() }), "09:00-09:46 Opera\n")
+  var history = History.new()
+  first = redraft("", facts, edit history)
+  moved = redraft(first.replace(block, "").replace("== Tue", "{block}== Tue"), facts, edit history)
+  expect moved != first and redraft(moved.replace(block, ""), facts, edit history) == first
+
+  text = without_end_line(first.replace(block, "09:00-10:00 Big Hall\n{block}"))
+  expect summary(Sheet.final(week(), text, history).hours(15)[0]) == ["1:15 Big Hall"]
+}
+
+test "a final day's line counts, though it reads like a block that she took out" {
+  var history = History.new()
+  text = redraft("", facts_of(Records { writes: morning() }), edit history)
+    .replace("09:00-09:46 Opera\n", "")
+    .replace("== Tue", "08:00-17:00 Big Hall\n09:00-09:46 Opera\n== Tue")
+  sent = Sheet.final(week(), without_end_line(text), each(history, History.new()))
+  expect summary(sent.hours(15)[0]) == ["8:15 Big Hall", "0:45 Opera"]
+}
+
 test "no text crashes the reader of a final sheet" (text: Text, digits: u64) {
   _ = final_monday("0:45  Opera", each(text.replace("==", ""), "{digits}:00 Opera"))
 }
