@@ -1331,3 +1331,23 @@ test "a block that she leaves in place gives way to a line typed above it" with 
     expect not run_bill("2027-01").stderr.contains("CHECK")
   })
 }
+
+test "a line that she gives to another client has just her own note on the bill" with scenarios {
+  with_first_monday(() => {
+    change_first_week("09:00-09:46 Opera\n", "")
+    draft_first_week()
+    own = "# you took this out of Opera"
+    notes = each("# phone call  {own}", "{own}  # phone call")
+    change_first_week("unbilled  {own}", "Big Hall  {notes}")
+    expect run_bill(`2027-01 --project "big hall"`).stdout == """
+      Bill for 2027-01-01 to 2027-01-31
+
+      Big Hall
+        Date          Hours       Rate         Amount
+        2027-01-04     1:15     100.00         125.00  phone call
+        Total          1:15                    125.00
+
+      """
+    expect first_sheet().contains("\n09:00-09:46 Big Hall  {notes}\n")
+  })
+}
