@@ -60,6 +60,45 @@ test "a line that she reuses doesn't tell one client of another" {
   expect summary(day) == ["1:15 Big Hall"]
 }
 
+// What she may leave or type between one # and the next. Her words may run into the program's.
+type Part = hers | programs | both
+
+test "a bill has all that she typed in a note, and nothing that the program did" (
+  parts: List<Part>,
+  is_final: Bool,
+  seed: u32,
+) {
+  facts = facts_of(Records { writes: morning() })
+  var rng = random.new(seed), history = History.new(), typed = "Big Hall", expected = List<Text>()
+  struck = redraft(
+    redraft("", facts, edit history).replace("09:00-09:46 Opera\n", ""),
+    facts,
+    edit history,
+  )
+  own = (struck.cut_text("09:46 unbilled  # ").1 else panic("it's struck out")).cut('\n').0
+  for i, part in parts {
+    (before, after) = (["", " ", "\t"][rng.below(3)], ["", " ", "  "][rng.below(3)])
+    typed.add("{before}#{after}")
+    if part is not :programs {
+      typed.add("call {i}")
+      expected.push("call {i}")
+    }
+
+    if part is not :hers { typed.add("{after}{own}") }
+  }
+
+  text = struck.replace("unbilled  # {own}", typed)
+  sheet = if is_final {
+    Sheet.final(week(), without_end_line(text), history)
+  } else {
+    Sheet.drafted(week(), recalculated(text, facts, history))
+  }
+
+  [item] = sheet.hours(15)[0].items else panic("all of the morning is Big Hall's")
+  expect item.notes.flat_map(note => note.split('#').map(words => "{words.trim()}")) == expected
+  expect item.notes.all(note => note == note.trim())
+}
+
 test "a name in a third case goes to the project that the draft gave it to" {
   all = writes("opera", "a", "08:04", [0]) + writes("Opera", "b", "10:04", [0, 1500])
   day = drafted_monday(["08:00-09:05 unbilled", "14:00-15:00 OPERA # call"], Records {
