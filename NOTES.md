@@ -23,7 +23,7 @@ None.
     periods are exactly those of one bill for both, and their hours and amounts add up.
 11. Making a bill never changes a final sheet, or loses a correction.
 12. What's printed for one project shows no other project's name, hours, rate or notes. But my own
-    note is printed as I typed it, even if it names another project.
+    note is printed as I typed it, even if it names another project. The program's note never is.
 13. No bill charges a project more than its cap for any one month.
 14. A cap never raises an amount, or changes a row of a project that it doesn't name.
 15. A month's earlier days use up its cap first, whether or not I billed them.
@@ -170,7 +170,8 @@ These may go from automatic to mine:
   printed hours with the sheet's own projects, the journal isn't asked.
 - A line that was below the end line, and is still marked CHECK for it, isn't billed to Sunday.
 - A final day with a line that can't be followed is named as having a CHECK, as it would be in a draft.
-- The program's own note, "you took this out of ...", is never on a bill, because of rule 12.
+- The program's own note is left off a bill from the words "you took this out of" up to the next # or
+  the line's end, wherever they are in my note. So what I type after the name needs a # of its own.
 - `--project` keeps all the projects whose names differ from it only in case. Standard error still
   names all the period's days that need a look, but names no project.
 - With no rows, `--csv` prints just its header.

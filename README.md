@@ -88,8 +88,9 @@ wrong. NOTES.md lists the signs that it goes by.
 
        All projects     2:45                    317.50
 
-   A row has a day's rounded hours, and the notes on those of your lines that give it time. A row
-   with no rate has no amount, and nor has a total that includes it.
+   A row has a day's rounded hours, and the notes on those of your lines that give it time, less the
+   program's own `you took this out of ...`. A row with no rate has no amount, and nor has a total
+   that includes it.
 
 3. Read the warnings on standard error. They name each day with a CHECK, and each week in the bill
    that isn't final. Correct those drafts, print the bill again, and delete their end lines. Leave

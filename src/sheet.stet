@@ -115,9 +115,15 @@ fn is_mistaken(line: Line, day: Day) -> Bool {
 }
 
 // The program's own note names a project, which may be another client's if she has reused the line.
+// So it's left out up to the next #, which no project's name has.
 fn note_in(line: Line) -> Text? {
-  note = unicode.trim(try line.text.cut('#').1)
-  if note == "" or note.starts_with(draft.strike_note) { none } else { note }
+  hers = (try line.text.cut('#').1).split('#').filter_map(part => {
+    (before, name) = part.cut_text(draft.strike_note)
+    if name is not none and unicode.trim(before) == "" { none } else { before }
+  })
+
+  note = unicode.trim(hers.join("#"))
+  if note == "" { none } else { note }
 }
 
 data LineOfTime { fix: Correction, note: Text? }
