@@ -1351,3 +1351,18 @@ test "a line that she gives to another client has just her own note on the bill"
     expect first_sheet().contains("\n09:00-09:46 Big Hall  {notes}\n")
   })
 }
+
+fn no_project_on(line: Int) -> Text {
+  "settings.txt, line {line} names no project with hours in this period\n"
+}
+
+test "a mistyped rate or cap gets a warning, after the others" with scenarios {
+  line = each("rate 120 Opera from 2027-01-01", "cap 50 Oprea", "cap 50 EUR Opera")
+  with_settings("rate 100\n# Contracts\nrate 95 BIG HALL\n{line}\n", () => {
+    record_first_monday()
+    expect run_bill("2027-01 --project Opera --csv") == CommandResult {
+      stdout: "date,project,minutes,hours,rate,amount,notes\n{opera_row}\n",
+      stderr: "2027-W01 isn't final, so its hours may still change\n{no_project_on(4)}",
+    }
+  })
+}
