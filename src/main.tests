@@ -1366,3 +1366,43 @@ test "a mistyped rate or cap gets a warning, after the others" with scenarios {
     }
   })
 }
+
+type Named = opera | upper_opera | dome | typo
+type SettingLine = blank | any_rate | rate(Named) | later_rate(Named) | cap(Named)
+
+test "each rate or cap either names a project of the period's, or is warned of" (
+  lines: List<SettingLine>,
+  work: List<(DayOfMonth, Client, Bool)>,
+  only: Client?,
+) with scenarios {
+  spelling = ["opera", "OPERA", "Dome  # note", "dome from 2027-01-01"]
+  text = lines.map(line => match line {
+    :blank => ""
+    :any_rate => "rate 100"
+    :rate(name) => "rate 120 {spelling[Int(name)]}"
+    :later_rate(name) => "rate 120 from 2027-03-01 {spelling[Int(name)]}"
+    :cap(name) => "cap 50 {spelling[Int(name)]}"
+  })
+
+  with_settings(text.join("\n"), () => {
+    // A single save is rounded to no time. Days before the 12th may count toward a cap.
+    for (day, client, is_long) in work.first_items(4) {
+      times = if is_long { one_hour } else { "15:00" }
+      record_saves("2027-01-{day.zero_pad(2)}", client.name, times)
+    }
+
+    period = "2027-01-12 2027-01-15"
+    billed = csv_rows(period).map(row => "{row.split(',').list()[1]}")
+    var expected = ""
+    for i, line in lines {
+      if line is :rate(name) | :later_rate(name) | :cap(name)
+          and not billed.has(["opera", "opera", "dome", ""][Int(name)]) {
+        expected.add(no_project_on(i + 1))
+      }
+    }
+
+    result = run_bill(period + (only.map(client => " --project {client.name}") else ""))
+    expect result.exit_code == 0 and result.stderr.ends_with(expected)
+    expect result.stderr.count("settings.txt") == expected.count("settings.txt")
+  })
+}
