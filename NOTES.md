@@ -144,12 +144,14 @@ These may go from automatic to mine:
 ### Rates
 - A rate is digits, with a point and one or two more if it has decimals, from 0 to 999999.99.
 - The rest of the line, after any `from DATE`, is the project's name. It's read like a folder's name,
-  less any #, and so is the name after `--project`. A name that matches nothing isn't reported.
+  less any #, and so is the name after `--project`.
+- The warning of a rate or a cap that names no project goes by the name alone, whether or not the line
+  is in force. A project whose time is all rounded away has no row, so its line gets the warning.
 
 ### Caps
-- A cap's amount and name are read as in a rate, and a name that matches nothing isn't reported. Once
-  any # is gone, the name can't be empty or begin with the word `from`. Only lower case is refused,
-  so a project called "from Oslo" is capped as `From Oslo`.
+- A cap's amount and name are read as in a rate. Once any # is gone, the name can't be empty or begin
+  with the word `from`. Only lower case is refused, so a project called "from Oslo" is capped as
+  `From Oslo`.
 - A cap has no date, so changing it changes the bills for past months too.
 - A row whose amount is 0.00 anyway isn't lowered, even after the cap is reached.
 - If a capped project has a row in a bill's first month, that month's earlier weeks are read too. As

@@ -96,6 +96,12 @@ wrong. NOTES.md lists the signs that it goes by.
    that isn't final. Correct those drafts, print the bill again, and delete their end lines. Leave
    the end line on a week that isn't over, or its later saves won't be billed.
 
+   Last come the rates and caps whose names match no project that has a row in the period, whatever
+   `--project` says. Such a line changes nothing, so look for a mistake in it, such as a `from` date
+   after the name. The line of a project that was just idle gets this warning too.
+
+       settings.txt, line 2 names no project with hours in this period
+
 4. Make each client's bill, and a copy for your books. Your notes are printed as you typed them, so
    read them before you send it.
 

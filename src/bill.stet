@@ -4,6 +4,7 @@ part proofs/bill
 import time { Date, YearMonth }
 import ./caps { Cap }
 import ./period { Period }
+import ./preferences { Mention }
 import ./rates { Hourly, Money, Rate, is_same_name }
 
 // One project on one day of a sheet. `minutes` is its rounded time.
@@ -229,6 +230,13 @@ pub fn rows(items: [Item], scope: Scope, all: [Rate], limits: [Cap] = []) -> Lis
   found = own.sorted_by(row => (row.item.project.lower_ascii(), row.item.project, row.item.date))
   proof filters_agree(found, every_row, items, item => scope.bills(item))
   found
+}
+
+// The rates and caps whose names no row of the period has, on any project's bill.
+pub fn unmatched(mentions: [Mention], items: [Item], period: Period) -> List<Mention> {
+  billed = items.filter(item => Scope { period }.bills(item))
+  names = Set.of(billed.map(item => item.project.lower_ascii()))
+  mentions.filter(mention => not names.has(mention.project.lower_ascii()))
 }
 
 pub data Total { minutes: Int, amount: Money? }

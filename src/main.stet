@@ -160,6 +160,10 @@ fn print_bill(sheets: Sheets, words: PeriodWords, options: BillOptions) {
     warn(system.unquoted_line(warning))
   }
 
+  for mention in bill.unmatched(chosen.mentions, items, scope.period) {
+    warn("settings.txt, line {mention.line_number} names no project with hours in this period")
+  }
+
   rows = bill.rows(items, scope, chosen.rates, chosen.caps)
   io.write_stdout(if options.csv { bill_text.as_csv(rows) } else { bill_text.plain(rows, scope) })
 }

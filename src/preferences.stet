@@ -7,6 +7,9 @@ import ./rates { Rate }
 import ./rounding { Step }
 import ./sessions { Minutes, Pacing }
 
+// A line that gives a rate or a cap to a project.
+pub data Mention { line_number: Int, project: Text }
+
 pub data Preferences {
   pacing: Pacing = Pacing {},
   step: Step = 15,
@@ -15,6 +18,7 @@ pub data Preferences {
   hands_on: List<Text> = [],
   rates: List<Rate> = [],
   caps: List<Cap> = [],
+  mentions: List<Mention> = [],
 }
 
 pub const template = """
@@ -71,7 +75,7 @@ const expected_rate = "a rate from 0 to 999999.99, such as 120 or 135.50 from 20
 const expected_cap = "a cap from 0 to 999999.99 and a project, with no \"from\", such as 5000 Opera"
 
 // Returns what was expected, if the setting is wrong.
-fn Preferences.set(edit self, name: Str, value: Str) -> Text? {
+fn Preferences.set(edit self, name: Str, value: Str, line_number: Int) -> Text? {
   match name {
     "pause" => @pacing.pause = parse_minutes(value) else return "minutes from 1 to 1440"
     "lead-in" => @pacing.lead_in = parse_minutes(value) else return "minutes from 1 to 1440"
@@ -79,8 +83,16 @@ fn Preferences.set(edit self, name: Str, value: Str) -> Text? {
     "night" => @night = parse_hours(value) else return "hours such as 23:00-06:00"
     "automatic" => @automatic.push(parse_pattern(value) else return "a pattern such as *.log")
     "hands-on" => @hands_on.push(parse_pattern(value) else return "a pattern such as *.wav")
-    "rate" => @rates.push(Rate.parse(value) else return expected_rate)
-    "cap" => @caps.push(Cap.parse(value) else return expected_cap)
+    "rate" => {
+      rate = Rate.parse(value) else return expected_rate
+      if rate.project is some(project) { @mentions.push(Mention { line_number, project }) }
+      @rates.push(rate)
+    }
+    "cap" => {
+      cap = Cap.parse(value) else return expected_cap
+      @mentions.push(Mention { line_number, project: cap.project })
+      @caps.push(cap)
+    }
     else => return "pause, lead-in, round, night, automatic, hands-on, rate or cap"
   }
 
@@ -106,8 +118,9 @@ pub fn parse(text: Str) -> Preferences {
     setting = without_note(line).trim()
     if setting == "" or setting.starts_with("#") { continue }
     name = setting.words().first() else panic("a line that isn't blank has a word")
-    if preferences.set(name, setting.trim_prefix(name).trim()) is some(expected) {
-      fail BadSetting { line_number: index + 1, expected }
+    line_number = index + 1
+    if preferences.set(name, setting.trim_prefix(name).trim(), line_number) is some(expected) {
+      fail BadSetting { line_number, expected }
     }
   }
 
