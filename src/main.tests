@@ -1406,3 +1406,31 @@ test "each rate or cap either names a project of the period's, or is warned of" 
     expect result.stderr.count("settings.txt") == expected.count("settings.txt")
   })
 }
+
+test "typing that a final sheet can't follow is named as a CHECK" with scenarios {
+  with_first_monday(() => {
+    (from, to) = each(("1:15  Total", "2:00  Total"), ("== Tue", "  | 14:00-15:30 Opera\n== Tue"))
+    change_first_week(from, to)
+    make_first_week_final()
+    if each(false, true) {
+      main_host().run_function(() => io.remove("s/.timesheet/2027-W01.json"))
+    }
+
+    expect csv_rows() == ["2027-01-04,Big Hall,30,0.50,100.00,50.00,", opera_row]
+    expect run_bill("2027-01").stderr == monday_check
+  })
+}
+
+test "a project's hours that she types over in a final sheet get no warning" with scenarios {
+  with_first_monday(() => {
+    change_first_week("0:45  Opera", "1:00  Opera")
+    change_first_week("1:15  Total", each("1:15  Total", "1:30  Total"))
+    make_first_week_final()
+    if each(false, true) {
+      main_host().run_function(() => io.remove("s/.timesheet/2027-W01.json"))
+    }
+
+    expect csv_rows()[1] == "2027-01-04,Opera,60,1.00,100.00,100.00,"
+    expect run_bill("2027-01").stderr == ""
+  })
+}
