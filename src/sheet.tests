@@ -283,3 +283,53 @@ test "correcting a day as she makes it final bills what a recalculation would" (
     }
   }
 }
+
+// Types a line that a draft would query, or changes one that has a bar, somewhere under Monday.
+fn mistyped(text: Str, edit rng: random.Rng) -> Text {
+  var lines = text.lines().map(line => "{line}")
+  [some(top), some(end)] = ["== Mon", "== Tue"].map(
+    day => lines.find_where(line => line.starts_with(day))
+  ) else panic("a draft has its headings")
+  at = rng.between(top + 1, end)
+  if rng.chance(0.5) and lines[at].starts_with("  |") {
+    is_total = lines[at].contains("Total")
+    lines[at] = if is_total { "  |   9{lines[at][7..]}" } else { "{lines[at]} and more" }
+  } else {
+    typed = [
+      "14-15 Opera",
+      "  | 14:00-15:30 Opera",
+      "|site visit",
+      "  |    2:00  Dome",
+      "  |    0:00  Dome",
+      "  |    2:00  Total",
+      "  | Billed:",
+      "14:00-15:00 Opera\n14:00-15:00 unbilled",
+    ]
+    lines.insert(at, typed[rng.below(typed.size)])
+  }
+
+  lines.join("\n")
+}
+
+test "a day that she edits as she makes it final has a CHECK just if its draft would" (
+  seed: u32,
+  step: Step,
+) {
+  var rng = random.new(seed), history = History.new(), text = "", records = Records {}
+  for project in ["Opera", "Big Hall", "Dome"] {
+    records.writes.append(writes(project, "r", "08:00", [rng.below(7200)]))
+    text = redraft(text, facts_of(records, step), edit history)
+  }
+
+  // She may also clear away the saves, which is no mistake.
+  for _ in 0..rng.below(3) { text = mistyped(text, edit rng) }
+  if rng.chance(0.3) {
+    text = text.lines()
+      .filter(line => not line.contains(" save") and not line.contains(" at "))
+      .join("\n")
+  }
+
+  drafted = Sheet.drafted(week(), recalculated(text, facts_of(records, step), history))
+  final = Sheet.final(week(), without_end_line(text), history)
+  expect final.hours(step)[0].has_check == drafted.hours(step)[0].has_check
+}
