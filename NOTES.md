@@ -162,16 +162,21 @@ These may go from automatic to mine:
 - A week has nothing in it if it has no draft, and a new one would have no line under any day.
 - A final sheet can't be read if a day's heading is missing or repeated, it isn't UTF-8, its record in
   .timesheet is damaged, or another program has it open for writing.
-- In a final sheet, the blocks are those of the recorded draft that's most like it. If the record is
-  gone, a block is a line that has no note, and has its own length printed right below it.
-- If I type over a final day's rounded hours, and its unrounded ones still match its lines, it's billed
-  as I typed it, with no warning.
+- In a final sheet, the program's lines are those of the recorded draft that has the most of its lines.
+  If the record is gone, a block is a line that has no note, and has its own length printed right
+  below it. A `|` line is then mine only if it reads as a correction, or is a total that's neither the
+  sum of the rounded hours nor the unrounded ones at today's step.
+- If I type over a project's rounded hours in a final day, and its unrounded ones still match its
+  lines, it's billed as I typed it, with no warning. So it is if I change the day's total to match.
+  Hours that have no unrounded figure beside them count as both, so there the lines win.
 - When a final day's lines win, only the lines count. The saves don't come back where I deleted or
   shortened a line of mine.
 - A line in a final sheet may name a project in any case, as in a draft. If the day comes to its
   printed hours with the sheet's own projects, the journal isn't asked.
 - A line that was below the end line, and is still marked CHECK for it, isn't billed to Sunday.
-- A final day with a line that can't be followed is named as having a CHECK, as it would be in a draft.
+- A final day is named as having a CHECK, as it would be in a draft, if two lines of mine overlap or
+  one can't be followed. That includes any `|` line that I typed or changed, but for hours that are
+  billed as typed.
 - The program's own note is left off a bill from the words "you took this out of" up to the next # or
   the line's end, wherever they are in my note. So what I type after the name needs a # of its own.
 - `--project` keeps all the projects whose names differ from it only in case. Standard error still

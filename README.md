@@ -111,8 +111,8 @@ wrong. NOTES.md lists the signs that it goes by.
 A week that isn't final is recalculated first. A final one is billed as printed, whatever the saves
 and settings now say. But if a final day's lines of time don't come to its printed unrounded hours,
 as when you correct it and delete the end line in one save, the lines win. They're rounded at today's
-step, and a warning names the day. If a week can't be recalculated or read, the command names it and
-prints no bill.
+step, and a warning names the day. So it does if you typed something there that the bill can't follow,
+such as a new total. If a week can't be recalculated or read, the command names it and prints no bill.
 
 ### A monthly cap
 

@@ -236,7 +236,7 @@ fn titled(title: Str, lines: [Text]) -> List<Text> {
   if lines.is_empty() { [] } else { ["", title] + lines.map(line => indented(line)) }
 }
 
-fn total_of(charges: [Charge]) -> Charge {
+pub fn total_of(charges: [Charge]) -> Charge {
   claim result.worked == charges.sum(charge => charge.worked)
   claim result.billed == charges.sum(charge => charge.billed)
 

@@ -78,13 +78,14 @@ pub fn History.recall(self, name: Str) -> Revision? {
   }
 }
 
-// A final sheet no longer names its revision. This is the one that differs from it by the fewest
-// lines, or in a tie the later.
+// A final sheet no longer names its revision. This is the one that has the most of its lines, since
+// the rest will count as hers. In a tie it's the one that she has deleted least of, or the later.
 pub fn History.most_like(self, found: [Line]) -> Revision? {
   present = Set.of(found.map(line => line.squeezed()))
   name = try @revisions.keys().reversed().max_by(each => {
     revision = @recall(each) else Revision {}
-    (revision.drafted + revision.typed).sum(line => if present.has(line) { 1 } else { -1 })
+    lines = Set.of(revision.drafted + revision.typed)
+    (lines.count(line => present.has(line)), -lines.size)
   })
 
   @recall(name)

@@ -4,7 +4,7 @@
 pub type Step = Int where 1 <= it <= 60
 
 // The whole number of steps that's nearest to `minutes`. A half goes up.
-fn nearest_steps(minutes: Int, step: Step) -> Int {
+pub fn nearest_steps(minutes: Int, step: Step) -> Int {
   require minutes >= 0
   claim -step < 2 * (result * step - minutes) <= step
 

@@ -21,10 +21,10 @@ pub fn Sheet.drafted(days: [Day], rows: [Row]) -> Sheet {
   Sheet { days: copy days, lines: rows.map(row => row.line), typed }
 }
 
-// Reads a sheet that has no end line.
-pub fn Sheet.final(days: [Day], text: Str, history: History) -> Sheet {
+// Reads a sheet that has no end line. `step` only matters if its record is gone.
+pub fn Sheet.final(days: [Day], text: Str, history: History, step: Step) -> Sheet {
   lines = without_strays(page.lines_in(text, days.map(day => day.title())))
-  drafted = history.most_like(lines)?.drafted else seemingly_drafted(lines, days)
+  drafted = history.most_like(lines)?.drafted else seemingly_drafted(lines, days, step)
   Sheet { days: copy days, lines, typed: page.edits(lines, drafted).typed }
 }
 
@@ -40,21 +40,37 @@ fn without_strays(lines: [Line]) -> List<Line> {
   kept
 }
 
-// With no record of the draft, a block is known by having no note, and its own length below it.
-fn seemingly_drafted(lines: [Line], days: [Day]) -> List<Line> {
+// With no record of the draft, the program's lines can only be known by their looks.
+fn seemingly_drafted(lines: [Line], days: [Day], step: Step) -> List<Line> {
   var drafted = List<Line>()
   for i, line in lines {
-    if line.has_bar() { drafted.push(line.squeezed()) }
-
     day = days.get(line.section - 1) else continue
-    fix = (corrections.parse(line.text, day) catch _ { none }) else continue
-    below = remark_in(lines.get(i + 1) else continue) else continue
-    if not line.text.has('#') and below.starts_with("{evidence.hours(fix.end - fix.start)} with ") {
-      drafted.push(line.squeezed())
+    seems_so = match remark_in(line) {
+      some(text) => (corrections.parse(text, day) catch _ { none }) is none
+        and not is_wrong_total(line, lines, step)
+      none => seems_a_block(line, lines.get(i + 1) else continue, day)
     }
+
+    if seems_so { drafted.push(line.squeezed()) }
   }
 
   drafted
+}
+
+// A block has no note, and has its own length below it.
+fn seems_a_block(line: Line, next: Line, day: Day) -> Bool {
+  fix = (corrections.parse(line.text, day) catch _ { none }) else return false
+  below = remark_in(next) else return false
+  not line.text.has('#') and below.starts_with("{evidence.hours(fix.end - fix.start)} with ")
+}
+
+// It's neither the sum of its day's rounded hours, nor what the unrounded ones come to.
+fn is_wrong_total(line: Line, lines: [Line], step: Step) -> Bool {
+  total = charge_in(line) else return false
+  if total.project != "Total" { return false }
+
+  sum = draft.total_of(printed_charges(draft.in_section(lines, line.section)))
+  total.billed != sum.billed and total.billed != rounding.nearest_steps(sum.worked, step) * step
 }
 
 // A day is recounted if its lines of time don't come to the hours that are printed for it.
@@ -80,6 +96,8 @@ fn parse_charge(text: Str) -> Charge? {
 
   Charge { project: rest, worked: billed, billed }
 }
+
+fn charge_in(line: Line) -> Charge? { parse_charge(try remark_in(line)) }
 
 // A total that she typed over is kept above the true ones. A project may be called Total.
 fn printed_charges(lines: [Line]) -> List<Charge> {
@@ -108,10 +126,17 @@ fn is_check(line: Line) -> Bool {
     or text.contains(Event.namesakes.description)
 }
 
-// In a sheet that's final, such a line may not have had its CHECK yet.
-fn is_mistaken(line: Line, day: Day) -> Bool {
-  _ = corrections.parse(line.text, day) catch _ { return remark_in(line) is none }
-  false
+// Whether a line of hers is a correction, a note, or some of the printed hours that are `billed`.
+fn is_followed(line: Line, day: Day, billed: [Charge]) -> Bool {
+  _ = corrections.parse(line.text, day) catch _ {
+    charge = charge_in(line) else return false
+    total = draft.total_of(billed)
+    return billed.has(charge)
+      or charge == total
+      or charge == Charge { ..total, worked: total.billed }
+  }
+
+  true
 }
 
 // The program's own note names a project, which may be another client's if she has reused the line.
@@ -158,6 +183,14 @@ fn notes_for(project: Str, hers: [LineOfTime]) -> List<Text> {
   notes
 }
 
+fn any_overlap(hers: [LineOfTime]) -> Bool {
+  for i, line in hers {
+    if hers[i + 1..].any(other => other.fix.overlaps(line.fix)) { return true }
+  }
+
+  false
+}
+
 fn unrounded(charges: [Charge]) -> List<(Text, Int)> {
   charges.map(charge => (charge.project, charge.worked)).sorted()
 }
@@ -175,6 +208,10 @@ fn Sheet.day_hours(self, index: Size, step: Step, known: [Text]) -> DayHours {
   is_recounted = unrounded(counted) != unrounded(printed)
   charges = if is_recounted { counted } else { printed }
 
+  // What she typed as she made the sheet final hasn't had its CHECK.
+  as_printed = if is_recounted { [] } else { printed }
+  is_in_doubt = any_overlap(hers) or typed.any(line => not is_followed(line, day, as_printed))
+
   DayHours {
     date: day.date,
     items: charges.map(charge => Item {
@@ -184,7 +221,7 @@ fn Sheet.day_hours(self, index: Size, step: Step, known: [Text]) -> DayHours {
       notes: notes_for(charge.project, hers),
     }),
     is_recounted,
-    has_check: lines.any(line => is_check(line)) or typed.any(line => is_mistaken(line, day)),
+    has_check: is_in_doubt or lines.any(line => is_check(line)),
   }
 }
 

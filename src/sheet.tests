@@ -89,7 +89,7 @@ test "a bill has all that she typed in a note, and nothing that the program did"
 
   text = struck.replace("unbilled  # {own}", typed)
   sheet = if is_final {
-    Sheet.final(week(), without_end_line(text), history)
+    Sheet.final(week(), without_end_line(text), history, 15)
   } else {
     Sheet.drafted(week(), recalculated(text, facts, history))
   }
@@ -151,7 +151,7 @@ fn final_monday(from: Str, to: Str, has_record: Bool = true) -> DayHours {
   if not has_record { history = History.new() }
 
   sent = without_end_line(text.replace(from, to))
-  Sheet.final(week(), sent, history).hours(10, ["Opera", "Big Hall", "Dome"])[0]
+  Sheet.final(week(), sent, history, 10).hours(10, ["Opera", "Big Hall", "Dome"])[0]
 }
 
 test "a final day that adds up is billed as printed, whatever the step is now" {
@@ -187,7 +187,7 @@ test "a line that was below the end line isn't billed to Sunday" {
   var history = History.new()
   first = redraft("", facts, edit history)
   text = redraft(first + "15:00-16:00 Opera\n", facts, edit history)
-  sunday = Sheet.final(week(), without_end_line(text), history).hours(15)[6]
+  sunday = Sheet.final(week(), without_end_line(text), history, 15).hours(15)[6]
   expect sunday.items.is_empty() and not sunday.is_recounted
 }
 
@@ -199,7 +199,7 @@ test "her line is hers, though an earlier draft had a block just like it" {
   expect early.contains("\n09:00-09:30 Opera\n")
 
   text = late.replace("09:00-09:55 Opera", "09:15-10:00 Dome\n09:00-09:30 Opera")
-  expect summary(Sheet.final(week(), without_end_line(text), history).hours(15)[0])
+  expect summary(Sheet.final(week(), without_end_line(text), history, 15).hours(15)[0])
     == ["0:30 Opera", "0:30 Dome"]
 }
 
@@ -211,7 +211,7 @@ test "a block that she moved and took back is the program's again in a final she
   expect moved != first and redraft(moved.replace(block, ""), facts, edit history) == first
 
   text = without_end_line(first.replace(block, "09:00-10:00 Big Hall\n{block}"))
-  expect summary(Sheet.final(week(), text, history).hours(15)[0]) == ["1:15 Big Hall"]
+  expect summary(Sheet.final(week(), text, history, 15).hours(15)[0]) == ["1:15 Big Hall"]
 }
 
 test "a final day's line counts, though it reads like a block that she took out" {
@@ -219,7 +219,7 @@ test "a final day's line counts, though it reads like a block that she took out"
   text = redraft("", facts_of(Records { writes: morning() }), edit history)
     .replace("09:00-09:46 Opera\n", "")
     .replace("== Tue", "08:00-17:00 Big Hall\n09:00-09:46 Opera\n== Tue")
-  sent = Sheet.final(week(), without_end_line(text), each(history, History.new()))
+  sent = Sheet.final(week(), without_end_line(text), each(history, History.new()), 15)
   expect summary(sent.hours(15)[0]) == ["8:15 Big Hall", "0:45 Opera"]
 }
 
@@ -264,7 +264,8 @@ test "correcting a day as she makes it final bills what a recalculation would" (
     (facts, known) = (facts_of(records, step), records.projects())
     before = recalculated(text, facts, history)
     text = redraft(text, facts, edit history)
-    untouched = Sheet.final(week(), without_end_line(text), history).hours(61 - step, known)[0]
+    untouched =
+      Sheet.final(week(), without_end_line(text), history, 61 - step).hours(61 - step, known)[0]
     expect untouched == Sheet.drafted(week(), before).hours(step, known)[0]
     expect not untouched.is_recounted
 
@@ -274,7 +275,7 @@ test "correcting a day as she makes it final bills what a recalculation would" (
     for _ in 0..rng.below(4) { text = edited(text, blocks, edit rng) }
 
     after = recalculated(text, facts, history)
-    final = Sheet.final(week(), without_end_line(text), history).hours(step, known)[0]
+    final = Sheet.final(week(), without_end_line(text), history, step).hours(step, known)[0]
     expect final.is_recounted == (monday_totals(after) != monday_totals(before))
     if final.is_recounted {
       expect final.items == Sheet.drafted(week(), after).hours(step, known)[0].items
@@ -330,6 +331,16 @@ test "a day that she edits as she makes it final has a CHECK just if its draft w
   }
 
   drafted = Sheet.drafted(week(), recalculated(text, facts_of(records, step), history))
-  final = Sheet.final(week(), without_end_line(text), history)
+  final = Sheet.final(week(), without_end_line(text), history, step)
   expect final.hours(step)[0].has_check == drafted.hours(step)[0].has_check
+}
+
+test "a final sheet whose saves she has cleared away isn't taken for an earlier draft" {
+  var history = History.new()
+  empty = redraft("", facts_of(Records {}), edit history)
+  all = samples.pdfs("Opera", 20, "08:04", 300)
+  text = redraft(empty, facts_of(Records { writes: all }), edit history)
+  tidied = without_end_line(text).lines().filter(line => not line.contains(".pdf")).join("\n")
+  day = Sheet.final(week(), tidied, history, 15).hours(15)[0]
+  expect summary(day) == ["1:45 Opera"] and not day.has_check
 }

@@ -232,7 +232,7 @@ fn Sheets.try_for_hours(self, week: Week, step: Step) -> WeekHours? {
 }
 
 fn Sheets.final_hours(self, week: Week, text: Str, step: Step) -> WeekHours {
-  sent = Sheet.final(week.days(@time_zone()), text, @history(week))
+  sent = Sheet.final(week.days(@time_zone()), text, @history(week), step)
   var days = sent.hours(step)
 
   // The journal is only needed to spell the projects in the lines that she has changed.
