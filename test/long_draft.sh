@@ -20,14 +20,44 @@ sheet=sheets/2021-W01.txt
 start=$(date +%s)
 "$PROGRAM" draft 2021-01-04 --sheets sheets > /dev/null
 limit=$((5 * ($(date +%s) - start) + 10))
-in_time() { timeout $limit "$PROGRAM" "$@" --sheets sheets || { echo "failed or too slow: $*" >&2; exit 1; }; }
+in_time() {
+  timeout $limit "$PROGRAM" "$@" --sheets sheets > out 2> log && return
+  echo "failed or too slow: $* ${change:-} ${state:-}"
+  exit 1
+}
 
 test "$(wc -l < $sheet)" -gt 900000
 first=$(cksum < $sheet)
-in_time draft 2021-01-04 > /dev/null
+in_time draft 2021-01-04
 test "$(cksum < $sheet)" = "$first"
 
 sed -i '/^== End/d' $sheet
-in_time bill 2021-01 > bill.txt 2> log
-grep -qx 'All projects   114:00  *11400.00' bill.txt
+in_time bill 2021-01
+grep -qx 'All projects   114:00  *11400.00' out
 test ! -s log
+
+# Nor may anything that she does to all the lines of a day be slow, in a draft or a final sheet.
+rm -r $sheet sheets/.timesheet/2021-W01.json sheets/.timesheet/journal/2021-01-0[4678].jsonl
+in_time draft 2021-01-04
+mv sheets drafted
+for change in reverse delete retype copy no_pattern no_record; do
+  for state in draft final; do
+    rm -rf sheets
+    cp -r drafted sheets
+    hours=18:00
+    case $change-$state in
+      reverse-*) (sed '/seat_/,$d' drafted/2*.txt; grep seat_ drafted/2*.txt | tac
+        tac drafted/2*.txt | sed '/seat_/,$d' | tac) > $sheet ;;
+      delete-*) sed -i '/seat_/d' $sheet ;;
+      retype-*) sed -i 's/seat_/row_/' $sheet ;;
+      copy-*) sed -i '/seat_/p' $sheet ;;
+      no_pattern-draft) echo 'rate 100' > sheets/settings.txt; hours= ;;
+      no_record-final) rm sheets/.timesheet/2021-W01.json ;;
+      *) continue ;;
+    esac
+
+    if [ $state = final ]; then sed -i '/^== End/d' $sheet; fi
+    in_time bill 2021-01
+    test "$(awk '/^All projects/ { print $3 }' out)" = "$hours"
+  done
+done
