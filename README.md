@@ -274,7 +274,8 @@ as the same if they differ only in the case of A to Z, so `opera` is `Opera`, bu
   order of the rows, the warnings, and that one project's bill shows nothing of another's.
 - That making a bill keeps your corrections and leaves a final sheet alone, through faults and
   through a save at any point in it.
-- Size: a week of a million writes is drafted in 2 to 5 seconds and under 500 MB. A bill for 3,660
-  ordinary days takes a second or two, with or without caps.
+- Size: a week of a million writes is drafted in 2 to 5 seconds and under 500 MB. If they're all
+  `hands-on`, each with its own line, drafting, recalculating or billing it takes as long, and 700 MB.
+  A bill for 3,660 ordinary days takes a second or two, with or without caps.
 
 That the program writes nowhere but the folder of timesheets is checked at run time.

@@ -186,8 +186,8 @@ pub fn unknown_name(project: Str) -> Text {
   "CHECK the name: nothing was saved in a project called \"{project}\" this week."
 }
 
-// Tells her what came of a line that she typed under a day. `below` has the later corrections.
-fn Facts.reply(self, line: Line, day: Day, below: [Correction]) -> List<Text> {
+// Tells her what came of a line that she typed under a day. `below` has her later lines.
+fn Facts.reply(self, line: Line, day: Day, below: [Line]) -> List<Text> {
   _ = corrections.parse(line.text, day) catch mistake {
     return ["CHECK: the line above changes no hours. {mistake.advice}"]
   }
@@ -199,7 +199,7 @@ fn Facts.reply(self, line: Line, day: Day, below: [Correction]) -> List<Text> {
     if not @projects.has(project) { replies.push(unknown_name(project)) }
   }
 
-  if below.any(other => other.overlaps(fix)) {
+  if @corrections_in(below, day).any(other => other.overlaps(fix)) {
     replies.push("CHECK: a line of yours below overlaps this one, and counts where it does.")
   }
 
@@ -280,7 +280,7 @@ fn Facts.day_rows(self, section: Int, sheet: DaySheet, typed: [Line]) -> List<Ro
 
   day = sheet.day
   drafted = @drafted_rows(section, sheet)
-  hers = with_replies(typed, i => @reply(typed[i], day, @corrections_in(typed[i + 1..], day)))
+  hers = with_replies(typed, i => @reply(typed[i], day, typed[i + 1..]))
   left_out = remarks(
     section,
     titled("Not billed:", evidence.discounted(@judged, day))

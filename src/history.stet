@@ -82,10 +82,10 @@ pub fn History.recall(self, name: Str) -> Revision? {
 // the rest will count as hers. In a tie it's the one that she has deleted least of, or the later.
 pub fn History.most_like(self, found: [Line]) -> Revision? {
   present = Set.of(found.map(line => line.squeezed()))
+  is_found = @lines.map(line => present.has(line))
   name = try @revisions.keys().reversed().max_by(each => {
-    revision = @recall(each) else Revision {}
-    lines = Set.of(revision.drafted + revision.typed)
-    (lines.count(line => present.has(line)), -lines.size)
+    positions = Set.of(@revisions[each] + (@typed.get(each) else []))
+    (positions.count(at => is_found.get(at) == true), -positions.size)
   })
 
   @recall(name)

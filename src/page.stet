@@ -95,6 +95,15 @@ fn tally(lines: [Line]) -> Map<Line, Int> {
   counts
 }
 
+// Takes one off a line's count, if it has one left.
+fn count_off(edit counts: Map<Line, Int>, line: Line) -> Bool {
+  edit count = counts.get(line) else return false
+  if count <= 0 { return false }
+
+  count -= 1
+  true
+}
+
 // The lines with a bar that are there just once, both as drafted and as found.
 fn landmarks(found: [Line], drafted: [Line]) -> Set<Line> {
   claim every line in result { line.has_bar() }
@@ -167,15 +176,14 @@ pub fn edits(found: [Line], drafted: [Line]) -> Edits {
   claim every line in result.removed { drafted.has(line) }
 
   in_place = are_in_place(found, drafted)
-  var typed = List<Line>(), removed = copy drafted
+  var typed = List<Line>(), unseen = tally(drafted)
   for i, line in found {
-    invariant every each in removed { drafted.has(each) }
+    if not (in_place[i] and count_off(edit unseen, line.squeezed())) { typed.push(line) }
+  }
 
-    if in_place[i] and removed.find(line.squeezed()) is some(at) {
-      _ = removed.remove(at)
-    } else {
-      typed.push(line)
-    }
+  var removed = List<Line>()
+  for line in drafted {
+    if count_off(edit unseen, line) { removed.push(line) }
   }
 
   Edits { typed, removed }
