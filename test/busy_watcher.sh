@@ -1,0 +1,54 @@
+#!/bin/sh
+# Runs the built program, $PROGRAM, to see that a long recalculation costs her no save.
+set -eu
+export TZ=UTC
+
+# wait_for COMMAND...: waits up to a minute for the command to succeed.
+wait_for() {
+  for _ in $(seq 600); do
+    if "$@"; then return; fi
+    sleep 0.1
+  done
+  echo "still not true: $*"
+  exit 1
+}
+
+# results DATE: prints a day's journal of 400,000 results.
+results() {
+  awk -v date="$1" 'BEGIN {
+    for (i = 0; i < 400000; i++) {
+      t = 25200 + int(i / 10)
+      printf "{\"type\":\"write\",\"at\":\"%sT%02d:%02d:%02dZ\",", date, t / 3600, t / 60 % 60, t % 60
+      printf "\"project\":\"Opera\",\"file\":\"ir/seat_%d.wav\",\"trace\":\"saved\"}\n", i
+    }
+  }'
+}
+
+entry_for() { grep -hF "\"file\":\"$1\"" sheets/.timesheet/journal/* > entry; }
+
+# Her save of a file has to be in the journal as a save, within three seconds of its date.
+expect_save() {
+  wait_for entry_for "$1"
+  late=$(($(date -d "$(sed 's/.*"at":"\([^"]*\)".*/\1/' entry)" +%s) - $(stat -c %Y "Big Hall/$1")))
+  if [ $late -gt 3 ] || ! grep -qF '"trace":"saved"' entry; then
+    echo "recorded $late seconds late: $(cat entry)"
+    exit 1
+  fi
+}
+
+# The watcher starts with the last week that she worked. Thousands of corrections make that slow.
+mkdir -p sheets/.timesheet/journal 'Big Hall'
+results 2021-01-04 > sheets/.timesheet/journal/2021-01-04.jsonl
+echo 'hands-on *.wav' > sheets/settings.txt
+sheet=$("$PROGRAM" draft 2021-01-04 --sheets sheets)
+yes '05:00-05:01 unbilled' | head -n 9000 > typed
+sed -i '/^== Tuesday/r typed' "$sheet"
+echo > sheets/settings.txt
+
+"$PROGRAM" watch 'Big Hall' --sheets sheets 2> log &
+watcher=$!
+trap 'kill -KILL $watcher 2> /dev/null || true' EXIT
+wait_for grep -q watching log
+sleep 3
+echo model > 'Big Hall/model.skp'
+expect_save model.skp
