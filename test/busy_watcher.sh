@@ -47,8 +47,39 @@ echo > sheets/settings.txt
 
 "$PROGRAM" watch 'Big Hall' --sheets sheets 2> log &
 watcher=$!
-trap 'kill -KILL $watcher 2> /dev/null || true' EXIT
+trap 'kill -KILL $watcher ${drafter:-} 2> /dev/null || true' EXIT
 wait_for grep -q watching log
-sleep 3
-echo model > 'Big Hall/model.skp'
-expect_save model.skp
+
+# She saves all through it, so no part of the work can hold up the watcher unseen.
+saves=0
+while grep -qm 1 '^|  *[0-9:]*  Opera' "$sheet"; do
+  saves=$((saves + 1))
+  test $saves -lt 300
+  echo model > "Big Hall/model$saves.skp"
+  sleep 1
+done
+
+for n in $(seq $saves); do expect_save model$n.skp; done
+
+# Nor can a recalculation in another process, even if it's suspended as it reads today's journal.
+today=$(date +%F)
+results "$today" | flock sheets/.timesheet/journal/$today.jsonl \
+  sh -c "cat >> sheets/.timesheet/journal/$today.jsonl"
+"$PROGRAM" draft "$today" --sheets sheets > /dev/null &
+drafter=$!
+for _ in $(seq 3000); do
+  if ls -l /proc/$drafter/fd | grep -q "$today.jsonl"; then break; fi
+  sleep 0.01
+done
+
+sleep 0.05
+kill -STOP $drafter
+for name in plan.skp section.skp; do
+  echo model > "Big Hall/$name"
+  expect_save $name
+done
+
+kill -CONT $drafter
+wait $drafter
+kill -TERM $watcher
+wait $watcher || test $? = 143
