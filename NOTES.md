@@ -27,6 +27,7 @@ None.
 13. No bill charges a project more than its cap for any one month.
 14. A cap never raises an amount, or changes a row of a project that it doesn't name.
 15. A month's earlier days use up its cap first, whether or not I billed them.
+16. However long a recalculation takes, a save that I make meanwhile is still mine, at its own time.
 
 ## Other rules
 ### What counts as a write

@@ -259,6 +259,7 @@ as the same if they differ only in the case of A to Z, so `opera` is `Opera`, bu
   aren't taken for it, and what's made of the system's notices.
 - That a missing folder or a mistake in the settings costs you no save elsewhere, which folders are
   refused, the warnings, and reading settings.txt.
+- That a long recalculation, in the watcher or in another command, doesn't make a save late.
 - That more automatic activity doesn't undo a verdict: a copy doesn't hide a run, and a run doesn't
   break up a burst that it has up to four files in. NOTES.md lists the exceptions.
 - Just which minutes between two saves are in a session, and which project gets them.

@@ -64,10 +64,13 @@ pub fn Journal.read(self, first: Date, last: Date) -> Records {
   for date in @dates() {
     if not (first <= date <= last) { continue }
 
-    // The lock keeps out a batch that's only half written.
+    // The lock keeps out a batch that's only half written. The watcher waits for it, so it's only
+    // held to see where the file ends.
     file = io.open(@file(date))
     file.lock(shared: true)
-    file.each_line(line => match parse_entry(line) {
+    lines = file.reader()
+    file.unlock()
+    lines.each_line(line => match parse_entry(line) {
       some(:write(write)) => records.writes.push(write)
       some(:notice(notice)) => records.notices.push(notice)
       none => records.damaged_lines += 1

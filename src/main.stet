@@ -3,6 +3,7 @@
 // timesheet bill PERIOD [--project NAME] [--csv] [--sheets FOLDER]
 import cli
 import clock
+import cores
 import error
 import io
 import settings
@@ -104,12 +105,15 @@ fn watch(sheets: Sheets, folders: [cli.File]) {
   // The zone has to be usable. The settings are left to the drafting, which only warns of them.
   _ = sheets.time_zone()
 
-  (_, received) = sockets.until_signal([:int, :term, :hup], 20s, () => {
-    _ = tasks.all(
-      () => tasks.map(watched, ((project, others)) => watcher.watch(project, others, sheets)),
-      () => keep_drafting(sheets, warn_of_namesakes(all)),
-    )
-  })
+  // A save is timed by when its notice is read, so the drafting has a thread of its own.
+  warnings = warn_of_namesakes(all)
+  (_, received) = sockets.until_signal([:int, :term, :hup], 20s, () => cores.each(2, core => {
+    if core == 0 {
+      _ = tasks.map(watched, ((project, others)) => watcher.watch(project, others, sheets))
+    } else {
+      keep_drafting(sheets, warnings)
+    }
+  }))
 
   if received is some(signal) { Signals.exit_with_signal(signal) }
 }

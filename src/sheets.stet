@@ -1,5 +1,4 @@
 // The folder of timesheets. Her drafts and settings are at its top, and the rest is in .timesheet.
-import cores
 import error
 import io
 import json
@@ -87,12 +86,8 @@ fn Sheets.records(self, week: Week) -> Records {
   @journal().read(first, last)
 }
 
-fn Sheets.facts(self, week: Week) -> Frozen<Facts> {
-  (records, chosen, place) = (@records(week), @preferences(), @time_zone())
-
-  // A save is timed by when the watcher reads its notice, so a busy week mustn't hold that up.
-  cores.compute(() => Frozen.of(Facts.of(week, records, chosen, place)))
-    else fail error.other("it was interrupted")
+fn Sheets.facts(self, week: Week) -> Facts {
+  Facts.of(week, @records(week), @preferences(), @time_zone())
 }
 
 // This week, last week if it has a draft, and the last one that had any entries, which may be long
