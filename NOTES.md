@@ -1,7 +1,9 @@
 # Notes
 
 ## Open questions
-None.
+- Should hours that I type over in a final sheet be billed as typed even if they have no unrounded
+  figure beside them, as when `1:00  Opera` becomes `1:15  Opera`? That looks just like a day whose
+  lines were shortened. For now the lines win, and a warning names the day.
 
 ## Rules that must always hold
 1. No minute is billed to two projects.
@@ -169,7 +171,6 @@ These may go from automatic to mine:
   sum of the rounded hours nor the unrounded ones at today's step.
 - If I type over a project's rounded hours in a final day, and its unrounded ones still match its
   lines, it's billed as I typed it, with no warning. So it is if I change the day's total to match.
-  Hours that have no unrounded figure beside them count as both, so there the lines win.
 - When a final day's lines win, only the lines count. The saves don't come back where I deleted or
   shortened a line of mine.
 - A line in a final sheet may name a project in any case, as in a draft. If the day comes to its
