@@ -25,7 +25,8 @@
     periods are exactly those of one bill for both, and their hours and amounts add up.
 11. Making a bill never changes a final sheet, or loses a correction.
 12. What's printed for one project shows no other project's name, hours, rate or notes. But my own
-    note is printed as I typed it, even if it names another project. The program's note never is.
+    note is printed as I typed it, even if it names another project. The program's own note, which
+    does name one, is never printed.
 13. No bill charges a project more than its cap for any one month.
 14. A cap never raises an amount, or changes a row of a project that it doesn't name.
 15. A month's earlier days use up its cap first, whether or not I billed them.
