@@ -65,15 +65,21 @@ for n in $(seq $saves); do expect_save model$n.skp; done
 today=$(date +%F)
 results "$today" | flock sheets/.timesheet/journal/$today.jsonl \
   sh -c "cat >> sheets/.timesheet/journal/$today.jsonl"
-"$PROGRAM" draft "$today" --sheets sheets > /dev/null &
-drafter=$!
-for _ in $(seq 3000); do
-  if ls -l /proc/$drafter/fd | grep -q "$today.jsonl"; then break; fi
-  sleep 0.01
-done
 
-sleep 0.05
-kill -STOP $drafter
+# On a busy machine the command may be over before it's caught, and is then run again.
+suspend_a_draft() {
+  "$PROGRAM" draft "$today" --sheets sheets > /dev/null &
+  drafter=$!
+  until ls -l /proc/$drafter/fd 2> /dev/null | grep -q "$today.jsonl"; do
+    test -e /proc/$drafter/fd/1 || return 1
+    sleep 0.01
+  done
+
+  sleep 0.05
+  kill -STOP $drafter
+}
+
+wait_for suspend_a_draft
 for name in plan.skp section.skp; do
   echo model > "Big Hall/$name"
   expect_save $name
