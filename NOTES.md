@@ -1,10 +1,5 @@
 # Notes
 
-## Open questions
-- Should hours that I type over in a final sheet be billed as typed even if they have no unrounded
-  figure beside them, as when `1:00  Opera` becomes `1:15  Opera`? That looks just like a day whose
-  lines were shortened. For now the lines win, and a warning names the day.
-
 ## Rules that must always hold
 1. No minute is billed to two projects.
 2. A day's rounded project hours add up to that day's rounded total, and rounding moves no project
@@ -170,8 +165,6 @@ These may go from automatic to mine:
   If the record is gone, a block is a line that has no note, and has its own length printed right
   below it. A `|` line is then mine only if it reads as a correction, or is a total that's neither the
   sum of the rounded hours nor the unrounded ones at today's step.
-- If I type over a project's rounded hours in a final day, and its unrounded ones still match its
-  lines, it's billed as I typed it, with no warning. So it is if I change the day's total to match.
 - When a final day's lines win, only the lines count. The saves don't come back where I deleted or
   shortened a line of mine.
 - A line in a final sheet may name a project in any case, as in a draft. If the day comes to its

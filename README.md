@@ -114,6 +114,15 @@ as when you correct it and delete the end line in one save, the lines win. They'
 step, and a warning names the day. So it does if you typed something there that the bill can't follow,
 such as a new total. If a week can't be recalculated or read, the command names it and prints no bill.
 
+You can also type over the hours under "Billed:" as you make a sheet final:
+
+- If a project's hours have an unrounded figure beside them, as in `0:45  Opera  (0:46 unrounded)`,
+  and that figure still matches the day's lines, they're billed as you typed them, with no warning.
+  You may change the day's total to match.
+- If they have no unrounded figure, as when `1:00  Opera` becomes `1:15  Opera`, the lines win, and a
+  warning names the day.
+- A total that you type over changes nothing by itself, and a warning names the day.
+
 ### A monthly cap
 
 If a contract limits what you may charge in a month, give the amount and the project in settings.txt:
