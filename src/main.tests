@@ -9,6 +9,7 @@ import server/scenarios {
 }
 import system
 import time
+import ./activity
 import ./samples
 
 fn with_tool(scene: fn()) {
@@ -1432,5 +1433,113 @@ test "a project's hours that she types over in a final sheet get no warning" wit
 
     expect csv_rows()[1] == "2027-01-04,Opera,60,1.00,100.00,100.00,"
     expect run_bill("2027-01").stderr == ""
+  })
+}
+
+test "hours with no unrounded figure that she types over give way to the lines" with scenarios {
+  with_settings("rate 100\n", () => {
+    record_saves("2027-01-04", "Opera", one_hour)
+    draft_first_week()
+    change_first_week("  |    1:00  Opera", "  |    1:15  Opera")
+    make_first_week_final()
+    expect csv_rows() == ["2027-01-04,Opera,60,1.00,100.00,100.00,"]
+    expect run_bill("2027-01").stderr
+      == "2027-01-04 is billed by its lines, which don't come to its printed hours\n{monday_check}"
+  })
+}
+
+test "her line in another case overrules a final day's blocks, with the record gone"
+    with scenarios {
+  with_first_monday(() => {
+    change_first_week("09:00-09:46 Opera", "09:16-10:00 big hall  # call\n09:00-09:46 Opera")
+    make_first_week_final()
+    main_host().run_function(() => io.remove("s/.timesheet/2027-W01.json"))
+    expect csv_rows("2027-01") == [
+      "2027-01-04,Big Hall,60,1.00,100.00,100.00,call",
+      "2027-01-04,Opera,15,0.25,100.00,25.00,",
+    ]
+    expect run_bill("2027-01").stderr.contains("2027-01-04 is billed by its lines")
+  })
+}
+
+test "a final Sunday bills a project called Total, and no line from below the end line"
+    with scenarios {
+  with_settings("rate 100\n", () => {
+    record_saves("2027-01-10", "Total", one_hour)
+    draft_first_week()
+    write_file(first_week, first_sheet() + "15:00-16:00 Total\n")
+    draft_first_week()
+    write_file(
+      first_week,
+      first_sheet().lines().filter(line => not line.starts_with("== End")).join("\n"),
+    )
+    expect csv_rows("2027-01") == ["2027-01-10,Total,60,1.00,100.00,100.00,"]
+    expect run_bill("2027-01").stderr == "2027-01-10 has a line to CHECK\n"
+  })
+}
+
+test "half a month gets what her new line in an earlier week leaves of the cap" with scenarios {
+  with_settings("rate 100\ncap 250 Opera\n", () => {
+    for day in ["2026-12-31", "2027-01-04", "2027-01-18", "2027-01-19"] {
+      record_saves(day, "Opera", one_hour)
+    }
+
+    draft_first_week()
+    change_first_week("== Tue", "14:00-15:00 Opera\n== Tue")
+    expect csv_rows("2027-01-16 2027-01-31") == [
+      "2027-01-18,Opera,60,1.00,100.00,50.00,monthly cap reached",
+      "2027-01-19,Opera,60,1.00,100.00,0.00,monthly cap reached",
+    ]
+    expect named_by(run_bill("2027-01-16 2027-01-31")) == "2027-W03"
+
+    change_first_week("== Friday", "Friday")
+    reason = "it needs the line == Friday 2027-01-08 == just once, and in its place"
+    for (period, harm) in [
+      ("2027-01-16 2027-01-31", "can't be counted toward its month's cap"),
+      ("2027-01", "can't be billed"),
+    ] {
+      expect run_bill(period)
+        == CommandResult { exit_code: 1, stderr: "timesheet: \"2027-W01\" {harm}: {reason}\n" }
+    }
+  })
+}
+
+fn record(all: [activity.Write]) {
+  for write in all {
+    path = "s/.timesheet/journal/{time.date(write.at)}.jsonl"
+    entry = "\"type\":\"write\",\"project\":\"{write.project}\",\"trace\":\"saved\""
+    line = "\{{entry},\"file\":\"{write.file}\",\"at\":\"{write.at}\"}\n"
+    write_file(path, ((read_file(path) else "").bytes) + line)
+  }
+}
+
+test "a bill has her notes beside a night's output, and none of the output" with scenarios {
+  with_settings("rate 100\n", () => {
+    record(
+      samples.her_hour()
+        + samples.results()
+        + samples.writes("Opera", "notes.odt", "21:04", [0, 1500])
+    )
+    expect csv_rows("2027-01") == ["2027-01-04,Opera,90,1.50,100.00,150.00,"]
+    expect named_by(run_bill("2027-01")) == "2027-W01"
+  })
+}
+
+test "a bill leaves out a sync across projects, unless it pauses for over ten seconds"
+    with scenarios {
+  with_settings("rate 100\n", () => {
+    for (day, second) in [(0, 10), (1, 11)] {
+      sync = samples.pdfs("Big Hall", 4, "10:29") + samples.pdfs("Studio", 4, "10:29:{second}")
+      record((samples.her_early_hour() + sync).map(write => activity.Write {
+        ..write,
+        at: write.at + 24h * day,
+      }))
+    }
+
+    expect csv_rows("2027-01") == [
+      "2027-01-05,Big Hall,30,0.50,100.00,50.00,",
+      "2027-01-04,Opera,60,1.00,100.00,100.00,",
+      "2027-01-05,Opera,60,1.00,100.00,100.00,",
+    ]
   })
 }
