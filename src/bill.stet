@@ -11,7 +11,7 @@ import ./rates { Hourly, Money, Rate, is_same_name }
 pub data Item { date: Date, project: Text, minutes: Size, notes: List<Text> = [] }
 
 // A row with no rate has no amount. A lowered one is charged what was left of its project's cap.
-pub data Row { item: Item, rate: Hourly?, amount: Money?, is_lowered: Bool = false }
+pub data BillRow { item: Item, rate: Hourly?, amount: Money?, is_lowered: Bool = false }
 
 fn amount(minutes: Size, rate: Hourly) -> Money {
   // It's the nearest cent, with a half rounding up.
@@ -20,12 +20,12 @@ fn amount(minutes: Size, rate: Hourly) -> Money {
   Money.units((minutes * rate.units + 30) / 60)
 }
 
-fn priced(item: Item, all: [Rate]) -> Row {
+fn priced(item: Item, all: [Rate]) -> BillRow {
   claim result.item == item and result.rate == rates.in_force(all, item.project, item.date)?.hourly
   claim result.amount == result.rate.map(rate => amount(item.minutes, rate))
 
   rate = rates.in_force(all, item.project, item.date)?.hourly
-  Row { item, rate, amount: rate.map(hourly => amount(item.minutes, hourly)) }
+  BillRow { item, rate, amount: rate.map(hourly => amount(item.minutes, hourly)) }
 }
 
 // The rows that share a cap: those of one name, in any case, in one calendar month.
@@ -38,30 +38,34 @@ fn Item.account(self) -> Account {
   Account { name: @project.lower_ascii(), month: @date.year_month() }
 }
 
-fn Row.limited_to(self, left: Money) -> Row {
+fn BillRow.limited_to(self, left: Money) -> BillRow {
   if @amount is some(full) and full > left {
-    Row { ..self, amount: left, is_lowered: true }
+    BillRow { ..self, amount: left, is_lowered: true }
   } else {
     self
   }
 }
 
-spec fn cents(row: Row) -> Int { row.amount?.units else 0 }
+spec fn cents(row: BillRow) -> Int { row.amount?.units else 0 }
 
 // What the rows charge one account, in cents.
-spec fn spent(rows: [Row], account: Account) -> Int {
+spec fn spent(rows: [BillRow], account: Account) -> Int {
   rows.sum(row => if row.item.account() == account { cents(row) } else { 0 })
 }
 
 // What a row is charged, if its account's earlier rows would come to `earlier` cents with no cap.
-spec fn due(row: Row, earlier: Int, limits: [Cap]) -> Row {
+spec fn due(row: BillRow, earlier: Int, limits: [Cap]) -> BillRow {
   cap = caps.in_force(limits, row.item.project) else return row
   left = max(cap.units - max(earlier, 0), 0)
-  if cents(row) > left { Row { ..row, amount: Money.units(left), is_lowered: true } } else { row }
+  if cents(row) > left {
+    BillRow { ..row, amount: Money.units(left), is_lowered: true }
+  } else {
+    row
+  }
 }
 
 // The rows use up their caps in the order that they're given.
-fn capped(full: [Row], limits: [Cap]) -> List<Row> {
+fn capped(full: [BillRow], limits: [Cap]) -> List<BillRow> {
   proved require every row in full { cents(row) >= 0 }
   claim result.size == full.size
   claim every i in 0..full.size {
@@ -72,7 +76,7 @@ fn capped(full: [Row], limits: [Cap]) -> List<Row> {
     if caps.in_force(limits, account.name) is some(cap) { spent(result, account) <= cap.units }
   }
 
-  var used = Map<Account, Money>(), found = List<Row>()
+  var used = Map<Account, Money>(), found = List<BillRow>()
   for done, row in full {
     invariant found.size == done
     invariant every i in 0..done {
@@ -102,7 +106,7 @@ fn capped(full: [Row], limits: [Cap]) -> List<Row> {
 
 // A row for each item, whichever bill it's on. The caps are used in order of date, and then of
 // name.
-fn charged_rows(items: [Item], all: [Rate], limits: [Cap]) -> List<Row> {
+fn charged_rows(items: [Item], all: [Rate], limits: [Cap]) -> List<BillRow> {
   spec full = items.map(item => priced(item, all))
   claim is_permutation(result.map(row => row.item), items)
   claim every row in result { is_fair(row, priced(row.item, all), limits) }
@@ -129,7 +133,7 @@ fn charged_rows(items: [Item], all: [Rate], limits: [Cap]) -> List<Row> {
 }
 
 // A cap only lowers an amount, only in a project that it names, and never without saying so.
-spec fn is_fair(row: Row, full: Row, limits: [Cap]) -> Bool {
+spec fn is_fair(row: BillRow, full: BillRow, limits: [Cap]) -> Bool {
   if not row.is_lowered { return row == full }
 
   row.item == full.item
@@ -140,7 +144,7 @@ spec fn is_fair(row: Row, full: Row, limits: [Cap]) -> Bool {
 }
 
 // A sheet gives each name one figure for a day.
-spec fn has_no_repeats(rows: [Row]) -> Bool {
+spec fn has_no_repeats(rows: [BillRow]) -> Bool {
   every later in 0..rows.size {
     every earlier in 0..later {
       rows[earlier].item.date != rows[later].item.date
@@ -153,7 +157,7 @@ spec fn comes_before(a: Item, b: Item) -> Bool {
   a.account() == b.account() and (a.date < b.date or (a.date == b.date and a.project < b.project))
 }
 
-spec fn spent_before(row: Row, rows: [Row]) -> Int {
+spec fn spent_before(row: BillRow, rows: [BillRow]) -> Int {
   rows.sum(other => if comes_before(other.item, row.item) { cents(other) } else { 0 })
 }
 
@@ -198,7 +202,7 @@ pub fn Scope.days_counted(self, items: [Item], limits: [Cap]) -> Period {
 
 // Projects are in alphabetical order, and their days in order of date. Items from before the period
 // get no row, but still use up their month's cap.
-pub fn rows(items: [Item], scope: Scope, all: [Rate], limits: [Cap] = []) -> List<Row> {
+pub fn rows(items: [Item], scope: Scope, all: [Rate], limits: [Cap] = []) -> List<BillRow> {
   // It has a row for each item with time in its scope, and no other.
   claim is_permutation(result.map(row => row.item), items.filter(item => scope.bills(item)))
 
@@ -242,7 +246,7 @@ pub fn unmatched(mentions: [Mention], items: [Item], period: Period) -> List<Men
 pub data Total { minutes: Int, amount: Money? }
 
 // A total that includes a row with no rate has no amount.
-pub fn total_of(rows: [Row]) -> Total {
+pub fn total_of(rows: [BillRow]) -> Total {
   claim result.minutes == rows.sum(row => row.item.minutes)
   claim (result.amount is none) == rows.any(row => row.amount is none)
   claim if result.amount is some(sum) { sum.units == rows.sum(row => cents(row)) }

@@ -117,7 +117,7 @@ test "caps lower the rows as she would by hand, a day at a time" (
     project: only.map(name => spellings[name]),
   }
 
-  var expected = List<Row>()
+  var expected = List<BillRow>()
   for is_dome in [true, false] {
     cap = lines.last_where(((_, name)) => (name == 0) == is_dome)?.0
     var sum = 0
@@ -128,11 +128,16 @@ test "caps lower the rows as she would by hand, a day at a time" (
         minutes = sheets.get((offset, name)) else continue
         if (name == 0) != is_dome or minutes == 0 { continue }
         own = Item { date: today, project: spellings[name], minutes }
-        var row = Row { item: own, rate: none, amount: none }
+        var row = BillRow { item: own, rate: none, amount: none }
         if offset >= 3 {
           due = if cap is some(most) and sum + minutes > most { most - sum } else { Int(minutes) }
           sum += due
-          row = Row { ..row, rate: 60, amount: Money.units(due * 100), is_lowered: due != minutes }
+          row = BillRow {
+            ..row,
+            rate: 60,
+            amount: Money.units(due * 100),
+            is_lowered: due != minutes,
+          }
         }
 
         if offset >= start and only.map(n => n == 0) != (not is_dome) { expected.push(row) }

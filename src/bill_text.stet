@@ -1,12 +1,12 @@
 // Puts a bill's rows into words, for a client or for a spreadsheet.
 import csv
-import ./bill { Row, Scope }
+import ./bill { BillRow, Scope }
 import ./evidence { hours }
 import ./rates { Money }
 
 fn money(amount: Money?) -> Text { amount?.text() else "" }
 
-fn notes_of(row: Row) -> Text {
+fn notes_of(row: BillRow) -> Text {
   var notes = copy row.item.notes
   if row.is_lowered { notes.push("monthly cap reached") }
 
@@ -18,24 +18,24 @@ fn columns(label: Str, time: Str, rate: Str, amount: Str, notes: Str = "") -> Te
   "{"{line}  {notes}".trim_end()}\n"
 }
 
-fn row_line(row: Row) -> Text {
+fn row_line(row: BillRow) -> Text {
   time = hours(row.item.minutes)
   columns("  {row.item.date}", time, money(row.rate), money(row.amount), notes_of(row))
 }
 
-fn total_line(label: Str, rows: [Row]) -> Text {
+fn total_line(label: Str, rows: [BillRow]) -> Text {
   total = bill.total_of(rows)
   columns(label, hours(total.minutes), "", money(total.amount))
 }
 
-fn project_table(project: Str, rows: [Row]) -> Text {
+fn project_table(project: Str, rows: [BillRow]) -> Text {
   "{project}\n"
     + columns("  Date", "Hours", "Rate", "Amount")
     + rows.map(row => row_line(row)).join("")
     + total_line("  Total", rows)
 }
 
-pub fn plain(rows: [Row], scope: Scope) -> Text {
+pub fn plain(rows: [BillRow], scope: Scope) -> Text {
   heading = "Bill for {scope.period.first} to {scope.period.last}\n\n"
   if rows.is_empty() { return heading + "Nothing to bill.\n" }
 
@@ -51,7 +51,7 @@ fn decimal_hours(minutes: Size) -> Hundredths {
   Hundredths.from_ratio(minutes, 60, :half_up) else panic("a row has a day's minutes")
 }
 
-pub fn as_csv(rows: [Row]) -> Text {
+pub fn as_csv(rows: [BillRow]) -> Text {
   var text = "date,project,minutes,hours,rate,amount,notes\n"
   for row in rows {
     cells = [

@@ -8,7 +8,7 @@ fn january(project: Text? = none) -> Scope {
   Scope { period: Period { first: date("2027-01-01"), last: date("2027-01-31") }, project }
 }
 
-fn rows_for(scope: Scope, limits: [Cap] = []) -> List<Row> {
+fn rows_for(scope: Scope, limits: [Cap] = []) -> List<BillRow> {
   items = [
     Item { date: date("2027-01-04"), project: "Opera", minutes: 50, notes: ["visit", "=call"] },
     Item { date: date("2027-01-04"), project: "Hall, big", minutes: 1, notes: [`the "box"`] },

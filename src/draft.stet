@@ -2,18 +2,18 @@
 import unicode
 import zone { Zone }
 import ./activity { Judged, Notice, are_in_order }
-import ./billing { Charge }
+import ./project_hours { Charge }
 import ./calendar { Day, Week }
 import ./corrections { Correction }
 import ./evidence { hours }
 import ./history { Revision }
 import ./journal { Records }
 import ./judge
-import ./page { Line, Row }
+import ./page { Line, PageRow }
 import ./preferences { Preferences }
 import ./projects
 import ./sessions { Block }
-import ./timesheet { DaySheet, Timesheet }
+import ./ledger { DayLedger, WeekLedger }
 
 const help = [
   "To correct a day, change or delete a block's line, or type a line under the day's heading:",
@@ -83,11 +83,11 @@ pub fn in_section(lines: [Line], section: Int) -> List<Line> {
 }
 
 // What the week comes to, given the lines that are hers.
-fn Facts.timesheet(self, typed: [Line]) -> Timesheet {
+fn Facts.ledger_for(self, typed: [Line]) -> WeekLedger {
   // Each day follows from the saves, and from the lines of hers that are under that day.
   claim result.days.size == 7
   claim every i in 0..7 {
-    result.days[i] == DaySheet.of(
+    result.days[i] == DayLedger.of(
       @judged,
       @days[i],
       @corrections_in(in_section(typed, i + 1), @days[i]),
@@ -95,33 +95,33 @@ fn Facts.timesheet(self, typed: [Line]) -> Timesheet {
     )
   }
 
-  Timesheet.of(List.filled_by(@days.size, i => {
+  WeekLedger.of(List.filled_by(@days.size, i => {
     fixes = @corrections_in(in_section(typed, i + 1), @days[i])
-    DaySheet.of(@judged, @days[i], fixes, @preferences)
+    DayLedger.of(@judged, @days[i], fixes, @preferences)
   }))
 }
 
 // Every line of the program's but a block's begins with a bar, so it can't pass for a correction.
-spec fn is_remark(row: Row) -> Bool {
+spec fn is_remark(row: PageRow) -> Bool {
   row.author is :program and (row.line.text.starts_with("|") or row.line.text.starts_with("  |"))
 }
 
-spec fn are_under(rows: [Row], section: Int) -> Bool {
+spec fn are_under(rows: [PageRow], section: Int) -> Bool {
   every row in rows { row.line.section == section }
 }
 
-spec fn her_lines_in(rows: [Row]) -> [Line] {
+spec fn her_lines_in(rows: [PageRow]) -> [Line] {
   rows.filter(row => row.author is :her).map(row => row.line)
 }
 
-fn remark(section: Int, text: Str) -> Row {
+fn remark(section: Int, text: Str) -> PageRow {
   claim is_remark(result) and result.line.section == section
 
   bar = if section == 0 { "|" } else { "  |" }
-  Row { line: Line { section, text: "{bar}{" {text}".trim_end()}" }, author: :program }
+  PageRow { line: Line { section, text: "{bar}{" {text}".trim_end()}" }, author: :program }
 }
 
-fn remarks(section: Int, texts: [Text]) -> List<Row> {
+fn remarks(section: Int, texts: [Text]) -> List<PageRow> {
   claim are_under(result, section) and every row in result { is_remark(row) }
   claim result.size == texts.size
   claim every i in 0..texts.size { result[i] == remark(section, texts[i]) }
@@ -129,14 +129,14 @@ fn remarks(section: Int, texts: [Text]) -> List<Row> {
   texts.map(text => remark(section, text))
 }
 
-fn block_row(section: Int, day: Day, block: Block) -> Row {
+fn block_row(section: Int, day: Day, block: Block) -> PageRow {
   claim result.author is :program and result.line.section == section
 
   text = Correction { start: block.start, end: block.end, project: block.project }.written(day)
-  Row { line: Line { section, text }, author: :program }
+  PageRow { line: Line { section, text }, author: :program }
 }
 
-fn Facts.block_rows(self, section: Int, day: Day, block: Block) -> List<Row> {
+fn Facts.block_rows(self, section: Int, day: Day, block: Block) -> List<PageRow> {
   proved require block.start < block.end
 
   // The block's line comes first, and the saves behind it follow as remarks.
@@ -155,26 +155,26 @@ fn Facts.block_rows(self, section: Int, day: Day, block: Block) -> List<Row> {
   [block_row(section, day, block)] + remarks(section, support)
 }
 
-fn Facts.drafted_rows(self, section: Int, sheet: DaySheet) -> List<Row> {
+fn Facts.drafted_rows(self, section: Int, ledger: DayLedger) -> List<PageRow> {
   claim are_under(result, section) and every row in result { row.author is :program }
 
   // Each block is there with its saves right below it, and every other line is a remark.
-  claim every block in sheet.blocks {
+  claim every block in ledger.blocks {
     any at in 0..result.size {
-      @block_rows(section, sheet.day, block).is_prefix_of(result[at..])
+      @block_rows(section, ledger.day, block).is_prefix_of(result[at..])
     }
   }
 
   claim every row in result {
-    is_remark(row) or any block in sheet.blocks { row == block_row(section, sheet.day, block) }
+    is_remark(row) or any block in ledger.blocks { row == block_row(section, ledger.day, block) }
   }
 
-  var rows = List<Row>()
-  for block in sheet.blocks {
+  var rows = List<PageRow>()
+  for block in ledger.blocks {
     invariant are_under(rows, section) and every row in rows { row.author is :program }
 
     spec before = rows
-    added = @block_rows(section, sheet.day, block)
+    added = @block_rows(section, ledger.day, block)
     rows.extend(added)
     prove added.is_prefix_of(rows[before.size..])
   }
@@ -207,15 +207,15 @@ fn Facts.reply(self, line: Line, day: Day, below: [Line]) -> List<Text> {
 }
 
 // Her lines in their order, each followed by the program's reply.
-fn with_replies(typed: [Line], reply: fn(Int) -> List<Text>) -> List<Row> {
-  claim every line in typed { result.has(Row { line, author: :her }) }
+fn with_replies(typed: [Line], reply: fn(Int) -> List<Text>) -> List<PageRow> {
+  claim every line in typed { result.has(PageRow { line, author: :her }) }
   claim her_lines_in(result) == typed
   claim every row in result { row.author is :her or is_remark(row) }
   claim every row in result {
     any line in typed { row.line.section == line.section }
   }
 
-  var rows = List<Row>()
+  var rows = List<PageRow>()
   for i, line in typed {
     invariant her_lines_in(rows) == typed[..i]
     invariant every row in rows { row.author is :her or is_remark(row) }
@@ -223,7 +223,7 @@ fn with_replies(typed: [Line], reply: fn(Int) -> List<Text>) -> List<Row> {
       any each in typed { row.line.section == each.section }
     }
 
-    rows.push(Row { line, author: :her })
+    rows.push(PageRow { line, author: :her })
     rows.append(remarks(line.section, reply(i)))
   }
 
@@ -236,26 +236,15 @@ fn titled(title: Str, lines: [Text]) -> List<Text> {
   if lines.is_empty() { [] } else { ["", title] + lines.map(line => indented(line)) }
 }
 
-pub fn total_of(charges: [Charge]) -> Charge {
-  claim result.worked == charges.sum(charge => charge.worked)
-  claim result.billed == charges.sum(charge => charge.billed)
-
-  Charge {
-    project: "Total",
-    worked: charges.sum(charge => charge.worked),
-    billed: charges.sum(charge => charge.billed),
-  }
-}
-
 fn totals(title: Str, charges: [Charge]) -> List<Text> {
   // Below its title, it has a line for each charge, and then one for their sum.
   claim result.size == if charges.is_empty() { 0 } else { charges.size + 3 }
   claim every i, charge in charges { result[i + 2] == indented(charge_line(charge)) }
-  claim charges.is_empty() or result.last() == indented(charge_line(total_of(charges)))
+  claim charges.is_empty() or result.last() == indented(charge_line(project_hours.sum_of(charges)))
 
   if charges.is_empty() { return [] }
 
-  titled(title, (charges + [total_of(charges)]).map(each => charge_line(each)))
+  titled(title, (charges + [project_hours.sum_of(charges)]).map(each => charge_line(each)))
 }
 
 fn charge_line(charge: Charge) -> Text {
@@ -263,30 +252,30 @@ fn charge_line(charge: Charge) -> Text {
   "{hours(charge.billed).pad_start(5)}  {charge.project}{exact}"
 }
 
-fn Facts.day_rows(self, section: Int, sheet: DaySheet, typed: [Line]) -> List<Row> {
+fn Facts.day_rows(self, section: Int, ledger: DayLedger, typed: [Line]) -> List<PageRow> {
   proved require every line in typed { line.section == section }
   claim are_under(result, section)
-  claim every line in typed { result.has(Row { line, author: :her }) }
+  claim every line in typed { result.has(PageRow { line, author: :her }) }
 
-  // The day begins with the sheet's blocks, and the program writes no other line that bills time.
-  spec blocks = @drafted_rows(section, sheet)
+  // The day begins with the ledger's blocks, and the program writes no other line that bills time.
+  spec blocks = @drafted_rows(section, ledger)
   claim blocks.is_prefix_of(result)
   claim every i in blocks.size..result.size { result[i].author is :her or is_remark(result[i]) }
 
-  // It has just her lines, in their order, and it ends with the sheet's charges.
+  // It has just her lines, in their order, and it ends with the ledger's charges.
   claim her_lines_in(result) == typed
-  spec billed = remarks(section, totals("Billed:", sheet.charges))
+  spec billed = remarks(section, totals("Billed:", ledger.charges))
   claim billed.size <= result.size and result[result.size - billed.size..] == billed
 
-  day = sheet.day
-  drafted = @drafted_rows(section, sheet)
+  day = ledger.day
+  drafted = @drafted_rows(section, ledger)
   hers = with_replies(typed, i => @reply(typed[i], day, typed[i + 1..]))
   left_out = remarks(
     section,
     titled("Not billed:", evidence.discounted(@judged, day))
       + titled("The watcher:", evidence.watch_notices(@notices, day)),
   )
-  charged = remarks(section, totals("Billed:", sheet.charges))
+  charged = remarks(section, totals("Billed:", ledger.charges))
   prove her_lines_in(drafted).is_empty()
     and her_lines_in(left_out).is_empty()
     and her_lines_in(charged).is_empty()
@@ -296,18 +285,18 @@ fn Facts.day_rows(self, section: Int, sheet: DaySheet, typed: [Line]) -> List<Ro
 pub const outside_days =
   "CHECK: the line above changes no hours. Put it under a day, or begin a note with #."
 
-fn rows_outside_days(typed: [Line]) -> List<Row> {
+fn rows_outside_days(typed: [Line]) -> List<PageRow> {
   claim every row in result { row.author is :her or is_remark(row) }
   claim every row in result {
     any line in typed { row.line.section == line.section }
   }
 
-  claim every line in typed { result.has(Row { line, author: :her }) }
+  claim every line in typed { result.has(PageRow { line, author: :her }) }
 
   with_replies(typed, i => if typed[i].text.trim().starts_with("#") { [] } else { [outside_days] })
 }
 
-fn Facts.top_rows(self, charges: [Charge]) -> List<Row> {
+fn Facts.top_rows(self, charges: [Charge]) -> List<PageRow> {
   claim are_under(result, 0) and every row in result { is_remark(row) }
 
   // The week's charges are right below the first line.
@@ -326,35 +315,35 @@ fn Facts.top_rows(self, charges: [Charge]) -> List<Row> {
   remarks(0, lines)
 }
 
-spec fn rows_under(rows: [Row], section: Int) -> [Row] {
+spec fn rows_under(rows: [PageRow], section: Int) -> [PageRow] {
   rows.filter(row => row.line.section == section)
 }
 
 spec fn is_day(section: Int) -> Bool { 1 <= section <= 7 }
 
 // The whole draft, given the lines that are hers.
-fn Facts.rows(self, typed: [Line]) -> List<Row> {
-  claim every line in typed { result.has(Row { line, author: :her }) }
+fn Facts.rows(self, typed: [Line]) -> List<PageRow> {
+  claim every line in typed { result.has(PageRow { line, author: :her }) }
 
-  // The top and each day show the timesheet that follows from her lines, and nothing else bills
+  // The top and each day show the ledger that follows from her lines, and nothing else bills
   // time.
-  spec sheet = @timesheet(typed)
-  claim @top_rows(sheet.charges).is_prefix_of(result)
+  spec ledger = @ledger_for(typed)
+  claim @top_rows(ledger.charges).is_prefix_of(result)
   claim every section in 1..8 {
     rows_under(result, section)
-      == @day_rows(section, sheet.days[section - 1], in_section(typed, section))
+      == @day_rows(section, ledger.days[section - 1], in_section(typed, section))
   }
 
   claim every row in result {
     is_day(row.line.section) or row.author is :her or is_remark(row)
   }
 
-  week = @timesheet(typed)
+  week = @ledger_for(typed)
   var rows = @top_rows(week.charges)
   spec top = rows
   for section in 0..page.last_section + 1 {
     invariant every line in typed {
-      if line.section < section { rows.has(Row { line, author: :her }) }
+      if line.section < section { rows.has(PageRow { line, author: :her }) }
     }
 
     invariant top.is_prefix_of(rows)
@@ -419,7 +408,7 @@ fn Facts.strikes(self, edits: page.Edits, typed_before: [Line]) -> List<Line> {
     before = @corrections_in(in_section(typed_before, section), day)
     removed = @corrections_in(in_section(edits.removed, section), day)
     minutes = corrections.apply(@under_changed_lines(day, before, fixes), removed)
-    for gone in timesheet.uncorrected_blocks(minutes, fixes) {
+    for gone in ledger.uncorrected_blocks(minutes, fixes) {
       strike = Correction { start: gone.start, end: gone.end, project: none }
       text = "{strike.written(day)}  # {strike_note}{gone.project}"
       lines.push(Line { section, text })
@@ -430,16 +419,16 @@ fn Facts.strikes(self, edits: page.Edits, typed_before: [Line]) -> List<Line> {
 }
 
 // `found` is what her draft has now, and `written` is what it had when the program wrote it.
-pub fn Facts.recalculate(self, found: [Line], written: Revision) -> List<Row> {
+pub fn Facts.recalculate(self, found: [Line], written: Revision) -> List<PageRow> {
   // Whatever the journal and the settings are, each line that she typed or changed is in the new
   // draft, to the letter and under the same day.
   claim every line in found {
-    written.drafted.has(line.squeezed()) or result.has(Row { line, author: :her })
+    written.drafted.has(line.squeezed()) or result.has(PageRow { line, author: :her })
   }
 
   // That goes for a line at the foot of a day even if it reads like a block.
   claim every i, line in found {
-    if page.is_at_foot(found, i) { result.has(Row { line, author: :her }) }
+    if page.is_at_foot(found, i) { result.has(PageRow { line, author: :her }) }
   }
 
   // The draft is worked out from those lines. What she deleted goes above them, so they overrule

@@ -14,7 +14,7 @@ fn facts_of(all: [Write]) -> Facts {
   Facts.of(Week.of(date("2027-01-04")), Records { writes: all }, Preferences {}, berlin())
 }
 
-fn section_text(rows: [Row], section: Int) -> Text {
+fn section_text(rows: [PageRow], section: Int) -> Text {
   rows.filter(row => row.line.section == section).map(row => row.line.text).join("\n")
 }
 
@@ -72,17 +72,17 @@ test "the week adds up its days, and a session is split at local midnight" {
 }
 
 // Recalculates a draft, after `change` has edited its text as she would.
-fn after_edit(rows: [Row], facts: Facts, change: fn(Text) -> Text) -> List<Row> {
+fn after_edit(rows: [PageRow], facts: Facts, change: fn(Text) -> Text) -> List<PageRow> {
   edited = change(page.render(rows, facts.day_titles(), "r"))
   found = page.parse(edited, facts.day_titles()) else panic("it has its end line")
   facts.recalculate(found.lines, Revision.of(rows))
 }
 
-fn her_lines(rows: [Row]) -> List<Text> {
+fn her_lines(rows: [PageRow]) -> List<Text> {
   rows.filter(row => row.author is :her).map(row => row.line.text)
 }
 
-fn monday_after(from: Str, to: Str) -> List<Row> {
+fn monday_after(from: Str, to: Str) -> List<PageRow> {
   facts = facts_of(monday_writes())
   after_edit(facts.rows([]), facts, text => text.replace(from, to))
 }
@@ -145,7 +145,7 @@ type Step = save(Slot, Hall) | copy_in(Slot, Hall) | correct(Slot, Slot, Hall?) 
 fn clock(slot: Int) -> Text { calendar.ClockTime { minutes: 540 + slot * 5 }.written() }
 
 // Reads who is billed from the draft's own text, and checks that no two blocks overlap.
-fn billed_by_text(rows: [Row]) -> Map<Int, Text> {
+fn billed_by_text(rows: [PageRow]) -> Map<Int, Text> {
   var owners = Map<Int, Text>()
   for row in rows {
     if row.line.text.trim().starts_with("|") { continue }
@@ -165,7 +165,7 @@ fn minutes_in(time: Str) -> Int {
 }
 
 // Checks that each block is directly followed by the times of its saves, or by the one it leads to.
-fn check_evidence(rows: [Row], facts: Facts) {
+fn check_evidence(rows: [PageRow], facts: Facts) {
   saves = saves_among(facts.judged)
   for i, row in rows {
     if row.author is :her or not row.line.text[0].is_digit() { continue }
@@ -255,7 +255,7 @@ fn facts_in_utc(all: [Write], settings: Str = "") -> Facts {
 }
 
 // The week's drafted blocks, each after the name of its day.
-fn blocks_in(rows: [Row]) -> List<Text> {
+fn blocks_in(rows: [PageRow]) -> List<Text> {
   rows
     .filter(row => row.author is :program and row.line.text[0].is_digit())
     .map(row => "{["Mon", "Tue"][row.line.section - 1]} {row.line.text}")
@@ -265,7 +265,7 @@ fn blocks_for(all: [Write], settings: Str = "") -> List<Text> {
   blocks_in(facts_in_utc(all, settings).rows([]))
 }
 
-fn bills_in_all(rows: [Row], total: Str) -> Bool {
+fn bills_in_all(rows: [PageRow], total: Str) -> Bool {
   section_text(rows, 0).contains(" {total}  Total\n")
 }
 
@@ -394,7 +394,7 @@ fn her_morning() -> Facts {
 }
 
 // She replaces her morning's block with `typed`, and after a recalculation changes `from` to `to`.
-fn morning_after(typed: Str, from: Str, to: Str) -> List<Row> {
+fn morning_after(typed: Str, from: Str, to: Str) -> List<PageRow> {
   facts = her_morning()
   rows = after_edit(facts.rows([]), facts, text => text.replace("09:00-12:00 Opera", typed))
   after_edit(rows, facts, text => text.replace(from, to))
@@ -436,7 +436,7 @@ test "a line that she takes back leaves no trace, whatever her other lines are" 
 }
 
 // Where one of the blocks is, and how many lines it has with its saves.
-fn any_block(rows: [Row], edit rng: random.Rng) -> (Int, Int) {
+fn any_block(rows: [PageRow], edit rng: random.Rng) -> (Int, Int) {
   at = rng.choice(List.filled_by(rows.size, i => i).filter(i => not rows[i].line.has_bar()))
     else panic("each save is in a block")
   saves = rows[at + 1..].find_where(row => not row.line.has_bar() or row.line.text == "  |")
@@ -444,7 +444,7 @@ fn any_block(rows: [Row], edit rng: random.Rng) -> (Int, Int) {
 }
 
 // Whether a line of the program's has a bar, and is the only one that reads so.
-fn marks_a_place(row: Row, rows: [Row]) -> Bool {
+fn marks_a_place(row: PageRow, rows: [PageRow]) -> Bool {
   row.line.has_bar() and rows.count(other => other.line == row.line) == 1
 }
 
@@ -469,7 +469,7 @@ test "the lines that she typed are hers, whatever they read like, and no others 
     if rng.chance(0.5) { monday.remove_range(from + 1, from + size) }
 
     (at, length) = any_block(monday, edit rng)
-    retyped = Row { ..monday[at], author: :her }
+    retyped = PageRow { ..monday[at], author: :her }
     monday.remove_range(at, at + [0, 1, length][rng.below(3)])
     to = rng.below(monday.size + 1)
     if not monday[min(at, to)..max(at, to)].any(row => marks_a_place(row, written)) { return }
@@ -478,7 +478,7 @@ test "the lines that she typed are hers, whatever they read like, and no others 
 
   times = "{clock(rng.below(12))}-{clock(rng.between(12, 60))}"
   other = Line { section: 1, text: "{times} {["Studio", "unbilled"][rng.below(2)]}" }
-  monday.insert(rng.below(monday.size + 1), Row { line: other, author: :her })
+  monday.insert(rng.below(monday.size + 1), PageRow { line: other, author: :her })
 
   found = written.filter(row => row.line.section == 0) + monday
   rows = facts.recalculate(found.map(row => row.line), Revision.of(written))

@@ -4,7 +4,7 @@
 import codec
 import json { Json }
 import sha256
-import ./page { Line, Row }
+import ./page { Line, PageRow }
 
 // Revisions mostly share their lines, so each has positions in one list of them. `revisions` has
 // those of the program's lines, and `typed` those of hers, if the revision had any.
@@ -21,7 +21,7 @@ pub fn History.new() -> History { History {} }
 // The lines that a draft had when it was written, squeezed: the program's and hers.
 pub data Revision { drafted: List<Line> = [], typed: List<Line> = [] }
 
-pub fn Revision.of(rows: [Row]) -> Revision {
+pub fn Revision.of(rows: [PageRow]) -> Revision {
   Revision {
     drafted: rows.filter(row => row.author is :program).map(row => row.line.squeezed()),
     typed: rows.filter(row => row.author is :her).map(row => row.line.squeezed()),
@@ -53,7 +53,7 @@ fn History.positions_of(edit self, lines: [Line]) -> List<Size> {
 }
 
 // Returns the revision's name.
-pub fn History.remember(edit self, rows: [Row]) -> Text {
+pub fn History.remember(edit self, rows: [PageRow]) -> Text {
   revision = Revision.of(rows)
   name = revision.name()
 
@@ -91,7 +91,10 @@ pub fn History.most_like(self, found: [Line]) -> Revision? {
   @recall(name)
 }
 
-test "each revision gives back the program's lines and hers" (first: List<Row>, second: List<Row>) {
+test "each revision gives back the program's lines and hers" (
+  first: List<PageRow>,
+  second: List<PageRow>,
+) {
   var history = History.new()
   names = [history.remember(first), history.remember(second)]
   saved = json.decode_saved<History>(json.encode(history))

@@ -18,7 +18,7 @@ import ./calendar { Week }
 import ./journal { Entry }
 import ./period { Period }
 import ./projects { Project }
-import ./sheets { Outcome, Sheets }
+import ./sheet_folder { Outcome, SheetFolder }
 import ./watcher
 
 // Drafts a weekly timesheet from the saves in your project folders.
@@ -50,7 +50,7 @@ BillOptions is cli.Cli { project as "--project NAME" }
 
 const drafting_interval = 15m
 
-fn update_draft(sheets: Sheets, week: Week) -> Outcome {
+fn update_draft(sheets: SheetFolder, week: Week) -> Outcome {
   sheets.redraft(week) catch e {
     fail error.other("the draft for {week.name()} wasn't updated: {e}")
   }
@@ -61,7 +61,7 @@ fn warn(problem: LogLine) {
   if not tasks.is_canceled() { Log.line(problem) }
 }
 
-fn draft_weeks_due(sheets: Sheets) {
+fn draft_weeks_due(sheets: SheetFolder) {
   for week in sheets.weeks_due(Clock.now()) {
     _ = update_draft(sheets, week) catch e { warn("{e}") }
   }
@@ -78,7 +78,7 @@ fn warn_of_namesakes(all: [Project]) -> List<Entry> {
 
 // A draft that can't be updated is only reported, since the recording has to go on. The warnings
 // go in the journal first, so that the first draft has them.
-fn keep_drafting(sheets: Sheets, take warnings: List<Entry>) {
+fn keep_drafting(sheets: SheetFolder, take warnings: List<Entry>) {
   claim succeeds
 
   while not tasks.is_canceled() {
@@ -91,7 +91,7 @@ fn keep_drafting(sheets: Sheets, take warnings: List<Entry>) {
   }
 }
 
-fn watch(sheets: Sheets, folders: [cli.File]) {
+fn watch(sheets: SheetFolder, folders: [cli.File]) {
   all = folders.map(folder => Project.of(folder.path(), folder.text()))
   watched = projects.each_with_others(all)
   for (project, others) in watched {
@@ -118,13 +118,13 @@ fn watch(sheets: Sheets, folders: [cli.File]) {
   if received is some(signal) { Signals.exit_with_signal(signal) }
 }
 
-fn check_exists(sheets: Sheets) {
+fn check_exists(sheets: SheetFolder) {
   if not sheets.exists() {
     fail error.other("{sheets.folder.display()} has no timesheets. Start with: timesheet watch")
   }
 }
 
-fn draft(sheets: Sheets, date: Date?) {
+fn draft(sheets: SheetFolder, date: Date?) {
   check_exists(sheets)
   week = Week.of(date else sheets.time_zone().to_local(Clock.now()).date)
   if update_draft(sheets, week) is :final {
@@ -134,9 +134,9 @@ fn draft(sheets: Sheets, date: Date?) {
   Console.print("{sheets.draft_file(week).path().display()}")
 }
 
-fn print_bill(sheets: Sheets, words: PeriodWords, options: BillOptions) {
+fn print_bill(sheets: SheetFolder, words: PeriodWords, options: BillOptions) {
   // No bill is printed if a week is missing from it.
-  claim before io.write_stdout(_) { Sheets.hours never failed }
+  claim before io.write_stdout(_) { SheetFolder.hours never failed }
 
   scope = Scope {
     period: Period.parse(words) else panic("the command line was checked"),
@@ -178,9 +178,9 @@ fn run(options: Options) {
     else fail error.other("HOME isn't set, so give --sheets")
 
   match options.command {
-    :watch(folders) => watch(Sheets.at(folder), folders)
-    :draft(date) => draft(Sheets.at(folder), date)
-    :bill(words, billing) => print_bill(Sheets.at(folder), words, billing)
+    :watch(folders) => watch(SheetFolder.at(folder), folders)
+    :draft(date) => draft(SheetFolder.at(folder), date)
+    :bill(words, billing) => print_bill(SheetFolder.at(folder), words, billing)
   }
 }
 

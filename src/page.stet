@@ -9,7 +9,7 @@ pub type Section = Int where 0 <= it <= last_section
 pub data Line { section: Section, text: Text }
 
 pub type Author = program | her
-pub data Row { line: Line, author: Author }
+pub data PageRow { line: Line, author: Author }
 
 const end_prefix = "== End of draft "
 
@@ -23,7 +23,7 @@ pub fn Line.squeezed(self) -> Line { Line { section: @section, text: squeezed(@t
 // Of the program's lines, all but the blocks' do.
 pub fn Line.has_bar(self) -> Bool { @text.trim_start().starts_with("|") }
 
-pub fn render(rows: [Row], day_titles: [Text], revision: Str) -> Text {
+pub fn render(rows: [PageRow], day_titles: [Text], revision: Str) -> Text {
   var text = ""
   for section in 0..=last_section {
     if section == last_section {

@@ -3,7 +3,7 @@ const titles: List<Text> = ["Mon", "Tue", "Wed", "Thu", "Fri", "Sat", "Sun"]
 fn line(section: Int, text: Str) -> Line { Line { section, text } }
 
 fn rendered(lines: [Line]) -> Text {
-  render(lines.map(each => Row { line: each, author: :her }), titles, "r1")
+  render(lines.map(each => PageRow { line: each, author: :her }), titles, "r1")
 }
 
 test "lines are read back in their sections, to the letter" (typed: List<(Section, Text)>) {

@@ -58,7 +58,7 @@ pub BadSetting is Shown {
   }
 }
 
-fn parse_hours(text: Str) -> Hours? {
+fn parse_night(text: Str) -> Hours? {
   (start, end) = text.cut('-')
   Hours { start: (try ClockTime.parse(start)).minutes, end: (try ClockTime.parse(try end)).minutes }
 }
@@ -80,7 +80,7 @@ fn Preferences.set(edit self, name: Str, value: Str, line_number: Int) -> Text? 
     "pause" => @pacing.pause = parse_minutes(value) else return "minutes from 1 to 1440"
     "lead-in" => @pacing.lead_in = parse_minutes(value) else return "minutes from 1 to 1440"
     "round" => @step = parse_step(value) else return "minutes from 1 to 60"
-    "night" => @night = parse_hours(value) else return "hours such as 23:00-06:00"
+    "night" => @night = parse_night(value) else return "hours such as 23:00-06:00"
     "automatic" => @automatic.push(parse_pattern(value) else return "a pattern such as *.log")
     "hands-on" => @hands_on.push(parse_pattern(value) else return "a pattern such as *.wav")
     "rate" => {

@@ -7,7 +7,7 @@ import ./activity { Event, Notice }
 import ./journal { Entry, Journal }
 import ./projects { Project }
 import ./recorder { Recorder }
-import ./sheets { Sheets }
+import ./sheet_folder { SheetFolder }
 
 const busy_tick = 1s
 const idle_tick = 1m
@@ -27,7 +27,7 @@ type Watcher {
 
 // Watches until the task is canceled. A folder that can't be watched, as on a disk that isn't
 // mounted, is tried again each minute.
-pub fn watch(project: Project, others: [Project], sheets: Sheets) {
+pub fn watch(project: Project, others: [Project], sheets: SheetFolder) {
   // It opens none of her files, and writes only to the journal.
   claim never uses files except [
     io.stat,

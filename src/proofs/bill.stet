@@ -1,7 +1,7 @@
 // Lemmas about a bill's rows.
 part of bill
 
-spec fn is_in_turn(rows: [Row]) -> Bool {
+spec fn is_in_turn(rows: [BillRow]) -> Bool {
   every later in 0..rows.size {
     every earlier in 0..later {
       rows[earlier].item.date < rows[later].item.date
@@ -12,12 +12,12 @@ spec fn is_in_turn(rows: [Row]) -> Bool {
 }
 
 // Once the rows are sorted, those above a row in its account are just those that come before it.
-proof fn rows_above_come_before(rows: [Row], at: Int) {
+proof fn rows_above_come_before(rows: [BillRow], at: Int) {
   require is_in_turn(rows), has_no_repeats(rows), 0 <= at < rows.size
   claim spent(rows[..at], rows[at].item.account()) == spent_before(rows[at], rows)
 }
 
-proof fn caps_go_by_date(full: [Row], in_turn: [Row], found: [Row], limits: [Cap]) {
+proof fn caps_go_by_date(full: [BillRow], in_turn: [BillRow], found: [BillRow], limits: [Cap]) {
   require has_no_repeats(full), is_permutation(in_turn, full), is_in_turn(in_turn)
   require found.size == in_turn.size
   require every i in 0..found.size {
@@ -37,12 +37,12 @@ proof fn caps_go_by_date(full: [Row], in_turn: [Row], found: [Row], limits: [Cap
   permutation_map(in_turn, full, row => due(row, spent_before(row, full), limits))
 }
 
-proof fn some_rows_spend_no_more(rows: [Row], keep: fn(Row) -> Bool, account: Account) {
+proof fn some_rows_spend_no_more(rows: [BillRow], keep: fn(BillRow) -> Bool, account: Account) {
   require every row in rows { cents(row) >= 0 }
   claim spent(rows.filter(keep), account) <= spent(rows, account)
 }
 
-proof fn filters_agree(found: [Row], rows: [Row], items: [Item], keep: fn(Item) -> Bool) {
+proof fn filters_agree(found: [BillRow], rows: [BillRow], items: [Item], keep: fn(Item) -> Bool) {
   require is_permutation(rows.map(row => row.item), items)
   require is_permutation(found, rows.filter(row => keep(row.item)))
   claim is_permutation(found.map(row => row.item), items.filter(keep))
@@ -96,7 +96,7 @@ pub proof fn unread_days_change_nothing(
 }
 
 proof fn same_rows_are_due(
-  full: [Row],
+  full: [BillRow],
   days: Period,
   is_read: fn(Item) -> Bool,
   is_billed: fn(Item) -> Bool,
@@ -152,14 +152,14 @@ pub proof fn bills_by_date(items: [Item], scope: Scope, all: [Rate], limits: [Ca
   }
 }
 
-proof fn filter_twice(rows: [Row], wide: fn(Row) -> Bool, narrow: fn(Row) -> Bool) {
+proof fn filter_twice(rows: [BillRow], wide: fn(BillRow) -> Bool, narrow: fn(BillRow) -> Bool) {
   require every row in rows { wide(row) or not narrow(row) }
   claim identical(rows.filter(wide).filter(narrow), rows.filter(narrow))
 }
 
 proof fn counted_days_suffice(
-  row: Row,
-  full: [Row],
+  row: BillRow,
+  full: [BillRow],
   days: Period,
   is_read: fn(Item) -> Bool,
   limits: [Cap],

@@ -110,3 +110,14 @@ test "a week is the sum of its rounded days" {
     Charge { project: "b", worked: 2, billed: 0 },
   ]
 }
+
+pub fn sum_of(charges: [Charge]) -> Charge {
+  claim result.worked == charges.sum(charge => charge.worked)
+  claim result.billed == charges.sum(charge => charge.billed)
+
+  Charge {
+    project: "Total",
+    worked: charges.sum(charge => charge.worked),
+    billed: charges.sum(charge => charge.billed),
+  }
+}

@@ -15,7 +15,7 @@ test "this week, last week's draft and the last week with entries are due, in an
   seed: u32,
 ) {
   var rng = random.new(seed)
-  sheets = Sheets.at("s")
+  sheets = SheetFolder.at("s")
   sheets.create()
   io.save("s/.timesheet/zone", "ZZZ{rng.between(-14, 12)}")
   now = near_a_monday(edit rng) + 24h * rng.below(3)

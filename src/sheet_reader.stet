@@ -3,20 +3,20 @@ import time { Date }
 import unicode
 import ./activity { Event }
 import ./bill { Item, Scope }
-import ./billing { Charge }
+import ./project_hours { Charge }
 import ./calendar { Day, Week }
 import ./corrections { Correction }
 import ./draft
 import ./evidence
 import ./history { History }
-import ./page { Line, Row }
+import ./page { Line, PageRow }
 import ./projects
 import ./rounding { Step }
 
 // `lines` has all of them, and `typed` those that are hers.
 pub data Sheet { days: List<Day>, lines: List<Line>, typed: List<Line> }
 
-pub fn Sheet.drafted(days: [Day], rows: [Row]) -> Sheet {
+pub fn Sheet.drafted(days: [Day], rows: [PageRow]) -> Sheet {
   typed = rows.filter(row => row.author is :her).map(row => row.line)
   Sheet { days: copy days, lines: rows.map(row => row.line), typed }
 }
@@ -69,7 +69,7 @@ fn is_wrong_total(line: Line, lines: [Line], step: Step) -> Bool {
   total = charge_in(line) else return false
   if total.project != "Total" { return false }
 
-  sum = draft.total_of(printed_charges(draft.in_section(lines, line.section)))
+  sum = project_hours.sum_of(printed_charges(draft.in_section(lines, line.section)))
   total.billed != sum.billed and total.billed != rounding.nearest_steps(sum.worked, step) * step
 }
 
@@ -130,7 +130,7 @@ fn is_check(line: Line) -> Bool {
 fn is_followed(line: Line, day: Day, billed: [Charge]) -> Bool {
   _ = corrections.parse(line.text, day) catch _ {
     charge = charge_in(line) else return false
-    total = draft.total_of(billed)
+    total = project_hours.sum_of(billed)
     return billed.has(charge)
       or charge == total
       or charge == Charge { ..total, worked: total.billed }
@@ -203,7 +203,8 @@ fn Sheet.day_hours(self, index: Size, step: Step, known: [Text]) -> DayHours {
 
   // Hers are laid on again, since they overrule the blocks even from above them.
   fixes = (lines_of_time(lines, day, known) + hers).map(line => line.fix)
-  counted = billing.charges(corrections.apply(List<Text?>.filled(day.length(), none), fixes), step)
+  counted =
+    project_hours.charges(corrections.apply(List<Text?>.filled(day.length(), none), fixes), step)
   printed = printed_charges(lines)
   is_recounted = unrounded(counted) != unrounded(printed)
   charges = if is_recounted { counted } else { printed }

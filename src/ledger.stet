@@ -1,7 +1,7 @@
 // What a draft says, before it's put into words: each day's blocks, corrections and charges.
 import zone { Zone }
 import ./activity { Judged, Write, are_in_order, saves_among }
-import ./billing { Charge }
+import ./project_hours { Charge }
 import ./calendar { Day }
 import ./corrections { Correction }
 import ./evidence
@@ -21,7 +21,7 @@ spec fn payers(blocks: [Block], fixes: [Correction], day: Day) -> [Text?] {
   range_list(0, day.clock.size).map(minute => payer(blocks, fixes, minute))
 }
 
-pub type DaySheet {
+pub type DayLedger {
   pub readonly day: Day,
   pub readonly fixes: List<Correction>,
   pub readonly blocks: List<Block>,
@@ -80,12 +80,12 @@ pub fn uncorrected_blocks(minutes: [Text?], fixes: [Correction]) -> List<Block> 
   sessions.blocks(left)
 }
 
-pub fn DaySheet.of(
+pub fn DayLedger.of(
   judged: [Judged],
   day: Day,
   fixes: [Correction],
   preferences: Preferences,
-) -> DaySheet {
+) -> DayLedger {
   claim result.day == day and result.fixes == fixes and result.step == preferences.step
 
   // A block's minute is soon followed by a hands-on save in its project.
@@ -117,11 +117,11 @@ pub fn DaySheet.of(
   minutes = corrections.apply(drafted, fixes)
   prove every i in 0..minutes.size { minutes[i] == payer(blocks, fixes, i) }
 
-  DaySheet {
+  DayLedger {
     day,
     fixes: copy fixes,
     blocks,
-    charges: billing.charges(minutes, preferences.step),
+    charges: project_hours.charges(minutes, preferences.step),
     step: preferences.step,
   }
 }
@@ -137,9 +137,9 @@ pub proof fn automatic_activity_bills_nothing(
 ) {
   claim if judge.judge(writes, preferences, place) returns judged
       and judge.judge(saves_among(judged), preferences, place) returns quiet
-      and DaySheet.of(judged, day, fixes, preferences) returns sheet
-      and DaySheet.of(quiet, day, fixes, preferences) returns quiet_sheet {
-    sheet.blocks == quiet_sheet.blocks and sheet.charges == quiet_sheet.charges
+      and DayLedger.of(judged, day, fixes, preferences) returns ledger
+      and DayLedger.of(quiet, day, fixes, preferences) returns quiet_ledger {
+    ledger.blocks == quiet_ledger.blocks and ledger.charges == quiet_ledger.charges
   }
 
   judge.her_saves_stand_alone(writes, preferences, place)
@@ -166,8 +166,8 @@ pub proof fn every_minute_has_its_save(
   require are_in_order(judged), block.start < block.end
 
   spec reach = max(preferences.pacing.pause, preferences.pacing.lead_in)
-  claim if DaySheet.of(judged, day, fixes, preferences) returns sheet
-      and sheet.blocks.has(block)
+  claim if DayLedger.of(judged, day, fixes, preferences) returns ledger
+      and ledger.blocks.has(block)
       and evidence.saves_within(block, judged, day) returns saves
       and evidence.save_cut_off(block, judged, day) returns next {
     every minute in block.start..block.end {
@@ -177,34 +177,35 @@ pub proof fn every_minute_has_its_save(
   }
 }
 
-pub type Timesheet { pub readonly days: List<DaySheet>, pub readonly charges: List<Charge> }
+pub type WeekLedger { pub readonly days: List<DayLedger>, pub readonly charges: List<Charge> }
   // Each project is charged once, for the sum of its days.
   claim every total in @charges {
-    total.worked == @days.sum(sheet => billing.worked_for(total.project, sheet.charges))
-      and total.billed == @days.sum(sheet => billing.billed_to(total.project, sheet.charges))
+    total.worked == @days.sum(ledger => project_hours.worked_for(total.project, ledger.charges))
+      and total.billed
+        == @days.sum(ledger => project_hours.billed_to(total.project, ledger.charges))
   }
   claim every later in 0..@charges.size {
     every earlier in 0..later { @charges[earlier].project != @charges[later].project }
   }
   // The week's total is the sum of the days' totals.
   claim @charges.sum(charge => charge.worked)
-    == @days.sum(sheet => sheet.charges.sum(charge => charge.worked))
+    == @days.sum(ledger => ledger.charges.sum(charge => charge.worked))
   claim @charges.sum(charge => charge.billed)
-    == @days.sum(sheet => sheet.charges.sum(charge => charge.billed))
+    == @days.sum(ledger => ledger.charges.sum(charge => charge.billed))
 
-pub fn Timesheet.of(take days: List<DaySheet>) -> Timesheet {
+pub fn WeekLedger.of(take days: List<DayLedger>) -> WeekLedger {
   claim result.days == old days
 
   var all = List<Charge>()
-  for done, sheet in days {
+  for done, ledger in days {
     invariant every project: Text {
-      billing.worked_for(project, all)
-        == days[..done].sum(each => billing.worked_for(project, each.charges))
+      project_hours.worked_for(project, all)
+        == days[..done].sum(each => project_hours.worked_for(project, each.charges))
     }
 
     invariant every project: Text {
-      billing.billed_to(project, all)
-        == days[..done].sum(each => billing.billed_to(project, each.charges))
+      project_hours.billed_to(project, all)
+        == days[..done].sum(each => project_hours.billed_to(project, each.charges))
     }
 
     invariant all.sum(charge => charge.worked)
@@ -212,8 +213,8 @@ pub fn Timesheet.of(take days: List<DaySheet>) -> Timesheet {
     invariant all.sum(charge => charge.billed)
       == days[..done].sum(each => each.charges.sum(charge => charge.billed))
 
-    all.extend(sheet.charges)
+    all.extend(ledger.charges)
   }
 
-  Timesheet { days, charges: billing.combined(all) }
+  WeekLedger { days, charges: project_hours.combined(all) }
 }

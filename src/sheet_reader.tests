@@ -135,7 +135,7 @@ fn redraft(text: Str, facts: Facts, edit history: History) -> Text {
   page.render(rows, facts.day_titles(), history.remember(rows))
 }
 
-fn recalculated(text: Str, facts: Facts, history: History) -> List<Row> {
+fn recalculated(text: Str, facts: Facts, history: History) -> List<PageRow> {
   found = page.parse(text, facts.day_titles()) else return facts.recalculate([], Revision {})
   facts.recalculate(found.lines, history.recall(found.revision) else panic("it was made here"))
 }
@@ -246,7 +246,7 @@ fn edited(text: Str, blocks: [Text], edit rng: random.Rng) -> Text {
   lines.join("\n")
 }
 
-fn monday_totals(rows: [Row]) -> List<(Text, Int)> {
+fn monday_totals(rows: [PageRow]) -> List<(Text, Int)> {
   unrounded(printed_charges(draft.in_section(rows.map(row => row.line), 1)))
 }
 

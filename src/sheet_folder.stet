@@ -10,25 +10,25 @@ import ./draft { Facts }
 import ./draft_file { DraftFile }
 import ./history { History, Revision }
 import ./journal { Journal, Records }
-import ./page { Line, Row }
+import ./page { Line, PageRow }
 import ./preferences { Preferences }
 import ./rounding { Step }
-import ./sheet { Sheet, WeekHours }
+import ./sheet_reader { Sheet, WeekHours }
 
 // A run or a session may cross the week's edge, and the journal's days aren't local ones.
 const days_of_context = 2
 
 const tries_beside_an_editor = 5
 
-pub type Sheets { pub readonly folder: Path }
+pub type SheetFolder { pub readonly folder: Path }
 
-pub fn Sheets.at(folder: Path) -> Sheets { Sheets { folder } }
+pub fn SheetFolder.at(folder: Path) -> SheetFolder { SheetFolder { folder } }
 
-fn Sheets.own_folder(self) -> Path { "{@folder}/.timesheet" }
+fn SheetFolder.own_folder(self) -> Path { "{@folder}/.timesheet" }
 
-pub fn Sheets.journal(self) -> Journal { Journal.at("{@own_folder()}/journal") }
+pub fn SheetFolder.journal(self) -> Journal { Journal.at("{@own_folder()}/journal") }
 
-pub fn Sheets.create(self) {
+pub fn SheetFolder.create(self) {
   io.make_folders(@folder)
   io.make_private_folders(@own_folder())
   io.save_new(
@@ -37,16 +37,16 @@ pub fn Sheets.create(self) {
   ) catch io.Error { reason: :exists, .. } {}
 }
 
-pub fn Sheets.exists(self) -> Bool { io.exists(@own_folder()) }
+pub fn SheetFolder.exists(self) -> Bool { io.exists(@own_folder()) }
 
-pub fn Sheets.preferences(self) -> Preferences {
+pub fn SheetFolder.preferences(self) -> Preferences {
   text = io.read_text("{@folder}/settings.txt") catch io.Error { reason: :missing, .. } { "" }
   preferences.parse(text)
 }
 
 // The machine's time zone when this was first asked. If the drafts followed her laptop abroad, the
 // blocks would slide out from under her corrections.
-pub fn Sheets.time_zone(self) -> Zone {
+pub fn SheetFolder.time_zone(self) -> Zone {
   file: Path = "{@own_folder()}/zone"
   if not io.exists(file) {
     current = system.time_zone()
@@ -58,19 +58,19 @@ pub fn Sheets.time_zone(self) -> Zone {
 }
 
 // A second watcher would record every save again.
-pub fn Sheets.lock_for_watching(self) -> io.Lock {
+pub fn SheetFolder.lock_for_watching(self) -> io.Lock {
   io.lock("{@own_folder()}/watch.lock", 0s) catch io.Error { reason: :busy, .. } {
     fail error.other("another watcher is using {@folder.display()}")
   }
 }
 
-pub fn Sheets.draft_file(self, week: Week) -> DraftFile {
+pub fn SheetFolder.draft_file(self, week: Week) -> DraftFile {
   DraftFile { folder: @folder, parking: "{@own_folder()}/parking", week: week.name() }
 }
 
-fn Sheets.history_file(self, week: Week) -> Path { "{@own_folder()}/{week.name()}.json" }
+fn SheetFolder.history_file(self, week: Week) -> Path { "{@own_folder()}/{week.name()}.json" }
 
-fn Sheets.history(self, week: Week) -> History {
+fn SheetFolder.history(self, week: Week) -> History {
   saved = io.read(@history_file(week)) catch io.Error { reason: :missing, .. } {
     return History.new()
   }
@@ -80,19 +80,19 @@ fn Sheets.history(self, week: Week) -> History {
   }
 }
 
-fn Sheets.records(self, week: Week) -> Records {
+fn SheetFolder.records(self, week: Week) -> Records {
   first = days_after(week.monday, -days_of_context)
   last = days_after(week.monday, 6 + days_of_context)
   @journal().read(first, last)
 }
 
-fn Sheets.facts(self, week: Week) -> Facts {
+fn SheetFolder.facts(self, week: Week) -> Facts {
   Facts.of(week, @records(week), @preferences(), @time_zone())
 }
 
 // This week, last week if it has a draft, and the last one that had any entries, which may be long
 // ago if she has been away.
-pub fn Sheets.weeks_due(self, now: Moment) -> List<Week> {
+pub fn SheetFolder.weeks_due(self, now: Moment) -> List<Week> {
   place = @time_zone()
   this_week = Week.of(place.to_local(now).date)
   var due = List<Week>()
@@ -110,7 +110,7 @@ pub fn Sheets.weeks_due(self, now: Moment) -> List<Week> {
   due
 }
 
-fn Sheets.lock_drafts(self) -> io.Lock { io.lock("{@own_folder()}/draft.lock") }
+fn SheetFolder.lock_drafts(self) -> io.Lock { io.lock("{@own_folder()}/draft.lock") }
 
 // `attempt` returns none if a save of hers got in its way.
 fn beside_an_editor<T, E>(attempt: fn() -> T? fails E) -> T {
@@ -126,11 +126,11 @@ fn text_of(bytes: [u8]) -> Str {
   bytes.utf8() else fail error.other("it has to be saved as plain text, in UTF-8")
 }
 
-pub type Outcome = up_to_date(List<Row>) | final
+pub type Outcome = up_to_date(List<PageRow>) | final
 
 // Brings a week's draft up to date. If it can't tell which lines are hers, it fails, and leaves the
 // draft as it is.
-pub fn Sheets.redraft(self, week: Week) -> Outcome {
+pub fn SheetFolder.redraft(self, week: Week) -> Outcome {
   _lock = @lock_drafts()
   @draft_file(week).clear_parking()
   facts = @facts(week)
@@ -138,9 +138,9 @@ pub fn Sheets.redraft(self, week: Week) -> Outcome {
 }
 
 // Returns none if she saved the draft meanwhile.
-fn Sheets.try_to_redraft(self, week: Week, facts: Facts) -> Outcome? {
+fn SheetFolder.try_to_redraft(self, week: Week, facts: Facts) -> Outcome? {
   // The history comes first, or after a crash the program's lines couldn't be told from hers.
-  claim before DraftFile.replace(_, _, _) { Sheets.save_history returned _ }
+  claim before DraftFile.replace(_, _, _) { SheetFolder.save_history returned _ }
 
   // What's saved is the recalculated draft, and that starts from the lines that were read.
   claim before DraftFile.replace(_, _, text) {
@@ -192,21 +192,21 @@ fn Sheets.try_to_redraft(self, week: Week, facts: Facts) -> Outcome? {
   if file.replace(seen, updated) { :up_to_date(rows) } else { none }
 }
 
-fn Sheets.save_history(self, week: Week, history: History) {
+fn SheetFolder.save_history(self, week: Week, history: History) {
   io.save(@history_file(week), json.encode(history))
 }
 
 // The hours that a week's sheet gives, after a recalculation unless it's final or has nothing in
 // it.
-pub fn Sheets.hours(self, week: Week, step: Step) -> WeekHours {
+pub fn SheetFolder.hours(self, week: Week, step: Step) -> WeekHours {
   _lock = @lock_drafts()
   @draft_file(week).clear_parking()
   beside_an_editor(() => @try_for_hours(week, step))
 }
 
-fn Sheets.try_for_hours(self, week: Week, step: Step) -> WeekHours? {
+fn SheetFolder.try_for_hours(self, week: Week, step: Step) -> WeekHours? {
   // It only changes a sheet as `draft` does.
-  claim never uses DraftFile.replace except [Sheets.try_to_redraft]
+  claim never uses DraftFile.replace except [SheetFolder.try_to_redraft]
 
   file = @draft_file(week)
   seen = file.read()
@@ -226,7 +226,7 @@ fn Sheets.try_for_hours(self, week: Week, step: Step) -> WeekHours? {
   WeekHours { week, is_final: false, days: drafted.hours(step, facts.projects) }
 }
 
-fn Sheets.final_hours(self, week: Week, text: Str, step: Step) -> WeekHours {
+fn SheetFolder.final_hours(self, week: Week, text: Str, step: Step) -> WeekHours {
   sent = Sheet.final(week.days(@time_zone()), text, @history(week), step)
   var days = sent.hours(step)
 
