@@ -1,8 +1,8 @@
 // Puts a bill's rows into words, for a client or for a spreadsheet.
 import csv
 import ./bill { BillRow, Scope }
-import ./evidence { hours }
 import ./rates { Money }
+import ./wording { hours }
 
 fn money(amount: Money?) -> Text { amount?.text() else "" }
 

@@ -5,14 +5,15 @@ import ./activity { Judged, Notice, are_in_order }
 import ./project_hours { Charge }
 import ./calendar { Day, Week }
 import ./corrections { Correction }
-import ./evidence { hours }
+import ./evidence
 import ./history { Revision }
 import ./journal { Records }
 import ./judge
-import ./page { Line, PageRow }
+import ./page { Line, PageRow, in_section }
 import ./preferences { Preferences }
 import ./projects
 import ./sessions { Block }
+import ./wording { billed_title, charge_line }
 import ./ledger { DayLedger, WeekLedger }
 
 const help = [
@@ -76,12 +77,6 @@ fn Facts.corrections_in(self, lines: [Line], day: Day) -> List<Correction> {
   lines.filter_map(line => @correction_in(line, day))
 }
 
-pub fn in_section(lines: [Line], section: Int) -> List<Line> {
-  claim result == lines.filter(line => line.section == section)
-
-  lines.filter(line => line.section == section)
-}
-
 // What the week comes to, given the lines that are hers.
 fn Facts.ledger_for(self, typed: [Line]) -> WeekLedger {
   // Each day follows from the saves, and from the lines of hers that are under that day.
@@ -117,8 +112,7 @@ spec fn her_lines_in(rows: [PageRow]) -> [Line] {
 fn remark(section: Int, text: Str) -> PageRow {
   claim is_remark(result) and result.line.section == section
 
-  bar = if section == 0 { "|" } else { "  |" }
-  PageRow { line: Line { section, text: "{bar}{" {text}".trim_end()}" }, author: :program }
+  PageRow { line: Line.with_bar(section, text), author: :program }
 }
 
 fn remarks(section: Int, texts: [Text]) -> List<PageRow> {
@@ -182,25 +176,23 @@ fn Facts.drafted_rows(self, section: Int, ledger: DayLedger) -> List<PageRow> {
   rows
 }
 
-pub fn unknown_name(project: Str) -> Text {
-  "CHECK the name: nothing was saved in a project called \"{project}\" this week."
-}
-
 // Tells her what came of a line that she typed under a day. `below` has her later lines.
 fn Facts.reply(self, line: Line, day: Day, below: [Line]) -> List<Text> {
   _ = corrections.parse(line.text, day) catch mistake {
-    return ["CHECK: the line above changes no hours. {mistake.advice}"]
+    return [wording.changes_no_hours(mistake.advice)]
   }
 
   fix = @correction_in(line, day) else return []
   var replies = List<Text>()
   if fix.project is some(project) {
     replies = evidence.saves_in(Block { start: fix.start, end: fix.end, project }, @judged, day)
-    if not @projects.has(project) { replies.push(unknown_name(project)) }
+    if not @projects.has(project) { replies.push(wording.unknown_name(project)) }
   }
 
   if @corrections_in(below, day).any(other => other.overlaps(fix)) {
-    replies.push("CHECK: a line of yours below overlaps this one, and counts where it does.")
+    replies.push(
+      wording.check("a line of yours below overlaps this one, and counts where it does.")
+    )
   }
 
   replies
@@ -247,11 +239,6 @@ fn totals(title: Str, charges: [Charge]) -> List<Text> {
   titled(title, (charges + [project_hours.sum_of(charges)]).map(each => charge_line(each)))
 }
 
-fn charge_line(charge: Charge) -> Text {
-  exact = if charge.worked == charge.billed { "" } else { "  ({hours(charge.worked)} unrounded)" }
-  "{hours(charge.billed).pad_start(5)}  {charge.project}{exact}"
-}
-
 fn Facts.day_rows(self, section: Int, ledger: DayLedger, typed: [Line]) -> List<PageRow> {
   proved require every line in typed { line.section == section }
   claim are_under(result, section)
@@ -264,7 +251,7 @@ fn Facts.day_rows(self, section: Int, ledger: DayLedger, typed: [Line]) -> List<
 
   // It has just her lines, in their order, and it ends with the ledger's charges.
   claim her_lines_in(result) == typed
-  spec billed = remarks(section, totals("Billed:", ledger.charges))
+  spec billed = remarks(section, totals(billed_title, ledger.charges))
   claim billed.size <= result.size and result[result.size - billed.size..] == billed
 
   day = ledger.day
@@ -275,15 +262,12 @@ fn Facts.day_rows(self, section: Int, ledger: DayLedger, typed: [Line]) -> List<
     titled("Not billed:", evidence.discounted(@judged, day))
       + titled("The watcher:", evidence.watch_notices(@notices, day)),
   )
-  charged = remarks(section, totals("Billed:", ledger.charges))
+  charged = remarks(section, totals(billed_title, ledger.charges))
   prove her_lines_in(drafted).is_empty()
     and her_lines_in(left_out).is_empty()
     and her_lines_in(charged).is_empty()
   drafted + hers + left_out + charged
 }
-
-pub const outside_days =
-  "CHECK: the line above changes no hours. Put it under a day, or begin a note with #."
 
 fn rows_outside_days(typed: [Line]) -> List<PageRow> {
   claim every row in result { row.author is :her or is_remark(row) }
@@ -293,7 +277,11 @@ fn rows_outside_days(typed: [Line]) -> List<PageRow> {
 
   claim every line in typed { result.has(PageRow { line, author: :her }) }
 
-  with_replies(typed, i => if typed[i].text.trim().starts_with("#") { [] } else { [outside_days] })
+  with_replies(typed, i => if typed[i].text.trim().starts_with("#") {
+    []
+  } else {
+    [wording.outside_days]
+  })
 }
 
 fn Facts.top_rows(self, charges: [Charge]) -> List<PageRow> {
@@ -309,7 +297,7 @@ fn Facts.top_rows(self, charges: [Charge]) -> List<PageRow> {
     + help.map(line => "{line}")
   if @damaged_lines > 0 {
     count = @damaged_lines.with_noun("damaged line", "damaged lines")
-    lines.push("CHECK: {count} in the journal had to be left out.")
+    lines.push(wording.check("{count} in the journal had to be left out."))
   }
 
   remarks(0, lines)
@@ -396,8 +384,6 @@ fn Facts.under_changed_lines(
   })
 }
 
-pub const strike_note = "you took this out of "
-
 // Time that she took out of a block, or out of a line of her own, would come back from the saves at
 // the next recalculation. So it's written down as a correction, which is hers from then on.
 fn Facts.strikes(self, edits: page.Edits, typed_before: [Line]) -> List<Line> {
@@ -410,7 +396,7 @@ fn Facts.strikes(self, edits: page.Edits, typed_before: [Line]) -> List<Line> {
     minutes = corrections.apply(@under_changed_lines(day, before, fixes), removed)
     for gone in ledger.uncorrected_blocks(minutes, fixes) {
       strike = Correction { start: gone.start, end: gone.end, project: none }
-      text = "{strike.written(day)}  # {strike_note}{gone.project}"
+      text = "{strike.written(day)}  # {wording.strike_note(gone.project)}"
       lines.push(Line { section, text })
     }
   }

@@ -2,6 +2,7 @@ import random
 import ./activity { Write, saves_among }
 import ./rounding
 import ./samples { berlin, date, her_early_hour, her_hour, pdfs, results, writes }
+import ./wording { hours }
 
 // Berlin's clocks are an hour ahead of the times here.
 fn monday_writes() -> List<Write> {

@@ -4,13 +4,12 @@ import ./activity { Judged, Notice, Reason, Write, are_in_order, minute_of }
 import ./calendar { Day }
 import ./runs
 import ./sessions { Block }
+import ./wording
 
 const most_times_shown = 8
 
 // Automatic writes of one kind share a line, unless they're further apart than this.
 const longest_pause_in_a_line = 1h
-
-pub fn hours(minutes: Int) -> Text { "{minutes / 60}:{(minutes % 60).zero_pad(2)}" }
 
 fn time_of(at: Moment, day: Day) -> Text { day.time_at(minute_of(at) - day.start) }
 
@@ -108,7 +107,7 @@ pub fn saves_in(block: Block, judged: [Judged], day: Day) -> List<Text> {
   saves = saves_within(block, judged, day)
   files = saves.group_by(save => save.file).map((file, of_file) => file_line(file, of_file, day))
 
-  ["{hours(block.end - block.start)} with {saves.size.with_noun("save", "saves")}"] + files
+  [wording.block_summary(block.end - block.start, saves.size)] + files
 }
 
 pub fn leading_up_to(save: Write, day: Day) -> Text {

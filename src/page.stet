@@ -4,9 +4,16 @@ import system
 
 // The top is section 0, the days are 1 to 7, and whatever is below the end line is 8.
 pub const last_section = 8
+pub const sunday_section = last_section - 1
 
 pub type Section = Int where 0 <= it <= last_section
 pub data Line { section: Section, text: Text }
+
+pub fn in_section(lines: [Line], section: Int) -> List<Line> {
+  claim result == lines.filter(line => line.section == section)
+
+  lines.filter(line => line.section == section)
+}
 
 pub type Author = program | her
 pub data PageRow { line: Line, author: Author }
@@ -20,8 +27,22 @@ fn squeezed(text: Str) -> Text { text.words().list().join(" ") }
 
 pub fn Line.squeezed(self) -> Line { Line { section: @section, text: squeezed(@text) } }
 
-// Of the program's lines, all but the blocks' do.
+// A remark is a line that begins with a bar. All of the program's lines are remarks but the
+// blocks'.
+pub fn Line.with_bar(section: Section, remark: Str) -> Line {
+  bar = if section == 0 { "|" } else { "  |" }
+  Line { section, text: "{bar}{" {remark}".trim_end()}" }
+}
+
+// Whether the line begins with a bar, after any indent.
 pub fn Line.has_bar(self) -> Bool { @text.trim_start().starts_with("|") }
+
+// What the line says after its bar, with single spaces. Returns none if it has no bar.
+pub fn Line.remark(self) -> Text? {
+  if @has_bar() { squeezed(@text.trim_start()[1..]) } else { none }
+}
+
+pub fn remarks_in(lines: [Line]) -> List<Text> { lines.filter_map(line => line.remark()) }
 
 pub fn render(rows: [PageRow], day_titles: [Text], revision: Str) -> Text {
   var text = ""

@@ -96,6 +96,20 @@ pub fn combined(all: [Charge]) -> List<Charge> {
   totals.sorted_by(charge => charge.project[..])
 }
 
+pub const total_name = "Total"
+
+// All the projects together.
+pub fn sum_of(charges: [Charge]) -> Charge {
+  claim result.worked == charges.sum(charge => charge.worked)
+  claim result.billed == charges.sum(charge => charge.billed)
+
+  Charge {
+    project: total_name,
+    worked: charges.sum(charge => charge.worked),
+    billed: charges.sum(charge => charge.billed),
+  }
+}
+
 test "a day's minutes are added up and rounded" {
   expect charges(["b", none, "a", "b", "b", "a"], 2) == [
     Charge { project: "b", worked: 3, billed: 4 },
@@ -109,15 +123,4 @@ test "a week is the sum of its rounded days" {
     Charge { project: "a", worked: 6, billed: 6 },
     Charge { project: "b", worked: 2, billed: 0 },
   ]
-}
-
-pub fn sum_of(charges: [Charge]) -> Charge {
-  claim result.worked == charges.sum(charge => charge.worked)
-  claim result.billed == charges.sum(charge => charge.billed)
-
-  Charge {
-    project: "Total",
-    worked: charges.sum(charge => charge.worked),
-    billed: charges.sum(charge => charge.billed),
-  }
 }

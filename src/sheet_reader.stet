@@ -1,17 +1,15 @@
 // Reads back the hours that a week's sheet gives each day.
 import time { Date }
 import unicode
-import ./activity { Event }
 import ./bill { Item, Scope }
 import ./project_hours { Charge }
 import ./calendar { Day, Week }
 import ./corrections { Correction }
-import ./draft
-import ./evidence
 import ./history { History }
 import ./page { Line, PageRow }
 import ./projects
 import ./rounding { Step }
+import ./wording
 
 // `lines` has all of them, and `typed` those that are hers.
 pub data Sheet { days: List<Day>, lines: List<Line>, typed: List<Line> }
@@ -32,8 +30,9 @@ pub fn Sheet.final(days: [Day], text: Str, history: History, step: Step) -> Shee
 fn without_strays(lines: [Line]) -> List<Line> {
   var kept = List<Line>()
   for i, line in lines {
-    is_stray =
-      line.section == 7 and lines.get(i + 1) is some(next) and remark_in(next) == draft.outside_days
+    is_stray = line.section == page.sunday_section
+      and lines.get(i + 1) is some(next)
+      and next.remark() == wording.outside_days
     if not is_stray { kept.push(line) }
   }
 
@@ -45,7 +44,7 @@ fn seemingly_drafted(lines: [Line], days: [Day], step: Step) -> List<Line> {
   var drafted = List<Line>()
   for i, line in lines {
     day = days.get(line.section - 1) else continue
-    seems_so = match remark_in(line) {
+    seems_so = match line.remark() {
       some(text) => (corrections.parse(text, day) catch _ { none }) is none
         and not is_wrong_total(line, lines, step)
       none => seems_a_block(line, lines.get(i + 1) else continue, day)
@@ -60,70 +59,35 @@ fn seemingly_drafted(lines: [Line], days: [Day], step: Step) -> List<Line> {
 // A block has no note, and has its own length below it.
 fn seems_a_block(line: Line, next: Line, day: Day) -> Bool {
   fix = (corrections.parse(line.text, day) catch _ { none }) else return false
-  below = remark_in(next) else return false
-  not line.text.has('#') and below.starts_with("{evidence.hours(fix.end - fix.start)} with ")
+  below = next.remark() else return false
+  not line.text.has('#') and wording.is_block_summary(below, fix.end - fix.start)
 }
 
 // It's neither the sum of its day's rounded hours, nor what the unrounded ones come to.
 fn is_wrong_total(line: Line, lines: [Line], step: Step) -> Bool {
   total = charge_in(line) else return false
-  if total.project != "Total" { return false }
+  if total.project != project_hours.total_name { return false }
 
-  sum = project_hours.sum_of(printed_charges(draft.in_section(lines, line.section)))
+  sum = project_hours.sum_of(printed_charges(page.in_section(lines, line.section)))
   total.billed != sum.billed and total.billed != rounding.nearest_steps(sum.worked, step) * step
 }
 
 // A day is recounted if its lines of time don't come to the hours that are printed for it.
 pub data DayHours { date: Date, items: List<Item>, is_recounted: Bool, has_check: Bool }
 
-// What a line says after its bar, if it has one.
-fn remark_in(line: Line) -> Text? { (try line.squeezed().text.strip_prefix("|")).trim() }
+fn charge_in(line: Line) -> Charge? { wording.parse_charge(try line.remark()) }
 
-fn parse_hours(text: Str) -> Int? {
-  (hours, some(minutes)) = text.cut(':') else return none
-  if hours.size > 2 or minutes.size != 2 { return none }
-
-  Int(try hours.parse_digits(10)) * 60 + Int(try minutes.parse_digits(10))
-}
-
-// Reads "0:45 Opera (0:46 unrounded)".
-fn parse_charge(text: Str) -> Charge? {
-  (time, some(rest)) = text.cut(' ') else return none
-  billed = try parse_hours(time)
-  if rest.strip_suffix(" unrounded)")?.cut_last('(') is some((name, some(exact))) {
-    return Charge { project: name.trim(), worked: try parse_hours(exact), billed }
-  }
-
-  Charge { project: rest, worked: billed, billed }
-}
-
-fn charge_in(line: Line) -> Charge? { parse_charge(try remark_in(line)) }
-
-// A total that she typed over is kept above the true ones. A project may be called Total.
 fn printed_charges(lines: [Line]) -> List<Charge> {
-  remarks = lines.filter_map(line => remark_in(line))
-  title = remarks.find_last_where(text => text == "Billed:") else return []
-  var charges = remarks[title + 1..].filter_map(text => parse_charge(text))
-  if charges.last()?.project == "Total" { _ = charges.pop() }
-
-  charges
+  wording.printed_charges(page.remarks_in(lines))
 }
 
 // The projects that the sheet bills, less the names that it says are no project's.
 fn Sheet.projects(self) -> List<Text> {
-  remarks = Set.of(@lines.filter_map(line => remark_in(line)))
+  remarks = Set.of(page.remarks_in(@lines))
   List
-    .filled_by(@days.size, i => printed_charges(draft.in_section(@lines, i + 1)))
+    .filled_by(@days.size, i => printed_charges(page.in_section(@lines, i + 1)))
     .flat_map(charges => charges.map(charge => charge.project))
-    .filter(name => not remarks.has(draft.unknown_name(name)))
-}
-
-// A file, a project or a note of hers may have the word in it too.
-fn is_check(line: Line) -> Bool {
-  text = remark_in(line) else return false
-  text.starts_with("CHECK: ")
-    or text.starts_with("CHECK the name: ")
-    or text.contains(Event.namesakes.description)
+    .filter(name => not remarks.has(wording.unknown_name(name)))
 }
 
 // Whether a line of hers is a correction, a note, or some of the printed hours that are `billed`.
@@ -140,14 +104,8 @@ fn is_followed(line: Line, day: Day, billed: [Charge]) -> Bool {
 }
 
 // The program's own note names a project, which may be another client's if she has reused the line.
-// So it's left out up to the next #, which no project's name has.
 fn note_in(line: Line) -> Text? {
-  hers = (try line.text.cut('#').1).split('#').filter_map(part => {
-    (before, name) = part.cut_text(draft.strike_note)
-    if name is not none and unicode.trim(before) == "" { none } else { before }
-  })
-
-  note = unicode.trim(hers.join("#"))
+  note = unicode.trim(wording.without_strike_notes(try line.text.cut('#').1))
   if note == "" { none } else { note }
 }
 
@@ -198,7 +156,7 @@ fn unrounded(charges: [Charge]) -> List<(Text, Int)> {
 // `known` has the projects that her lines may name in any case.
 fn Sheet.day_hours(self, index: Size, step: Step, known: [Text]) -> DayHours {
   day = @days[index]
-  (lines, typed) = (draft.in_section(@lines, index + 1), draft.in_section(@typed, index + 1))
+  (lines, typed) = (page.in_section(@lines, index + 1), page.in_section(@typed, index + 1))
   hers = lines_of_time(typed, day, known)
 
   // Hers are laid on again, since they overrule the blocks even from above them.
@@ -222,7 +180,7 @@ fn Sheet.day_hours(self, index: Size, step: Step, known: [Text]) -> DayHours {
       notes: notes_for(charge.project, hers),
     }),
     is_recounted,
-    has_check: is_in_doubt or lines.any(line => is_check(line)),
+    has_check: is_in_doubt or page.remarks_in(lines).any(remark => wording.is_check(remark)),
   }
 }
 

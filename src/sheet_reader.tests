@@ -2,11 +2,11 @@ import random
 import ./activity { Notice, Write }
 import ./calendar { Week }
 import ./draft { Facts }
-import ./evidence { hours }
 import ./history { Revision }
 import ./journal { Records }
 import ./preferences { Preferences }
 import ./samples { berlin, date, monday_at, writes }
+import ./wording { hours }
 
 // It's drafted as 09:00-09:46 Opera and 09:46-10:20 Big Hall.
 fn morning() -> List<Write> {
@@ -247,7 +247,7 @@ fn edited(text: Str, blocks: [Text], edit rng: random.Rng) -> Text {
 }
 
 fn monday_totals(rows: [PageRow]) -> List<(Text, Int)> {
-  unrounded(printed_charges(draft.in_section(rows.map(row => row.line), 1)))
+  unrounded(printed_charges(page.in_section(rows.map(row => row.line), 1)))
 }
 
 test "correcting a day as she makes it final bills what a recalculation would" (
