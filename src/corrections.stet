@@ -46,6 +46,22 @@ pub fn parse(line: Str, day: Day) -> Correction? {
   Correction { start, end, project: if projects.means_unbilled(name) { none } else { name } }
 }
 
+// Returns none for a note, and for a line that has a mistake.
+pub fn try_parse(line: Str, day: Day) -> Correction? {
+  parse(line, day) catch _ { none }
+}
+
+// Returns none for a correction, and for a note.
+pub fn mistake_in(line: Str, day: Day) -> Mistake? {
+  _ = parse(line, day) catch mistake { return mistake }
+  none
+}
+
+// She may name a known project in any case. Any other name stays as she typed it.
+pub fn Correction.spelled_as(self, known: [Text]) -> Correction {
+  Correction { ..self, project: @project.map(name => projects.called(name, known) else name) }
+}
+
 pub fn Correction.written(self, day: Day) -> Text {
   "{day.time_at(@start)}-{day.time_at(@end)} {@project else projects.unbilled}"
 }

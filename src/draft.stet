@@ -11,7 +11,6 @@ import ./journal { Records }
 import ./judge
 import ./page { Line, PageRow, in_section }
 import ./preferences { Preferences }
-import ./projects
 import ./sessions { Block }
 import ./wording { billed_title, charge_line }
 import ./ledger { DayLedger, WeekLedger }
@@ -63,11 +62,7 @@ fn Facts.correction_in(self, line: Line, day: Day) -> Correction? {
         == typed.project.map(name => unicode.name_key(name))
   }
 
-  typed = try (corrections.parse(line.text, day) catch _ { none })
-  Correction {
-    ..typed,
-    project: typed.project.map(name => projects.called(name, @projects) else name),
-  }
+  corrections.try_parse(line.text, day)?.spelled_as(@projects)
 }
 
 fn Facts.corrections_in(self, lines: [Line], day: Day) -> List<Correction> {
@@ -178,7 +173,7 @@ fn Facts.drafted_rows(self, section: Int, ledger: DayLedger) -> List<PageRow> {
 
 // Tells her what came of a line that she typed under a day. `below` has her later lines.
 fn Facts.reply(self, line: Line, day: Day, below: [Line]) -> List<Text> {
-  _ = corrections.parse(line.text, day) catch mistake {
+  if corrections.mistake_in(line.text, day) is some(mistake) {
     return [wording.changes_no_hours(mistake.advice)]
   }
 

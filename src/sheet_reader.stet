@@ -7,7 +7,6 @@ import ./calendar { Day, Week }
 import ./corrections { Correction }
 import ./history { History }
 import ./page { Line, PageRow }
-import ./projects
 import ./rounding { Step }
 import ./wording
 
@@ -45,8 +44,8 @@ fn seemingly_drafted(lines: [Line], days: [Day], step: Step) -> List<Line> {
   for i, line in lines {
     day = days.get(line.section - 1) else continue
     seems_so = match line.remark() {
-      some(text) => (corrections.parse(text, day) catch _ { none }) is none
-        and not is_wrong_total(line, lines, step)
+      some(text) =>
+        corrections.try_parse(text, day) is none and not is_wrong_total(line, lines, step)
       none => seems_a_block(line, lines.get(i + 1) else continue, day)
     }
 
@@ -58,7 +57,7 @@ fn seemingly_drafted(lines: [Line], days: [Day], step: Step) -> List<Line> {
 
 // A block has no note, and has its own length below it.
 fn seems_a_block(line: Line, next: Line, day: Day) -> Bool {
-  fix = (corrections.parse(line.text, day) catch _ { none }) else return false
+  fix = corrections.try_parse(line.text, day) else return false
   below = next.remark() else return false
   not line.text.has('#') and wording.is_block_summary(below, fix.end - fix.start)
 }
@@ -92,15 +91,11 @@ fn Sheet.projects(self) -> List<Text> {
 
 // Whether a line of hers is a correction, a note, or some of the printed hours that are `billed`.
 fn is_followed(line: Line, day: Day, billed: [Charge]) -> Bool {
-  _ = corrections.parse(line.text, day) catch _ {
-    charge = charge_in(line) else return false
-    total = project_hours.sum_of(billed)
-    return billed.has(charge)
-      or charge == total
-      or charge == Charge { ..total, worked: total.billed }
-  }
+  if corrections.mistake_in(line.text, day) is none { return true }
 
-  true
+  charge = charge_in(line) else return false
+  total = project_hours.sum_of(billed)
+  billed.has(charge) or charge == total or charge == Charge { ..total, worked: total.billed }
 }
 
 // The program's own note names a project, which may be another client's if she has reused the line.
@@ -113,9 +108,8 @@ data LineOfTime { fix: Correction, note: Text? }
 
 fn lines_of_time(lines: [Line], day: Day, known: [Text]) -> List<LineOfTime> {
   lines.filter_map(line => {
-    typed = try (corrections.parse(line.text, day) catch _ { none })
-    project = typed.project.map(name => projects.called(name, known) else name)
-    LineOfTime { fix: Correction { ..typed, project }, note: note_in(line) }
+    fix = try corrections.try_parse(line.text, day)
+    LineOfTime { fix: fix.spelled_as(known), note: note_in(line) }
   })
 }
 
