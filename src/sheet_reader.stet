@@ -1,7 +1,8 @@
 // Reads back the hours that a week's sheet gives each day.
 import time { Date }
-import unicode
+import ./authorship
 import ./bill { Item, Scope }
+import ./bill_notes { NotedFix }
 import ./project_hours { Charge }
 import ./calendar { Day, Week }
 import ./corrections { Correction }
@@ -20,55 +21,8 @@ pub fn Sheet.drafted(days: [Day], rows: [PageRow]) -> Sheet {
 
 // Reads a sheet that has no end line. `step` only matters if its record is gone.
 pub fn Sheet.final(days: [Day], text: Str, history: History, step: Step) -> Sheet {
-  lines = without_strays(page.lines_in(text, days.map(day => day.title())))
-  drafted = history.most_like(lines)?.drafted else seemingly_drafted(lines, days, step)
-  Sheet { days: copy days, lines, typed: page.edits(lines, drafted).typed }
-}
-
-// A line that was below the end line now seems to be Sunday's, but the sheet says that it isn't.
-fn without_strays(lines: [Line]) -> List<Line> {
-  var kept = List<Line>()
-  for i, line in lines {
-    is_stray = line.section == page.sunday_section
-      and lines.get(i + 1) is some(next)
-      and next.remark() == wording.outside_days
-    if not is_stray { kept.push(line) }
-  }
-
-  kept
-}
-
-// With no record of the draft, the program's lines can only be known by their looks.
-fn seemingly_drafted(lines: [Line], days: [Day], step: Step) -> List<Line> {
-  var drafted = List<Line>()
-  for i, line in lines {
-    day = days.get(line.section - 1) else continue
-    seems_so = match line.remark() {
-      some(text) =>
-        corrections.try_parse(text, day) is none and not is_wrong_total(line, lines, step)
-      none => seems_a_block(line, lines.get(i + 1) else continue, day)
-    }
-
-    if seems_so { drafted.push(line.squeezed()) }
-  }
-
-  drafted
-}
-
-// A block has no note, and has its own length below it.
-fn seems_a_block(line: Line, next: Line, day: Day) -> Bool {
-  fix = corrections.try_parse(line.text, day) else return false
-  below = next.remark() else return false
-  not line.text.has('#') and wording.is_block_summary(below, fix.end - fix.start)
-}
-
-// It's neither the sum of its day's rounded hours, nor what the unrounded ones come to.
-fn is_wrong_total(line: Line, lines: [Line], step: Step) -> Bool {
-  total = charge_in(line) else return false
-  if total.project != project_hours.total_name { return false }
-
-  sum = project_hours.sum_of(printed_charges(page.in_section(lines, line.section)))
-  total.billed != sum.billed and total.billed != rounding.nearest_steps(sum.worked, step) * step
+  lines = authorship.without_strays(page.lines_in(text, days.map(day => day.title())))
+  Sheet { days: copy days, lines, typed: authorship.her_lines(lines, days, history, step) }
 }
 
 // A day is recounted if its lines of time don't come to the hours that are printed for it.
@@ -98,44 +52,14 @@ fn is_followed(line: Line, day: Day, billed: [Charge]) -> Bool {
   billed.has(charge) or charge == total or charge == Charge { ..total, worked: total.billed }
 }
 
-// The program's own note names a project, which may be another client's if she has reused the line.
-fn note_in(line: Line) -> Text? {
-  note = unicode.trim(wording.without_strike_notes(try line.text.cut('#').1))
-  if note == "" { none } else { note }
-}
-
-data LineOfTime { fix: Correction, note: Text? }
-
-fn lines_of_time(lines: [Line], day: Day, known: [Text]) -> List<LineOfTime> {
+fn lines_of_time(lines: [Line], day: Day, known: [Text]) -> List<NotedFix> {
   lines.filter_map(line => {
     fix = try corrections.try_parse(line.text, day)
-    LineOfTime { fix: fix.spelled_as(known), note: note_in(line) }
+    NotedFix { fix: fix.spelled_as(known), note: bill_notes.note_in(line) }
   })
 }
 
-// Whether it has a minute that no line below it takes.
-fn has_a_minute(fix: Correction, below: [LineOfTime]) -> Bool {
-  for minute in fix.start..fix.end {
-    if not below.any(other => other.fix.covers(minute)) { return true }
-  }
-
-  false
-}
-
-fn notes_for(project: Str, hers: [LineOfTime]) -> List<Text> {
-  var notes = List<Text>()
-  for i, line in hers {
-    if line.note is some(note)
-        and line.fix.project == project
-        and has_a_minute(line.fix, hers[i + 1..]) {
-      notes.push(note)
-    }
-  }
-
-  notes
-}
-
-fn any_overlap(hers: [LineOfTime]) -> Bool {
+fn any_overlap(hers: [NotedFix]) -> Bool {
   for i, line in hers {
     if hers[i + 1..].any(other => other.fix.overlaps(line.fix)) { return true }
   }
@@ -171,7 +95,7 @@ fn Sheet.day_hours(self, index: Size, step: Step, known: [Text]) -> DayHours {
       date: day.date,
       project: charge.project,
       minutes: charge.billed,
-      notes: notes_for(charge.project, hers),
+      notes: bill_notes.for_project(charge.project, hers),
     }),
     is_recounted,
     has_check: is_in_doubt or page.remarks_in(lines).any(remark => wording.is_check(remark)),
