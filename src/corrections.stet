@@ -12,6 +12,14 @@ pub fn Correction.overlaps(self, other: Correction) -> Bool {
   @start < other.end and other.start < @end
 }
 
+pub fn any_overlap(fixes: [Correction]) -> Bool {
+  for i, fix in fixes {
+    if fixes[i + 1..].any(other => other.overlaps(fix)) { return true }
+  }
+
+  false
+}
+
 pub table Mistake | advice: Str {
   no_times        | "Write times and a project, or begin a note with #."
   no_project      | "Put a project or \"unbilled\" after the times."

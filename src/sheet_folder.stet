@@ -223,15 +223,10 @@ fn SheetFolder.try_for_hours(self, week: Week, step: Step) -> WeekHours? {
   // If she has just made it final, the next try reads it.
   some(:up_to_date(rows)) = @try_to_redraft(week, facts) else return none
   drafted = Sheet.drafted(week.days(@time_zone()), rows)
-  WeekHours { week, is_final: false, days: drafted.hours(step, facts.projects) }
+  WeekHours { week, is_final: false, days: drafted.hours(step, () => facts.projects) }
 }
 
 fn SheetFolder.final_hours(self, week: Week, text: Str, step: Step) -> WeekHours {
   sent = Sheet.final(week.days(@time_zone()), text, @history(week), step)
-  var days = sent.hours(step)
-
-  // The journal is only needed to spell the projects in the lines that she has changed.
-  if days.any(day => day.is_recounted) { days = sent.hours(step, @records(week).projects()) }
-
-  WeekHours { week, is_final: true, days }
+  WeekHours { week, is_final: true, days: sent.hours(step, () => @records(week).projects()) }
 }

@@ -20,9 +20,14 @@ fn facts_of(records: Records, step: Step = 15) -> Facts {
 
 fn week() -> List<Day> { Week.of(date("2027-01-04")).days(berlin()) }
 
+// `recorded` has the journal's projects.
+fn Sheet.monday(self, step: Step, recorded: [Text] = []) -> DayHours {
+  @hours(step, () => copy recorded)[0]
+}
+
 fn drafted_monday(typed: [Str], records: Records = Records { writes: morning() }) -> DayHours {
   rows = facts_of(records).recalculate(typed.map(text => Line { section: 1, text }), Revision {})
-  Sheet.drafted(week(), rows).hours(60, records.projects())[0]
+  Sheet.drafted(week(), rows).monday(60, records.projects())
 }
 
 fn summary(day: DayHours) -> List<Text> {
@@ -94,7 +99,7 @@ test "a bill has all that she typed in a note, and nothing that the program did"
     Sheet.drafted(week(), recalculated(text, facts, history))
   }
 
-  [item] = sheet.hours(15)[0].items else panic("all of the morning is Big Hall's")
+  [item] = sheet.monday(15).items else panic("all of the morning is Big Hall's")
   expect item.notes.flat_map(note => note.split('#').map(words => "{words.trim()}")) == expected
   expect item.notes.all(note => note == note.trim())
 }
@@ -151,7 +156,7 @@ fn final_monday(from: Str, to: Str, has_record: Bool = true) -> DayHours {
   if not has_record { history = History.new() }
 
   sent = without_end_line(text.replace(from, to))
-  Sheet.final(week(), sent, history, 10).hours(10, ["Opera", "Big Hall", "Dome"])[0]
+  Sheet.final(week(), sent, history, 10).monday(10, ["Opera", "Big Hall", "Dome"])
 }
 
 test "a final day that adds up is billed as printed, whatever the step is now" {
@@ -172,6 +177,18 @@ test "rounded hours that she types over in a final sheet are billed as printed" 
     and not day.has_check
 }
 
+test "a total that she retypes to match may keep its unrounded figure, or drop it" {
+  printed = "0:30  Big Hall  (0:34 unrounded)\n  |    1:15  Total  (1:20 unrounded)"
+  (total, has_check) = each(
+    ("1:30  Total  (1:20 unrounded)", false),
+    ("1:30  Total", false),
+    ("1:30  Total  (1:25 unrounded)", true),
+    ("1:20  Total", true),
+  )
+  day = final_monday(printed, "0:45  Big Hall  (0:34 unrounded)\n  |    {total}")
+  expect summary(day) == ["0:45 Opera", "0:45 Big Hall"] and day.has_check == has_check
+}
+
 test "a final day's new line may name a project that only the journal has" {
   day = final_monday("09:46-10:20 Big Hall", "09:46-10:20 dome")
   expect summary(day) == ["0:50 Opera", "0:30 Dome"] and day.is_recounted
@@ -187,7 +204,7 @@ test "a line that was below the end line isn't billed to Sunday" {
   var history = History.new()
   first = redraft("", facts, edit history)
   text = redraft(first + "15:00-16:00 Opera\n", facts, edit history)
-  sunday = Sheet.final(week(), without_end_line(text), history, 15).hours(15)[6]
+  sunday = Sheet.final(week(), without_end_line(text), history, 15).hours(15, () => [])[6]
   expect sunday.items.is_empty() and not sunday.is_recounted
 }
 
@@ -199,7 +216,7 @@ test "her line is hers, though an earlier draft had a block just like it" {
   expect early.contains("\n09:00-09:30 Opera\n")
 
   text = late.replace("09:00-09:55 Opera", "09:15-10:00 Dome\n09:00-09:30 Opera")
-  expect summary(Sheet.final(week(), without_end_line(text), history, 15).hours(15)[0])
+  expect summary(Sheet.final(week(), without_end_line(text), history, 15).monday(15))
     == ["0:30 Opera", "0:30 Dome"]
 }
 
@@ -211,7 +228,7 @@ test "a block that she moved and took back is the program's again in a final she
   expect moved != first and redraft(moved.replace(block, ""), facts, edit history) == first
 
   text = without_end_line(first.replace(block, "09:00-10:00 Big Hall\n{block}"))
-  expect summary(Sheet.final(week(), text, history, 15).hours(15)[0]) == ["1:15 Big Hall"]
+  expect summary(Sheet.final(week(), text, history, 15).monday(15)) == ["1:15 Big Hall"]
 }
 
 test "a final day's line counts, though it reads like a block that she took out" {
@@ -220,7 +237,7 @@ test "a final day's line counts, though it reads like a block that she took out"
     .replace("09:00-09:46 Opera\n", "")
     .replace("== Tue", "08:00-17:00 Big Hall\n09:00-09:46 Opera\n== Tue")
   sent = Sheet.final(week(), without_end_line(text), each(history, History.new()), 15)
-  expect summary(sent.hours(15)[0]) == ["8:15 Big Hall", "0:45 Opera"]
+  expect summary(sent.monday(15)) == ["8:15 Big Hall", "0:45 Opera"]
 }
 
 test "no text crashes the reader of a final sheet" (text: Text, digits: u64) {
@@ -247,7 +264,7 @@ fn edited(text: Str, blocks: [Text], edit rng: random.Rng) -> Text {
 }
 
 fn monday_totals(rows: [PageRow]) -> List<(Text, Int)> {
-  unrounded(printed_charges(page.in_section(rows.map(row => row.line), 1)))
+  unrounded(wording.printed_charges(page.remarks_in(in_section(rows.map(row => row.line), 1))))
 }
 
 test "correcting a day as she makes it final bills what a recalculation would" (
@@ -265,8 +282,8 @@ test "correcting a day as she makes it final bills what a recalculation would" (
     before = recalculated(text, facts, history)
     text = redraft(text, facts, edit history)
     untouched =
-      Sheet.final(week(), without_end_line(text), history, 61 - step).hours(61 - step, known)[0]
-    expect untouched == Sheet.drafted(week(), before).hours(step, known)[0]
+      Sheet.final(week(), without_end_line(text), history, 61 - step).monday(61 - step, known)
+    expect untouched == Sheet.drafted(week(), before).monday(step, known)
     expect not untouched.is_recounted
 
     blocks = before
@@ -275,10 +292,10 @@ test "correcting a day as she makes it final bills what a recalculation would" (
     for _ in 0..rng.below(4) { text = edited(text, blocks, edit rng) }
 
     after = recalculated(text, facts, history)
-    final = Sheet.final(week(), without_end_line(text), history, step).hours(step, known)[0]
+    final = Sheet.final(week(), without_end_line(text), history, step).monday(step, known)
     expect final.is_recounted == (monday_totals(after) != monday_totals(before))
     if final.is_recounted {
-      expect final.items == Sheet.drafted(week(), after).hours(step, known)[0].items
+      expect final.items == Sheet.drafted(week(), after).monday(step, known).items
     } else {
       expect final.items.map(item => item.minutes) == untouched.items.map(item => item.minutes)
     }
@@ -332,7 +349,7 @@ test "a day that she edits as she makes it final has a CHECK just if its draft w
 
   drafted = Sheet.drafted(week(), recalculated(text, facts_of(records, step), history))
   final = Sheet.final(week(), without_end_line(text), history, step)
-  expect final.hours(step)[0].has_check == drafted.hours(step)[0].has_check
+  expect final.monday(step).has_check == drafted.monday(step).has_check
 }
 
 test "a final sheet whose saves she has cleared away isn't taken for an earlier draft" {
@@ -341,6 +358,6 @@ test "a final sheet whose saves she has cleared away isn't taken for an earlier 
   all = samples.pdfs("Opera", 20, "08:04", 300)
   text = redraft(empty, facts_of(Records { writes: all }), edit history)
   tidied = without_end_line(text).lines().filter(line => not line.contains(".pdf")).join("\n")
-  day = Sheet.final(week(), tidied, history, 15).hours(15)[0]
+  day = Sheet.final(week(), tidied, history, 15).monday(15)
   expect summary(day) == ["1:45 Opera"] and not day.has_check
 }
