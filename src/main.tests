@@ -1,5 +1,5 @@
 // These tests run the real main on a simulated machine, whose clock starts at 09:00 UTC on Monday
-// 1 March 2027.
+// 4 January 2027.
 import file_details
 import io
 import sim
@@ -9,12 +9,32 @@ import server/scenarios {
 }
 import system
 import time
-import ./activity
-import ./samples
+import ./activity { Write }
+import ./samples { without_end_line }
 
 fn with_tool(scene: fn()) {
   files = [("Opera/brief", "x".bytes), ("Big Hall/brief", "x".bytes), ("Opera/out/old", "x".bytes)]
-  scenarios.run(main, autostart: false, files: files, scene)
+  scenarios.run(main, autostart: false, files: files, () => {
+    move_clock(24h * -56)  // The machine starts on 1 March.
+    scene()
+  })
+}
+
+fn with_settings(text: Str, scene: fn()) {
+  with_tool(() => {
+    write_file("s/.timesheet/zone", "UTC0")
+    write_file("s/settings.txt", text)
+    scene()
+  })
+}
+
+// Starts with this week's draft of these saves, at a rate of 100.
+fn with_draft(all: [Write], scene: fn()) {
+  with_settings("rate 100\n", () => {
+    record(all)
+    _ = redraft()
+    scene()
+  })
 }
 
 fn start_watching() -> HostProcess {
@@ -29,7 +49,80 @@ fn stop(process: HostProcess) {
   expect process.wait_for_exit(1m) == 143
 }
 
-fn journal() -> Text { read_file("s/.timesheet/journal/2027-03-01.jsonl") else "" }
+const monday = "2027-01-04"
+
+fn journal() -> Text { read_file("s/.timesheet/journal/{monday}.jsonl") else "" }
+
+// Adds writes to the journal, as if the watcher had seen them.
+fn record(all: [Write]) {
+  for date, of_day in all.group_by(write => time.date(write.at)) {
+    path = "s/.timesheet/journal/{date}.jsonl"
+    lines = of_day.map(write => {
+      place = "\"project\":\"{write.project}\",\"file\":\"{write.file}\""
+      "\{\"type\":\"write\",{place},\"trace\":\"saved\",\"at\":\"{write.at}\"}\n"
+    })
+
+    write_file(path, ((read_file(path) else "").bytes) + lines.join(""))
+  }
+}
+
+// A day's saves in a project. `times` are as in "09:04 09:31".
+fn saves(day: Str, project: Str, times: Str) -> List<Write> {
+  times.words().map(clock => Write { at: samples.moment(day, clock), project, file: "report.odt" })
+}
+
+fn record_saves(day: Str, project: Str, times: Str) { record(saves(day, project, times)) }
+
+const one_hour = "09:04 09:31 09:59"
+const three_hours = "09:04 09:31 09:59 10:20 10:47 11:15 11:33 11:59"
+
+// It's drafted as 09:56-10:21 Opera.
+fn short_morning() -> List<Write> { saves(monday, "Opera", "10:00 10:20") }
+
+// It's drafted as 09:00-12:00 Opera.
+fn long_morning() -> List<Write> { saves(monday, "Opera", three_hours) }
+
+// It's drafted as 09:00-09:46 Opera and 09:46-10:20 Big Hall.
+fn two_projects() -> List<Write> {
+  saves(monday, "Opera", "09:04 09:15 09:39 09:45") + saves(monday, "Big Hall", "09:58 10:19")
+}
+
+const sheet_path = "s/2027-W01.txt"
+
+fn sheet(week: Str = "2027-W01") -> Text {
+  read_file("s/{week}.txt") else panic("there's no sheet")
+}
+
+fn redraft() -> Text {
+  expect run_command("--sheets s draft") == CommandResult { stdout: "{sheet_path}\n" }
+  sheet()
+}
+
+fn change_sheet(from: Str, to: Str) {
+  expect sheet().contains(from)
+  write_file(sheet_path, sheet().replace(from, to))
+}
+
+fn make_final() { write_file(sheet_path, without_end_line(sheet())) }
+
+fn remove_record() {
+  main_host().run_function(() => io.remove("s/.timesheet/2027-W01.json"))
+}
+
+fn run_bill(arguments: Str) -> CommandResult { run_command("bill {arguments} --sheets s") }
+
+// The rows of a bill for this week, or for `arguments`.
+fn csv_rows(arguments: Str = "2027-01-04 2027-01-10") -> List<Text> {
+  result = run_bill("{arguments} --csv")
+  expect result.exit_code == 0
+  result.stdout.lines()[1..].map(line => "{line}")
+}
+
+// The days and weeks that standard error names.
+fn named_by(result: CommandResult) -> Text {
+  expect result.exit_code == 0
+  result.stderr.lines().map(line => line.cut(' ').0).join(" ")
+}
 
 test "saves in two projects at once are both recorded, even just before a signal" with scenarios {
   with_tool(() => {
@@ -85,40 +178,21 @@ test "folders that would be billed wrongly are refused" with scenarios {
   })
 }
 
-const draft_path = "s/2027-W09.txt"
-
-fn draft_text() -> Text { read_file(draft_path) else panic("there's no draft") }
-
-fn redraft() -> Text {
-  expect run_command("--sheets s draft") == CommandResult { stdout: "{draft_path}\n" }
-  draft_text()
-}
-
 fn with_monday_line(text: Str, line: Str) -> Text {
   text.replace("\n== Tuesday", "{line}\n\n== Tuesday")
 }
 
-// Adds a save to the journal, as if the watcher had seen it.
-fn record_save(time: Str) {
-  write = `"type":"write","project":"Opera","file":"r","trace":"saved"`
-  line = "\{{write},\"at\":\"2027-03-01T{time}:00Z\"}\n"
-  write_file("s/.timesheet/journal/2027-03-01.jsonl", journal() + line)
-}
-
-// Starts with a draft that has one block, 09:56-10:21.
-fn with_draft(scene: fn()) {
+test "two saves make a draft, with no settings" with scenarios {
   with_tool(() => {
-    record_save("10:00")
-    record_save("10:20")
+    record(short_morning())
     expect redraft().contains("\n09:56-10:21 Opera\n")
-    scene()
   })
 }
 
 test "a correction survives new saves and new settings" with scenarios {
-  with_draft(() => {
-    write_file(draft_path, with_monday_line(draft_text(), "10:10-11:00 unbilled  # lunch"))
-    record_save("11:05")
+  with_draft(short_morning(), () => {
+    write_file(sheet_path, with_monday_line(sheet(), "10:10-11:00 unbilled  # lunch"))
+    record_saves(monday, "Opera", "11:05")
     write_file("s/settings.txt", "pause 60\nround 1")
     text = redraft()
     expect text.contains("\n10:10-11:00 unbilled  # lunch\n") and text.contains("0:20  Total\n")
@@ -127,9 +201,9 @@ test "a correction survives new saves and new settings" with scenarios {
 }
 
 test "a block that she shortens twice stays as she last left it" with scenarios {
-  with_draft(() => {
-    write_file(draft_path, draft_text().replace("09:56-10:21", "09:56-10:15"))
-    write_file(draft_path, redraft().replace("09:56-10:15", "09:56-10:05"))
+  with_draft(short_morning(), () => {
+    write_file(sheet_path, sheet().replace("09:56-10:21", "09:56-10:15"))
+    write_file(sheet_path, redraft().replace("09:56-10:15", "09:56-10:05"))
     text = redraft()
     expect text.contains("Total  (0:09 unrounded)")
     expect text.contains("\n10:05-10:15 unbilled  # you took this out of Opera\n")
@@ -138,11 +212,11 @@ test "a block that she shortens twice stays as she last left it" with scenarios 
 }
 
 test "her editor may save an old revision over a newer one" with scenarios {
-  with_draft(() => {
-    opened = draft_text()
-    record_save("15:00")
+  with_draft(short_morning(), () => {
+    opened = sheet()
+    record_saves(monday, "Opera", "15:00")
     _ = redraft()
-    write_file(draft_path, opened.replace("09:56-10:21", "09:00-10:21"))
+    write_file(sheet_path, opened.replace("09:56-10:21", "09:00-10:21"))
     text = redraft()
     expect text.contains("\n09:00-10:21 Opera\n") and text.contains("\n14:56-15:01 Opera\n")
     expect not text.contains("CHECK") and not text.contains("you took")
@@ -150,29 +224,29 @@ test "her editor may save an old revision over a newer one" with scenarios {
 }
 
 test "a save of hers at any point in a recalculation is kept" with scenarios {
-  with_draft(() => {
-    hers = with_monday_line(draft_text(), "14:00-15:00 Opera # visit")
-    record_save("10:40")
+  with_draft(short_morning(), () => {
+    hers = with_monday_line(sheet(), "14:00-15:00 Opera # visit")
+    record_saves(monday, "Opera", "10:40")
     operation = each(1..=130)
     (result, saved) = sim.pause_at_file_operation(
       operation,
       1m,
       () => run_command("--sheets s draft"),
-      _ => write_file(draft_path, hers),
+      _ => write_file(sheet_path, hers),
     )
 
-    expect result == CommandResult { stdout: "{draft_path}\n" }
+    expect result == CommandResult { stdout: "{sheet_path}\n" }
     if operation == 130 { expect saved is none }  // So no operation was left out.
     if saved is not none { expect redraft().count("# visit") == 1 }
   })
 }
 
 test "whatever fails, her correction is still there" with scenarios {
-  with_draft(() => {
-    write_file(draft_path, with_monday_line(draft_text(), "14:00-15:00 Opera # visit"))
-    record_save("10:40")
+  with_draft(short_morning(), () => {
+    write_file(sheet_path, with_monday_line(sheet(), "14:00-15:00 Opera # visit"))
+    record_saves(monday, "Opera", "10:40")
     simulate(() => { _ = run_command("--sheets s draft") })
-    expect draft_text().count("# visit") == 1
+    expect sheet().count("# visit") == 1
 
     text = redraft()
     expect text.count("# visit") == 1 and text.contains("\n09:56-10:41 Opera\n")
@@ -181,39 +255,39 @@ test "whatever fails, her correction is still there" with scenarios {
 }
 
 test "two recalculations at once act as if one ran after the other" with scenarios {
-  with_draft(() => {
-    write_file(draft_path, draft_text().replace("09:56-10:21 Opera\n", ""))
-    check_concurrent("--sheets s draft", "--sheets s draft 2027-03-02")
+  with_draft(short_morning(), () => {
+    write_file(sheet_path, sheet().replace("09:56-10:21 Opera\n", ""))
+    check_concurrent("--sheets s draft", "--sheets s draft 2027-01-05")
   })
 }
 
 test "a draft with no end line is final" with scenarios {
-  with_draft(() => {
-    sent = draft_text().cut_text("== End").0
-    write_file(draft_path, sent)
-    record_save("15:00")
-    expect run_command("--sheets s draft").stderr.contains("it's final") and draft_text() == sent
+  with_draft(short_morning(), () => {
+    sent = without_end_line(sheet())
+    write_file(sheet_path, sent)
+    record_saves(monday, "Opera", "15:00")
+    expect run_command("--sheets s draft").stderr.contains("it's final") and sheet() == sent
   })
 }
 
 test "a draft is left alone if her lines can't be told from the program's" with scenarios {
-  with_draft(() => {
+  with_draft(short_morning(), () => {
     (path, contents, message) = each(
-      (draft_path, draft_text().replace("== Friday", "Friday"), "== Friday 2027-03-05 =="),
-      (draft_path, draft_text().replace("of draft ", "of draft 0"), "names no draft"),
-      ("s/.timesheet/2027-W09.json", "[", "is damaged"),
+      (sheet_path, sheet().replace("== Friday", "Friday"), "== Friday 2027-01-08 =="),
+      (sheet_path, sheet().replace("of draft ", "of draft 0"), "names no draft"),
+      ("s/.timesheet/2027-W01.json", "[", "is damaged"),
       ("s/settings.txt", "round 0", "settings.txt, line 1"),
     )
     write_file(path, contents)
-    before = draft_text()
-    record_save("15:00")
+    before = sheet()
+    record_saves(monday, "Opera", "15:00")
     result = run_command("--sheets s draft")
-    expect result.exit_code == 1 and result.stderr.contains(message) and draft_text() == before
+    expect result.exit_code == 1 and result.stderr.contains(message) and sheet() == before
   })
 }
 
 test "draft needs a folder that has been watched into, and a date in range" with scenarios {
-  with_draft(() => {
+  with_draft(short_morning(), () => {
     expect run_command("--sheets t draft").exit_code == 1
     expect run_command("--sheets s draft 9999-12-31").exit_code == 2
     expect run_command("--sheets s draft 1970-01-01").stdout == "s/1970-W01.txt\n"
@@ -236,7 +310,7 @@ test "the watcher drafts her morning, and leaves out a download and a simulation
     }
 
     wait(16m)
-    text = draft_text()
+    text = sheet()
     expect text.lines().filter(line => line.starts_with("0") or line.starts_with("1"))
       == ["09:06-09:28 Opera", "09:28-09:40 Big Hall"]
     expect text.contains("09:59 Big Hall: a burst of many files at once (a.pdf and 9 more)")
@@ -253,11 +327,11 @@ test "the last saves before a long absence are drafted when she's back" with sce
     write_file("Opera/report", "1")
     wait(10s)
     stop(first)
-    expect not draft_text().contains("report")
+    expect not sheet().contains("report")
 
     move_clock(24h * 21)
     second = start_watching()
-    expect draft_text().contains("report at 09:10") and read_file("s/2027-W12.txt") is not none
+    expect sheet().contains("report at 09:10") and read_file("s/2027-W04.txt") is not none
     stop(second)
   })
 }
@@ -288,7 +362,7 @@ test "a calculation that replaces its file every two seconds isn't billed" with 
 test "a laptop that slept for weeks drafts its last saves, in New York too" with scenarios {
   with_tool(() => {
     write_file("s/.timesheet/zone", "EST5EDT,M3.2.0,M11.1.0")
-    move_clock(6h)
+    move_clock(24h * 56 + 6h)  // That's Monday 1 March, two weeks before its clocks change.
     process = start_watching()
     wait(10m)
     write_file("Opera/report", "1")
@@ -298,16 +372,16 @@ test "a laptop that slept for weeks drafts its last saves, in New York too" with
     move_clock(24h * 21)
     write_file("Opera/notes", "1")
     wait(16m)
-    expect draft_text().contains("report at 10:10")
+    expect sheet("2027-W09").contains("report at 10:10")
     stop(process)
   })
 }
 
 test "last week's draft is recalculated, though nothing was saved in that week" with scenarios {
-  with_draft(() => {
+  with_draft(short_morning(), () => {
     move_clock(24h * 7)
     expect run_command("--sheets s draft").exit_code == 0
-    path = "s/2027-W10.txt"
+    path = "s/2027-W02.txt"
     write_file(path, with_monday_line(read_file(path) else "", "09:00-17:00 Opera # on site"))
 
     move_clock(24h * 7)
@@ -364,17 +438,14 @@ test "a project's folder that goes away is watched again when it's back" with sc
 test "a night of results across the week's edge is billed in neither week" with scenarios {
   with_tool(() => {
     // These run from Sunday 17:20 until Monday 07:00, after her hour on Sunday.
-    for write in samples.her_hour() + samples.results() {
-      at = write.at + 24h * 55
-      path = "s/.timesheet/journal/{time.date(at)}.jsonl"
-      entry = `"type":"write","project":"Opera","trace":"saved"`
-      line = "\{{entry},\"file\":\"{write.file}\",\"at\":\"{at}\"}\n"
-      write_file(path, ((read_file(path) else "").bytes) + line)
-    }
+    record((samples.her_hour() + samples.results()).map(write => Write {
+      ..write,
+      at: write.at - 24h,
+    }))
 
-    expect not redraft().contains("Total") and draft_text().contains("all through the night")
-    expect run_command("--sheets s draft 2027-02-28").exit_code == 0
-    earlier = read_file("s/2027-W08.txt") else panic("there's no draft")
+    expect not redraft().contains("Total") and sheet().contains("all through the night")
+    expect run_command("--sheets s draft 2027-01-03").exit_code == 0
+    earlier = sheet("2026-W53")
     expect earlier.contains("\n16:00-17:00 Opera\n") and earlier.count(" 1:00  Total\n") == 2
   })
 }
@@ -524,11 +595,11 @@ test "her hour is recorded though settings.txt has a mistake, and drafted once i
     wait(2m)
     result = run_command("--sheets s draft")
     expect result.exit_code == 1 and result.stderr.contains("settings.txt, line 2")
-    expect draft_text() == before
+    expect sheet() == before
 
     write_file("s/settings.txt", "round 15\n")
     wait(15m)
-    expect draft_text().contains("\n09:00-10:00 Opera\n")
+    expect sheet().contains("\n09:00-10:00 Opera\n")
     stop(process)
   })
 }
@@ -569,7 +640,7 @@ test "a save is recorded whatever the settings are, and she's warned if they sto
     wait(10s)
     expect journal().count(`"file":"report"`) == 1
 
-    is_drafted = read_file(draft_path) is not none
+    is_drafted = read_file(sheet_path) is not none
     expect process.stderr().contains("settings.txt") != is_drafted
     expect run_command("--sheets s draft").exit_code == if is_drafted { 0 } else { 1 }
     stop(process)
@@ -588,7 +659,7 @@ test "two folders of one name are one project, and she's warned at each start" w
       wait(10s)
       warning = "Opera (Berlin/Opera, Oslo/Opera)"
       expect namesake_warnings(process.stderr()) == [warning]
-      expect namesake_warnings(draft_text()).count(each => each == warning) == starts
+      expect namesake_warnings(sheet()).count(each => each == warning) == starts
 
       write_file("{["Berlin", "Oslo"][starts - 1]}/Opera/report{starts}", "1")
       wait(10m)
@@ -629,7 +700,7 @@ test "she's warned of just the folders that share a project, whether or not they
     process = start_command("--sheets s watch {given.map(path => "\"{path}\"").join(" ")}")
     wait(10s)
     expect namesake_warnings(process.stderr()) == expected
-    expect namesake_warnings(draft_text()) == expected
+    expect namesake_warnings(sheet()) == expected
     stop(process)
   })
 }
@@ -642,7 +713,7 @@ test "the warning about folders of one name waits while the disk is full" with s
     wait(5m)
     set_disk_fault(:ok)
     wait(11m)
-    expect namesake_warnings(draft_text()) == ["Opera (Opera, Oslo/Opera)"]
+    expect namesake_warnings(sheet()) == ["Opera (Opera, Oslo/Opera)"]
     stop(process)
   })
 }
@@ -665,57 +736,11 @@ test "a project that needs more watches than the system has doesn't hold up anot
   })
 }
 
-// Adds a day's saves in a project to the journal. `times` are as in "09:04 09:31".
-fn record_saves(date: Str, project: Str, times: Str) {
-  path = "s/.timesheet/journal/{date}.jsonl"
-  write = "\"type\":\"write\",\"project\":\"{project}\",\"file\":\"report.odt\",\"trace\":\"saved\""
-  lines = times.words().map(time => "\{{write},\"at\":\"{date}T{time}:00Z\"}\n")
-  write_file(path, ((read_file(path) else "").bytes) + lines.join(""))
-}
-
-const one_hour = "09:04 09:31 09:59"
-const three_hours = "09:04 09:31 09:59 10:20 10:47 11:15 11:33 11:59"
-const first_week = "s/2027-W01.txt"
-
-fn with_settings(text: Str, scene: fn()) {
-  with_tool(() => {
-    write_file("s/.timesheet/zone", "UTC0")
-    write_file("s/settings.txt", text)
-    scene()
-  })
-}
-
-fn run_bill(arguments: Str) -> CommandResult { run_command("bill {arguments} --sheets s") }
-
-// The days and weeks that standard error names.
-fn named_by(result: CommandResult) -> Text {
-  expect result.exit_code == 0
-  result.stderr.lines().map(line => line.cut(' ').0).join(" ")
-}
-
-fn draft_first_week() {
-  expect run_command("draft 2027-01-04 --sheets s").exit_code == 0
-}
-
-fn first_sheet() -> Text { read_file(first_week) else panic("there's no sheet") }
-
-fn change_first_week(from: Str, to: Str) {
-  expect first_sheet().contains(from)
-  write_file(first_week, first_sheet().replace(from, to))
-}
-
-fn make_first_week_final() { write_file(first_week, first_sheet().cut_text("== End").0) }
-
-fn record_first_monday() {
-  record_saves("2027-01-04", "Opera", "09:04 09:15 09:39 09:45")
-  record_saves("2027-01-04", "Big Hall", "09:58 10:19")
-}
-
 test "a bill splits the weeks at its edges, and drafts no empty week" with scenarios {
   with_settings("rate 95\nrate 120 Opera\nrate 135.50 from 2027-02-01 Opera\n", () => {
     record_saves("2026-12-31", "Opera", "23:04 23:31 23:59")
     record_saves("2027-01-01", "Opera", "00:29")
-    record_first_monday()
+    record(two_projects())
     record_saves("2027-01-31", "Opera", three_hours)
     record_saves("2027-02-01", "Opera", one_hour)
     month = run_bill("2027-01")
@@ -790,10 +815,10 @@ test "a row takes its project's latest rate, or else the latest for any" with sc
 
 test "a bill for one project takes up her new corrections, and has its own notes" with scenarios {
   with_settings("rate 95 Big Hall\nrate 120 Opera\n", () => {
-    record_saves("2027-01-04", "Opera", three_hours)
+    record_saves(monday, "Opera", three_hours)
     record_saves("2027-01-05", "Big Hall", one_hour)
     record_saves("2027-01-06", "Opera", one_hour)
-    draft_first_week()
+    _ = redraft()
     typed = """
       14:00-15:00 opera  # site visit
       15:00-15:30 Opera  # call
@@ -802,9 +827,9 @@ test "a bill for one project takes up her new corrections, and has its own notes
       12:00-12:45 unbilled  # lunch
       # A note to myself
       """
-    change_first_week("09:00-12:00 Opera", "09:00-11:00 Opera  # report")
-    change_first_week("09:00-10:00 Big Hall", "{typed}\n09:00-10:00 Big Hall")
-    change_first_week("09:00-10:00 Opera\n", "")
+    change_sheet("09:00-12:00 Opera", "09:00-11:00 Opera  # report")
+    change_sheet("09:00-10:00 Big Hall", "{typed}\n09:00-10:00 Big Hall")
+    change_sheet("09:00-10:00 Opera\n", "")
     result = run_bill("2027-01 --project opera")
     expect result.stdout == """
       Bill for 2027-01-01 to 2027-01-31
@@ -817,18 +842,18 @@ test "a bill for one project takes up her new corrections, and has its own notes
 
       """
     expect named_by(result) == "2027-01-05 2027-W01" and not result.stderr.contains("Hall")
-    expect typed.lines().all(line => first_sheet().contains("\n{line}\n"))
+    expect typed.lines().all(line => sheet().contains("\n{line}\n"))
   })
 }
 
 test "a final week is billed as printed, under new settings" with scenarios {
   with_settings("round 10", () => {
-    record_first_monday()
+    record(two_projects())
     record_saves("2027-01-11", "Opera", one_hour)
-    draft_first_week()
-    change_first_week("\n== Wed", `14:00-15:10 Opera  # stalls, and the "royal" box` + "\n== Wed")
-    draft_first_week()
-    make_first_week_final()
+    _ = redraft()
+    change_sheet("\n== Wed", `14:00-15:10 Opera  # stalls, and the "royal" box` + "\n== Wed")
+    _ = redraft()
+    make_final()
     write_file("s/settings.txt", "pause 10\nround 6\nrate 100 Opera\n")
     result = run_bill("2027-01 --csv")
     expect result.stdout == """
@@ -845,14 +870,14 @@ test "a final week is billed as printed, under new settings" with scenarios {
 
 test "days that she corrected as she made them final are billed by their lines" with scenarios {
   with_settings("rate 120 Opera\n", () => {
-    record_saves("2027-01-04", "Opera", three_hours)
+    record_saves(monday, "Opera", three_hours)
     record_saves("2027-01-05", "Opera", one_hour)
     record_saves("2027-01-06", "Big Hall", one_hour)
-    draft_first_week()
-    change_first_week("09:00-12:00 Opera", "10:00-10:40 Big Hall  # call\n09:00-12:00 Opera")
-    change_first_week("09:00-10:00 Opera\n", "")
-    make_first_week_final()
-    sent = first_sheet()
+    _ = redraft()
+    change_sheet("09:00-12:00 Opera", "10:00-10:40 Big Hall  # call\n09:00-12:00 Opera")
+    change_sheet("09:00-10:00 Opera\n", "")
+    make_final()
+    sent = sheet()
     result = run_bill("2027-01")
     expect result.stdout == """
       Bill for 2027-01-01 to 2027-01-31
@@ -871,13 +896,13 @@ test "days that she corrected as she made them final are billed by their lines" 
       All projects     4:00
 
       """
-    expect named_by(result) == "2027-01-04 2027-01-05" and first_sheet() == sent
+    expect named_by(result) == "2027-01-04 2027-01-05" and sheet() == sent
   })
 }
 
 test "a malformed rate stops the bill, as it does the draft" with scenarios {
   with_settings("rate 100\nrate 120,50 Opera\n", () => {
-    record_saves("2027-01-04", "Opera", one_hour)
+    record_saves(monday, "Opera", one_hour)
     result = run_command("--sheets s " + each("bill 2027-01", "draft"))
     expect result.exit_code == 1 and result.stdout == "" and result.stderr.contains("line 2")
   })
@@ -887,7 +912,7 @@ test "a cap with no name, or with a date, is a mistake in the settings" with sce
   (lines, place) =
     each(("cap 5000", "line 2"), ("cap 5000 Opera\ncap 6000 from 2027-02-01 Opera", "line 3"))
   with_settings("rate 100\n{lines}\n", () => {
-    record_saves("2027-01-04", "Opera", one_hour)
+    record_saves(monday, "Opera", one_hour)
     result = run_command("--sheets s " + each("bill 2027-01", "draft"))
     expect result.exit_code == 1 and result.stdout == "" and result.stderr.contains(place)
   })
@@ -900,33 +925,17 @@ test "anything but a period is a wrong command line" with scenarios {
   })
 }
 
-// Starts with a draft of three hours on Monday 4 January, at a rate of 100.
-fn with_first_week(scene: fn()) {
-  with_settings("rate 100", () => {
-    record_saves("2027-01-04", "Opera", three_hours)
-    draft_first_week()
-    scene()
-  })
-}
-
-// The rows of a bill for the first week, or for `arguments`.
-fn csv_rows(arguments: Str = "2027-01-04 2027-01-10") -> List<Text> {
-  result = run_bill("{arguments} --csv")
-  expect result.exit_code == 0
-  result.stdout.lines()[1..].map(line => "{line}")
-}
-
 const as_drafted = "2027-01-04,Opera,180,3.00,100.00,300.00,"
 const as_corrected = "2027-01-04,Opera,120,2.00,100.00,200.00,visit"
 
 test "a week that can't be read is named, and no bill is printed" with scenarios {
-  with_first_week(() => {
+  with_draft(long_morning(), () => {
     record_saves("2027-01-01", "Opera", one_hour)
-    if each(true, false) { make_first_week_final() }
+    if each(true, false) { make_final() }
     match each(0..4) {
-      0 => change_first_week("== Friday", "Friday")
-      1 => write_file(first_week, first_sheet().cut_text("== Sunday").0)
-      2 => write_file(first_week, concat([first_sheet().bytes, [u8(0xe9)]]))
+      0 => change_sheet("== Friday", "Friday")
+      1 => write_file(sheet_path, sheet().cut_text("== Sunday").0)
+      2 => write_file(sheet_path, concat([sheet().bytes, [u8(0xe9)]]))
       else => write_file("s/.timesheet/2027-W01.json", "[")
     }
 
@@ -936,8 +945,8 @@ test "a week that can't be read is named, and no bill is printed" with scenarios
 }
 
 test "a final week needs neither its saves nor its record" with scenarios {
-  with_first_week(() => {
-    make_first_week_final()
+  with_draft(long_morning(), () => {
+    make_final()
     main_host().run_function(() => {
       io.remove("s/.timesheet/2027-W01.json")
       file_details.chmod("s/.timesheet/journal/2027-01-04.jsonl", 0)
@@ -948,8 +957,8 @@ test "a final week needs neither its saves nor its record" with scenarios {
 }
 
 test "a sheet that her editor is partway through writing isn't taken for final" with scenarios {
-  with_first_week(() => {
-    make_first_week_final()
+  with_draft(long_morning(), () => {
+    make_final()
     main_host().run_function(() => {
       _file = io.open_to_write("s/2027-W01.txt")
       result = run_bill("2027-01")
@@ -959,8 +968,8 @@ test "a sheet that her editor is partway through writing isn't taken for final" 
 }
 
 test "only the period's days are named, and only weeks with rows in the bill" with scenarios {
-  with_first_week(() => {
-    change_first_week("\n== Wed", "9-10 Opera\n== Wed")
+  with_draft(long_morning(), () => {
+    change_sheet("\n== Wed", "9-10 Opera\n== Wed")
     expect named_by(run_bill("2027-01-04 2027-01-04")) == "2027-W01"
     expect named_by(run_bill("2027-01-05 2027-01-10")) == "2027-01-05"
     expect named_by(run_bill("2027-01 --project Dome")) == "2027-01-05"
@@ -975,7 +984,7 @@ test "a week whose only time leads up to the next week's save is billed" with sc
 }
 
 test "a period with no sheets has nothing to bill, even at the calendar's ends" with scenarios {
-  with_first_week(() => {
+  with_draft(long_morning(), () => {
     result = run_bill(each("0000-01", "0001-01", "1969-12", "9998-12", "9999-12"))
     expect named_by(result) == "" and result.stdout.ends_with("\n\nNothing to bill.\n")
     expect run_command("bill 2027-01 --sheets t").exit_code == 1
@@ -983,14 +992,14 @@ test "a period with no sheets has nothing to bill, even at the calendar's ends" 
 }
 
 test "a rate or a cap never shows in a sheet" with scenarios {
-  with_first_week(() => {
-    before = first_sheet()
+  with_draft(long_morning(), () => {
+    before = sheet()
     write_file("s/settings.txt", "rate 7 Opera\nrate 8 Dome")
-    expect csv_rows() == ["2027-01-04,Opera,180,3.00,7.00,21.00,"] and first_sheet() == before
+    expect csv_rows() == ["2027-01-04,Opera,180,3.00,7.00,21.00,"] and sheet() == before
 
     write_file("s/settings.txt", "rate 7\ncap 9 Opera")
     expect csv_rows() == ["2027-01-04,Opera,180,3.00,7.00,9.00,monthly cap reached"]
-    expect first_sheet() == before
+    expect sheet() == before
   })
 }
 
@@ -1003,54 +1012,54 @@ test "a bill can be made while the watcher runs" with scenarios {
     }
 
     wait(10s)
-    expect csv_rows("2027-03") == ["2027-03-01,Opera,30,0.50,,,"]
+    expect csv_rows("2027-01") == ["2027-01-04,Opera,30,0.50,,,"]
     stop(process)
   })
 }
 
 test "a bill and a recalculation at once act as if one ran after the other" with scenarios {
-  with_first_week(() => {
-    change_first_week("09:00-12:00 Opera", "09:00-11:00 Opera # visit")
+  with_draft(long_morning(), () => {
+    change_sheet("09:00-12:00 Opera", "09:00-11:00 Opera # visit")
     check_concurrent("bill 2027-01-04 2027-01-10 --sheets s", "draft 2027-01-04 --sheets s")
   })
 }
 
 test "a save of hers at any point in a bill is kept, and one that's final stays as it is"
     with scenarios {
-  with_first_week(() => {
+  with_draft(long_morning(), () => {
     is_final = each(true, false)
-    corrected = first_sheet().replace("09:00-12:00 Opera", "09:00-11:00 Opera # visit")
-    hers: Text = if is_final { corrected.cut_text("== End").0 } else { corrected }
-    record_saves("2027-01-04", "Dome", "15:00")
+    corrected = sheet().replace("09:00-12:00 Opera", "09:00-11:00 Opera # visit")
+    hers = if is_final { without_end_line(corrected) } else { corrected }
+    record_saves(monday, "Dome", "15:00")
     operation = each(1..=160)
     (found, saved) = sim.pause_at_file_operation(
       operation,
       1m,
       () => csv_rows(),
-      _ => write_file(first_week, hers),
+      _ => write_file(sheet_path, hers),
     )
 
     expect found == [as_drafted] or found == [as_corrected]
     if operation == 160 { expect saved is none }  // So no operation was left out.
     if saved is not none {
-      expect csv_rows() == [as_corrected] and (first_sheet() == hers) == is_final
+      expect csv_rows() == [as_corrected] and (sheet() == hers) == is_final
     }
   })
 }
 
 test "whatever fails, a bill is right or isn't printed, and her sheet is safe" with scenarios {
-  with_first_week(() => {
-    change_first_week("09:00-12:00 Opera", "09:00-11:00 Opera # visit")
+  with_draft(long_morning(), () => {
+    change_sheet("09:00-12:00 Opera", "09:00-11:00 Opera # visit")
     is_final = each(true, false)
-    if is_final { make_first_week_final() }
-    before = first_sheet()
+    if is_final { make_final() }
+    before = sheet()
     simulate(() => {
       result = run_bill("2027-01-04 2027-01-10 --csv")
       if result.exit_code == 0 { expect result.stdout.lines()[1..] == [as_corrected] }
       if result.exit_code == 1 { expect result.stdout == "" }
     })
 
-    expect csv_rows() == [as_corrected] and (first_sheet() == before) == is_final
+    expect csv_rows() == [as_corrected] and (sheet() == before) == is_final
   })
 }
 
@@ -1069,11 +1078,11 @@ test "adjoining bills have just the sheets' hours, and a client's shows nothing 
       record_saves("2027-01-{day.zero_pad(2)}", client.name, "1{hour}:04 1{hour}:{day + 10}")
     }
 
-    draft_first_week()
-    change_first_week("\n== Wed", "10:10-10:50 Dome # dome's note\n== Wed")
+    _ = redraft()
+    change_sheet("\n== Wed", "10:10-10:50 Dome # dome's note\n== Wed")
     if is_final {
-      draft_first_week()
-      make_first_week_final()
+      _ = redraft()
+      make_final()
     }
 
     early = csv_rows("2027-01-04 2027-01-{split.zero_pad(2)}")
@@ -1083,7 +1092,7 @@ test "adjoining bills have just the sheets' hours, and a client's shows nothing 
 
     // Each row is printed under its day, and each line that bills time there has a row.
     var printed = List<Text>()
-    for section in (first_sheet() + (read_file("s/2027-W02.txt") else "")).split_text("day 2027-") {
+    for section in (sheet() + (read_file("s/2027-W02.txt") else "")).split_text("day 2027-") {
       for line in (section.cut_text("| Billed:\n").1 else "").lines() {
         [_, clock, name, ..] = line.words().list() else break
         if name == "Total" { break }
@@ -1162,7 +1171,7 @@ test "a row with no rate, one that just meets the cap and a free one aren't lowe
     """
   with_settings(chosen, () => {
     for day in 4..=8 { record_saves("2027-01-0{day}", "Big Hall", one_hour) }
-    record_saves("2027-01-04", "Opera", afternoon_hour)
+    record_saves(monday, "Opera", afternoon_hour)
     expect run_bill(`2027-01 --project "big hall"`).stdout == """
       Bill for 2027-01-01 to 2027-01-31
 
@@ -1182,13 +1191,13 @@ test "a row with no rate, one that just meets the cap and a free one aren't lowe
 test "a final week is capped too, and her notes come first, as she typed them" with scenarios {
   with_settings("rate 120\ncap 299.99 Opera\ncap 0 Big Hall\n", () => {
     for day in ["04", "11"] { record_saves("2027-01-{day}", "Opera", one_hour) }
-    record_saves("2027-01-04", "Big Hall", afternoon_hour)
-    draft_first_week()
-    change_first_week("\n== Wed", "14:00-15:30 Opera  # site visit\n== Wed")
-    change_first_week("\n== Thu", "10:00-10:30 Opera  # same method as Big Hall\n== Thu")
-    draft_first_week()
-    make_first_week_final()
-    sent = first_sheet()
+    record_saves(monday, "Big Hall", afternoon_hour)
+    _ = redraft()
+    change_sheet("\n== Wed", "14:00-15:30 Opera  # site visit\n== Wed")
+    change_sheet("\n== Thu", "10:00-10:30 Opera  # same method as Big Hall\n== Thu")
+    _ = redraft()
+    make_final()
+    sent = sheet()
     expect run_bill("2027-01 --project Opera").stdout == """
       Bill for 2027-01-01 to 2027-01-31
 
@@ -1206,7 +1215,7 @@ test "a final week is capped too, and her notes come first, as she typed them" w
       "2027-01-04,Opera,60,1.00,120.00,120.00,",
       "2027-01-05,Opera,90,1.50,120.00,179.99,site visit; monthly cap reached",
     ]
-    expect first_sheet() == sent
+    expect sheet() == sent
   })
 }
 
@@ -1247,24 +1256,24 @@ test "a bill that starts partway through a month only gets what's left of the ca
 
 test "her corrections to an earlier week count toward the cap, and are kept" with scenarios {
   with_capped_opera(() => {
-    draft_first_week()
-    change_first_week("09:00-10:00 Opera", "09:00-09:45 Opera  # short")
+    _ = redraft()
+    change_sheet("09:00-10:00 Opera", "09:00-09:45 Opera  # short")
     is_final = each(true, false)
-    if is_final { make_first_week_final() }
-    before = first_sheet()
+    if is_final { make_final() }
+    before = sheet()
     result = run_bill("2027-01-25 2027-01-31 --project opera --csv")
     expect result.stdout.lines()[1..]
       == ["2027-01-29,Opera,60,1.00,120.00,0.00,monthly cap reached"]
     expect named_by(result) == "2027-W04"
     expect csv_rows("2027-01-12 2027-01-12 --project opera")
       == ["2027-01-12,Opera,60,1.00,120.00,120.00,"]
-    expect first_sheet().count("# short\n") == 2 and (first_sheet() == before) == is_final
+    expect sheet().count("# short\n") == 2 and (sheet() == before) == is_final
   })
 }
 
 test "an earlier week that can't be read only stops a bill whose cap needs it" with scenarios {
   with_capped_opera(() => {
-    write_file(first_week, "torn")
+    write_file(sheet_path, "torn")
     result = run_bill("2027-01-11 2027-01-31")
     expect result.exit_code == 1 and result.stdout == "" and result.stderr.contains("2027-W01")
 
@@ -1277,9 +1286,9 @@ test "an earlier week that can't be read only stops a bill whose cap needs it" w
 
 test "whatever fails, a bill for part of a month counts its earlier weeks or isn't printed"
     with scenarios {
-  with_first_week(() => {
+  with_draft(long_morning(), () => {
     write_file("s/settings.txt", "rate 100\ncap 250 Opera")
-    change_first_week("09:00-12:00 Opera", "09:00-11:00 Opera # visit")
+    change_sheet("09:00-12:00 Opera", "09:00-11:00 Opera # visit")
     record_saves("2027-01-11", "Opera", one_hour)
     lowered = "2027-01-11,Opera,60,1.00,100.00,50.00,monthly cap reached"
     simulate(() => {
@@ -1292,54 +1301,43 @@ test "whatever fails, a bill for part of a month counts its earlier weeks or isn
   })
 }
 
-// Starts with the Monday that README.md shows, drafted as 09:00-09:46 Opera and 09:46-10:20 Big
-// Hall.
-fn with_first_monday(scene: fn()) {
-  with_settings("rate 100\n", () => {
-    record_first_monday()
-    draft_first_week()
-    scene()
-  })
-}
-
 const opera_row = "2027-01-04,Opera,45,0.75,100.00,75.00,"
 const monday_check = "2027-01-04 has a line to CHECK\n"
 
 test "her line stays and counts, though it reads like a block that she took out" with scenarios {
-  with_first_monday(() => {
+  with_draft(two_projects(), () => {
     (upper, expected): (Str, List<Text>) = each(
       ("08:00-17:00 Big Hall", ["2027-01-04,Big Hall,495,8.25,100.00,825.00,", opera_row]),
       ("00:00-24:00 unbilled", [opera_row]),
     )
-    change_first_week("09:00-09:46 Opera\n", "")
-    change_first_week("== Tuesday", "{upper}\n09:00-09:46 Opera\n== Tuesday")
+    change_sheet("09:00-09:46 Opera\n", "")
+    change_sheet("== Tuesday", "{upper}\n09:00-09:46 Opera\n== Tuesday")
     for turn in 0..4 {
-      if turn == 3 { make_first_week_final() }
+      if turn == 3 { make_final() }
       expect csv_rows() == expected and run_bill("2027-01").stderr.contains(monday_check)
-      expect first_sheet().lines().filter(line => line.starts_with("0"))
-        == [upper, "09:00-09:46 Opera"]
+      expect sheet().lines().filter(line => line.starts_with("0")) == [upper, "09:00-09:46 Opera"]
     }
   })
 }
 
 test "a block that she leaves in place gives way to a line typed above it" with scenarios {
-  with_first_monday(() => {
-    change_first_week("09:00-09:46 Opera", "08:00-17:00 Big Hall\n09:00-09:46 Opera")
+  with_draft(two_projects(), () => {
+    change_sheet("09:00-09:46 Opera", "08:00-17:00 Big Hall\n09:00-09:46 Opera")
     saves = "  | 0:46 with 4 saves\n  |   report.odt at 09:04 09:15 09:39 09:45\n"
-    change_first_week(saves, each(saves, "", "# A note to myself\n{saves}"))
-    if each(false, true) { make_first_week_final() }
+    change_sheet(saves, each(saves, "", "# A note to myself\n{saves}"))
+    if each(false, true) { make_final() }
     expect csv_rows() == ["2027-01-04,Big Hall,540,9.00,100.00,900.00,"]
     expect not run_bill("2027-01").stderr.contains("CHECK")
   })
 }
 
 test "a line that she gives to another client has just her own note on the bill" with scenarios {
-  with_first_monday(() => {
-    change_first_week("09:00-09:46 Opera\n", "")
-    draft_first_week()
+  with_draft(two_projects(), () => {
+    change_sheet("09:00-09:46 Opera\n", "")
+    _ = redraft()
     own = "# you took this out of Opera"
     notes = each("# phone call  {own}", "{own}  # phone call")
-    change_first_week("unbilled  {own}", "Big Hall  {notes}")
+    change_sheet("unbilled  {own}", "Big Hall  {notes}")
     expect run_bill(`2027-01 --project "big hall"`).stdout == """
       Bill for 2027-01-01 to 2027-01-31
 
@@ -1349,7 +1347,7 @@ test "a line that she gives to another client has just her own note on the bill"
         Total          1:15                    125.00
 
       """
-    expect first_sheet().contains("\n09:00-09:46 Big Hall  {notes}\n")
+    expect sheet().contains("\n09:00-09:46 Big Hall  {notes}\n")
   })
 }
 
@@ -1360,7 +1358,7 @@ fn no_project_on(line: Int) -> Text {
 test "a mistyped rate or cap gets a warning, after the others" with scenarios {
   line = each("rate 120 Opera from 2027-01-01", "cap 50 Oprea", "cap 50 EUR Opera")
   with_settings("rate 100\n# Contracts\nrate 95 BIG HALL\n{line}\n", () => {
-    record_first_monday()
+    record(two_projects())
     expect run_bill("2027-01 --project Opera --csv") == CommandResult {
       stdout: "date,project,minutes,hours,rate,amount,notes\n{opera_row}\n",
       stderr: "2027-W01 isn't final, so its hours may still change\n{no_project_on(4)}",
@@ -1409,13 +1407,11 @@ test "each rate or cap either names a project of the period's, or is warned of" 
 }
 
 test "typing that a final sheet can't follow is named as a CHECK" with scenarios {
-  with_first_monday(() => {
+  with_draft(two_projects(), () => {
     (from, to) = each(("1:15  Total", "2:00  Total"), ("== Tue", "  | 14:00-15:30 Opera\n== Tue"))
-    change_first_week(from, to)
-    make_first_week_final()
-    if each(false, true) {
-      main_host().run_function(() => io.remove("s/.timesheet/2027-W01.json"))
-    }
+    change_sheet(from, to)
+    make_final()
+    if each(false, true) { remove_record() }
 
     expect csv_rows() == ["2027-01-04,Big Hall,30,0.50,100.00,50.00,", opera_row]
     expect run_bill("2027-01").stderr == monday_check
@@ -1423,13 +1419,11 @@ test "typing that a final sheet can't follow is named as a CHECK" with scenarios
 }
 
 test "a project's hours that she types over in a final sheet get no warning" with scenarios {
-  with_first_monday(() => {
-    change_first_week("0:45  Opera", "1:00  Opera")
-    change_first_week("1:15  Total", each("1:15  Total", "1:30  Total"))
-    make_first_week_final()
-    if each(false, true) {
-      main_host().run_function(() => io.remove("s/.timesheet/2027-W01.json"))
-    }
+  with_draft(two_projects(), () => {
+    change_sheet("0:45  Opera", "1:00  Opera")
+    change_sheet("1:15  Total", each("1:15  Total", "1:30  Total"))
+    make_final()
+    if each(false, true) { remove_record() }
 
     expect csv_rows()[1] == "2027-01-04,Opera,60,1.00,100.00,100.00,"
     expect run_bill("2027-01").stderr == ""
@@ -1438,10 +1432,10 @@ test "a project's hours that she types over in a final sheet get no warning" wit
 
 test "hours with no unrounded figure that she types over give way to the lines" with scenarios {
   with_settings("rate 100\n", () => {
-    record_saves("2027-01-04", "Opera", one_hour)
-    draft_first_week()
-    change_first_week("  |    1:00  Opera", "  |    1:15  Opera")
-    make_first_week_final()
+    record_saves(monday, "Opera", one_hour)
+    _ = redraft()
+    change_sheet("  |    1:00  Opera", "  |    1:15  Opera")
+    make_final()
     expect csv_rows() == ["2027-01-04,Opera,60,1.00,100.00,100.00,"]
     expect run_bill("2027-01").stderr
       == "2027-01-04 is billed by its lines, which don't come to its printed hours\n{monday_check}"
@@ -1450,10 +1444,10 @@ test "hours with no unrounded figure that she types over give way to the lines" 
 
 test "her line in another case overrules a final day's blocks, with the record gone"
     with scenarios {
-  with_first_monday(() => {
-    change_first_week("09:00-09:46 Opera", "09:16-10:00 big hall  # call\n09:00-09:46 Opera")
-    make_first_week_final()
-    main_host().run_function(() => io.remove("s/.timesheet/2027-W01.json"))
+  with_draft(two_projects(), () => {
+    change_sheet("09:00-09:46 Opera", "09:16-10:00 big hall  # call\n09:00-09:46 Opera")
+    make_final()
+    remove_record()
     expect csv_rows("2027-01") == [
       "2027-01-04,Big Hall,60,1.00,100.00,100.00,call",
       "2027-01-04,Opera,15,0.25,100.00,25.00,",
@@ -1466,13 +1460,10 @@ test "a final Sunday bills a project called Total, and no line from below the en
     with scenarios {
   with_settings("rate 100\n", () => {
     record_saves("2027-01-10", "Total", one_hour)
-    draft_first_week()
-    write_file(first_week, first_sheet() + "15:00-16:00 Total\n")
-    draft_first_week()
-    write_file(
-      first_week,
-      first_sheet().lines().filter(line => not line.starts_with("== End")).join("\n"),
-    )
+    _ = redraft()
+    write_file(sheet_path, sheet() + "15:00-16:00 Total\n")
+    _ = redraft()
+    make_final()
     expect csv_rows("2027-01") == ["2027-01-10,Total,60,1.00,100.00,100.00,"]
     expect run_bill("2027-01").stderr == "2027-01-10 has a line to CHECK\n"
   })
@@ -1484,15 +1475,15 @@ test "half a month gets what her new line in an earlier week leaves of the cap" 
       record_saves(day, "Opera", one_hour)
     }
 
-    draft_first_week()
-    change_first_week("== Tue", "14:00-15:00 Opera\n== Tue")
+    _ = redraft()
+    change_sheet("== Tue", "14:00-15:00 Opera\n== Tue")
     expect csv_rows("2027-01-16 2027-01-31") == [
       "2027-01-18,Opera,60,1.00,100.00,50.00,monthly cap reached",
       "2027-01-19,Opera,60,1.00,100.00,0.00,monthly cap reached",
     ]
     expect named_by(run_bill("2027-01-16 2027-01-31")) == "2027-W03"
 
-    change_first_week("== Friday", "Friday")
+    change_sheet("== Friday", "Friday")
     reason = "it needs the line == Friday 2027-01-08 == just once, and in its place"
     for (period, harm) in [
       ("2027-01-16 2027-01-31", "can't be counted toward its month's cap"),
@@ -1502,15 +1493,6 @@ test "half a month gets what her new line in an earlier week leaves of the cap" 
         == CommandResult { exit_code: 1, stderr: "timesheet: \"2027-W01\" {harm}: {reason}\n" }
     }
   })
-}
-
-fn record(all: [activity.Write]) {
-  for write in all {
-    path = "s/.timesheet/journal/{time.date(write.at)}.jsonl"
-    entry = "\"type\":\"write\",\"project\":\"{write.project}\",\"trace\":\"saved\""
-    line = "\{{entry},\"file\":\"{write.file}\",\"at\":\"{write.at}\"}\n"
-    write_file(path, ((read_file(path) else "").bytes) + line)
-  }
 }
 
 test "a bill has her notes beside a night's output, and none of the output" with scenarios {
@@ -1530,7 +1512,7 @@ test "a bill leaves out a sync across projects, unless it pauses for over ten se
   with_settings("rate 100\n", () => {
     for (day, second) in [(0, 10), (1, 11)] {
       sync = samples.pdfs("Big Hall", 4, "10:29") + samples.pdfs("Studio", 4, "10:29:{second}")
-      record((samples.her_early_hour() + sync).map(write => activity.Write {
+      record((samples.her_early_hour() + sync).map(write => Write {
         ..write,
         at: write.at + 24h * day,
       }))

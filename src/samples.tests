@@ -10,10 +10,13 @@ pub fn berlin() -> Zone {
 
 pub fn date(text: Str) -> Date { Date.parse(text) else panic("{text} isn't a date") }
 
-// A time in UTC on Monday 4 January 2027.
-pub fn monday_at(clock: Str) -> Moment {
-  date("2027-01-04").at(time.TimeOfDay.parse(clock) else panic("{clock} isn't a time"))
+// A date and a time in UTC.
+pub fn moment(day: Str, clock: Str) -> Moment {
+  date(day).at(time.TimeOfDay.parse(clock) else panic("{clock} isn't a time"))
 }
+
+// A time in UTC on Monday 4 January 2027.
+pub fn monday_at(clock: Str) -> Moment { moment("2027-01-04", clock) }
 
 // Writes to a project, at these numbers of seconds after `start` on that Monday. A # in `file`
 // stands for the write's number.
@@ -58,4 +61,9 @@ pub fn her_early_hour() -> List<Write> {
 // a.pdf, b.pdf and so on, `step` seconds apart.
 pub fn pdfs(project: Str, count: Size, start: Str, step: Int = 0) -> List<Write> {
   List.filled_by(count, i => writes(project, "{Char(u8(97 + i))}.pdf", start, [i * step])[0])
+}
+
+// Makes a sheet final.
+pub fn without_end_line(text: Str) -> Text {
+  text.lines().filter(line => not line.starts_with("== End")).join("\n")
 }

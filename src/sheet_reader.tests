@@ -5,7 +5,7 @@ import ./draft { Facts }
 import ./history { Revision }
 import ./journal { Records }
 import ./preferences { Preferences }
-import ./samples { berlin, date, monday_at, writes }
+import ./samples { berlin, date, monday_at, without_end_line, writes }
 import ./wording { hours }
 
 // It's drafted as 09:00-09:46 Opera and 09:46-10:20 Big Hall.
@@ -143,10 +143,6 @@ fn redraft(text: Str, facts: Facts, edit history: History) -> Text {
 fn recalculated(text: Str, facts: Facts, history: History) -> List<PageRow> {
   found = page.parse(text, facts.day_titles()) else return facts.recalculate([], Revision {})
   facts.recalculate(found.lines, history.recall(found.revision) else panic("it was made here"))
-}
-
-fn without_end_line(text: Str) -> Text {
-  text.lines().filter(line => not line.starts_with("== End")).join("\n")
 }
 
 // She changes `from` to `to` and deletes the end line in one save. The step is now 10 minutes.
