@@ -1,18 +1,17 @@
-// These tests run the real main on a simulated machine, whose clock starts at 09:00 UTC on Monday
-// 4 January 2027.
+// Helpers for the tests in commands/, which has a file for each subject. They run the real main on
+// a simulated machine, whose clock starts at 09:00 UTC on Monday 4 January 2027.
 import file_details
 import io
 import sim
-import server/scenarios {
-  CommandResult, HostProcess, check_concurrent, main_host, move_clock, set_disk_fault, read_file,
-  run_command, start_command, wait, write_file,
-}
-import system
 import time
+import server/scenarios {
+  CommandResult, HostProcess, check_concurrent, main_host, move_clock, read_file, run_command,
+  start_command, wait, write_file,
+}
 import ./activity { Write }
 import ./samples { without_end_line }
 
-fn with_tool(scene: fn()) {
+pub fn with_tool(scene: fn()) {
   files = [("Opera/brief", "x".bytes), ("Big Hall/brief", "x".bytes), ("Opera/out/old", "x".bytes)]
   scenarios.run(main, autostart: false, files: files, () => {
     move_clock(24h * -56)  // The machine starts on 1 March.
@@ -20,7 +19,7 @@ fn with_tool(scene: fn()) {
   })
 }
 
-fn with_settings(text: Str, scene: fn()) {
+pub fn with_settings(text: Str, scene: fn()) {
   with_tool(() => {
     write_file("s/.timesheet/zone", "UTC0")
     write_file("s/settings.txt", text)
@@ -29,7 +28,7 @@ fn with_settings(text: Str, scene: fn()) {
 }
 
 // Starts with this week's draft of these saves, at a rate of 100.
-fn with_draft(all: [Write], scene: fn()) {
+pub fn with_draft(all: [Write], scene: fn()) {
   with_settings("rate 100\n", () => {
     record(all)
     _ = redraft()
@@ -37,24 +36,24 @@ fn with_draft(all: [Write], scene: fn()) {
   })
 }
 
-fn start_watching() -> HostProcess {
+pub fn start_watching() -> HostProcess {
   process = start_command(`--sheets s watch Opera "Big Hall"`)
   wait(10s)
   expect process.exit_code() is none
   process
 }
 
-fn stop(process: HostProcess) {
+pub fn stop(process: HostProcess) {
   process.signal(:term)
   expect process.wait_for_exit(1m) == 143
 }
 
-const monday = "2027-01-04"
+pub const monday = "2027-01-04"
 
-fn journal() -> Text { read_file("s/.timesheet/journal/{monday}.jsonl") else "" }
+pub fn journal() -> Text { read_file("s/.timesheet/journal/{monday}.jsonl") else "" }
 
 // Adds writes to the journal, as if the watcher had seen them.
-fn record(all: [Write]) {
+pub fn record(all: [Write]) {
   for date, of_day in all.group_by(write => time.date(write.at)) {
     path = "s/.timesheet/journal/{date}.jsonl"
     lines = of_day.map(write => {
@@ -71,116 +70,70 @@ fn saves(day: Str, project: Str, times: Str) -> List<Write> {
   times.words().map(clock => Write { at: samples.moment(day, clock), project, file: "report.odt" })
 }
 
-fn record_saves(day: Str, project: Str, times: Str) { record(saves(day, project, times)) }
+pub fn record_saves(day: Str, project: Str, times: Str) { record(saves(day, project, times)) }
 
-const one_hour = "09:04 09:31 09:59"
-const three_hours = "09:04 09:31 09:59 10:20 10:47 11:15 11:33 11:59"
+pub const one_hour = "09:04 09:31 09:59"
+pub const three_hours = "09:04 09:31 09:59 10:20 10:47 11:15 11:33 11:59"
 
 // It's drafted as 09:56-10:21 Opera.
-fn short_morning() -> List<Write> { saves(monday, "Opera", "10:00 10:20") }
+pub fn short_morning() -> List<Write> { saves(monday, "Opera", "10:00 10:20") }
 
 // It's drafted as 09:00-12:00 Opera.
-fn long_morning() -> List<Write> { saves(monday, "Opera", three_hours) }
+pub fn long_morning() -> List<Write> { saves(monday, "Opera", three_hours) }
 
 // It's drafted as 09:00-09:46 Opera and 09:46-10:20 Big Hall.
-fn two_projects() -> List<Write> {
+pub fn two_projects() -> List<Write> {
   saves(monday, "Opera", "09:04 09:15 09:39 09:45") + saves(monday, "Big Hall", "09:58 10:19")
 }
 
-const sheet_path = "s/2027-W01.txt"
+pub const sheet_path = "s/2027-W01.txt"
 
-fn sheet(week: Str = "2027-W01") -> Text {
+pub fn sheet(week: Str = "2027-W01") -> Text {
   read_file("s/{week}.txt") else panic("there's no sheet")
 }
 
-fn redraft() -> Text {
+pub fn redraft() -> Text {
   expect run_command("--sheets s draft") == CommandResult { stdout: "{sheet_path}\n" }
   sheet()
 }
 
-fn change_sheet(from: Str, to: Str) {
+pub fn change_sheet(from: Str, to: Str) {
   expect sheet().contains(from)
   write_file(sheet_path, sheet().replace(from, to))
 }
 
-fn make_final() { write_file(sheet_path, without_end_line(sheet())) }
+pub fn with_monday_line(text: Str, line: Str) -> Text {
+  text.replace("\n== Tuesday", "{line}\n\n== Tuesday")
+}
 
-fn remove_record() {
+pub fn make_final() { write_file(sheet_path, without_end_line(sheet())) }
+
+pub fn remove_record() {
   main_host().run_function(() => io.remove("s/.timesheet/2027-W01.json"))
 }
 
-fn run_bill(arguments: Str) -> CommandResult { run_command("bill {arguments} --sheets s") }
+pub fn run_bill(arguments: Str) -> CommandResult { run_command("bill {arguments} --sheets s") }
 
 // The rows of a bill for this week, or for `arguments`.
-fn csv_rows(arguments: Str = "2027-01-04 2027-01-10") -> List<Text> {
+pub fn csv_rows(arguments: Str = "2027-01-04 2027-01-10") -> List<Text> {
   result = run_bill("{arguments} --csv")
   expect result.exit_code == 0
   result.stdout.lines()[1..].map(line => "{line}")
 }
 
 // The days and weeks that standard error names.
-fn named_by(result: CommandResult) -> Text {
+pub fn named_by(result: CommandResult) -> Text {
   expect result.exit_code == 0
   result.stderr.lines().map(line => line.cut(' ').0).join(" ")
 }
 
-test "saves in two projects at once are both recorded, even just before a signal" with scenarios {
-  with_tool(() => {
-    process = start_watching()
-    write_file("Opera/report.odt", "1")
-    write_file("Big Hall/model.skp", "1")
-    wait(1s)
-    stop(process)
-    expect journal().count(`"project":"Opera","file":"report.odt","trace":"saved"`) == 1
-    expect journal().count(`"project":"Big Hall","file":"model.skp","trace":"saved"`) == 1
-  })
-}
+pub type DayOfMonth = Int where 4 <= it <= 16
+pub type Client = opera | dome
 
-test "a file that's removed or renamed as it settles isn't recorded by that name" with scenarios {
-  with_tool(() => {
-    process = start_watching()
-    for file in ["Opera/doomed", "Opera/xA7"] { write_file(file, "1") }
-    main_host().run_function(() => {
-      io.remove("Opera/doomed")
-      io.rename("Opera/xA7", "Opera/report")
-    })
-
-    wait(10s)
-    stop(process)
-    expect journal().count(`"type":"write"`) == 1 and journal().contains(`"file":"report"`)
-    expect not journal().contains("missed")
-  })
-}
-
-test "a second watcher is refused" with scenarios {
-  with_tool(() => {
-    process = start_watching()
-    second = run_command("--sheets s watch Opera")
-    expect second.exit_code == 1 and second.stderr.contains("another watcher")
-    stop(process)
-  })
-}
-
-table Mistake | arguments: Str                     | message: Str {
-  nameless    | "--sheets s watch Opera unbilled"  | "can't name a project"
-  nested      | "--sheets s watch Opera Opera/out" | "is within"
-  twice       | "--sheets s watch Opera ./Opera/"  | "is within"
-  own_saves   | "--sheets Opera/s watch Opera"     | "can't be kept inside"
-}
-
-test "folders that would be billed wrongly are refused" with scenarios {
-  with_tool(() => {
-    main_host().run_function(() => io.make_folders("unbilled"))
-    for mistake in Mistake.all {
-      result = run_command(mistake.arguments)
-      expect result.exit_code == 1 and result.stderr.contains(mistake.message)
-    }
-  })
-}
-
-fn with_monday_line(text: Str, line: Str) -> Text {
-  text.replace("\n== Tuesday", "{line}\n\n== Tuesday")
-}
+pub const as_drafted = "2027-01-04,Opera,180,3.00,100.00,300.00,"
+pub const as_corrected = "2027-01-04,Opera,120,2.00,100.00,200.00,visit"
+pub const opera_row = "2027-01-04,Opera,45,0.75,100.00,75.00,"
+pub const monday_check = "2027-01-04 has a line to CHECK\n"
 
 test "two saves make a draft, with no settings" with scenarios {
   with_tool(() => {
@@ -294,103 +247,6 @@ test "draft needs a folder that has been watched into, and a date in range" with
   })
 }
 
-test "the watcher drafts her morning, and leaves out a download and a simulation" with scenarios {
-  with_tool(() => {
-    process = start_watching()
-    for (minutes, file) in [(10, "Opera/report"), (17, "Opera/report"), (12, "Big Hall/model")] {
-      wait(1m * minutes)
-      write_file(file, "1")
-    }
-
-    wait(20m)
-    for name in "abcdefghij".chars { write_file("Big Hall/{name}.pdf", "1") }
-    for step in 0..12 {
-      wait(5m)
-      write_file("Opera/out/step_{step}.dat", "1")
-    }
-
-    wait(16m)
-    text = sheet()
-    expect text.lines().filter(line => line.starts_with("0") or line.starts_with("1"))
-      == ["09:06-09:28 Opera", "09:28-09:40 Big Hall"]
-    expect text.contains("09:59 Big Hall: a burst of many files at once (a.pdf and 9 more)")
-    expect text.contains("10:04 to 10:59 Opera: a numbered series of files")
-    expect text.contains("09:00 started watching Big Hall, Opera")
-    stop(process)
-  })
-}
-
-test "the last saves before a long absence are drafted when she's back" with scenarios {
-  with_tool(() => {
-    first = start_watching()
-    wait(10m)
-    write_file("Opera/report", "1")
-    wait(10s)
-    stop(first)
-    expect not sheet().contains("report")
-
-    move_clock(24h * 21)
-    second = start_watching()
-    expect sheet().contains("report at 09:10") and read_file("s/2027-W04.txt") is not none
-    stop(second)
-  })
-}
-
-test "a calculation that replaces its file every two seconds isn't billed" with scenarios {
-  with_tool(() => {
-    process = start_watching()
-    is_by_rename = each(true, false)
-    for _ in 0..200 {
-      if is_by_rename {
-        write_file("Opera/state.tmp", "1")
-        main_host().run_function(() => io.rename("Opera/state.tmp", "Opera/state.dat"))
-      } else {
-        main_host().run_function(() => io.remove("Opera/state.dat"))
-        write_file("Opera/state.dat", "1")
-      }
-
-      wait(2s)
-    }
-
-    wait(10s)
-    text = redraft()
-    expect not text.contains("Total") and text.contains("09:00 to 09:06 Opera: written")
-    stop(process)
-  })
-}
-
-test "a laptop that slept for weeks drafts its last saves, in New York too" with scenarios {
-  with_tool(() => {
-    write_file("s/.timesheet/zone", "EST5EDT,M3.2.0,M11.1.0")
-    move_clock(24h * 56 + 6h)  // That's Monday 1 March, two weeks before its clocks change.
-    process = start_watching()
-    wait(10m)
-    write_file("Opera/report", "1")
-    wait(10s)
-
-    // She saves as soon as it wakes, on a Monday. In New York that day's journal begins on Sunday.
-    move_clock(24h * 21)
-    write_file("Opera/notes", "1")
-    wait(16m)
-    expect sheet("2027-W09").contains("report at 10:10")
-    stop(process)
-  })
-}
-
-test "last week's draft is recalculated, though nothing was saved in that week" with scenarios {
-  with_draft(short_morning(), () => {
-    move_clock(24h * 7)
-    expect run_command("--sheets s draft").exit_code == 0
-    path = "s/2027-W02.txt"
-    write_file(path, with_monday_line(read_file(path) else "", "09:00-17:00 Opera # on site"))
-
-    move_clock(24h * 7)
-    process = start_watching()
-    expect (read_file(path) else "").contains("8:00  Total")
-    stop(process)
-  })
-}
-
 test "the recording goes on while a draft can't be updated" with scenarios {
   with_tool(() => {
     process = start_watching()
@@ -399,38 +255,6 @@ test "the recording goes on while a draft can't be updated" with scenarios {
     write_file("Opera/report", "1")
     wait(10s)
     expect process.stderr().contains("settings.txt, line 1") and journal().contains("report")
-    stop(process)
-  })
-}
-
-test "saves wait in memory while the disk is full" with scenarios {
-  with_tool(() => {
-    process = start_watching()
-    write_file("Opera/report", "1")
-    set_disk_fault(:full)
-    wait(5m)
-    expect not journal().contains("report") and process.stderr().count("can't add") == 1
-
-    set_disk_fault(:ok)
-    wait(2m)
-    expect journal().count("report") == 1
-    stop(process)
-  })
-}
-
-test "a project's folder that goes away is watched again when it's back" with scenarios {
-  with_tool(() => {
-    process = start_watching()
-    main_host().run_function(() => io.rename("Opera", "away"))
-    wait(3m)
-    write_file("Big Hall/model", "1")
-    main_host().run_function(() => io.rename("away", "Opera"))
-    wait(2m)
-    write_file("Opera/report", "1")
-    wait(10s)
-    text = redraft()
-    expect text.contains("09:00 lost the folder of Opera")
-    expect text.contains("model at 09:03") and text.contains("report at 09:05")
     stop(process)
   })
 }
@@ -447,135 +271,6 @@ test "a night of results across the week's edge is billed in neither week" with 
     expect run_command("--sheets s draft 2027-01-03").exit_code == 0
     earlier = sheet("2026-W53")
     expect earlier.contains("\n16:00-17:00 Opera\n") and earlier.count(" 1:00  Total\n") == 2
-  })
-}
-
-test "a folder that's missing at the start is waited for, beside the others" with scenarios {
-  with_tool(() => {
-    main_host().run_function(() => io.remove_tree("Big Hall"))
-    process = start_watching()
-    write_file("Opera/report", "1")
-    wait(3m + 20s)
-    expect process.stderr().count("can't watch \"Big Hall\"") == 1
-
-    main_host().run_function(() => io.make_folders("Big Hall"))
-    wait(2m)
-    write_file("Big Hall/model", "1")
-    wait(10s)
-    text = redraft()
-    expect text.contains("report at 09:00") and text.contains("model at 09:05")
-    expect text.contains("09:00 waiting for the missing folder of Big Hall\n")
-    expect text.count("missing") == 1 and text.contains("09:04 started watching Big Hall\n")
-    stop(process)
-  })
-}
-
-// What's at a project's path when the watcher starts.
-type Found = folder | nothing | file | broken_link | link_loop | denied | unreadable
-
-fn set_up(name: Str, found: Found) {
-  path: Path = "./{name}"
-  main_host().run_function(() => match found {
-    :folder | :denied => io.make_folders(path)
-    :nothing => {}
-    :file => io.save(path, "x")
-    :broken_link => file_details.make_symlink("nowhere", path)
-    :link_loop => file_details.make_symlink(system.any_path(name), path)
-    :unreadable => {
-      io.make_folders(path)
-      file_details.chmod(path, 0)
-    }
-  })
-
-  if found is :denied { main_host().edit_disk(disk => disk.denied.push(name)) }
-}
-
-fn mend(name: Str) {
-  main_host().edit_disk(disk => disk.denied.retain(path => path != name))
-  main_host().run_function(() => {
-    io.remove("./{name}")
-    io.make_folders("./{name}")
-  })
-}
-
-type Minute = Int where 0 <= it < 4
-
-test "each save in a folder that's there is recorded, whatever is wrong with the others" (
-  first: (Found, Minute),
-  others: List<(Found, Minute)>,
-) with scenarios {
-  with_tool(() => {
-    halls = [first] + others.first_items(2)
-    names = List.filled_by(halls.size, i => "hall{i}")
-    for i, (found, _) in halls { set_up(names[i], found) }
-
-    process = start_command("--sheets s watch {names.join(" ")}")
-    wait(10s)
-    var saves = List<Text>()
-    for minute in 0..5 {
-      for i, (found, mended_at) in halls {
-        if found is :folder or minute > mended_at {
-          write_file("{names[i]}/r{minute}", "1")
-          saves.push("\"project\":\"{names[i]}\",\"file\":\"r{minute}\",\"trace\":\"saved\"")
-        } else if minute == mended_at {
-          mend(names[i])
-        }
-      }
-
-      wait(1m)
-    }
-
-    expect process.exit_code() is none
-    expect saves.all(save => journal().count(save) == 1)
-    notices = redraft().lines().filter(line => line.contains("folder of")).join("\n")
-    for i, (found, _) in halls {
-      warnings = if found is :folder { 0 } else { 1 }
-      expect process.stderr().count("can't watch {names[i]}") == warnings
-      expect notices.count(names[i]) == warnings
-    }
-
-    stop(process)
-  })
-}
-
-// `given` is missing when the watcher starts, and then turns up as a link to `target`.
-table Latecomer | given: Str | target: Str | message: Str {
-  inside        | "Dome"     | "Opera/out" | "is within"
-  same          | "Dome"     | "Opera"     | "is within"
-  around        | "Dome"     | "."         | "can't be kept inside"
-  sheets        | "Dome"     | "s"         | "can't be kept inside"
-  nameless      | "unbilled" | "Big Hall"  | "can't name a project"
-}
-
-test "a folder that turns up later isn't watched if it would have been refused" with scenarios {
-  with_tool(() => {
-    late = each(Latecomer.all)
-    process = start_command("--sheets s watch {late.given} Opera")
-    wait(10s)
-    main_host().run_function(() => {
-      file_details.make_symlink(system.any_path(late.target), "./{late.given}")
-    })
-
-    wait(3m)
-    for file in ["Opera/out/report", "Big Hall/model"] { write_file(file, "1") }
-    wait(10s)
-    expect process.exit_code() is none and process.stderr().count(late.message) == 1
-    expect journal().count(`"type":"write"`) == 1
-    expect journal().contains(`"project":"Opera","file":"out/report"`)
-    expect redraft().contains("09:01 couldn't watch the folder of {late.given}\n")
-    stop(process)
-  })
-}
-
-test "a missing folder is refused for nothing until it's there" with scenarios {
-  with_tool(() => {
-    folders = each("Opera/sub", "Dome Dome", "Dome Dome/sub", "Dome/..", "Opera/brief")
-    process = start_command("--sheets s watch {folders} Opera")
-    wait(10s)
-    write_file("Opera/report", "1")
-    wait(10s)
-    expect process.exit_code() is none and journal().count(`"file":"report"`) == 1
-    stop(process)
   })
 }
 
@@ -643,95 +338,6 @@ test "a save is recorded whatever the settings are, and she's warned if they sto
     is_drafted = read_file(sheet_path) is not none
     expect process.stderr().contains("settings.txt") != is_drafted
     expect run_command("--sheets s draft").exit_code == if is_drafted { 0 } else { 1 }
-    stop(process)
-  })
-}
-
-fn namesake_warnings(text: Str) -> List<Text> {
-  text.lines().filter_map(line => "{try line.cut_text("billed as one project: ").1}")
-}
-
-test "two folders of one name are one project, and she's warned at each start" with scenarios {
-  with_tool(() => {
-    for city in ["Berlin", "Oslo"] { write_file("{city}/Opera/brief", "x") }
-    for starts in 1..=2 {
-      process = start_command("--sheets s watch Berlin/Opera Oslo/Opera")
-      wait(10s)
-      warning = "Opera (Berlin/Opera, Oslo/Opera)"
-      expect namesake_warnings(process.stderr()) == [warning]
-      expect namesake_warnings(sheet()).count(each => each == warning) == starts
-
-      write_file("{["Berlin", "Oslo"][starts - 1]}/Opera/report{starts}", "1")
-      wait(10m)
-      stop(process)
-    }
-
-    expect redraft().contains("\n08:56-09:11 Opera\n  | 0:15 with 2 saves\n")
-  })
-}
-
-// Ways to give a folder, and the project that each is for.
-table Naming | folder: Str | ending: Str | project: Str {
-  plain      | "Opera"     | ""          | "Opera"
-  slash      | "Opera"     | "/"         | "Opera"
-  hash       | "Opera#"    | ""          | "Opera"
-  lower      | "opera"     | ""          | "opera"
-  dome       | "Dome"      | ""          | "Dome"
-}
-
-test "she's warned of just the folders that share a project, whether or not they're there" (
-  first: (Naming, Bool),
-  others: List<(Naming, Bool)>,
-) with scenarios {
-  with_tool(() => {
-    var given = List<Text>(), by_project = Map<Text, List<Text>>()
-    for i, (naming, is_there) in [first] + others.first_items(4) {
-      if is_there { write_file("city{i}/{naming.folder}/brief", "x") }
-      given.push("city{i}/{naming.folder}{naming.ending}")
-      by_project.get_or_insert(naming.project, []).push(given[i])
-    }
-
-    expected = by_project.filter_map((name, all) => if all.size > 1 {
-      "{name} ({all.join(", ")})"
-    } else {
-      none
-    })
-
-    process = start_command("--sheets s watch {given.map(path => "\"{path}\"").join(" ")}")
-    wait(10s)
-    expect namesake_warnings(process.stderr()) == expected
-    expect namesake_warnings(sheet()) == expected
-    stop(process)
-  })
-}
-
-test "the warning about folders of one name waits while the disk is full" with scenarios {
-  with_tool(() => {
-    stop(start_watching())
-    set_disk_fault(:full)
-    process = start_command("--sheets s watch Opera Oslo/Opera")
-    wait(5m)
-    set_disk_fault(:ok)
-    wait(11m)
-    expect namesake_warnings(sheet()) == ["Opera (Opera, Oslo/Opera)"]
-    stop(process)
-  })
-}
-
-test "a project that needs more watches than the system has doesn't hold up another"
-    with scenarios {
-  with_tool(() => {
-    for i in 0..30 { write_file("Opera/part{i}/old", "x") }
-    main_host().edit_disk(disk => { disk.max_watches = 10 })
-    process = start_command("--sheets s watch {each(`Opera "Big Hall"`, `"Big Hall" Opera`)}")
-    wait(10s)
-    for minute in 0..3 {
-      write_file("Big Hall/model{minute}", "1")
-      wait(1m)
-    }
-
-    expect journal().count(`"file":"model`) == 3 and process.stderr().count("can't watch") == 1
-    expect redraft().contains("09:00 couldn't watch the folder of Opera\n")
     stop(process)
   })
 }
@@ -925,9 +531,6 @@ test "anything but a period is a wrong command line" with scenarios {
   })
 }
 
-const as_drafted = "2027-01-04,Opera,180,3.00,100.00,300.00,"
-const as_corrected = "2027-01-04,Opera,120,2.00,100.00,200.00,visit"
-
 test "a week that can't be read is named, and no bill is printed" with scenarios {
   with_draft(long_morning(), () => {
     record_saves("2027-01-01", "Opera", one_hour)
@@ -1063,11 +666,10 @@ test "whatever fails, a bill is right or isn't printed, and her sheet is safe" w
   })
 }
 
-type DayOfMonth = Int where 4 <= it <= 16
-type Client = opera | dome
+type Hour = Int where 0 <= it < 4
 
 test "adjoining bills have just the sheets' hours, and a client's shows nothing of another" (
-  work: List<(DayOfMonth, Client, Minute)>,
+  work: List<(DayOfMonth, Client, Hour)>,
   split: DayOfMonth,
   is_final: Bool,
   cap: (u8, Client)?,
@@ -1300,9 +902,6 @@ test "whatever fails, a bill for part of a month counts its earlier weeks or isn
     expect csv_rows("2027-01") == [as_corrected, lowered]
   })
 }
-
-const opera_row = "2027-01-04,Opera,45,0.75,100.00,75.00,"
-const monday_check = "2027-01-04 has a line to CHECK\n"
 
 test "her line stays and counts, though it reads like a block that she took out" with scenarios {
   with_draft(two_projects(), () => {
