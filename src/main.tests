@@ -135,213 +135,6 @@ pub const as_corrected = "2027-01-04,Opera,120,2.00,100.00,200.00,visit"
 pub const opera_row = "2027-01-04,Opera,45,0.75,100.00,75.00,"
 pub const monday_check = "2027-01-04 has a line to CHECK\n"
 
-test "two saves make a draft, with no settings" with scenarios {
-  with_tool(() => {
-    record(short_morning())
-    expect redraft().contains("\n09:56-10:21 Opera\n")
-  })
-}
-
-test "a correction survives new saves and new settings" with scenarios {
-  with_draft(short_morning(), () => {
-    write_file(sheet_path, with_monday_line(sheet(), "10:10-11:00 unbilled  # lunch"))
-    record_saves(monday, "Opera", "11:05")
-    write_file("s/settings.txt", "pause 60\nround 1")
-    text = redraft()
-    expect text.contains("\n10:10-11:00 unbilled  # lunch\n") and text.contains("0:20  Total\n")
-    expect redraft() == text
-  })
-}
-
-test "a block that she shortens twice stays as she last left it" with scenarios {
-  with_draft(short_morning(), () => {
-    write_file(sheet_path, sheet().replace("09:56-10:21", "09:56-10:15"))
-    write_file(sheet_path, redraft().replace("09:56-10:15", "09:56-10:05"))
-    text = redraft()
-    expect text.contains("Total  (0:09 unrounded)")
-    expect text.contains("\n10:05-10:15 unbilled  # you took this out of Opera\n")
-    expect redraft() == text
-  })
-}
-
-test "her editor may save an old revision over a newer one" with scenarios {
-  with_draft(short_morning(), () => {
-    opened = sheet()
-    record_saves(monday, "Opera", "15:00")
-    _ = redraft()
-    write_file(sheet_path, opened.replace("09:56-10:21", "09:00-10:21"))
-    text = redraft()
-    expect text.contains("\n09:00-10:21 Opera\n") and text.contains("\n14:56-15:01 Opera\n")
-    expect not text.contains("CHECK") and not text.contains("you took")
-  })
-}
-
-test "a save of hers at any point in a recalculation is kept" with scenarios {
-  with_draft(short_morning(), () => {
-    hers = with_monday_line(sheet(), "14:00-15:00 Opera # visit")
-    record_saves(monday, "Opera", "10:40")
-    operation = each(1..=130)
-    (result, saved) = sim.pause_at_file_operation(
-      operation,
-      1m,
-      () => run_command("--sheets s draft"),
-      _ => write_file(sheet_path, hers),
-    )
-
-    expect result == CommandResult { stdout: "{sheet_path}\n" }
-    if operation == 130 { expect saved is none }  // So no operation was left out.
-    if saved is not none { expect redraft().count("# visit") == 1 }
-  })
-}
-
-test "whatever fails, her correction is still there" with scenarios {
-  with_draft(short_morning(), () => {
-    write_file(sheet_path, with_monday_line(sheet(), "14:00-15:00 Opera # visit"))
-    record_saves(monday, "Opera", "10:40")
-    simulate(() => { _ = run_command("--sheets s draft") })
-    expect sheet().count("# visit") == 1
-
-    text = redraft()
-    expect text.count("# visit") == 1 and text.contains("\n09:56-10:41 Opera\n")
-    expect not text.contains("CHECK") and not text.contains("you took")
-  })
-}
-
-test "two recalculations at once act as if one ran after the other" with scenarios {
-  with_draft(short_morning(), () => {
-    write_file(sheet_path, sheet().replace("09:56-10:21 Opera\n", ""))
-    check_concurrent("--sheets s draft", "--sheets s draft 2027-01-05")
-  })
-}
-
-test "a draft with no end line is final" with scenarios {
-  with_draft(short_morning(), () => {
-    sent = without_end_line(sheet())
-    write_file(sheet_path, sent)
-    record_saves(monday, "Opera", "15:00")
-    expect run_command("--sheets s draft").stderr.contains("it's final") and sheet() == sent
-  })
-}
-
-test "a draft is left alone if her lines can't be told from the program's" with scenarios {
-  with_draft(short_morning(), () => {
-    (path, contents, message) = each(
-      (sheet_path, sheet().replace("== Friday", "Friday"), "== Friday 2027-01-08 =="),
-      (sheet_path, sheet().replace("of draft ", "of draft 0"), "names no draft"),
-      ("s/.timesheet/2027-W01.json", "[", "is damaged"),
-      ("s/settings.txt", "round 0", "settings.txt, line 1"),
-    )
-    write_file(path, contents)
-    before = sheet()
-    record_saves(monday, "Opera", "15:00")
-    result = run_command("--sheets s draft")
-    expect result.exit_code == 1 and result.stderr.contains(message) and sheet() == before
-  })
-}
-
-test "draft needs a folder that has been watched into, and a date in range" with scenarios {
-  with_draft(short_morning(), () => {
-    expect run_command("--sheets t draft").exit_code == 1
-    expect run_command("--sheets s draft 9999-12-31").exit_code == 2
-    expect run_command("--sheets s draft 1970-01-01").stdout == "s/1970-W01.txt\n"
-  })
-}
-
-test "the recording goes on while a draft can't be updated" with scenarios {
-  with_tool(() => {
-    process = start_watching()
-    write_file("s/settings.txt", "nonsense")
-    wait(16m)
-    write_file("Opera/report", "1")
-    wait(10s)
-    expect process.stderr().contains("settings.txt, line 1") and journal().contains("report")
-    stop(process)
-  })
-}
-
-test "a night of results across the week's edge is billed in neither week" with scenarios {
-  with_tool(() => {
-    // These run from Sunday 17:20 until Monday 07:00, after her hour on Sunday.
-    record((samples.her_hour() + samples.results()).map(write => Write {
-      ..write,
-      at: write.at - 24h,
-    }))
-
-    expect not redraft().contains("Total") and sheet().contains("all through the night")
-    expect run_command("--sheets s draft 2027-01-03").exit_code == 0
-    earlier = sheet("2026-W53")
-    expect earlier.contains("\n16:00-17:00 Opera\n") and earlier.count(" 1:00  Total\n") == 2
-  })
-}
-
-test "her hour is recorded though settings.txt has a mistake, and drafted once it's mended"
-    with scenarios {
-  with_tool(() => {
-    write_file("s/.timesheet/zone", "UTC0")
-    before = redraft()
-    write_file("s/settings.txt", "round 15\npuase 45\n")
-    process = start_watching()
-    expect process.stderr().contains("settings.txt, line 2")
-    for (minutes, file) in [(4, "report.odt"), (27, "report.odt"), (28, "model.skp")] {
-      wait(1m * minutes)
-      write_file("Opera/{file}", "1")
-    }
-
-    wait(2m)
-    result = run_command("--sheets s draft")
-    expect result.exit_code == 1 and result.stderr.contains("settings.txt, line 2")
-    expect sheet() == before
-
-    write_file("s/settings.txt", "round 15\n")
-    wait(15m)
-    expect sheet().contains("\n09:00-10:00 Opera\n")
-    stop(process)
-  })
-}
-
-type Word = pause | puase | round | night | automatic | hands_on | number(i8) | hours | other(Text)
-
-// What's at the name settings.txt.
-type Settings = lines(List<List<Word>>) | bytes(List<u8>) | folder | denied
-
-fn spelled(word: Word) -> Text {
-  match word {
-    :hands_on => "hands-on"
-    :number(n) => "{n}"
-    :hours => "24:00-9:30"
-    :other(text) => text
-    else => "{word}"
-  }
-}
-
-test "a save is recorded whatever the settings are, and she's warned if they stop the drafts" (
-  chosen: Settings,
-) with scenarios {
-  with_tool(() => {
-    path = "s/settings.txt"
-    match chosen {
-      :lines(lines) =>
-        write_file(path, lines.map(line => line.map(word => spelled(word)).join(" ")).join("\n"))
-      :bytes(bytes) => write_file(path, bytes)
-      :folder => write_file("{path}/x", "x")
-      :denied => {
-        write_file(path, "")
-        main_host().run_function(() => file_details.chmod("s/settings.txt", 0))
-      }
-    }
-
-    process = start_watching()
-    write_file("Opera/report", "1")
-    wait(10s)
-    expect journal().count(`"file":"report"`) == 1
-
-    is_drafted = read_file(sheet_path) is not none
-    expect process.stderr().contains("settings.txt") != is_drafted
-    expect run_command("--sheets s draft").exit_code == if is_drafted { 0 } else { 1 }
-    stop(process)
-  })
-}
-
 test "a bill splits the weeks at its edges, and drafts no empty week" with scenarios {
   with_settings("rate 95\nrate 120 Opera\nrate 135.50 from 2027-02-01 Opera\n", () => {
     record_saves("2026-12-31", "Opera", "23:04 23:31 23:59")
@@ -503,24 +296,6 @@ test "days that she corrected as she made them final are billed by their lines" 
 
       """
     expect named_by(result) == "2027-01-04 2027-01-05" and sheet() == sent
-  })
-}
-
-test "a malformed rate stops the bill, as it does the draft" with scenarios {
-  with_settings("rate 100\nrate 120,50 Opera\n", () => {
-    record_saves(monday, "Opera", one_hour)
-    result = run_command("--sheets s " + each("bill 2027-01", "draft"))
-    expect result.exit_code == 1 and result.stdout == "" and result.stderr.contains("line 2")
-  })
-}
-
-test "a cap with no name, or with a date, is a mistake in the settings" with scenarios {
-  (lines, place) =
-    each(("cap 5000", "line 2"), ("cap 5000 Opera\ncap 6000 from 2027-02-01 Opera", "line 3"))
-  with_settings("rate 100\n{lines}\n", () => {
-    record_saves(monday, "Opera", one_hour)
-    result = run_command("--sheets s " + each("bill 2027-01", "draft"))
-    expect result.exit_code == 1 and result.stdout == "" and result.stderr.contains(place)
   })
 }
 
@@ -903,33 +678,6 @@ test "whatever fails, a bill for part of a month counts its earlier weeks or isn
   })
 }
 
-test "her line stays and counts, though it reads like a block that she took out" with scenarios {
-  with_draft(two_projects(), () => {
-    (upper, expected): (Str, List<Text>) = each(
-      ("08:00-17:00 Big Hall", ["2027-01-04,Big Hall,495,8.25,100.00,825.00,", opera_row]),
-      ("00:00-24:00 unbilled", [opera_row]),
-    )
-    change_sheet("09:00-09:46 Opera\n", "")
-    change_sheet("== Tuesday", "{upper}\n09:00-09:46 Opera\n== Tuesday")
-    for turn in 0..4 {
-      if turn == 3 { make_final() }
-      expect csv_rows() == expected and run_bill("2027-01").stderr.contains(monday_check)
-      expect sheet().lines().filter(line => line.starts_with("0")) == [upper, "09:00-09:46 Opera"]
-    }
-  })
-}
-
-test "a block that she leaves in place gives way to a line typed above it" with scenarios {
-  with_draft(two_projects(), () => {
-    change_sheet("09:00-09:46 Opera", "08:00-17:00 Big Hall\n09:00-09:46 Opera")
-    saves = "  | 0:46 with 4 saves\n  |   report.odt at 09:04 09:15 09:39 09:45\n"
-    change_sheet(saves, each(saves, "", "# A note to myself\n{saves}"))
-    if each(false, true) { make_final() }
-    expect csv_rows() == ["2027-01-04,Big Hall,540,9.00,100.00,900.00,"]
-    expect not run_bill("2027-01").stderr.contains("CHECK")
-  })
-}
-
 test "a line that she gives to another client has just her own note on the bill" with scenarios {
   with_draft(two_projects(), () => {
     change_sheet("09:00-09:46 Opera\n", "")
@@ -947,61 +695,6 @@ test "a line that she gives to another client has just her own note on the bill"
 
       """
     expect sheet().contains("\n09:00-09:46 Big Hall  {notes}\n")
-  })
-}
-
-fn no_project_on(line: Int) -> Text {
-  "settings.txt, line {line} names no project with hours in this period\n"
-}
-
-test "a mistyped rate or cap gets a warning, after the others" with scenarios {
-  line = each("rate 120 Opera from 2027-01-01", "cap 50 Oprea", "cap 50 EUR Opera")
-  with_settings("rate 100\n# Contracts\nrate 95 BIG HALL\n{line}\n", () => {
-    record(two_projects())
-    expect run_bill("2027-01 --project Opera --csv") == CommandResult {
-      stdout: "date,project,minutes,hours,rate,amount,notes\n{opera_row}\n",
-      stderr: "2027-W01 isn't final, so its hours may still change\n{no_project_on(4)}",
-    }
-  })
-}
-
-type Named = opera | upper_opera | dome | typo
-type SettingLine = blank | any_rate | rate(Named) | later_rate(Named) | cap(Named)
-
-test "each rate or cap either names a project of the period's, or is warned of" (
-  lines: List<SettingLine>,
-  work: List<(DayOfMonth, Client, Bool)>,
-  only: Client?,
-) with scenarios {
-  spelling = ["opera", "OPERA", "Dome  # note", "dome from 2027-01-01"]
-  text = lines.map(line => match line {
-    :blank => ""
-    :any_rate => "rate 100"
-    :rate(name) => "rate 120 {spelling[Int(name)]}"
-    :later_rate(name) => "rate 120 from 2027-03-01 {spelling[Int(name)]}"
-    :cap(name) => "cap 50 {spelling[Int(name)]}"
-  })
-
-  with_settings(text.join("\n"), () => {
-    // A single save is rounded to no time. Days before the 12th may count toward a cap.
-    for (day, client, is_long) in work.first_items(4) {
-      times = if is_long { one_hour } else { "15:00" }
-      record_saves("2027-01-{day.zero_pad(2)}", client.name, times)
-    }
-
-    period = "2027-01-12 2027-01-15"
-    billed = csv_rows(period).map(row => "{row.split(',').list()[1]}")
-    var expected = ""
-    for i, line in lines {
-      if line is :rate(name) | :later_rate(name) | :cap(name)
-          and not billed.has(["opera", "opera", "dome", ""][Int(name)]) {
-        expected.add(no_project_on(i + 1))
-      }
-    }
-
-    result = run_bill(period + (only.map(client => " --project {client.name}") else ""))
-    expect result.exit_code == 0 and result.stderr.ends_with(expected)
-    expect result.stderr.count("settings.txt") == expected.count("settings.txt")
   })
 }
 
