@@ -1,18 +1,15 @@
 import random
 import ./activity { Write, saves_among }
 import ./rounding
-import ./samples { berlin, date, her_early_hour, her_hour, pdfs, results, writes }
+import ./samples {
+  berlin, date, facts_of, her_early_hour, her_hour, morning, pdfs, results, writes,
+}
 import ./wording { hours }
 
-// Berlin's clocks are an hour ahead of the times here.
-fn monday_writes() -> List<Write> {
-  writes("Opera", "report.odt", "08:04", [0, 700, 2100, 2500])
-    + writes("Big Hall", "model.skp", "08:58", [0, 1300])
-    + writes("Big Hall", "rays/step_#.dat", "09:30", List.filled_by(20, i => i * 600))
-}
-
-fn facts_of(all: [Write]) -> Facts {
-  Facts.of(Week.of(date("2027-01-04")), Records { writes: all }, Preferences {}, berlin())
+// Her morning, and a simulation that follows it.
+fn monday_facts() -> Facts {
+  rays = writes("Big Hall", "rays/step_#.dat", "09:30", List.filled_by(20, i => i * 600))
+  facts_of(morning() + rays)
 }
 
 fn section_text(rows: [PageRow], section: Int) -> Text {
@@ -20,7 +17,7 @@ fn section_text(rows: [PageRow], section: Int) -> Text {
 }
 
 fn monday_with(typed: [Str]) -> Text {
-  section_text(facts_of(monday_writes()).rows(typed.map(text => Line { section: 1, text })), 1)
+  section_text(monday_facts().rows(typed.map(text => Line { section: 1, text })), 1)
 }
 
 test "a day has its blocks, their evidence, what was left out and the totals" {
@@ -84,7 +81,7 @@ fn her_lines(rows: [PageRow]) -> List<Text> {
 }
 
 fn monday_after(from: Str, to: Str) -> List<PageRow> {
-  facts = facts_of(monday_writes())
+  facts = monday_facts()
   after_edit(facts.rows([]), facts, text => text.replace(from, to))
 }
 
@@ -93,7 +90,7 @@ test "a block that she deletes stays deleted, until she deletes the line that sa
   strike = "09:00-09:46 unbilled  # you took this out of Opera"
   expect her_lines(rows) == [strike] and not section_text(rows, 0).contains("Opera")
 
-  facts = facts_of(monday_writes())
+  facts = monday_facts()
   expect after_edit(rows, facts, text => text) == rows
   expect after_edit(rows, facts, text => text.replace(strike, "")) == facts.rows([])
 }
@@ -112,7 +109,7 @@ test "a block that she changes is billed as she changed it" {
 // Her lines and Monday's blocks after she types a line under Monday, and later changes it.
 fn after_retyping(first: Str, second: Str) -> (List<Text>, List<Text>) {
   typed = monday_after("\n== Tuesday", "{first}\n\n== Tuesday")
-  rows = after_edit(typed, facts_of(monday_writes()), text => text.replace(first, second))
+  rows = after_edit(typed, monday_facts(), text => text.replace(first, second))
   (her_lines(rows), blocks_in(rows))
 }
 

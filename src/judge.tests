@@ -8,27 +8,23 @@ fn verdicts(all: [Write], settings: Str = "") -> Text {
   names.join(" ")
 }
 
-fn many_files(count: Size, start: Str, step: Int) -> List<Write> {
-  List.filled_by(count, i => writes("a", "in/{Char(u8(97 + i))}.pdf", start, [i * step])[0])
-}
-
 fn traced(file: Str, trace: Trace) -> List<Write> {
   [Write { ..writes("a", file, "09:00", [0])[0], trace }]
 }
 
 test "an unpacked download is a burst, and a save that writes a few files isn't" {
-  expect verdicts(many_files(8, "09:00", 0)) == "burst"
-  expect verdicts(many_files(7, "09:00", 0)) == "hers"
+  expect verdicts(pdfs("a", 8, "09:00", 0)) == "burst"
+  expect verdicts(pdfs("a", 7, "09:00", 0)) == "hers"
   expect verdicts(writes("a", "photo#.jpg", "09:00", List.filled(50, 0))) == "burst"
 }
 
 test "a slow sync is a burst too, and the saves around it still count" {
   saves = writes("a", "report.odt", "08:59", [0, 300])
-  expect verdicts(many_files(12, "09:00", 9) + saves) == "hers burst hers"
+  expect verdicts(pdfs("a", 12, "09:00", 9) + saves) == "hers burst hers"
 }
 
 test "a burst in one project leaves a save in another alone" {
-  expect verdicts(many_files(9, "09:00", 2) + writes("b", "x", "09:00", [5])) == "burst hers burst"
+  expect verdicts(pdfs("a", 9, "09:00", 2) + writes("b", "x", "09:00", [5])) == "burst hers burst"
 }
 
 test "what the system showed about a copy decides, whatever the patterns say" {
@@ -74,7 +70,7 @@ test "a pattern names the file that it spells, up to its note" (first: Piece, re
 
 // Eight files, `pace` seconds apart from 10:00. Some, from position `first`, are a run's.
 fn burst_with_steps(first: Size, steps: Size, pace: Int) -> List<Write> {
-  files = many_files(8, "10:00", pace)
+  files = pdfs("a", 8, "10:00", pace)
   List.filled_by(8, i => {
     if first <= i < first + steps { Write { ..files[i], file: "step_0{i}.dat" } } else { files[i] }
   })
@@ -90,14 +86,14 @@ test "a burst is still one when some of its files turn out to begin a run" {
 
 test "a save of up to three files is hers, whatever a run writes beside it" {
   run = writes("a", "step_#.dat", "09:00", List.filled_by(600, i => i * 3))
-  expect verdicts(run + many_files(3, "09:05:01", 0)) == "numbered hers numbered"
-  expect verdicts(run + many_files(4, "09:05:01", 0)) == "numbered shared_burst numbered"
+  expect verdicts(run + pdfs("a", 3, "09:05:01", 0)) == "numbered hers numbered"
+  expect verdicts(run + pdfs("a", 4, "09:05:01", 0)) == "numbered shared_burst numbered"
 }
 
 test "a busy log doesn't make a burst of her saves, or join them into one" {
   log = writes("a", "log", "09:00", List.filled_by(900, i => i * 5))
-  expect not verdicts(log + many_files(6, "09:05:01", 0)).contains("burst")
-  expect not verdicts(log + many_files(20, "09:05:01", 60)).contains("burst")
+  expect not verdicts(log + pdfs("a", 6, "09:05:01", 0)).contains("burst")
+  expect not verdicts(log + pdfs("a", 20, "09:05:01", 60)).contains("burst")
 }
 
 test "results that share a burst with a run still carry their like through the night" {
@@ -108,7 +104,7 @@ test "results that share a burst with a run still carry their like through the n
 
 test "a timer is found, though a sync rewrites its file between two steps" {
   timer = writes("a", "out", "09:00", [0, 600, 1200, 1800, 2400])
-  sync = many_files(8, "09:15", 0) + writes("a", "out", "09:15", [0])
+  sync = pdfs("a", 8, "09:15", 0) + writes("a", "out", "09:15", [0])
   expect verdicts(timer + sync) == "steady burst steady"
 }
 
@@ -188,14 +184,14 @@ test "her saves count beside output that she has named, whatever its names and p
     output.append(writes("a", "out/{file}", "09:00", [second]))
   }
 
-  saves = many_files(rng.between(1, 3), "09:02", rng.below(3)) + writes("a", "r", "09:09", [0, 333])
+  saves = pdfs("a", rng.between(1, 3), "09:02", rng.below(3)) + writes("a", "r", "09:09", [0, 333])
   judged = judge(output + saves, preferences.parse("automatic a/out/"), Zone.new_utc())
   expect saves_among(judged) == saves
 }
 
 test "files that she has named still make a burst with the rest of a download or a slow sync" {
   (pace, trace) = each((1, Trace.saved), (9, Trace.old_date))
-  named = many_files(12, "09:00", pace).map(write => Write { ..write, trace })
+  named = pdfs("a", 12, "09:00", pace).map(write => Write { ..write, trace })
   all = named + writes("a", "plan.dwg", "09:00:05", [0])
   expect not verdicts(all, "automatic *.pdf").contains("hers")
 }
@@ -493,7 +489,7 @@ test "a save is given back if what it was taken for turns out to be a run beside
 }
 
 test "a night's output passes for hers if a burst takes in the result that made four hours" {
-  sync = many_files(8, "04:00", 0).map(write => {
+  sync = pdfs("a", 8, "04:00", 0).map(write => {
     Write { ..write, at: write.at + 24h, project: "Opera", trace: :delivered }
   })
 
@@ -503,7 +499,7 @@ test "a night's output passes for hers if a burst takes in the result that made 
 
 test "a run is lost if a burst rewrites its files and takes some of its steps" {
   timer = writes("a", "out", "09:00", [0, 600, 1200, 1800, 2400])
-  sync = many_files(8, "09:20:05", 0) + writes("a", "out", "09:20:05", [0])
+  sync = pdfs("a", 8, "09:20:05", 0) + writes("a", "out", "09:20:05", [0])
   expect verdicts(timer + sync) == "hers burst hers"
 }
 

@@ -3,6 +3,11 @@ import random
 import time { Date }
 import zone { Zone }
 import ./activity { Write }
+import ./calendar { Week }
+import ./draft { Facts }
+import ./journal { Records }
+import ./preferences { Preferences }
+import ./rounding { Step }
 
 pub fn berlin() -> Zone {
   zone.parse_posix("CET-1CEST,M3.5.0,M10.5.0/3") else panic("that's a time zone")
@@ -61,6 +66,22 @@ pub fn her_early_hour() -> List<Write> {
 // a.pdf, b.pdf and so on, `step` seconds apart.
 pub fn pdfs(project: Str, count: Size, start: Str, step: Int = 0) -> List<Write> {
   List.filled_by(count, i => writes(project, "{Char(u8(97 + i))}.pdf", start, [i * step])[0])
+}
+
+// In Berlin, whose clocks are an hour ahead, it's drafted as 09:00-09:46 Opera and 09:46-10:20 Big
+// Hall.
+pub fn morning() -> List<Write> {
+  writes("Opera", "report.odt", "08:04", [0, 700, 2100, 2500])
+    + writes("Big Hall", "model.skp", "08:58", [0, 1300])
+}
+
+// That Monday's week, in Berlin.
+pub fn facts_from(records: Records, step: Step = 15) -> Facts {
+  Facts.of(Week.of(date("2027-01-04")), records, Preferences { step }, berlin())
+}
+
+pub fn facts_of(all: [Write], step: Step = 15) -> Facts {
+  facts_from(Records { writes: all }, step)
 }
 
 // Makes a sheet final.

@@ -4,19 +4,8 @@ import ./calendar { Week }
 import ./draft { Facts }
 import ./history { Revision }
 import ./journal { Records }
-import ./preferences { Preferences }
-import ./samples { berlin, date, monday_at, without_end_line, writes }
+import ./samples { berlin, date, facts_of, monday_at, morning, without_end_line, writes }
 import ./wording { hours }
-
-// It's drafted as 09:00-09:46 Opera and 09:46-10:20 Big Hall.
-fn morning() -> List<Write> {
-  writes("Opera", "report.odt", "08:04", [0, 700, 2100, 2500])
-    + writes("Big Hall", "model.skp", "08:58", [0, 1300])
-}
-
-fn facts_of(records: Records, step: Step = 15) -> Facts {
-  Facts.of(Week.of(date("2027-01-04")), records, Preferences { step }, berlin())
-}
 
 fn week() -> List<Day> { Week.of(date("2027-01-04")).days(berlin()) }
 
@@ -26,7 +15,8 @@ fn Sheet.monday(self, step: Step, recorded: [Text] = []) -> DayHours {
 }
 
 fn drafted_monday(typed: [Str], records: Records = Records { writes: morning() }) -> DayHours {
-  rows = facts_of(records).recalculate(typed.map(text => Line { section: 1, text }), Revision {})
+  facts = samples.facts_from(records)
+  rows = facts.recalculate(typed.map(text => Line { section: 1, text }), Revision {})
   Sheet.drafted(week(), rows).monday(60, records.projects())
 }
 
@@ -73,7 +63,7 @@ test "a bill has all that she typed in a note, and nothing that the program did"
   is_final: Bool,
   seed: u32,
 ) {
-  facts = facts_of(Records { writes: morning() })
+  facts = facts_of(morning())
   var rng = random.new(seed), history = History.new(), typed = "Big Hall", expected = List<Text>()
   struck = redraft(
     redraft("", facts, edit history).replace("09:00-09:46 Opera\n", ""),
@@ -148,7 +138,7 @@ fn recalculated(text: Str, facts: Facts, history: History) -> List<PageRow> {
 // She changes `from` to `to` and deletes the end line in one save. The step is now 10 minutes.
 fn final_monday(from: Str, to: Str, has_record: Bool = true) -> DayHours {
   var history = History.new()
-  text = redraft("", facts_of(Records { writes: morning() }), edit history)
+  text = redraft("", facts_of(morning()), edit history)
   if not has_record { history = History.new() }
 
   sent = without_end_line(text.replace(from, to))
@@ -196,7 +186,7 @@ test "a final day's line that can't be followed counts as a CHECK" {
 }
 
 test "a line that was below the end line isn't billed to Sunday" {
-  facts = facts_of(Records { writes: morning() })
+  facts = facts_of(morning())
   var history = History.new()
   first = redraft("", facts, edit history)
   text = redraft(first + "15:00-16:00 Opera\n", facts, edit history)
@@ -207,8 +197,8 @@ test "a line that was below the end line isn't billed to Sunday" {
 test "her line is hers, though an earlier draft had a block just like it" {
   var history = History.new()
   all = writes("Opera", "report.odt", "08:04", [0, 1500, 3000])
-  early = redraft("", facts_of(Records { writes: all[..2] }), edit history)
-  late = redraft(early, facts_of(Records { writes: all }), edit history)
+  early = redraft("", facts_of(all[..2]), edit history)
+  late = redraft(early, facts_of(all), edit history)
   expect early.contains("\n09:00-09:30 Opera\n")
 
   text = late.replace("09:00-09:55 Opera", "09:15-10:00 Dome\n09:00-09:30 Opera")
@@ -217,7 +207,7 @@ test "her line is hers, though an earlier draft had a block just like it" {
 }
 
 test "a block that she moved and took back is the program's again in a final sheet" {
-  (facts, block) = (facts_of(Records { writes: morning() }), "09:00-09:46 Opera\n")
+  (facts, block) = (facts_of(morning()), "09:00-09:46 Opera\n")
   var history = History.new()
   first = redraft("", facts, edit history)
   moved = redraft(first.replace(block, "").replace("== Tue", "{block}== Tue"), facts, edit history)
@@ -229,7 +219,7 @@ test "a block that she moved and took back is the program's again in a final she
 
 test "a final day's line counts, though it reads like a block that she took out" {
   var history = History.new()
-  text = redraft("", facts_of(Records { writes: morning() }), edit history)
+  text = redraft("", facts_of(morning()), edit history)
     .replace("09:00-09:46 Opera\n", "")
     .replace("== Tue", "08:00-17:00 Big Hall\n09:00-09:46 Opera\n== Tue")
   sent = Sheet.final(week(), without_end_line(text), each(history, History.new()), 15)
@@ -238,6 +228,14 @@ test "a final day's line counts, though it reads like a block that she took out"
 
 test "no text crashes the reader of a final sheet" (text: Text, digits: u64) {
   _ = final_monday("0:45  Opera", each(text.replace("==", ""), "{digits}:00 Opera"))
+}
+
+// A place under Monday's heading, from just below it to just above Tuesday's.
+fn somewhere_on_monday(lines: [Text], edit rng: random.Rng) -> Int {
+  [some(top), some(end)] = ["== Mon", "== Tue"].map(
+    day => lines.find_where(line => line.starts_with(day))
+  ) else panic("a draft has its headings")
+  rng.between(top + 1, end)
 }
 
 // Types a line anywhere under Monday, or deletes or moves the end of one of the blocks.
@@ -250,10 +248,7 @@ fn edited(text: Str, blocks: [Text], edit rng: random.Rng) -> Text {
   } else {
     name = ["Opera", "opera", "Big Hall", "DOME", "Annex", "annex", "unbilled"][rng.below(7)]
     note = if rng.chance(0.5) { "  # note {rng.below(99)}" } else { "" }
-    [some(top), some(end)] = ["== Mon", "== Tue"].map(
-      day => lines.find_where(line => line.starts_with(day))
-    ) else panic("a draft has its headings")
-    lines.insert(rng.between(top + 1, end), "{times.join("-")} {name}{note}")
+    lines.insert(somewhere_on_monday(lines, edit rng), "{times.join("-")} {name}{note}")
   }
 
   lines.join("\n")
@@ -274,7 +269,7 @@ test "correcting a day as she makes it final bills what a recalculation would" (
       records.writes.append(writes(project, "r", "08:00", [rng.below(7200)]))
     }
 
-    (facts, known) = (facts_of(records, step), records.projects())
+    (facts, known) = (facts_of(records.writes, step), records.projects())
     before = recalculated(text, facts, history)
     text = redraft(text, facts, edit history)
     untouched =
@@ -301,10 +296,7 @@ test "correcting a day as she makes it final bills what a recalculation would" (
 // Types a line that a draft would query, or changes one that has a bar, somewhere under Monday.
 fn mistyped(text: Str, edit rng: random.Rng) -> Text {
   var lines = text.lines().map(line => "{line}")
-  [some(top), some(end)] = ["== Mon", "== Tue"].map(
-    day => lines.find_where(line => line.starts_with(day))
-  ) else panic("a draft has its headings")
-  at = rng.between(top + 1, end)
+  at = somewhere_on_monday(lines, edit rng)
   if rng.chance(0.5) and lines[at].starts_with("  |") {
     is_total = lines[at].contains("Total")
     lines[at] = if is_total { "  |   9{lines[at][7..]}" } else { "{lines[at]} and more" }
@@ -332,7 +324,7 @@ test "a day that she edits as she makes it final has a CHECK just if its draft w
   var rng = random.new(seed), history = History.new(), text = "", records = Records {}
   for project in ["Opera", "Big Hall", "Dome"] {
     records.writes.append(writes(project, "r", "08:00", [rng.below(7200)]))
-    text = redraft(text, facts_of(records, step), edit history)
+    text = redraft(text, facts_of(records.writes, step), edit history)
   }
 
   // She may also clear away the saves, which is no mistake.
@@ -343,16 +335,16 @@ test "a day that she edits as she makes it final has a CHECK just if its draft w
       .join("\n")
   }
 
-  drafted = Sheet.drafted(week(), recalculated(text, facts_of(records, step), history))
+  drafted = Sheet.drafted(week(), recalculated(text, facts_of(records.writes, step), history))
   final = Sheet.final(week(), without_end_line(text), history, step)
   expect final.monday(step).has_check == drafted.monday(step).has_check
 }
 
 test "a final sheet whose saves she has cleared away isn't taken for an earlier draft" {
   var history = History.new()
-  empty = redraft("", facts_of(Records {}), edit history)
+  empty = redraft("", facts_of([]), edit history)
   all = samples.pdfs("Opera", 20, "08:04", 300)
-  text = redraft(empty, facts_of(Records { writes: all }), edit history)
+  text = redraft(empty, facts_of(all), edit history)
   tidied = without_end_line(text).lines().filter(line => not line.contains(".pdf")).join("\n")
   day = Sheet.final(week(), tidied, history, 15).monday(15)
   expect summary(day) == ["1:45 Opera"] and not day.has_check
