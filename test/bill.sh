@@ -2,15 +2,12 @@
 # Runs the built program, $PROGRAM, on the longest period, with an hour on each of its days.
 set -eu
 export TZ=UTC
+. "$(dirname "$0")/helpers.sh"
 
-mkdir -p sheets/.timesheet/journal
-seq 0 3659 | sed 's/.*/2027-01-04 + & days/' | date -f - +%F | awk '{
-  file = "sheets/.timesheet/journal/" $1 ".jsonl"
-  for (i = split("04 31 59", minutes); i > 0; i--) {
-    printf "{\"type\":\"write\",\"at\":\"%sT09:%s:00Z\",", $1, minutes[i] > file
-    printf "\"project\":\"Hall %d\",\"file\":\"report.odt\",\"trace\":\"saved\"}\n", NR % 10 > file
+seq 0 3659 | sed 's/.*/2027-01-04 + & days/' | date -f - +%F | record '{
+  for (i = split("4 31 59", minutes); i > 0; i--) {
+    save($1, 9 * 3600 + minutes[i] * 60, "Hall " NR % 10, "report.odt")
   }
-  close(file)
 }'
 
 echo 'rate 999999.99' > sheets/settings.txt

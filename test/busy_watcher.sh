@@ -2,25 +2,12 @@
 # Runs the built program, $PROGRAM, to see that a long recalculation costs her no save.
 set -eu
 export TZ=UTC
+. "$(dirname "$0")/helpers.sh"
 
-# wait_for COMMAND...: waits up to a minute for the command to succeed.
-wait_for() {
-  for _ in $(seq 600); do
-    if "$@"; then return; fi
-    sleep 0.1
-  done
-  echo "still not true: $*"
-  exit 1
-}
-
-# results DATE: prints a day's journal of 400,000 results.
-results() {
-  awk -v date="$1" 'BEGIN {
-    for (i = 0; i < 400000; i++) {
-      t = 25200 + int(i / 10)
-      printf "{\"type\":\"write\",\"at\":\"%sT%02d:%02d:%02dZ\",", date, t / 3600, t / 60 % 60, t % 60
-      printf "\"project\":\"Opera\",\"file\":\"ir/seat_%d.wav\",\"trace\":\"saved\"}\n", i
-    }
+# record_results DATE: adds 400,000 results to a day's journal.
+record_results() {
+  echo "$1" | record '{
+    for (i = 0; i < 400000; i++) save($1, 25200 + int(i / 10), "Opera", "ir/seat_" i ".wav")
   }'
 }
 
@@ -37,8 +24,8 @@ expect_save() {
 }
 
 # The watcher starts with the last week that she worked. Thousands of corrections make that slow.
-mkdir -p sheets/.timesheet/journal 'Big Hall'
-results 2021-01-04 > sheets/.timesheet/journal/2021-01-04.jsonl
+mkdir 'Big Hall'
+record_results 2021-01-04
 echo 'hands-on *.wav' > sheets/settings.txt
 sheet=$("$PROGRAM" draft 2021-01-04 --sheets sheets)
 yes '05:00-05:01 unbilled' | head -n 9000 > typed
@@ -63,8 +50,7 @@ for n in $(seq $saves); do expect_save model$n.skp; done
 
 # Nor can a recalculation in another process, even if it's suspended as it reads today's journal.
 today=$(date +%F)
-results "$today" | flock sheets/.timesheet/journal/$today.jsonl \
-  sh -c "cat >> sheets/.timesheet/journal/$today.jsonl"
+(flock 9; record_results "$today") 9>> sheets/.timesheet/journal/$today.jsonl
 
 # On a busy machine the command may be over before it's caught, and is then run again.
 suspend_a_draft() {

@@ -2,18 +2,14 @@
 # Runs the built program, $PROGRAM, on a draft that lists a million files, each on its own line.
 set -eu
 export TZ=UTC
+. "$(dirname "$0")/helpers.sh"
 
-mkdir -p sheets/.timesheet/journal
+printf '2021-01-0%d\n' 4 5 6 7 8 | record '{
+  for (i = 0; i < 200000; i++) {
+    save($1, int(i * 0.432), "Opera", "ir/seat_" ((NR - 1) * 200000 + i) ".wav")
+  }
+}'
 printf 'rate 100\nhands-on *.wav\n' > sheets/settings.txt
-for day in 0 1 2 3 4; do
-  awk -v day=$day 'BEGIN {
-    for (i = 0; i < 200000; i++) {
-      t = int(i * 0.432)
-      printf "{\"type\":\"write\",\"at\":\"2021-01-0%dT%02d:%02d:%02dZ\",", 4 + day, t / 3600, t / 60 % 60, t % 60
-      printf "\"project\":\"Opera\",\"file\":\"ir/seat_%d.wav\",\"trace\":\"saved\"}\n", day * 200000 + i
-    }
-  }' > sheets/.timesheet/journal/2021-01-0$((4 + day)).jsonl
-done
 
 # The limit follows the first draft's time, so that it suits any machine.
 sheet=sheets/2021-W01.txt

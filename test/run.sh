@@ -2,16 +2,7 @@
 # Runs the built program, $PROGRAM, against the real kernel's notices. It starts in an empty folder.
 set -eu
 export TZ=UTC
-
-# wait_for COMMAND...: waits up to a minute for the command to succeed.
-wait_for() {
-  for _ in $(seq 600); do
-    if "$@"; then return; fi
-    sleep 0.1
-  done
-  echo "still not true: $*"
-  exit 1
-}
+. "$(dirname "$0")/helpers.sh"
 
 journal_has() { cat sheets/.timesheet/journal/* 2> /dev/null | grep -qF -- "$1"; }
 expect_write() { wait_for journal_has "\"file\":\"$1\",\"trace\":\"$2\""; }
