@@ -5,15 +5,16 @@ import time { Date, YearMonth }
 import ./caps { Cap }
 import ./period { Period }
 import ./preferences { Mention }
-import ./rates { Hourly, Money, Rate, is_same_name }
+import ./projects { bill_key, is_same_name }
+import ./rates { Figure, Money, Rate }
 
 // One project on one day of a sheet. `minutes` is its rounded time.
 pub data Item { date: Date, project: Text, minutes: Size, notes: List<Text> = [] }
 
 // A row with no rate has no amount. A lowered one is charged what was left of its project's cap.
-pub data BillRow { item: Item, rate: Hourly?, amount: Money?, is_lowered: Bool = false }
+pub data BillRow { item: Item, rate: Figure?, amount: Money?, is_lowered: Bool = false }
 
-fn amount(minutes: Size, rate: Hourly) -> Money {
+fn amount(minutes: Size, rate: Figure) -> Money {
   // It's the nearest cent, with a half rounding up.
   claim -60 < 2 * (60 * result.units - minutes * rate.units) <= 60
 
@@ -35,7 +36,7 @@ fn Item.account(self) -> Account {
   claim result.name == @project.lower_ascii()
   claim result.month.year == @date.year and result.month.month == @date.month
 
-  Account { name: @project.lower_ascii(), month: @date.year_month() }
+  Account { name: bill_key(@project), month: @date.year_month() }
 }
 
 fn BillRow.limited_to(self, left: Money) -> BillRow {
@@ -239,8 +240,8 @@ pub fn rows(items: [Item], scope: Scope, all: [Rate], limits: [Cap] = []) -> Lis
 // The rates and caps whose names no row of the period has, on any project's bill.
 pub fn unmatched(mentions: [Mention], items: [Item], period: Period) -> List<Mention> {
   billed = items.filter(item => Scope { period }.bills(item))
-  names = Set.of(billed.map(item => item.project.lower_ascii()))
-  mentions.filter(mention => not names.has(mention.project.lower_ascii()))
+  names = Set.of(billed.map(item => bill_key(item.project)))
+  mentions.filter(mention => not names.has(bill_key(mention.project)))
 }
 
 pub data Total { minutes: Int, amount: Money? }

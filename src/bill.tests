@@ -40,7 +40,7 @@ type Offset = Int where 0 <= it < 31
 
 test "bills for adjoining periods have the rows of one for both" (
   days: List<(Offset, Bool, u16)>,
-  hourly: Hourly,
+  hourly: Figure,
   split: Offset,
 ) {
   whole = january().period
@@ -62,7 +62,7 @@ test "bills for adjoining periods have the rows of one for both" (
 }
 
 // The amounts at 100 an hour, under a cap for Opera. A lowered one has a star.
-fn amounts(items: [Item], most: rates.Figure, first: Str = "2027-01-01") -> Text {
+fn amounts(items: [Item], most: Figure, first: Str = "2027-01-01") -> Text {
   scope = Scope { period: Period { first: date(first), last: date("2028-12-31") } }
   rows(items, scope, [Rate { hourly: 100 }], [Cap { most, project: "Opera" }])
     .map(row => (row.amount?.text() else "none") + if row.is_lowered { "*" } else { "" })
@@ -108,7 +108,7 @@ test "caps lower the rows as she would by hand, a day at a time" (
   // The first three days have no rate, and then a minute costs 1.00.
   all = [Rate { hourly: 60, since: days_after(day, 3) }]
   limits = lines.map(((most, name)) => Cap {
-    most: rates.Figure(Money.units(most * 100)),
+    most: Figure(Money.units(most * 100)),
     project: spellings[name],
   })
 

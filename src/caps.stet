@@ -1,6 +1,6 @@
 // The most that she may charge a project in a calendar month.
-import ./projects
-import ./rates { Figure, is_same_name }
+import ./projects { is_same_name }
+import ./rates { Figure }
 
 pub data Cap { most: Figure, project: Text }
 

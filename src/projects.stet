@@ -21,6 +21,12 @@ pub fn called(name: Str, known: [Text]) -> Text? {
     else known.first_where(each => unicode.name_key(each) == unicode.name_key(name))
 }
 
+// For a bill's rates, caps and --project, names are the same if they have the same key. Unlike her
+// lines, it ignores only the case of A to Z.
+pub fn bill_key(name: Str) -> Text { name.lower_ascii() }
+
+pub fn is_same_name(a: Str, b: Str) -> Bool { bill_key(a) == bill_key(b) }
+
 // `given` is the folder as she wrote it on the command line.
 pub data Project { name: Text, folder: Path, given: Text }
 

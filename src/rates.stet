@@ -1,15 +1,14 @@
 // Her hourly rates, and what time comes to at them.
 import time { Date }
-import ./projects
+import ./projects { is_same_name }
 
 pub type Money = Decimal(2)
 
 // An amount that she may give in the settings.
 pub type Figure = Money where 0 <= it <= 999_999.99
-pub type Hourly = Figure
 
 // With no `since` it has always been in force, and with no `project` it's for any that has none.
-pub data Rate { hourly: Hourly, since: Date? = none, project: Text? = none }
+pub data Rate { hourly: Figure, since: Date? = none, project: Text? = none }
 
 fn is_digits(text: Str) -> Bool { text != "" and text.bytes.all(byte => byte.is_digit()) }
 
@@ -30,8 +29,6 @@ pub fn Rate.parse(text: Str) -> Rate? {
   name = words[if since is none { 1 } else { 3 }..].join(" ")
   Rate { hourly, since, project: if name == "" { none } else { projects.tidy_name(name) } }
 }
-
-pub fn is_same_name(a: Str, b: Str) -> Bool { a.lower_ascii() == b.lower_ascii() }
 
 // The day that it begins, as a number. One with no date is before every day of the calendar.
 fn Rate.start(self) -> Int {

@@ -34,7 +34,7 @@ test "the rate in force is the one that a slow search finds" (
   all = List.filled_by(lines.size, i => {
     (day, name, is_upper) = lines[i]
     Rate {
-      hourly: Hourly(Money.units(i)),
+      hourly: Figure(Money.units(i)),
       since: day.map(n => date("2027-01-0{n}")),
       project: name.map(n => if is_upper { n.name.upper_ascii() } else { "{n.name}" }),
     }
