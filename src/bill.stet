@@ -4,7 +4,6 @@ part proofs/bill
 import time { Date, YearMonth }
 import ./caps { Cap }
 import ./period { Period }
-import ./preferences { Mention }
 import ./projects { bill_key, is_same_name }
 import ./rates { Figure, Money, Rate }
 
@@ -235,13 +234,6 @@ pub fn rows(items: [Item], scope: Scope, all: [Rate], limits: [Cap] = []) -> Lis
   found = own.sorted_by(row => (row.item.project.lower_ascii(), row.item.project, row.item.date))
   proof filters_agree(found, every_row, items, item => scope.bills(item))
   found
-}
-
-// The rates and caps whose names no row of the period has, on any project's bill.
-pub fn unmatched(mentions: [Mention], items: [Item], period: Period) -> List<Mention> {
-  billed = items.filter(item => Scope { period }.bills(item))
-  names = Set.of(billed.map(item => bill_key(item.project)))
-  mentions.filter(mention => not names.has(bill_key(mention.project)))
 }
 
 pub data Total { minutes: Int, amount: Money? }

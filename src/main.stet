@@ -14,11 +14,14 @@ import time { Date }
 import ./activity { Notice }
 import ./bill { Scope }
 import ./bill_text
+import ./bill_warnings
 import ./calendar { Week }
 import ./journal { Entry }
 import ./period { Period }
 import ./projects { Project }
+import ./rounding { Step }
 import ./sheet_folder { Outcome, SheetFolder }
+import ./sheet_reader { WeekHours, items_in }
 import ./watcher
 
 // Drafts a weekly timesheet from the saves in your project folders.
@@ -134,6 +137,18 @@ fn draft(sheets: SheetFolder, date: Date?) {
   Console.print("{sheets.draft_file(week).path().display()}")
 }
 
+// If a week can't be read, the failure names it, and says what that `prevents`.
+fn read_weeks(
+  sheets: SheetFolder,
+  weeks: [Week],
+  step: Step,
+  prevents: LogLine,
+) -> List<WeekHours> {
+  weeks.map(week => sheets.hours(week, step) catch e {
+    fail error.other("{week.name()} can't be {prevents}: {e}")
+  })
+}
+
 fn print_bill(sheets: SheetFolder, words: PeriodWords, options: BillOptions) {
   // No bill is printed if a week is missing from it.
   claim before io.write_stdout(_) { SheetFolder.hours never failed }
@@ -145,30 +160,15 @@ fn print_bill(sheets: SheetFolder, words: PeriodWords, options: BillOptions) {
 
   check_exists(sheets)
   chosen = sheets.preferences()
-  billed = scope.period.weeks()
-  weeks = billed.map(week => sheets.hours(week, chosen.step) catch e {
-    fail error.other("{week.name()} can't be billed: {e}")
-  })
+  own_weeks = scope.period.weeks()
+  own = read_weeks(sheets, own_weeks, chosen.step, "billed")
+  counted_weeks = scope.days_counted(items_in(own), chosen.caps()).weeks()
+  earlier_weeks = counted_weeks.filter(week => not own_weeks.has(week))
+  earlier = read_weeks(sheets, earlier_weeks, chosen.step, "counted toward its month's cap")
 
-  var items = weeks.flat_map(week => week.items())
-  for week in scope.days_counted(items, chosen.caps).weeks() {
-    if billed.has(week) { continue }
-    earlier = sheets.hours(week, chosen.step) catch e {
-      fail error.other("{week.name()} can't be counted toward its month's cap: {e}")
-    }
+  for warning in bill_warnings.all(own, scope, chosen) { warn(system.unquoted_line(warning)) }
 
-    items.append(earlier.items())
-  }
-
-  for warning in weeks.flat_map(week => week.warnings(scope)) {
-    warn(system.unquoted_line(warning))
-  }
-
-  for mention in bill.unmatched(chosen.mentions, items, scope.period) {
-    warn("settings.txt, line {mention.line_number} names no project with hours in this period")
-  }
-
-  rows = bill.rows(items, scope, chosen.rates, chosen.caps)
+  rows = bill.rows(items_in(own + earlier), scope, chosen.rates(), chosen.caps())
   io.write_stdout(if options.csv { bill_text.as_csv(rows) } else { bill_text.plain(rows, scope) })
 }
 

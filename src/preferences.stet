@@ -7,8 +7,8 @@ import ./rates { Rate }
 import ./rounding { Step }
 import ./sessions { Minutes, Pacing }
 
-// A line that gives a rate or a cap to a project.
-pub data Mention { line_number: Int, project: Text }
+// A setting, and where it is in the file.
+pub data Numbered<T> { line_number: Int, setting: T }
 
 pub data Preferences {
   pacing: Pacing = Pacing {},
@@ -16,9 +16,18 @@ pub data Preferences {
   night: Hours = Hours { start: 0, end: 6 * 60 },
   automatic: List<Text> = [],
   hands_on: List<Text> = [],
-  rates: List<Rate> = [],
-  caps: List<Cap> = [],
-  mentions: List<Mention> = [],
+  rate_lines: List<Numbered<Rate>> = [],
+  cap_lines: List<Numbered<Cap>> = [],
+}
+
+pub fn Preferences.rates(self) -> List<Rate> { @rate_lines.map(line => line.setting) }
+pub fn Preferences.caps(self) -> List<Cap> { @cap_lines.map(line => line.setting) }
+
+// The numbers of the lines that give such a project a rate or a cap, in order.
+pub fn Preferences.lines_naming(self, is_such: fn(Str) -> Bool) -> List<Int> {
+  rated = @rate_lines.filter(line => line.setting.project is some(name) and is_such(name))
+  capped = @cap_lines.filter(line => is_such(line.setting.project))
+  (rated.map(line => line.line_number) + capped.map(line => line.line_number)).sorted()
 }
 
 pub const template = """
@@ -84,14 +93,12 @@ fn Preferences.set(edit self, name: Str, value: Str, line_number: Int) -> Text? 
     "automatic" => @automatic.push(parse_pattern(value) else return "a pattern such as *.log")
     "hands-on" => @hands_on.push(parse_pattern(value) else return "a pattern such as *.wav")
     "rate" => {
-      rate = Rate.parse(value) else return expected_rate
-      if rate.project is some(project) { @mentions.push(Mention { line_number, project }) }
-      @rates.push(rate)
+      setting = Rate.parse(value) else return expected_rate
+      @rate_lines.push(Numbered { line_number, setting })
     }
     "cap" => {
-      cap = Cap.parse(value) else return expected_cap
-      @mentions.push(Mention { line_number, project: cap.project })
-      @caps.push(cap)
+      setting = Cap.parse(value) else return expected_cap
+      @cap_lines.push(Numbered { line_number, setting })
     }
     else => return "pause, lead-in, round, night, automatic, hands-on, rate or cap"
   }

@@ -1,12 +1,12 @@
 test "the template gives the defaults" { expect parse(template) == Preferences {} }
 
 test "the template shows how to give a rate" {
-  expect parse(template.replace("#   rate", "rate")).rates.map(rate => rate.hourly.text())
+  expect parse(template.replace("#   rate", "rate")).rates().map(rate => rate.hourly.text())
     == ["100.00", "120.00", "135.50"]
 }
 
 test "the template shows how to give a cap" {
-  expect parse(template.replace("#   cap", "cap")).caps == [Cap { most: 5000, project: "Opera" }]
+  expect parse(template.replace("#   cap", "cap")).caps() == [Cap { most: 5000, project: "Opera" }]
 }
 
 test "each setting is read" {

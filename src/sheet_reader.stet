@@ -1,7 +1,7 @@
 // Reads back the hours that a week's sheet gives each day.
 import time { Date }
 import ./authorship
-import ./bill { Item, Scope }
+import ./bill { Item }
 import ./bill_notes { NotedFix }
 import ./project_hours { Charge }
 import ./calendar { Day, Week }
@@ -135,21 +135,4 @@ pub data WeekHours { week: Week, is_final: Bool, days: List<DayHours> }
 
 pub fn WeekHours.items(self) -> List<Item> { @days.flat_map(day => day.items) }
 
-// What she should look at before she sends the bill. It names no project.
-pub fn WeekHours.warnings(self, scope: Scope) -> List<Text> {
-  var warnings = List<Text>()
-  for day in @days {
-    if not scope.period.has(day.date) { continue }
-    if day.is_recounted {
-      warnings.push("{day.date} is billed by its lines, which don't come to its printed hours")
-    }
-
-    if day.has_check { warnings.push("{day.date} has a line to CHECK") }
-  }
-
-  if not @is_final and @items().any(item => scope.bills(item)) {
-    warnings.push("{@week.name()} isn't final, so its hours may still change")
-  }
-
-  warnings
-}
+pub fn items_in(weeks: [WeekHours]) -> List<Item> { weeks.flat_map(week => week.items()) }
