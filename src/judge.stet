@@ -1,21 +1,14 @@
 // Tells hands-on saves from automatic activity. It looks at whole days in hindsight, so the first
 // files of a simulation are known by those that followed them.
-import glob
 import zone { Zone }
 import ./activity {
   Judged, Reason, Trace, Verdict, Write, are_in_order, gives_nothing_back, is_in_order, saves_among,
 }
+import ./bursts
 import ./endings
+import ./patterns { Patterns }
 import ./preferences { Preferences }
-import ./runs { Span }
-
-// Nobody saves this many files by hand with no longer a pause between them.
-const burst_files = 8
-const burst_pause = 10s
-
-// This many of a burst's files may be a run's. Any more, and the rest look just like a save by hand
-// beside a busy simulation.
-const run_files_in_a_burst = 4
+import ./runs
 
 // This is well over a burst's pause, or a hiccup would cut the output into bursts.
 const named_output_pause = 30s
@@ -25,29 +18,6 @@ table copy_reason(trace: Trace) -> Reason? {
   :with_folder         => :with_folder
   :delivered           => :delivered
   :saved or :left_open => none
-}
-
-type Patterns { rules: glob.Gitignore }
-
-fn Patterns.of(patterns: [Text]) -> Patterns {
-  // In a .gitignore, a line that begins with a bare # is a comment.
-  lines = patterns.map(pattern => if pattern.starts_with("#") { "\\{pattern}" } else { pattern })
-  Patterns { rules: glob.parse_gitignore(lines.join("\n").lower_ascii()) }
-}
-
-fn Patterns.has(self, write: Write) -> Bool {
-  @rules.ignores("{write.project}/{write.file}".lower_ascii(), false)
-}
-
-// Files in different projects are different files.
-fn has_files(writes: [Write], count: Int) -> Bool {
-  var files = Set<(Text, Text)>()
-  for write in writes {
-    files.add((write.project, write.file))
-    if files.size >= count { return true }
-  }
-
-  false
 }
 
 // Output that she has named is a run if it keeps coming. A moment of it may be part of a download.
@@ -62,47 +32,6 @@ fn mark_named_runs(edit reasons: [Reason?], writes: [Write], is_named: fn(Write)
   }
 }
 
-// Whether each write is in a burst of those that take part. They're in order of time.
-fn bursts_among(writes: [Write], takes_part: fn(Int) -> Bool) -> List<Bool> {
-  positions = List.filled_by(writes.size, i => i).filter(takes_part)
-  rest = positions.map(i => writes[i])
-  var in_burst = List.filled(writes.size, false)
-  for span in runs.unbroken(rest, burst_pause) {
-    if has_files(rest[span.start..span.end], burst_files) {
-      for i in positions[span.start..span.end] { in_burst[i] = true }
-    }
-  }
-
-  in_burst
-}
-
-// A run's files are left out, or every save beside a busy simulation would be part of a burst.
-fn mark_bursts(edit reasons: [Reason?], writes: [Write]) {
-  for i, is_in_burst in bursts_among(writes, i => reasons[i] is none) {
-    if is_in_burst { reasons[i] = :burst }
-  }
-}
-
-// A burst mustn't fall apart, and start a session, because a few of its files turn out to be a
-// run's. `writes` have no pause that would end a burst.
-fn mark_shared_bursts(edit reasons: [Reason?], writes: [Write]) {
-  rest = List.filled_by(writes.size, i => i).filter(i => reasons[i] is none)
-  groups = runs.spans(rest.size, k => {
-    (before, here) = (rest[k - 1], rest[k])
-    here - before - 1 <= run_files_in_a_burst or writes[here].at - writes[before].at <= burst_pause
-  })
-
-  for span in groups {
-    group = rest[span.start..span.end]
-    start = max(group[0] - run_files_in_a_burst, 0)
-    end = min(group[group.size - 1] + 1 + run_files_in_a_burst, writes.size)
-    if has_files(group.map(i => writes[i]), burst_files - run_files_in_a_burst)
-        and has_files(writes[start..end], burst_files) {
-      for i in group { reasons[i] = :shared_burst }
-    }
-  }
-}
-
 // `writes` are one project's, in order of time.
 fn judge_project(writes: [Write], preferences: Preferences, place: Zone) -> List<Verdict> {
   automatic = Patterns.of(preferences.automatic)
@@ -112,12 +41,8 @@ fn judge_project(writes: [Write], preferences: Preferences, place: Zone) -> List
     automatic.has(write) and not hers.has(write) and copy_reason(write.trace) is none
   })
 
-  mark_bursts(edit found.reasons, writes)
-  for Span { start, end } in runs.unbroken(writes, burst_pause) {
-    if end - start >= burst_files {
-      mark_shared_bursts(edit found.reasons[start..end], writes[start..end])
-    }
-  }
+  bursts.mark_in_project(edit found.reasons, writes)
+  bursts.mark_shared_with_runs(edit found.reasons, writes)
 
   List.filled_by(writes.size, i => {
     write = writes[i]
@@ -288,42 +213,6 @@ fn in_time_order(writes: [Write]) -> List<Write> {
 
 fn are_all_hers(verdicts: [Verdict]) -> Bool { verdicts.all(verdict => verdict is :hands_on) }
 
-// Whether each of one project's saves is in a run or a burst of that project alone, and so is only
-// hers because she has named it.
-fn found_alone(saves: [Write], preferences: Preferences, place: Zone) -> List<Bool> {
-  in_run = runs.find(saves, at => preferences.night.has(at, place)).reasons
-  in_burst = bursts_among(saves, _ => true)
-  List.filled_by(saves.size, i => in_run[i] is not none or in_burst[i])
-}
-
-// A sync may bring each project too few files for a burst. `saves` are in order of time, and no
-// other sign finds any of them.
-fn judge_across_projects(saves: [Write], preferences: Preferences, place: Zone) -> List<Verdict> {
-  claim result.size == saves.size
-
-  hers = Patterns.of(preferences.hands_on)
-  by_project = List.filled_by(saves.size, i => i).group_by(i => saves[i].project)
-
-  // What's found in one project alone mustn't take in her save in another.
-  var is_alone = List.filled(saves.size, false)
-  for _, positions in by_project {
-    if not positions.any(i => hers.has(saves[i])) { continue }
-    found = found_alone(positions.map(i => saves[i]), preferences, place)
-    for k, i in positions { is_alone[i] = found[k] }
-  }
-
-  var in_burst = bursts_among(saves, i => not is_alone[i])
-  for project, positions in by_project {
-    if not positions.any(i => is_alone[i]) { continue }
-    with_its_own = bursts_among(saves, i => not is_alone[i] or saves[i].project == project)
-    for i in positions { in_burst[i] = with_its_own[i] }
-  }
-
-  List.filled_by(saves.size, i => {
-    if in_burst[i] and not hers.has(saves[i]) { :automatic(:burst) } else { :hands_on }
-  })
-}
-
 // Bursts across projects come last. They're only sought among writes that would otherwise be hers.
 fn judge_further(writes: [Write], preferences: Preferences, place: Zone) -> List<Verdict> {
   proved require is_in_order(writes)
@@ -331,7 +220,7 @@ fn judge_further(writes: [Write], preferences: Preferences, place: Zone) -> List
   claim gives_nothing_back(judge_once(writes, preferences, place), result)
 
   verdicts = judge_once(writes, preferences, place)
-  if are_all_hers(verdicts) { judge_across_projects(writes, preferences, place) } else { verdicts }
+  if are_all_hers(verdicts) { bursts.across_projects(writes, preferences, place) } else { verdicts }
 }
 
 // Gives the hands-on writes these verdicts, in order.
