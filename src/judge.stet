@@ -101,90 +101,13 @@ fn first_verdicts(writes: [Write], preferences: Preferences, place: Zone) -> Lis
   verdicts
 }
 
-// No other sign has found the write, and she hasn't named it as hers.
-spec fn is_unexplained(write: Write, verdict: Verdict, preferences: Preferences) -> Bool {
-  verdict is :hands_on | :automatic(:night | :shared_burst)
-    and not Patterns.of(preferences.hands_on).has(write)
-}
-
-// `output` has the positions of a night of output that's left to the rule for endings. `first` has
-// the verdicts of the other signs.
-spec fn is_overnight_output(
-  output: [Int],
-  writes: [Write],
-  first: [Verdict],
-  preferences: Preferences,
-  place: Zone,
-) -> Bool {
-  first.size == writes.size
-    and endings.is_night_of_output(output, writes, at => preferences.night.has(at, place))
-    and every i in output { is_unexplained(writes[i], first[i], preferences) }
-}
-
-// Writes that another sign has found take no part, or a numbered run would take in her own saves
-// with the same ending. Those in a shared burst do, or a run beside some results could split them.
-fn discount_overnight_output(
-  edit verdicts: [Verdict],
-  writes: [Write],
-  preferences: Preferences,
-  place: Zone,
-) {
-  proved require verdicts.size == writes.size and is_in_order(writes)
-  claim gives_nothing_back(old verdicts, verdicts)
-  claim every output: List<Int> {
-    if is_overnight_output(output, writes, old verdicts, preferences, place) {
-      every i in output { verdicts[i] is not :hands_on }
-    }
-  }
-
-  hers = Patterns.of(preferences.hands_on)
-  all = List.filled_by(writes.size, i => i)
-  open = all.filter(
-    i => verdicts[i] is :hands_on | :automatic(:night | :shared_burst) and not hers.has(writes[i])
-  )
-  prove every i in 0..writes.size {
-    if is_unexplained(writes[i], verdicts[i], preferences) { open.has(i) }
-  } by {
-    prove all[i] == i
-  }
-
-  prove endings.picks_in_order(open, writes)
-  by_project = open.group_by(i => writes[i].project)
-  for project, positions in by_project {
-    invariant gives_nothing_back(old verdicts, verdicts)
-    invariant every output: List<Int> {
-      if is_overnight_output(output, writes, old verdicts, preferences, place)
-          and not _rest.has(writes[output[0]].project) {
-        every i in output { verdicts[i] is not :hands_on }
-      }
-    }
-
-    prove endings.picks_in_order(positions, writes) by {
-      endings.a_project_is_in_order(open, writes, project)
-    }
-
-    prove every i in open {
-      if writes[i].project == project { positions.has(i) }
-    }
-
-    prove every output: List<Int> {
-      if is_overnight_output(output, writes, old verdicts, preferences, place)
-          and writes[output[0]].project == project {
-        every i in output { positions.has(i) }
-      }
-    }
-
-    endings.mark_by_ending(edit verdicts, writes, positions, at => preferences.night.has(at, place))
-  }
-}
-
 // `writes` are in order of time.
 fn judge_once(writes: [Write], preferences: Preferences, place: Zone) -> List<Verdict> {
   proved require is_in_order(writes)
   claim result.size == writes.size
   claim gives_nothing_back(first_verdicts(writes, preferences, place), result)
   claim every output: List<Int> {
-    if is_overnight_output(
+    if endings.is_overnight_output(
       output,
       writes,
       first_verdicts(writes, preferences, place),
@@ -196,7 +119,7 @@ fn judge_once(writes: [Write], preferences: Preferences, place: Zone) -> List<Ve
   }
 
   var verdicts = first_verdicts(writes, preferences, place)
-  discount_overnight_output(edit verdicts, writes, preferences, place)
+  endings.discount_overnight_output(edit verdicts, writes, preferences, place)
 
   // That output may have been all that led up to some other write at night.
   discount_night_starts(edit verdicts, writes, preferences, place)
@@ -250,7 +173,7 @@ pub fn judge(writes: [Write], preferences: Preferences, place: Zone) -> List<Jud
   spec by_other_signs = first_verdicts(sorted, preferences, place)
   claim gives_nothing_back(by_other_signs, result.map(each => each.verdict))
   claim every output: List<Int> {
-    if is_overnight_output(output, sorted, by_other_signs, preferences, place) {
+    if endings.is_overnight_output(output, sorted, by_other_signs, preferences, place) {
       every i in output { result[i].verdict is not :hands_on }
     }
   }
