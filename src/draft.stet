@@ -35,13 +35,13 @@ pub type Facts {
   claim are_in_order(@judged) and @days.size == 7
 
 pub fn Facts.of(week: Week, records: Records, preferences: Preferences, place: Zone) -> Facts {
-  claim result.judged == judge.judge(records.writes, preferences, place)
+  claim result.judged == judge.judge_until_settled(records.writes, preferences, place)
   claim result.days == week.days(place) and result.preferences == preferences
 
   Facts {
     week,
     days: week.days(place),
-    judged: judge.judge(records.writes, preferences, place),
+    judged: judge.judge_until_settled(records.writes, preferences, place),
     notices: records.notices,
     projects: records.projects(),
     damaged_lines: records.damaged_lines,

@@ -1,5 +1,13 @@
 // Tells hands-on saves from automatic activity. It looks at whole days in hindsight, so the first
 // files of a simulation are known by those that followed them.
+//
+// The signs are tried in this order, and each function builds on the one before it:
+// 1. `judge_project` looks at one project alone, for copies, her patterns, files that are held
+//    open, runs, bursts and the ends of runs.
+// 2. `judge_by_project_and_night` does that for each project, and adds work that starts at night.
+// 3. `judge_with_endings` adds output that goes on all night with one ending.
+// 4. `judge_across_projects` adds bursts across projects, if the others have found nothing.
+// 5. `judge_until_settled` judges what's left again, until nothing more is found.
 import zone { Zone }
 import ./activity {
   Judged, Reason, Trace, Verdict, Write, are_in_order, gives_nothing_back, is_in_order, saves_among,
@@ -87,8 +95,12 @@ fn discount_night_starts(
   }
 }
 
-// What every sign makes of the writes, apart from the rule for endings. They're in order of time.
-fn first_verdicts(writes: [Write], preferences: Preferences, place: Zone) -> List<Verdict> {
+// `writes` are in order of time.
+fn judge_by_project_and_night(
+  writes: [Write],
+  preferences: Preferences,
+  place: Zone,
+) -> List<Verdict> {
   claim result.size == writes.size
 
   var verdicts = List.filled(writes.size, Verdict.hands_on)
@@ -102,15 +114,15 @@ fn first_verdicts(writes: [Write], preferences: Preferences, place: Zone) -> Lis
 }
 
 // `writes` are in order of time.
-fn judge_once(writes: [Write], preferences: Preferences, place: Zone) -> List<Verdict> {
+fn judge_with_endings(writes: [Write], preferences: Preferences, place: Zone) -> List<Verdict> {
   proved require is_in_order(writes)
   claim result.size == writes.size
-  claim gives_nothing_back(first_verdicts(writes, preferences, place), result)
+  claim gives_nothing_back(judge_by_project_and_night(writes, preferences, place), result)
   claim every output: List<Int> {
     if endings.is_overnight_output(
       output,
       writes,
-      first_verdicts(writes, preferences, place),
+      judge_by_project_and_night(writes, preferences, place),
       preferences,
       place,
     ) {
@@ -118,12 +130,24 @@ fn judge_once(writes: [Write], preferences: Preferences, place: Zone) -> List<Ve
     }
   }
 
-  var verdicts = first_verdicts(writes, preferences, place)
+  var verdicts = judge_by_project_and_night(writes, preferences, place)
   endings.discount_overnight_output(edit verdicts, writes, preferences, place)
 
   // That output may have been all that led up to some other write at night.
   discount_night_starts(edit verdicts, writes, preferences, place)
   verdicts
+}
+
+fn are_all_hers(verdicts: [Verdict]) -> Bool { verdicts.all(verdict => verdict is :hands_on) }
+
+// Bursts across projects come last. They're only sought among writes that would otherwise be hers.
+fn judge_across_projects(writes: [Write], preferences: Preferences, place: Zone) -> List<Verdict> {
+  proved require is_in_order(writes)
+  claim result.size == writes.size
+  claim gives_nothing_back(judge_with_endings(writes, preferences, place), result)
+
+  verdicts = judge_with_endings(writes, preferences, place)
+  if are_all_hers(verdicts) { bursts.across_projects(writes, preferences, place) } else { verdicts }
 }
 
 // Those of one instant keep their order.
@@ -132,18 +156,6 @@ fn in_time_order(writes: [Write]) -> List<Write> {
   claim if is_in_order(writes) { result == writes }
 
   writes.sorted_by(write => write.at)
-}
-
-fn are_all_hers(verdicts: [Verdict]) -> Bool { verdicts.all(verdict => verdict is :hands_on) }
-
-// Bursts across projects come last. They're only sought among writes that would otherwise be hers.
-fn judge_further(writes: [Write], preferences: Preferences, place: Zone) -> List<Verdict> {
-  proved require is_in_order(writes)
-  claim result.size == writes.size
-  claim gives_nothing_back(judge_once(writes, preferences, place), result)
-
-  verdicts = judge_once(writes, preferences, place)
-  if are_all_hers(verdicts) { bursts.across_projects(writes, preferences, place) } else { verdicts }
 }
 
 // Gives the hands-on writes these verdicts, in order.
@@ -163,14 +175,14 @@ fn revise(edit judged: [Judged], verdicts: [Verdict]) {
 }
 
 // Returns every write with its verdict, in order of time.
-pub fn judge(writes: [Write], preferences: Preferences, place: Zone) -> List<Judged> {
+pub fn judge_until_settled(writes: [Write], preferences: Preferences, place: Zone) -> List<Judged> {
   claim result.map(each => each.write) == in_time_order(writes) and are_in_order(result)
 
   // What another sign has found stays automatic. Of the rest, output that goes on all night is
   // never hers, whatever its files are called before their ending, unless she has named them as
   // hers.
   spec sorted = in_time_order(writes)
-  spec by_other_signs = first_verdicts(sorted, preferences, place)
+  spec by_other_signs = judge_by_project_and_night(sorted, preferences, place)
   claim gives_nothing_back(by_other_signs, result.map(each => each.verdict))
   claim every output: List<Int> {
     if endings.is_overnight_output(output, sorted, by_other_signs, preferences, place) {
@@ -178,13 +190,13 @@ pub fn judge(writes: [Write], preferences: Preferences, place: Zone) -> List<Jud
     }
   }
 
-  claim are_all_hers(judge_further(saves_among(result), preferences, place))
-  claim if are_all_hers(judge_further(in_time_order(writes), preferences, place)) {
+  claim are_all_hers(judge_across_projects(saves_among(result), preferences, place))
+  claim if are_all_hers(judge_across_projects(in_time_order(writes), preferences, place)) {
     every each in result { each.verdict is :hands_on }
   }
 
   in_order = in_time_order(writes)
-  first = judge_further(in_order, preferences, place)
+  first = judge_across_projects(in_order, preferences, place)
   var judged = List.filled_by(in_order.size, i => Judged { write: in_order[i], verdict: first[i] })
   if are_all_hers(first) { return judged }
 
@@ -196,7 +208,7 @@ pub fn judge(writes: [Write], preferences: Preferences, place: Zone) -> List<Jud
       first[i] is :hands_on or judged[i].verdict is not :hands_on
     }
 
-    again = judge_further(saves_among(judged), preferences, place)
+    again = judge_across_projects(saves_among(judged), preferences, place)
     if are_all_hers(again) { return judged }
     revise(edit judged, again)
   }
@@ -205,13 +217,13 @@ pub fn judge(writes: [Write], preferences: Preferences, place: Zone) -> List<Jud
 // No save is hers only because of automatic activity: with all of that gone from the journal, the
 // same saves are hers.
 pub proof fn her_saves_stand_alone(writes: [Write], preferences: Preferences, place: Zone) {
-  claim if judge(writes, preferences, place) returns judged
-      and judge(saves_among(judged), preferences, place) returns again {
+  claim if judge_until_settled(writes, preferences, place) returns judged
+      and judge_until_settled(saves_among(judged), preferences, place) returns again {
     again == judged.filter(each => each.verdict is :hands_on)
   }
 
-  if judge(writes, preferences, place) returns judged
-      and judge(saves_among(judged), preferences, place) returns again {
+  if judge_until_settled(writes, preferences, place) returns judged
+      and judge_until_settled(saves_among(judged), preferences, place) returns again {
     spec kept = judged.filter(each => each.verdict is :hands_on)
     spec saves = saves_among(judged)
     prove every j in 0..judged.size {

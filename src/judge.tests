@@ -2,7 +2,7 @@ import random
 import ./samples { her_hour, pdfs, results, uneven, writes }
 
 fn verdicts(all: [Write], settings: Str = "") -> Text {
-  judged = judge(all, preferences.parse(settings), Zone.new_utc())
+  judged = judge_until_settled(all, preferences.parse(settings), Zone.new_utc())
   var names = judged.map(each => if each.verdict is :automatic(why) { why.name } else { "hers" })
   names.dedup()
   names.join(" ")
@@ -134,9 +134,9 @@ test "an automatic write doesn't lead a session into the night" {
 test "every write gets one verdict, whatever order they come in" (seed: u8) {
   all = writes("a", "s#", "20:00", uneven(30, 1, 900, seed))
     + writes("b", "r", "20:00:00.5", uneven(30, 1, 900, Int(seed) + 1))
-  judged = judge(all, Preferences {}, Zone.new_utc())
+  judged = judge_until_settled(all, Preferences {}, Zone.new_utc())
   expect judged.map(each => each.write) == all.sorted_by(write => write.at)
-  expect judge(all.reversed(), Preferences {}, Zone.new_utc()) == judged
+  expect judge_until_settled(all.reversed(), Preferences {}, Zone.new_utc()) == judged
 }
 
 // Nine letters and digits, sometimes with a slash or a dot among them.
@@ -170,7 +170,7 @@ test "output that goes on all night is never hers, whatever it's called" (
     second += rng.between(min(a, b), max(a, b))
   }
 
-  judged = judge(her_hour() + output, Preferences {}, Zone.new_utc())
+  judged = judge_until_settled(her_hour() + output, Preferences {}, Zone.new_utc())
   hers = judged.filter(each => each.verdict is :hands_on).map(each => each.write)
   expect hers.size == her_hour().size and hers == her_hour()
 }
@@ -185,7 +185,8 @@ test "her saves count beside output that she has named, whatever its names and p
   }
 
   saves = pdfs("a", rng.between(1, 3), "09:02", rng.below(3)) + writes("a", "r", "09:09", [0, 333])
-  judged = judge(output + saves, preferences.parse("automatic a/out/"), Zone.new_utc())
+  judged =
+    judge_until_settled(output + saves, preferences.parse("automatic a/out/"), Zone.new_utc())
   expect saves_among(judged) == saves
 }
 
@@ -199,7 +200,7 @@ test "files that she has named still make a burst with the rest of a download or
 // The verdict on one more write in Opera, `second` seconds after the last of `all`.
 fn verdict_after(all: [Write], file: Str, second: Int, settings: Str = "") -> Verdict {
   write = Write { at: all[all.size - 1].at + 1s * second, project: "Opera", file }
-  judged = judge(all + [write], preferences.parse(settings), Zone.new_utc())
+  judged = judge_until_settled(all + [write], preferences.parse(settings), Zone.new_utc())
   judged.first_where(each => each.write == write)?.verdict else panic("it has a verdict")
 }
 
@@ -322,9 +323,10 @@ test "the rule for endings agrees with a slow model, and changes no other verdic
   (all, place) = (busy_night(seed), Zone.new_utc())
   chosen = preferences.parse("hands-on mine*\nautomatic auto*")
   in_order = all.sorted_by(write => write.at)
-  first = first_verdicts(in_order, chosen, place)
+  first = judge_by_project_and_night(in_order, chosen, place)
   before = List.filled_by(all.size, i => Judged { write: in_order[i], verdict: first[i] })
-  expect judge(all, chosen, place) == model(before, write => write.file.starts_with("mine"))
+  expect judge_until_settled(all, chosen, place)
+    == model(before, write => write.file.starts_with("mine"))
 }
 
 // A few streams of writes through a morning, with few names, so that they often meet.
@@ -349,7 +351,7 @@ test "copies never hide a run that shows without them" (seed: u32) {
   all = in_time_order(busy_morning(edit rng, 3))
   copies = busy_morning(edit rng, 1).map(write => Write { ..write, trace: :old_date })
   in_run = runs.find(all, _ => false).reasons
-  after = judge(all + copies, Preferences {}, Zone.new_utc())
+  after = judge_until_settled(all + copies, Preferences {}, Zone.new_utc())
   for i, each in after.filter(each => each.write.trace is :saved) {
     expect in_run[i] is none or each.verdict is not :hands_on
   }
@@ -396,7 +398,7 @@ fn model_across(
   var judged = in_time_order(all).map(write => Judged { write, verdict: :hands_on })
   loop {
     mine = saves_among(judged)
-    var found = judge_once(mine, chosen, Zone.new_utc())
+    var found = judge_with_endings(mine, chosen, Zone.new_utc())
     if not found.any(verdict => verdict is :automatic(_)) {
       bursts = model_bursts(mine).filter(write => not is_named_hers(write))
       found = mine.map(write => if bursts.has(write) { :automatic(:burst) } else { :hands_on })
@@ -426,7 +428,7 @@ fn busy_projects(seed: Int) -> List<Write> {
 
 test "the rule for bursts across projects agrees with a slow model" (seed: u32) {
   (all, chosen) = (busy_projects(seed), preferences.parse("hands-on mine*"))
-  expect judge(all, chosen, Zone.new_utc())
+  expect judge_until_settled(all, chosen, Zone.new_utc())
     == model_across(all, chosen, write => write.file.starts_with("mine"))
 }
 
@@ -438,7 +440,8 @@ test "a sync of eight files or more is never hers, however it's shared among pro
     sync.push(Write { ..files[i], at: files[i].at + 1s * second })
   }
 
-  expect saves_among(judge(her_hour() + sync, Preferences {}, Zone.new_utc())) == her_hour()
+  expect saves_among(judge_until_settled(her_hour() + sync, Preferences {}, Zone.new_utc()))
+    == her_hour()
 }
 
 test "a burst or a run in one project never takes in her save in another" (seed: u32) {
@@ -451,7 +454,7 @@ test "a burst or a run in one project never takes in her save in another" (seed:
   ][rng.below(3)]
   saves = pdfs("b", Size(rng.between(1, 7)), "09:00:{rng.below(60).zero_pad(2)}", rng.below(11))
   chosen = preferences.parse(each("", "hands-on a/", "automatic a/"))
-  judged = judge(output + saves, chosen, Zone.new_utc())
+  judged = judge_until_settled(output + saves, chosen, Zone.new_utc())
   expect saves_among(judged).filter(save => save.project == "b") == saves
 }
 

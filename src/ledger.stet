@@ -135,16 +135,16 @@ pub proof fn automatic_activity_bills_nothing(
   preferences: Preferences,
   place: Zone,
 ) {
-  claim if judge.judge(writes, preferences, place) returns judged
-      and judge.judge(saves_among(judged), preferences, place) returns quiet
+  claim if judge.judge_until_settled(writes, preferences, place) returns judged
+      and judge.judge_until_settled(saves_among(judged), preferences, place) returns quiet
       and DayLedger.of(judged, day, fixes, preferences) returns ledger
       and DayLedger.of(quiet, day, fixes, preferences) returns quiet_ledger {
     ledger.blocks == quiet_ledger.blocks and ledger.charges == quiet_ledger.charges
   }
 
   judge.her_saves_stand_alone(writes, preferences, place)
-  if judge.judge(writes, preferences, place) returns judged
-      and judge.judge(saves_among(judged), preferences, place) returns quiet {
+  if judge.judge_until_settled(writes, preferences, place) returns judged
+      and judge.judge_until_settled(saves_among(judged), preferences, place) returns quiet {
     sessions.automatic_activity_changes_nothing(
       judged,
       quiet,
