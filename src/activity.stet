@@ -16,7 +16,8 @@ pub data Write { at: Moment, project: Text, file: Text, trace: Trace = :saved }
 // project's folders as she gave them, if the notice is about their sharing its name.
 pub data Notice { at: Moment, project: Text, event: Event, folders: List<Text> = [] }
 
-// A folder with a line break in its path could otherwise pass for a correction.
+// The project's name, followed by any folders, as in "Opera (Berlin/Opera, Oslo/Opera)". Their
+// control characters are replaced, or a path with a line break in it could pass for a correction.
 pub fn Notice.subject(self) -> Text {
   if @folders.is_empty() { return @project }
 

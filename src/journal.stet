@@ -2,6 +2,7 @@
 // entry. It holds no verdicts, so a draft can be worked out again with later evidence or settings.
 import io
 import json { Json }
+import tasks
 import time { Date }
 import ./activity { Notice, Write }
 
@@ -40,6 +41,17 @@ pub fn Journal.drain(self, edit entries: List<Entry>) {
     io.append_lines(@file(date), lines)
     entries.retain(entry => entry.date() != date)
   }
+}
+
+// Drains the entries if it can. If not, the rest stay in the list for the caller's next try, and it
+// returns a warning that says so.
+pub fn Journal.try_to_drain(self, edit entries: List<Entry>) -> LogLine? {
+  // A signal mustn't cut a batch short, or it might be added twice.
+  tasks.uncanceled(1m, () => @drain(edit entries)) catch e {
+    return "can't add to the journal, and will keep trying: {e}"
+  }
+
+  none
 }
 
 // The days that have entries, in order.

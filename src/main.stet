@@ -85,10 +85,7 @@ fn keep_drafting(sheets: SheetFolder, take warnings: List<Entry>) {
   claim succeeds
 
   while not tasks.is_canceled() {
-    tasks.uncanceled(1m, () => sheets.journal().drain(edit warnings)) catch e {
-      warn("can't add to the journal, and will keep trying: {e}")
-    }
-
+    if sheets.journal().try_to_drain(edit warnings) is some(failure) { warn(failure) }
     draft_weeks_due(sheets) catch e { warn("can't draft: {e}") }
     _ = clock.sleep_until(Clock.now() + drafting_interval)
   }

@@ -145,16 +145,10 @@ fn Watcher.record_settled(edit self, is_ending: Bool = false) {
   if has_missed { @note(:missed) }
 }
 
+// It may be called each second, so it only warns of the first failure in a row.
 fn Watcher.save(edit self) {
-  // A signal mustn't cut a batch short, or it might be added twice.
-  tasks.uncanceled(1m, () => @journal.drain(edit @unsaved)) catch e {
-    if not @is_save_failing {
-      Log.line("can't add to the journal, and will keep trying: {e}")
-    }
+  failure = @journal.try_to_drain(edit @unsaved)
+  if failure is some(warning) and not @is_save_failing { Log.line(warning) }
 
-    @is_save_failing = true
-    return
-  }
-
-  @is_save_failing = false
+  @is_save_failing = failure is not none
 }
