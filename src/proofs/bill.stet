@@ -80,8 +80,8 @@ pub proof fn unread_days_change_nothing(
     is_permutation(found, whole)
   }
 
-  if rows(items.filter(is_read), scope, all, limits) returns _
-      and rows(items, scope, all, limits) returns _ {
+  if rows(items.filter(is_read), scope, all, limits) returns found
+      and rows(items, scope, all, limits) returns whole {
     spec full = items.map(item => priced(item, all))
     spec known = full.filter(row => is_read(row.item))
     prove identical(items.filter(is_read).map(item => priced(item, all)), known)
@@ -89,9 +89,20 @@ pub proof fn unread_days_change_nothing(
       if scope.bills(row.item) { counts_all_for(row.item, days, limits) }
     }
 
-    same_rows_are_due(full, days, is_read, item => scope.bills(item), limits)
-    bills_by_date(items, scope, all, limits)
-    bills_by_date(items.filter(is_read), scope, all, limits)
+    spec owed = full
+      .filter(row => scope.bills(row.item))
+      .map(row => due(row, spent_before(row, full), limits))
+    spec owed_if_known = known
+      .filter(row => scope.bills(row.item))
+      .map(row => due(row, spent_before(row, known), limits))
+    prove identical(owed_if_known, owed) by {
+      same_rows_are_due(full, days, is_read, item => scope.bills(item), limits)
+    }
+
+    prove is_permutation(whole, owed) by { bills_by_date(items, scope, all, limits) }
+    prove is_permutation(found, owed_if_known) by {
+      bills_by_date(items.filter(is_read), scope, all, limits)
+    }
   }
 }
 
