@@ -1,18 +1,69 @@
 # Timesheet from my saves
 
-Watches your project folders on Linux, tells your own saves from unpacked downloads, sync bursts and
-simulation output, and drafts a weekly timesheet that shows the saves behind every block. It also
-makes a month's bill from those sheets.
+This is a Linux program for a consultant who moves among several projects and forgets to note the
+hours. It watches your project folders, and tells your own saves from downloads, syncs and the
+output of simulations. From your saves it drafts a weekly timesheet, which you can correct in any
+text editor, and from those sheets it makes a month's bill.
+
+The arithmetic is proved: no minute is billed twice, the rounding adds up, and no bill goes over a
+cap. Telling your saves from a program's is a judgment, which is mostly only tested and can be
+wrong, so read each draft. [What's proved](#whats-proved) and
+[What's only tested](#whats-only-tested) say more.
+
+## Try it
+
+Build the program at the top of this repository, and put it on your path:
 
     stet release -o out/timesheet
-    out/timesheet watch ~/Projects/Opera ~/Projects/"Big Hall"
+    export PATH="$PWD/out:$PATH"
 
-Each folder is a project. Leave that running, say from your desktop's startup programs, since saves
-are only seen while it runs. Every 15 minutes it updates this week's draft and the one before, in
-~/Timesheets or the folder that you give with `--sheets`. To update one at once, and print its path:
+Then run these lines in an empty folder. They watch a project called Opera while one file is saved
+there, and print the week's draft and the month's bill. The settings give an hourly rate, and make
+that one save stand for half an hour, by day or by night.
 
-    out/timesheet draft
-    out/timesheet draft 2027-01-04
+    mkdir Opera sheets
+    printf 'rate 120\nlead-in 30\nnight 00:00-00:00\n' > sheets/settings.txt
+    timesheet watch Opera --sheets sheets &
+    sleep 2
+    echo 'First thoughts' > Opera/report.txt
+    sleep 2
+    kill $!; wait
+    cat "$(timesheet draft --sheets sheets)"
+    timesheet bill "$(date +%Y-%m)" --sheets sheets
+
+With your own date and time, the draft has these lines under today's heading:
+
+    09:43-10:13 Opera
+      | 0:30 with 1 save
+      |   report.txt at 10:12
+
+The bill comes last, with a warning that the week isn't final yet:
+
+    Bill for 2027-01-01 to 2027-01-31
+
+    Opera
+      Date          Hours       Rate         Amount
+      2027-01-09     0:30     120.00          60.00
+      Total          0:30                     60.00
+
+    All projects     0:30                     60.00
+
+## Use it every day
+
+1. Run `timesheet watch FOLDER...` with a folder for each project. Leave it running, say from your
+   desktop's startup programs, since saves are only seen while it runs. It keeps the drafts and
+   settings.txt in ~/Timesheets, unless you give every command another folder with `--sheets`.
+2. Read each week's draft, and [correct it](#correcting-a-draft). When the week is over, delete its
+   `== End of draft` line. The sheet is then final, and is never changed again.
+3. Put your rates in settings.txt, and [print a bill](#making-a-bill) with `timesheet bill 2027-01`.
+
+The rest of this page has the fine points.
+
+## Watching
+
+Every 15 minutes, the watcher updates this week's draft and the one before. `timesheet draft`
+updates this week's at once and prints its path, and `timesheet draft 2027-01-04` does so for that
+date's week.
 
 If a project's folder isn't there, the watcher warns, records the others and tries it again each
 minute, and the draft says so. If settings.txt has a mistake, the recording goes on, but no draft is
@@ -20,7 +71,13 @@ updated until you mend it. `timesheet draft` gives the line's number. Two folder
 are one project, so the watcher warns of that at each start, and in that day's draft. To bill them
 apart, give one by a link that has another name.
 
-## The draft
+settings.txt sets the pause that ends a session (30 minutes), the work that a first save stands for
+(5), the rounding (15) and the night's hours. A setting may have a note after it, as in
+`pause 45  # minutes`.
+
+## Correcting a draft
+
+A day of real work looks like this. Each line of time is a block, and the saves behind it follow.
 
     == Monday 2027-01-04 ==
     09:00-09:46 Opera
@@ -38,7 +95,7 @@ apart, give one by a link that has another name.
       |    0:30  Big Hall  (0:34 unrounded)
       |    1:15  Total  (1:20 unrounded)
 
-Correct it in any text editor. Change or delete a block's line, or type lines under a day:
+Change or delete a block's line, or type lines such as these under a day:
 
     14:00-15:30 Opera  # site visit
     12:00-12:45 unbilled
@@ -46,20 +103,15 @@ Correct it in any text editor. Change or delete a block's line, or type lines un
 
 Your lines stay, and overrule the saves. Time that you delete from a block, or cut off a line of
 your own, is written down as an `unbilled` line, and deleting that brings it back. A line that can't
-be followed, such as a total that you typed over, is kept and marked CHECK. When you've sent a week
-off, delete the draft's `== End of draft` line, and it's never changed again.
+be followed, such as a total that you typed over, is kept and marked CHECK.
 
-A block gives way to any line of yours, and of two lines of yours, the lower counts. A line that reads
-just like a block is told by its place: **it's the block if it's still above the same `|` line, and
-anywhere else it's yours.** That's the block's own saves, or if you deleted those, the day's next `|`
-line that you kept. So whatever you type at the foot of a day, below all its `|` lines, is yours.
+A block gives way to any line of yours, and of two lines of yours, the lower counts. A line that
+reads just like a block is told by its place: **it's the block if it's still above the same `|`
+line, and anywhere else it's yours.** That's the block's own saves, or if you deleted those, the
+day's next `|` line that you kept. So whatever you type at the foot of a day, below all its `|`
+lines, is yours.
 
-settings.txt, beside the drafts, sets the pause that ends a session (30 minutes), the work that a
-first save stands for (5), the rounding (15) and the night's hours. A setting may have a note after
-it, as in `pause 45  # minutes`. The judgment is made from timing, names and dates, so it can be
-wrong. NOTES.md lists the signs that it goes by.
-
-## A month's bill
+## Making a bill
 
 1. Give your hourly rates in settings.txt. A day takes its project's latest rate that has begun, or
    else the latest that names no project. In a tie, the lower line counts. Rates apply to final
@@ -69,24 +121,8 @@ wrong. NOTES.md lists the signs that it goes by.
        rate 120 Opera
        rate 135.50 from 2027-02-01 Opera
 
-2. Print the month, or a first and a last date of up to 3,660 days. The watcher can keep running.
-
-       out/timesheet bill 2027-01
-
-       Bill for 2027-01-01 to 2027-01-31
-
-       Big Hall
-         Date          Hours       Rate         Amount
-         2027-01-04     0:30      95.00          47.50
-         Total          0:30                     47.50
-
-       Opera
-         Date          Hours       Rate         Amount
-         2027-01-04     0:45     120.00          90.00
-         2027-01-05     1:30     120.00         180.00  site visit
-         Total          2:15                    270.00
-
-       All projects     2:45                    317.50
+2. Run `timesheet bill` with a month, or with a first and a last date of up to 3,660 days. The
+   watcher can keep running.
 
    A row has a day's rounded hours, and the notes on those of your lines that give it time, less the
    program's own `you took this out of ...`. A row with no rate has no amount, and nor has a total
@@ -102,35 +138,39 @@ wrong. NOTES.md lists the signs that it goes by.
 
        settings.txt, line 2 names no project with hours in this period
 
-4. Make each client's bill, and a copy for your books. Your notes are printed as you typed them, so
-   read them before you send it.
+4. Make each client's bill by adding `--project NAME`, and a copy for your books by adding `--csv`.
+   Your notes are printed as you typed them, so read them before you send it.
 
-       out/timesheet bill 2027-01 --project opera > opera-2027-01.txt
-       out/timesheet bill 2027-01-01 2027-01-31 --csv > 2027-01.csv
+A week that isn't final is recalculated first. If a week can't be recalculated or read, the command
+names it and prints no bill.
 
-A week that isn't final is recalculated first. A final one is billed as printed, whatever the saves
-and settings now say. But if a final day's lines of time don't come to its printed unrounded hours,
-as when you correct it and delete the end line in one save, the lines win. They're rounded at today's
-step, and a warning names the day. So it does if you typed something there that the bill can't follow,
-such as a new total. If a week can't be recalculated or read, the command names it and prints no bill.
+### Final sheets
+
+A final sheet is billed as printed, whatever the saves and settings now say. But if a day's lines of
+time don't come to its printed unrounded hours, as when you correct it and delete the end line in
+one save, the lines win. They're rounded at today's step, and a warning names the day. That can be
+less than a recalculation gives, since the saves don't come back where you deleted or shortened a
+line of yours. A warning also names a day where you typed two lines that overlap, or something that
+the bill can't follow.
 
 You can also type over the hours under "Billed:" as you make a sheet final:
 
 - If a project's hours have an unrounded figure beside them, as in `0:45  Opera  (0:46 unrounded)`,
   and that figure still matches the day's lines, they're billed as you typed them, with no warning.
   You may change the day's total to match.
-- If they have no unrounded figure, as when `1:00  Opera` becomes `1:15  Opera`, the lines win, and a
-  warning names the day.
-- A total that you type over changes nothing by itself, and a warning names the day.
+- If they have no unrounded figure, as when `1:00  Opera` becomes `1:15  Opera`, the lines win, and
+  a warning names the day.
+- A total that you type over never changes the bill. If it doesn't match, a warning names the day.
 
 ### A monthly cap
 
-If a contract limits what you may charge in a month, give the amount and the project in settings.txt:
+If a contract limits what you may charge in a month, give the amount and the project in
+settings.txt:
 
     cap 200 Opera
 
 The project's rows use up the cap in order of date, afresh in each calendar month, and a row that
-would go over it is charged only what's left. The bill above then has:
+would go over it is charged only what's left. Two days in Opera might then be billed like this:
 
     Opera
       Date          Hours       Rate         Amount
@@ -148,22 +188,26 @@ but doesn't warn of them, so make them final first.
 
 ## Where the judgment goes wrong
 
-A project's files with the same ending, such as .wav, are taken for a program's if they go on through
-four hours of the night (00:00-06:00 unless you change it) with no pause of over an hour. That whole
-stretch is left out, with its evening and its morning, whatever the files are called.
+The judgment is made from timing, names and dates. NOTES.md lists the signs that it goes by.
 
-**Unattended output that still passes for your work.** Bursts, runs of one file or of numbered files,
-and writes at night that carry on no session are found by other signs. Otherwise these are billed:
+A project's files with the same ending, such as .wav, are taken for a program's if they go on
+through four hours of the night (00:00-06:00 unless you change it) with no pause of over an hour.
+That whole stretch is left out, with its evening and its morning, whatever the files are called.
 
-- Output by day, or output that covers less than four hours of the night, such as 17:20 to 03:40.
-  Tonight's output is in the draft too, until it has gone on that long.
-- Output that pauses for over an hour, or changes its ending (.001, .002 after different names), so
-  that no one ending lasts four hours of the night. A time when the watcher was off is a pause too.
-- What's left of a night's output when another sign finds part of it, if the rest doesn't last the
-  four hours alone. Named results in the evening, followed by numbered ones, are an example. So is
-  a burst that takes in one result, if the rest then pause for over an hour.
-- A few files with another ending beside the results, or a summary over a minute after the last one.
-- The last file of a calculation that removes each earlier one within five seconds.
+**Some unattended output passes for your work.** Bursts, runs of one file or of numbered files, and
+writes at night that carry on no session are found by other signs. Unless one of those finds it:
+
+- Output is billed if it comes by day, or covers less than four hours of the night, such as 17:20 to
+  03:40. Tonight's output is in the draft too, until it has gone on that long.
+- It's billed if it pauses for over an hour, or changes its ending (.001, .002 after different
+  names), so that no one ending lasts four hours of the night. A time when the watcher was off is a
+  pause too.
+- If another sign finds part of a night's output, the rest is billed unless it lasts the four hours
+  alone. Named results in the evening, followed by numbered ones, are an example. So is a burst that
+  takes in one result, if the rest then pause for over an hour.
+- A few files with another ending beside the results are billed, and so is a summary that comes over
+  a minute after the last one.
+- If a calculation removes each earlier file within five seconds, its last one is billed.
 
 Have your calculations write to a folder of their own, and name it in settings.txt, as in
 `automatic Opera/results/`. That settles all of these. For a single time, delete the block in the
@@ -174,32 +218,33 @@ by no temporary name that gives them away, as with a plain `cp`. The eight may b
 projects. But a few synced files in one project, beside a burst in another, are still billed, since
 they look just like your saves.
 
-**Work of yours that passes for a program's.** These are listed under "Not billed":
+**Some of your work passes for a program's,** and is listed under "Not billed":
 
-- Your own work through four hours of the night on files with one ending, with all the unbroken work
-  on such files before and after it.
-- An unbroken day that touches two nights, since the four hours run from the first write at night to
-  the last. With `night 22:00-07:00`, a day on .odt files from 06:50 to 22:19 can pass for all-night
-  output.
-- Your saves with the same ending as a night's named results, in the same project: while they're
+- If you work through four hours of the night on files with one ending, that's left out, with all
+  the unbroken work on such files before and after it.
+- So is an unbroken day that touches two nights, since the four hours run from the first write at
+  night to the last. With `night 22:00-07:00`, a day on .odt files from 06:50 to 22:19 can pass for
+  all-night output.
+- A night's named results take in your saves with the same ending in that project: while they're
   being written, and before and after them as far as a pause of over an hour. If the results are
   .wav, that can be your whole afternoon on other .wav files.
-- Any save in that project from ten seconds before a run's end to a minute after.
-- Work that starts at night, even while a calculation is running.
-- An autosave on a timer, eight numbered files in a row, eight files saved at once (in all your
-  projects together), six hours on one file with no pause of over 20 minutes, or a file that your
-  program holds open.
-- A save within ten seconds of a sync that brings a few files to each of several projects.
-- Four files saved at once, if a calculation writes four more just then.
-- Any save in a project while named results come every ten seconds or faster, unless an `automatic`
-  line names them.
-- Files that you copy or download into the project, if they're known for copies.
+- A run's end takes in any save in that project, from ten seconds before it to a minute after.
+- Work that starts at night is left out, even while a calculation is running.
+- These all look like a program's work: an autosave on a timer, eight numbered files in a row, eight
+  files saved at once (in all your projects together), six hours on one file with no pause of over
+  20 minutes, and a file that your program holds open.
+- A sync that brings a few files to each of several projects takes in a save within ten seconds of
+  it.
+- Four files that you save at once are a burst, if a calculation writes four more just then.
+- While named results come every ten seconds or faster, they take in every save in that project,
+  unless an `automatic` line names them.
+- Files that you copy or download into the project are left out, if they're known for copies.
 
-Type the time into the draft, as in `21:00-23:30 Opera`, which always overrules the judgment. Or name
-your files in settings.txt, as in `hands-on measured*.wav`, which overrules every sign but a copy and
-work that starts at night. Keep that pattern narrow, since `hands-on *.wav` bills the results too. If
-you often work at night, change the `night` hours, but keep them well over four hours long, or a
-night's output can't be found by its ending.
+Type the time into the draft, as in `21:00-23:30 Opera`, which always overrules the judgment. Or
+name your files in settings.txt, as in `hands-on measured*.wav`, which overrules every sign but a
+copy and work that starts at night. Keep that pattern narrow, since `hands-on *.wav` bills the
+results too. If you often work at night, change the `night` hours, but keep them well over four
+hours long, or a night's output can't be found by its ending.
 
 ## What's proved
 
@@ -216,29 +261,30 @@ rule out a crash.
 - **Automatic activity bills nothing.** If all that was judged automatic were taken out of the
   journal, each day would have the same blocks and totals. That's checked on every recalculation,
   which judges what's left again until it finds nothing more.
-- **Blocks follow your saves.** Each minute of a block is followed by a hands-on save in its project,
-  within the `pause` setting (or `lead-in`, if that's longer). The lead-in to a hands-on save is
-  always in some project's block, unless you corrected it.
-- **Your lines overrule the saves.** A recalculation keeps each line that it has no record of writing
-  itself, to the letter, under the same day and in the same order. It also keeps each line at the foot
-  of a day, even one that reads like a block. A minute that you corrected is billed as your line says,
-  or if several cover it, as the one furthest down says. Keeping that record, telling your line from a
-  block further up the day, and keeping time that you deleted off the bill are only tested.
+- **Blocks follow your saves.** Each minute of a block is followed by a hands-on save in its
+  project, within the `pause` setting (or `lead-in`, if that's longer). The lead-in to a hands-on
+  save is always in some project's block, unless you corrected it.
+- **Your lines overrule the saves.** A recalculation keeps each line that it has no record of
+  writing itself, to the letter, under the same day and in the same order. It also keeps each line
+  at the foot of a day, even one that reads like a block. A minute that you corrected is billed as
+  your line says, or if several cover it, as the one furthest down says. Keeping that record,
+  telling your line from a block further up the day, and keeping time that you deleted off the bill
+  are only tested.
 - **A block shows its saves.** Below it is a line for each file that you saved in its project during
   the block. If midnight or a correction cut it off from the save that it leads up to, that save is
   shown too.
 - **All-night output is left out, unless another sign finds part of it.** Take one project's writes
-  with the same ending, less those that you named as `hands-on` or that another sign finds. If they go
-  on through four hours of the night with no pause of over an hour, all of them are automatic. What
-  the other signs find stays automatic. Which times are at night, which files a pattern names, and
-  the grouping of files with no dot are only tested.
+  with the same ending, less those that you named as `hands-on` or that another sign finds. If they
+  go on through four hours of the night with no pause of over an hour, all of them are automatic.
+  What the other signs find stays automatic. Which times are at night, which files a pattern names,
+  and the grouping of files with no dot are only tested.
 - The code that watches a project opens none of its files, and writes only to the journal.
 - An error in watching one folder, or in updating a draft, isn't passed on to end the other watches.
 
 These hold of a bill, given the hours from the sheets and the rates and caps from the settings.
-Reading those, passing them all to the calculation, and printing the bill are only tested. Names count
-as the same if they differ only in the case of A to Z, so `opera` is `Opera`, but `élysée` isn't
-`Élysée`.
+Reading those, passing them all to the calculation, and printing the bill are only tested. Names
+count as the same if they differ only in the case of A to Z, so `opera` is `Opera`, but `élysée`
+isn't `Élysée`.
 
 - **Rows.** Each project's day in the period that has time gets one row, and there are no others.
   With `--project`, the rows are just those of that name.
@@ -250,8 +296,8 @@ as the same if they differ only in the case of A to Z, so `opera` is `Opera`, bu
   them has none. Which rows go into each total is only tested.
 - **No bill charges a project more than its cap** for any one month. Of two caps for a project, the
   one further down in the settings counts.
-- **A cap never raises an amount,** takes one below 0.00, changes a row's hours or rate, or changes a
-  row of a project that it doesn't name.
+- **A cap never raises an amount,** takes one below 0.00, changes a row's hours or rate, or changes
+  a row of a project that it doesn't name.
 - **A cap takes off no more than it has to.** A row is lowered only when it's more than the month's
   earlier rows have left, even those before the bill's first day, and is then charged what's left.
   This relies on a sheet giving each name one figure a day, which is only tested.
@@ -259,33 +305,36 @@ as the same if they differ only in the case of A to Z, so `opera` is `Opera`, bu
   even under a cap. That's if the sheets' hours and the settings don't change between them. That the
   later bill reads the month's earlier weeks is only tested.
 - No bill is printed if one of its weeks can't be read or recalculated.
-- A sheet is only replaced if it had its end line when it was read. That it's left alone if you delete
-  that line during a recalculation is only tested.
+- A sheet is only replaced if it had its end line when it was read. That it's left alone if you
+  delete that line during a recalculation is only tested.
 
 ## What's only tested
 
-- The other signs of automatic activity, bursts across projects among them, that your ordinary saves
-  aren't taken for it, and what's made of the system's notices.
-- That a missing folder or a mistake in the settings costs you no save elsewhere, which folders are
-  refused, the warnings, and reading settings.txt.
-- That a long recalculation, in the watcher or in another command, doesn't make a save late.
-- That more automatic activity doesn't undo a verdict: a copy doesn't hide a run, and a run doesn't
-  break up a burst that it has up to four files in. NOTES.md lists the exceptions.
-- Just which minutes between two saves are in a session, and which project gets them.
-- Reading the journal, reading and writing the draft's text, printing times and hours, the counts
-  and times in a block's evidence, the "Not billed" list, and which weeks the watcher updates.
-- That your corrections survive on the disk: through crashes, disk faults, an editor that saves an
-  old version, and a save during a recalculation. If a crash and your save both fall in the instant
-  when the draft is replaced, your version is put beside it, as WEEK.rescued-….txt. On a disk that
-  can't swap two files, such as NFS, a save in that instant can be lost, so keep the drafts locally.
-- That a bill has the hours that the sheets print, and that a day corrected as it's made final is
-  billed by its lines. That can be less than a recalculation gives, since the saves don't come back
-  where you deleted a line of yours. Also reading the period and finding its weeks, the notes, the
-  order of the rows, the warnings, and that one project's bill shows nothing of another's.
-- That making a bill keeps your corrections and leaves a final sheet alone, through faults and
-  through a save at any point in it.
-- Size: a week of a million writes is drafted in 2 to 5 seconds and under 500 MB. If they're all
-  `hands-on`, each with its own line, drafting, recalculating or billing it takes as long, and 700 MB.
-  A bill for 3,660 ordinary days takes a second or two, with or without caps.
+- **The judgment.** Tests cover the other signs of automatic activity, bursts across projects among
+  them, and what's made of the system's notices. They check that your ordinary saves aren't taken
+  for it, and that more automatic activity doesn't undo a verdict: a copy doesn't hide a run, and a
+  run doesn't break up a burst that it has up to four files in. NOTES.md lists the exceptions.
+- **The watcher.** Tests check that a missing folder or a mistake in the settings costs you no save
+  elsewhere, and that a long recalculation, in the watcher or in another command, doesn't make a
+  save late. They also cover which folders are refused, the warnings, and which weeks are updated.
+- **Sessions.** Just which minutes between two saves are in a session, and which project gets them,
+  is only tested.
+- **Text.** Reading settings.txt and the journal, and reading and writing the draft, are only
+  tested. So are the printed times and hours, the counts and times in a block's evidence, and the
+  "Not billed" list.
+- **Your corrections on the disk.** Tests check that they survive crashes, disk faults, an editor
+  that saves an old version, and a save during a recalculation. If a crash and your save both fall
+  in the instant when the draft is replaced, your version is put beside it, as WEEK.rescued-….txt.
+  On a disk that can't swap two files, such as NFS, a save in that instant can be lost, so keep the
+  drafts locally.
+- **A bill's hours.** Tests check that a bill has the hours that the sheets print, and that a day
+  corrected as it's made final is billed by its lines. They also cover reading the period and
+  finding its weeks, the notes, the order of the rows and the warnings, and check that one project's
+  bill shows nothing of another's.
+- **Making a bill.** Tests check that it keeps your corrections and leaves a final sheet alone,
+  through faults and through a save at any point in it.
+- **Size.** A week of a million writes is drafted in 2 to 5 seconds and under 500 MB. If they're all
+  `hands-on`, each with its own line, drafting, recalculating or billing it takes as long, and 700
+  MB. A bill for 3,660 ordinary days takes a second or two, with or without caps.
 
 That the program writes nowhere but the folder of timesheets is checked at run time.
