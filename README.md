@@ -198,7 +198,8 @@ That whole stretch is left out, with its evening and its morning, whatever the f
 writes at night that carry on no session are found by other signs. Unless one of those finds it:
 
 - Output is billed if it comes by day, or covers less than four hours of the night, such as 17:20 to
-  03:40. Tonight's output is in the draft too, until it has gone on that long.
+  03:40. That can bill a whole evening, with no CHECK. Tonight's output is in the draft too, until
+  it has gone on that long.
 - It's billed if it pauses for over an hour, or changes its ending (.001, .002 after different
   names), so that no one ending lasts four hours of the night. A time when the watcher was off is a
   pause too.
@@ -235,6 +236,8 @@ they look just like your saves.
   20 minutes, and a file that your program holds open.
 - A sync that brings a few files to each of several projects takes in a save within ten seconds of
   it.
+- A slow sync takes in all your saves in that project while its files come every ten seconds or
+  faster, even if they're known for copies by their dates.
 - Four files that you save at once are a burst, if a calculation writes four more just then.
 - While named results come every ten seconds or faster, they take in every save in that project,
   unless an `automatic` line names them.
@@ -245,6 +248,57 @@ name your files in settings.txt, as in `hands-on measured*.wav`, which overrules
 copy and work that starts at night. Keep that pattern narrow, since `hands-on *.wav` bills the
 results too. If you often work at night, change the `night` hours, but keep them well over four
 hours long, or a night's output can't be found by its ending.
+
+## Limits
+
+**Some saves are missed.**
+
+- A save isn't recorded if it's made through `mmap`, or below a link to a folder outside the
+  project.
+- A minute with saves in two projects goes to the first. If that happens to all of a project's
+  saves, the draft doesn't mention the project at all.
+- A lost folder is only shown in the draft for the day when it goes. If you rename a project's
+  folder while the watcher runs, your work there isn't recorded, and later days and bills say
+  nothing.
+- Stop the watcher before you move the folder of timesheets. Otherwise it makes the old folder again
+  and records there, with no warning.
+- A very slow disk can make a save's time late, since the watcher reads no notices while it waits to
+  add to the journal.
+
+**A bill can be wrong, with no warning.**
+
+- A final sheet is short of hours if you made it final before the week was over, or deleted an
+  `unbilled` line and the end line in one save.
+- A draft that was cut short below Sunday's heading passes for final.
+- `bill` doesn't mention a CHECK above Monday's heading, as for a misplaced correction or a damaged
+  journal.
+- Hours that you type over in a final sheet can be far more than a day has.
+  `45:00  Opera  (0:46 unrounded)` bills 45 hours.
+- If you file a final sheet elsewhere, its week is drafted afresh without your corrections. A bill
+  for the rest of that month can then take it over its cap.
+- If you remove a day's file from the journal, in .timesheet/journal, that day's blocks go from a
+  draft that isn't final.
+
+**Some names and notes need care.**
+
+- A # in a correction always starts a note, so `14:00-16:00 Studio #2` is billed to Studio. The
+  folder `Studio #2` is the project `Studio 2`, which is how a correction or a pattern has to spell
+  it.
+- Rates, caps and `--project` only ignore the case of A to Z. In a week with no saves in `Élysée`, a
+  line for `élysée` gets a CHECK, and misses that project's rate and cap.
+- They also tell apart an accent that's a separate character, as in a folder from a Mac. A typed
+  `Opéra` matches such a folder in a correction, but nowhere else.
+- A file with a name such as `CHECK: levels.txt` makes `bill` warn that its day has a line to CHECK.
+- `--csv` leaves a note such as `=1+1` or `-20% agreed` as it is, so a spreadsheet may take it for a
+  formula.
+
+**Some things grow large or slow.**
+
+- Nothing clears the journal. Ten results a second for five days take 450 MB, and drafting them
+  takes 2.1 GB of memory, even if they're named as `automatic`.
+- A week's record in .timesheet grows with each revision of its draft. After 120 revisions of a
+  draft that grew to 300,000 lines, it took 113 MB.
+- Thousands of corrections in one day are slow. Recalculating 9,000 takes about 14 seconds.
 
 ## What's proved
 
