@@ -5,10 +5,10 @@ hours. It watches your project folders, and tells your own saves from downloads,
 output of simulations. From your saves it drafts a weekly timesheet, which you can correct in any
 text editor, and from those sheets it makes a month's bill.
 
-The arithmetic is proved: no minute is billed twice, the rounding adds up, and no bill goes over a
-cap. Telling your saves from a program's is a judgment, which is mostly only tested and can be
-wrong, so read each draft. [What's proved](#whats-proved) and
-[What's only tested](#whats-only-tested) say more.
+It's proved that a draft bills no minute twice, that its rounding adds up, and that a bill's amounts
+follow from the hours, rates and caps that it's given. Telling your saves from a program's is a
+judgment, which is mostly only tested and can be wrong, so read each draft.
+[What's proved](#whats-proved) and [What's only tested](#whats-only-tested) say more.
 
 ## Try it
 
