@@ -2,18 +2,18 @@
 import unicode
 import zone { Zone }
 import ./activity { Judged, Notice, are_in_order }
-import ./project_hours { Charge }
 import ./calendar { Day, Week }
 import ./corrections { Correction }
 import ./evidence
 import ./history { Revision }
 import ./journal { Records }
 import ./judge
+import ./ledger { DayLedger, WeekLedger }
 import ./page { Line, PageRow, in_section }
 import ./preferences { Preferences }
+import ./project_hours { Charge }
 import ./sessions { Block }
 import ./wording { billed_title, charge_line }
-import ./ledger { DayLedger, WeekLedger }
 
 const help = [
   "To correct a day, change or delete a block's line, or type a line under the day's heading:",

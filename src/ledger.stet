@@ -1,12 +1,12 @@
 // What a draft says, before it's put into words: each day's blocks, corrections and charges.
 import zone { Zone }
 import ./activity { Judged, Write, are_in_order, saves_among }
-import ./project_hours { Charge }
 import ./calendar { Day }
 import ./corrections { Correction }
 import ./evidence
 import ./judge
 import ./preferences { Preferences }
+import ./project_hours { Charge }
 import ./rounding { Step }
 import ./sessions { Block }
 

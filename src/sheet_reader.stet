@@ -3,11 +3,11 @@ import time { Date }
 import ./authorship
 import ./bill { Item }
 import ./bill_notes { NotedFix }
-import ./project_hours { Charge }
 import ./calendar { Day, Week }
 import ./corrections { Correction }
 import ./history { History }
 import ./page { Line, PageRow, in_section }
+import ./project_hours { Charge }
 import ./rounding { Step }
 import ./wording
 
